@@ -1,0 +1,3 @@
+# weave
+
+Expands short patterns of neighbor swaps into long runs of distinct orderings, as in change ringing.
