@@ -1,0 +1,46 @@
+// One step from a row to the next: some positions stay still, and the rest swap in pairs.
+
+// The item that arrives at a position comes from sources[position].
+pub type Change { pub readonly sources: List<Int> }
+  claim every position, source in @sources {
+    0 <= source < @sources.size
+      and position - 1 <= source <= position + 1
+      and @sources[source] == position
+  }
+
+// A position that has to move, though there's no neighbor left for it to swap with.
+pub data Unpaired { position: Int }
+
+// Makes the change that holds just the given positions still, in a row of this width.
+pub fn Change.new(width: Size, still: Set<Int>) -> Change fails Unpaired {
+  claim if succeeds {
+    result.sources.size == width
+      and every position, source in result.sources { (source == position) == still.has(position) }
+  }
+
+  var sources = List<Int>()
+  while sources.size < width {
+    decreases width - sources.size
+
+    position = sources.size
+    if still.has(position) {
+      sources.push(position)
+    } else if position + 1 < width and not still.has(position + 1) {
+      sources.push(position + 1)
+      sources.push(position)
+    } else {
+      fail Unpaired { position }
+    }
+  }
+
+  Change { sources }
+}
+
+// Returns the row that follows this one. A change undoes itself, so it's also the row before.
+pub fn Change.apply<Item: Copy + Owned>(self, row: [Item]) -> List<Item> {
+  require row.size == @sources.size
+  claim result.size == row.size
+  claim every position, source in @sources { identical(result[position], row[source]) }
+
+  @sources.map(source => row[source])
+}
