@@ -1,4 +1,4 @@
-// A run of rows, each one change after the last.
+// A run of rows, each one change after the last, and what can be asked about it.
 import ./change { Change }
 
 // Row 0 is the opening row, and row n is the order after n changes.
@@ -56,4 +56,82 @@ pub fn Run.path(self, item: Item) -> List<Int>? {
 
   if not @rows[0].has(item) { return none }
   @rows.map(row => row.find(item) else panic("every row has every item"))
+}
+
+// Whether the last row is the opening row.
+pub fn Run.comes_home(self) -> Bool {
+  claim result == (@rows[@rows.size - 1] == @rows[0])
+
+  @rows[@length()] == @rows[0]
+}
+
+// The numbers of two rows that match.
+pub data Repeat { first: Int, again: Int }
+
+// Lists each row that has been seen before, in order, along with where it was first seen. The last
+// row of a run that comes home isn't a repeat.
+pub fn Run.repeats(self) -> List<Repeat> {
+  spec counted = if @comes_home() { @rows.size - 1 } else { @rows.size }
+
+  claim every repeat in result {
+    0 <= repeat.first < repeat.again < counted and @rows[repeat.first] == @rows[repeat.again]
+  }
+
+  claim every again in 0..counted {
+    every first in 0..again {
+      if @rows[first] == @rows[again] {
+        any repeat in result { repeat.again == again }
+      }
+    }
+  }
+
+  var first_seen = Map<[Item], Int>(), repeats = List<Repeat>()
+  for again in 0..if @comes_home() { @length() } else { @rows.size } {
+    invariant every row, number in first_seen { 0 <= number < again and @rows[number] == row }
+
+    first = first_seen.get_or_insert(@rows[again], again)
+    if first != again { repeats.push(Repeat { first, again }) }
+  }
+
+  repeats
+}
+
+// A run that isn't home is rejected with the number of its last row.
+pub type Verdict = accepted | repeated(Repeat) | not_home(Int)
+
+Verdict is Shown {
+  fn text(self) -> Text {
+    match self {
+      :accepted => "accepted"
+      :repeated(repeat) => "rejected: row {repeat.again} repeats row {repeat.first}"
+      :not_home(last) => "rejected: the last row, {last}, isn't the opening row"
+    }
+  }
+}
+
+// Accepts a run that returns to its opening row with no other repeat. If a run has both faults,
+// this names its first repeat.
+pub fn Run.verdict(self) -> Verdict {
+  spec last = @rows.size - 1
+
+  claim (result is :accepted) == is_round_trip(@rows)
+  claim if result is :repeated(repeat) {
+    0 <= repeat.first < repeat.again <= last
+      and @rows[repeat.first] == @rows[repeat.again]
+      and not (repeat.first == 0 and repeat.again == last)
+  }
+
+  claim if result is :not_home(number) { number == last and @rows[last] != @rows[0] }
+
+  if @repeats().first() is some(repeat) { return :repeated(repeat) }
+  if @comes_home() { :accepted } else { :not_home(@length()) }
+}
+
+// The first and last rows match, and no other two do.
+pub spec fn is_round_trip<Item: Exact>(rows: [List<Item>]) -> Bool {
+  rows.size > 0 and rows[0] == rows[rows.size - 1] and every j in 0..rows.size {
+    every i in 0..j {
+      if rows[i] == rows[j] { i == 0 and j == rows.size - 1 }
+    }
+  }
 }
