@@ -1,0 +1,62 @@
+import weave { Pattern, Run }
+
+fn bells(count: Size) -> List<Char> { "1234567890ET"[..count].char_list() }
+
+fn spelled(row: [Char]) -> Text { row.map(bell => "{bell}").join("") }
+
+test "Plain Bob Minimus rings all 24 orders of four bells" {
+  run = Pattern.new(bells(4), "x14x14,12").expand(:home_within(100))
+  expect run.verdict() == :accepted
+  expect run.rows.map(spelled).join(" ")
+    == "1234 2143 2413 4231 4321 3412 3142 1324 "
+      + "1342 3124 3214 2341 2431 4213 4123 1432 1423 4132 4312 3421 3241 2314 2134 1243 1234"
+}
+
+test "well-known methods have their known first lead heads and lengths" {
+  (count, changes, lead_head, length) = each(
+    (5, "5.1.5.1.5,125", "13524", 40),
+    (5, "3,1.5.1.5.1", "12534", 30),
+    (5, "3.1.5.3.1.3,1", "53412", 60),
+    (6, "x3x4x2x3x4x5,2", "156342", 120),
+    (8, "x58x14.58x58.36.14x14.58x14x18,18", "14263857", 224),
+    (12, "x1Tx1Tx1Tx1Tx1Tx1T,12", "13527496E8T0", 264),
+  )
+
+  pattern = Pattern.new(bells(count), changes)
+  run = pattern.expand(:home_within(1000))
+  expect spelled(run.rows[pattern.length()]) == lead_head
+  expect run.length() == length and run.verdict() == :accepted
+}
+
+test "a run ends where it's told to" {
+  pattern = Pattern.new(["red", "gold", "blue"], "3.1")
+  expect pattern.expand(:changes(3)).rows[3] == ["blue", "gold", "red"]
+  expect pattern.expand(:changes(7)).length() == 7
+  expect pattern.expand(:passes(4)).length() == 8
+  expect pattern.expand(:home_within(6)).verdict() == :accepted
+  expect pattern.expand(:home_within(5)).verdict() == :not_home(5)
+}
+
+test "a run can come home partway through the pattern" {
+  expect Pattern.new([1, 2], "x.x.12").expand(:home_within(Int.max_value())).length() == 2
+}
+
+test "a run of no changes is refused" {
+  count = each(0, -1, Int.min_value())
+  pattern = Pattern.new([1, 2], "x")
+  expect pattern.expand(each(:changes(count), :passes(count), :home_within(count))) fails :too_short
+}
+
+test "items that are missing or can't be told apart are refused" {
+  expect Pattern.new(bells(0), "x") fails :no_items
+  expect Pattern.new(["a", "b", "a", "c"], "x") fails :duplicate_item(2)
+}
+
+test "bad notation is explained" {
+  _ = Pattern.new(bells(4), "x16") catch error {
+    expect "{error}" == "bad notation at offset 2 of \"x16\": there aren't that many items"
+    return
+  }
+
+  expect false
+}
