@@ -1,13 +1,29 @@
-// Some items, and the changes that they repeat.
+// Some items, the changes that they repeat, and the variations that can be called on the way.
+import ./calls { Call, CallError, Detour }
 import ./change { Change }
 import ./notation { NotationError }
 import ./run { Run, is_distinct }
 
-pub type Pattern<Item: Key + Copy + Owned> { pub readonly items: List<Item>, changes: List<Change> }
+pub type Pattern<Item: Key + Copy + Owned> {
+  pub readonly items: List<Item>,
+  changes: List<Change>,
+  detours: List<Detour>,
+}
   claim is_distinct(@items)
   claim @changes.size > 0 and every change in @changes { change.sources.size == @items.size }
 
-pub type PatternError = no_items | duplicate_item(Int) | bad_notation(NotationError)
+// Changes that can be called in place of the pattern's own, starting at the pattern's change number
+// `at`, counted from 0. They replace as many changes as they have, unless `replaces` says
+// otherwise.
+pub data Variation { name: Text, at: Int, changes: Text, replaces: Int? = none }
+
+// A faulty variation is given by its name.
+pub type PatternError =
+  | no_items
+  | duplicate_item(Int)
+  | bad_notation(NotationError)
+  | duplicate_variation(Text)
+  | misplaced_variation(Text)
 
 PatternError is Shown {
   fn text(self) -> Text {
@@ -15,17 +31,34 @@ PatternError is Shown {
       :no_items => "a pattern needs at least one item"
       :duplicate_item(index) => "item {index} is the same as an earlier one"
       :bad_notation(error) => "bad notation {error}"
+      :duplicate_variation(name) => "two variations are named \"{name}\""
+      :misplaced_variation(name) =>
+        "\"{name}\" has to replace one or more changes, all within the pattern"
     }
   }
 }
 
 // The items are given in their opening order, and the changes in place notation.
-pub fn Pattern.new(items: [Item], changes: Str) -> Pattern<Item> fails PatternError {
+pub fn Pattern.new(items: [Item], changes: Str, variations: [Variation] = []) -> Pattern<Item>
+    fails PatternError {
   claim if succeeds { result.items == items }
 
   if items.is_empty() { fail :no_items }
   if find_duplicate(items) is some(index) { fail :duplicate_item(index) }
-  Pattern { items, changes: parse(changes, items.size) }
+  if find_duplicate(variations.map(variation => variation.name)) is some(index) {
+    fail :duplicate_variation(variations[index].name)
+  }
+
+  plain = parse(changes, items.size)
+  detours = variations.map(variation => variation.detour(items.size, plain.size))
+  Pattern { items, changes: plain, detours }
+}
+
+fn Variation.detour(self, width: Size, pattern_length: Size) -> Detour fails PatternError {
+  changes = parse(@changes, width)
+  replaced = @replaces else changes.size
+  if @at < 0 or not (1 <= replaced <= pattern_length - @at) { fail :misplaced_variation(@name) }
+  Detour { name: @name, from: @at, to: @at + replaced, changes }
 }
 
 fn find_duplicate<Item: Key + Copy + Owned>(items: [Item]) -> Int? {
@@ -56,34 +89,45 @@ fn Until.count(self) -> Int {
   }
 }
 
-pub type ExpandError = too_short
+pub type ExpandError = too_short | bad_call(CallError)
 
 ExpandError is Shown {
   fn text(self) -> Text {
     match self {
       :too_short => "a run needs at least one change"
+      :bad_call(error) => "{error}"
     }
   }
 }
 
-// Repeats the pattern from the opening row. The run may have repeats or fail to come home, so ask
-// for its verdict.
-pub fn Pattern.expand(self, until: Until) -> Run<Item> fails ExpandError {
+// Repeats the pattern from the opening row, with the variations that are called, which may be given
+// in any order. The run may have repeats or fail to come home, so ask for its verdict.
+pub fn Pattern.expand(self, until: Until, called: [Call] = []) -> Run<Item> fails ExpandError {
   claim if succeeds { result.rows[0] == @items and result.length() > 0 }
   claim if succeeds and until is :changes(count) { result.length() == count }
 
   if until.count() < 1 { fail :too_short }
-
-  var run = Run.start(@items), pass = 0
-  loop {
-    for change in @changes {
+  var schedule = calls.Schedule.new(called, @detours) catch error { fail :bad_call(error) }
+  var run = Run.start(@items), pass = 0, at = 0, has_ended = false
+  while not has_ended {
+    detour = schedule.take_due(pass, at)
+    changes = if detour is some(taken) { taken.changes[..] } else { @changes[at..at + 1] }
+    for change in changes {
       run.add(change)
-      if ends_midway(until, run) { return run }
+      has_ended = ends_midway(until, run)
+      if has_ended { break }
     }
 
-    pass += 1
-    if until == :passes(pass) { return run }
+    at = detour?.to else (at + 1)
+    if at == @changes.size {
+      at = 0
+      pass += 1
+      if until == :passes(pass) { has_ended = true }
+    }
   }
+
+  schedule.finish() catch error { fail :bad_call(error) }
+  run
 }
 
 fn ends_midway<Item: Key + Copy + Owned>(until: Until, run: Run<Item>) -> Bool {

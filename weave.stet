@@ -3,17 +3,21 @@
 
 pub module
 
+import ./calls
 import ./notation
 import ./pattern
 import ./run
 
 pub type Pattern<Item: Key + Copy + Owned> = pattern.Pattern<Item>
+pub type Variation = pattern.Variation
 pub type PatternError = pattern.PatternError
 pub type NotationError = notation.NotationError
 pub type NotationReason = notation.Reason
 
 pub type Until = pattern.Until
+pub type Call = calls.Call
 pub type ExpandError = pattern.ExpandError
+pub type CallError = calls.CallError
 
 pub type Run<Item: Key + Copy + Owned> = run.Run<Item>
 pub type Repeat = run.Repeat

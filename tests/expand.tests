@@ -1,8 +1,5 @@
-import weave { Pattern, Run }
-
-fn bells(count: Size) -> List<Char> { "1234567890ET"[..count].char_list() }
-
-fn spelled(row: [Char]) -> Text { row.map(bell => "{bell}").join("") }
+import weave { Pattern }
+import ./helpers { bells, spelled }
 
 test "Plain Bob Minimus rings all 24 orders of four bells" {
   run = Pattern.new(bells(4), "x14x14,12").expand(:home_within(100))

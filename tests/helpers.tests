@@ -1,0 +1,23 @@
+import weave { Pattern, Variation }
+
+pub fn bells(count: Size) -> List<Char> { "1234567890ET"[..count].char_list() }
+
+pub fn spelled(row: [Char]) -> Text { row.map(bell => "{bell}").join("") }
+
+// Plain Bob on an even number of bells, with its usual bob and single at the last change.
+pub fn plain_bob(count: Size) -> Pattern<Char> {
+  at = 2 * count - 1
+  Pattern.new(bells(count), "x1".repeat(count / 2) + ",2", [
+    Variation { name: "bob", at, changes: "14" },
+    Variation { name: "single", at, changes: "1234" },
+  ])
+}
+
+// Grandsire on an odd number of bells, whose calls replace the last two changes.
+pub fn grandsire(count: Size) -> Pattern<Char> {
+  at = 2 * count - 2
+  Pattern.new(bells(count), "3,1" + ".({count}).1".repeat(count / 2), [
+    Variation { name: "bob", at, changes: "3.1" },
+    Variation { name: "single", at, changes: "3.123" },
+  ])
+}
