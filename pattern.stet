@@ -1,8 +1,10 @@
 // Some items, the changes that they repeat, and the variations that can be called on the way.
 import ./calls { Call, CallError, Detour }
 import ./change { Change }
+import ./legs
 import ./notation { NotationError }
-import ./run { Run, is_distinct }
+import ./run { Run, is_distinct, is_round_trip }
+import ./search
 
 pub type Pattern<Item: Key + Copy + Owned> {
   pub readonly items: List<Item>,
@@ -135,5 +137,32 @@ fn ends_midway<Item: Key + Copy + Owned>(until: Until, run: Run<Item>) -> Bool {
     :changes(count) => run.length() == count
     :passes(_) => false
     :home_within(count) => run.length() == count or run.comes_home()
+  }
+}
+
+// The calls that a search found, in order, and the run that they give.
+pub data Solution<Item: Key + Copy + Owned> { calls: List<Call>, run: Run<Item> }
+
+// `impossible` means that no calls give such a run. After `out_of_budget`, some still might.
+pub type SearchResult<Item: Key + Copy + Owned> = found(Solution<Item>) | impossible | out_of_budget
+
+// Looks for calls that give an accepted run of exactly this many changes. The budget is the number
+// of rows that the search may try, so the same question always gets the same answer.
+pub fn Pattern.search(self, length: Int, budget: Int) -> SearchResult<Item> {
+  claim if result is :found(solution) {
+    solution.run.rows[0] == @items
+      and solution.run.length() == length
+      and is_round_trip(solution.run.rows)
+  }
+
+  match search.find_calls(legs.from_each_point(@changes, @detours), @items.size, length, budget) {
+    :impossible => :impossible
+    :out_of_budget => :out_of_budget
+    :found(found) => {
+      // The search isn't proved, so its answer is put to the same test as any other run.
+      run = @expand(:changes(length), found) catch _ { panic("the search made an invalid call") }
+      if run.verdict() is not :accepted { panic("the search found a run that isn't accepted") }
+      :found(Solution { calls: found, run })
+    }
   }
 }

@@ -22,3 +22,6 @@ pub type CallError = calls.CallError
 pub type Run<Item: Key + Copy + Owned> = run.Run<Item>
 pub type Repeat = run.Repeat
 pub type Verdict = run.Verdict
+
+pub type SearchResult<Item: Key + Copy + Owned> = pattern.SearchResult<Item>
+pub type Solution<Item: Key + Copy + Owned> = pattern.Solution<Item>

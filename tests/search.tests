@@ -1,0 +1,89 @@
+import weave { Call, Pattern, Variation }
+import ./helpers { bells, grandsire, plain_bob }
+
+test "the search finds every order of five and of six bells" {
+  (pattern, length) = each((grandsire(5), 120), (plain_bob(6), 720))
+  :found(solution) = pattern.search(length, budget: 1_000_000) else panic("nothing was found")
+  expect Set.of(solution.run.rows).size == length
+  expect pattern.expand(:home_within(1000), solution.calls).rows == solution.run.rows
+}
+
+test "no calls are made if the pattern alone will do" {
+  expect plain_bob(6).search(60, budget: 1000) is :found(solution) and solution.calls.is_empty()
+}
+
+// Ringers have long known that this needs singles.
+test "bobs alone can't give every order of Grandsire Doubles" {
+  bob = Variation { name: "bob", at: 8, changes: "3.1" }
+  pattern = Pattern.new(bells(5), "3,1.5.1.5.1", [bob])
+  expect pattern.search(120, budget: 100_000) is :impossible
+  expect pattern.search(60, budget: 100_000) is :found(_)
+}
+
+test "a run can't be shorter than one change" {
+  expect plain_bob(4).search(each(0, -1, Int.min_value()), budget: 1000) is :impossible
+}
+
+test "a budget that's too small for the run is never enough" {
+  expect plain_bob(6).search(60, budget: each(Int.min_value(), -1, 0, 1, 59)) is :out_of_budget
+  expect plain_bob(6).search(60, budget: 60) is :found(_)
+}
+
+test "a huge length costs no more than the budget" {
+  expect plain_bob(12).search(Int.max_value(), budget: 1000) is :out_of_budget
+}
+
+type Pick = Int where 0 <= it < 60
+data Sketch { at: Pick, replaces: Pick, first: Pick, second: Pick? }
+
+const changes_on_four: List<Text> = ["x", "14", "12", "34"]
+
+fn written(picks: [Pick]) -> Text { picks.map(pick => changes_on_four[pick % 4]).join(".") }
+
+// Tries every way to go on from these calls, by expanding each in full and asking for its verdict.
+// The variations have to be in order of their marks, and `from` counts them over all the passes.
+fn can_finish(
+  pattern: Pattern<Char>,
+  names: [Text],
+  length: Int,
+  calls: [Call],
+  from: Int,
+) -> Bool {
+  run = pattern.expand(:changes(length), calls) catch _ { return false }
+  if run.verdict() is :accepted { return true }
+  for slot in from..length * names.size {
+    more = calls + [Call { pass: slot / names.size, name: names[slot % names.size] }]
+    if can_finish(pattern, names, length, more, slot + 1) { return true }
+  }
+
+  false
+}
+
+test "the search agrees with trying every set of calls" (
+  plain: [Pick; 3],
+  sketches: [Sketch; 2],
+  size: Pick,
+) {
+  count = 2 + size % 2
+  var variations = List<Variation>()
+  for index, sketch in sketches {
+    at = sketch.at % count
+    variations.push(Variation {
+      name: "v{index}",
+      at,
+      changes: written([sketch.first]) + "." + (sketch.second.map(pick => written([pick])) else ""),
+      replaces: 1 + sketch.replaces % (count - at),
+    })
+  }
+
+  pattern = Pattern.new(bells(4), written(plain[..count]), variations)
+  names = variations.sorted_by(variation => variation.at).map(variation => variation.name)
+  for length in 1..=8 {
+    answer = pattern.search(length, budget: Int.max_value())
+    expect if can_finish(pattern, names, length, [], 0) {
+      answer is :found(_)
+    } else {
+      answer is :impossible
+    }
+  }
+}
