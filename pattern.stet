@@ -155,9 +155,10 @@ pub fn Pattern.search(self, length: Int, budget: Int) -> SearchResult<Item> {
       and is_round_trip(solution.run.rows)
   }
 
-  match search.find_calls(legs.from_each_point(@changes, @detours), @items.size, length, budget) {
+  choices = legs.from_each_point(@changes, @detours)
+  answer = search.find_calls(choices, @items.size, length, budget) catch _ { return :out_of_budget }
+  match answer {
     :impossible => :impossible
-    :out_of_budget => :out_of_budget
     :found(found) => {
       // The search isn't proved, so its answer is put to the same test as any other run.
       run = @expand(:changes(length), found) catch _ { panic("the search made an invalid call") }

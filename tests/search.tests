@@ -8,6 +8,17 @@ test "the search finds every order of five and of six bells" {
   expect pattern.expand(:home_within(1000), solution.calls).rows == solution.run.rows
 }
 
+test "the search recovers from a bad start" {
+  (pattern, length) = each((plain_bob(8), 1264), (plain_bob(8), 5040), (grandsire(9), 1259))
+  expect pattern.search(length, budget: 1_000_000) is :found(_)
+}
+
+test "a larger budget finds the same calls" {
+  :found(first) = plain_bob(8).search(1264, budget: 1_000_000) else panic("nothing was found")
+  expect plain_bob(8).search(1264, budget: Int.max_value()) is :found(again)
+    and again.calls == first.calls
+}
+
 test "no calls are made if the pattern alone will do" {
   expect plain_bob(6).search(60, budget: 1000) is :found(solution) and solution.calls.is_empty()
 }
