@@ -2,8 +2,10 @@
 //
 // A walk that goes wrong early can spend any budget on endings that never work. So the walk that
 // will try everything takes turns with fresh ones, which choose at random and are soon abandoned.
+// Between their turns, the table of endings that guides them both grows.
 import random
 import ./budget { Budget, OutOfBudget }
+import ./endings { Endings }
 import ./legs { Leg }
 import ./walk { Answer, Walk }
 
@@ -16,13 +18,17 @@ pub fn find_calls(legs: [List<Leg>], width: Size, length: Int, rows: Int) -> Ans
     fails OutOfBudget {
   if length < 1 { return :impossible }
 
+  // Which items a pattern has makes no difference to a search, so it uses numbers.
+  opening = List.filled_by(width, item => item)
   turn = length.checked_mul(lengths_per_turn) else Int.max_value()
-  var budget = Budget(rows), thorough = Walk.new(legs, width, length, none), seed: u64 = 0
+  var budget = Budget(rows), seed: u64 = 0
+  var thorough = Walk.new(legs, opening, length, none), endings = Endings(legs, opening, length)
   loop {
-    if thorough.advance(turn, edit budget) is some(answer) { return answer }
+    if thorough.advance(turn, endings, edit budget) is some(answer) { return answer }
+    endings.grow(turn, edit budget)
 
-    var fresh = Walk.new(legs, width, length, random.new(seed))
-    if fresh.advance(turn, edit budget) is some(answer) { return answer }
+    var fresh = Walk.new(legs, opening, length, random.new(seed))
+    if fresh.advance(turn, endings, edit budget) is some(answer) { return answer }
     seed += 1
   }
 }

@@ -1,8 +1,8 @@
 // A depth-first walk through every way to call the variations, which can be paused and resumed.
-// Which items a pattern has makes no difference to it, so its rows hold the numbers 0, 1, 2 and on.
 import random
 import ./budget { Budget, OutOfBudget }
 import ./calls { Call }
+import ./endings { Endings, Stop }
 import ./legs { Leg }
 
 pub type Answer = found(List<Call>) | impossible
@@ -21,15 +21,15 @@ pub type Walk {
 // `first` and wrapping around.
 data Fork { pass: Int, at: Int, row_count: Size, first: Int, tried: Size = 0 }
 
-pub fn Walk.new(legs: [List<Leg>], width: Size, length: Int, take dice: random.Rng?) -> Walk {
-  opening = List.filled_by(width, item => item)
-  var walk = Walk { legs, length, rows: Set.of([opening]), forks: [], dice }
+pub fn Walk.new(legs: [List<Leg>], opening: [Int], length: Int, take dice: random.Rng?) -> Walk {
+  var walk = Walk { legs, length, rows: Set.of([copy opening]), forks: [], dice }
   walk.add_fork(0, 0)
   walk
 }
 
 // Walks on for about this many rows. Returns none if that doesn't settle the search.
-pub fn Walk.advance(edit self, rows: Int, edit budget: Budget) -> Answer? fails OutOfBudget {
+pub fn Walk.advance(edit self, rows: Int, endings: Endings, edit budget: Budget) -> Answer?
+    fails OutOfBudget {
   start = budget.left
   while start - budget.left < rows {
     edit fork = @forks.last() else return :impossible
@@ -42,7 +42,7 @@ pub fn Walk.advance(edit self, rows: Int, edit budget: Budget) -> Answer? fails 
     leg = fork.latest_leg(@legs)
     next_pass = if leg.next == 0 { fork.pass + 1 } else { fork.pass }
     @back_up(fork.row_count)
-    match @follow(leg, edit budget) {
+    match @follow(leg, endings, edit budget) {
       :open => @add_fork(next_pass, leg.next)
       :dead_end => {}
       :home => return :found(@calls_made())
@@ -65,7 +65,8 @@ fn Fork.latest_leg(self, legs: [List<Leg>]) -> Leg {
 
 type Progress = open | dead_end | home
 
-fn Walk.follow(edit self, leg: Leg, edit budget: Budget) -> Progress fails OutOfBudget {
+fn Walk.follow(edit self, leg: Leg, endings: Endings, edit budget: Budget) -> Progress
+    fails OutOfBudget {
   for change in leg.changes {
     budget.spend(1)
     row = change.apply(@last_row())
@@ -76,7 +77,8 @@ fn Walk.follow(edit self, leg: Leg, edit budget: Budget) -> Progress fails OutOf
     if not @rows.put(row) { return :dead_end }
   }
 
-  :open
+  stop = Stop { changes: @rows.size - 1, at: leg.next }
+  if endings.rules_out(stop, @last_row()) { :dead_end } else { :open }
 }
 
 fn Walk.last_row(self) -> [Int] { @rows.key_at(@rows.size - 1) }

@@ -13,6 +13,11 @@ test "the search recovers from a bad start" {
   expect pattern.search(length, budget: 1_000_000) is :found(_)
 }
 
+test "the search finds its way home among the many orders of ten and twelve bells" {
+  expect plain_bob(10).search(5040, budget: 1_000_000) is :found(_)
+  expect plain_bob(12).search(1320, budget: 100_000) is :found(_)
+}
+
 test "a larger budget finds the same calls" {
   :found(first) = plain_bob(8).search(1264, budget: 1_000_000) else panic("nothing was found")
   expect plain_bob(8).search(1264, budget: Int.max_value()) is :found(again)
@@ -63,11 +68,29 @@ fn can_finish(
   run = pattern.expand(:changes(length), calls) catch _ { return false }
   if run.verdict() is :accepted { return true }
   for slot in from..length * names.size {
+    if slot % names.size == 0 and is_over(pattern, length, calls, slot / names.size) { break }
     more = calls + [Call { pass: slot / names.size, name: names[slot % names.size] }]
     if can_finish(pattern, names, length, more, slot + 1) { return true }
   }
 
   false
+}
+
+// Whether the run is long enough, or has repeated a row, before this pass begins.
+fn is_over(pattern: Pattern<Char>, length: Int, calls: [Call], pass: Int) -> Bool {
+  if pass == 0 { return false }
+  run = pattern.expand(:passes(pass), calls)
+  run.length() >= length or Set.of(run.rows).size < run.rows.size
+}
+
+test "the search agrees with trying every set of calls, on Grandsire Doubles" {
+  length = each(1..=121)
+  answer = grandsire(5).search(length, budget: Int.max_value())
+  expect if can_finish(grandsire(5), ["bob", "single"], length, [], 0) {
+    answer is :found(_)
+  } else {
+    answer is :impossible
+  }
 }
 
 test "the search agrees with trying every set of calls" (
@@ -89,7 +112,7 @@ test "the search agrees with trying every set of calls" (
 
   pattern = Pattern.new(bells(4), written(plain[..count]), variations)
   names = variations.sorted_by(variation => variation.at).map(variation => variation.name)
-  for length in 1..=8 {
+  for length in 1..=14 {
     answer = pattern.search(length, budget: Int.max_value())
     expect if can_finish(pattern, names, length, [], 0) {
       answer is :found(_)

@@ -1,0 +1,116 @@
+// The rows from which a run can still come home in time, worked out backward from its end.
+//
+// With many items, a walk has almost no chance of ending on the opening row by luck. It has a far
+// better one of meeting some row in this table. Repeats are ignored here, so the table can have
+// rows that won't work, but it never leaves out one that would.
+import ./budget { Budget, OutOfBudget }
+import ./change { Change }
+import ./legs { Leg }
+
+// The table stops growing at about this many bytes, so that a large budget doesn't fill memory. The
+// walks still try everything that it doesn't cover.
+const capacity = 128 << 20
+const bytes_per_entry = 64
+const bytes_per_item = 8
+
+// A point of the pattern, reached after this many changes.
+pub data Stop { changes: Int, at: Int }
+
+fn Stop.after(self, leg: Leg) -> Stop {
+  Stop { changes: @changes + leg.changes.size, at: leg.next }
+}
+
+// The work has two stages. The first finds the stops at which a run could start a leg, and has
+// looked beyond the first `explored` of `stops`. The second takes them from the end of `waiting`,
+// latest first, and adds them to the table.
+pub type Endings {
+  legs: [List<Leg>],
+  length: Int,
+  home: Set<List<Int>>,
+  stops: Set<Stop>,
+  explored: Size = 0,
+  waiting: List<Stop> = [],
+  table: Map<Stop, Set<List<Int>>> = Map(),
+  allowance: Int = 0,
+  room: Int = capacity,
+}
+
+pub fn Endings.new(legs: [List<Leg>], opening: [Int], length: Int) -> Endings {
+  Endings {
+    legs,
+    length,
+    home: Set.of([copy opening]),
+    stops: Set.of([Stop { changes: 0, at: 0 }]),
+  }
+}
+
+// Whether it's known that no legs lead home from this row at this stop.
+pub fn Endings.rules_out(self, stop: Stop, row: [Int]) -> Bool {
+  @table.get(stop) is some(rows) and not rows.has(row)
+}
+
+// Spends up to this many rows. A stop is added whole or not at all, so what isn't spent is saved
+// for the next call.
+pub fn Endings.grow(edit self, rows: Int, edit budget: Budget) fails OutOfBudget {
+  @allowance += rows
+  while @explored < @stops.size {
+    stop = @stops.key_at(@explored)
+    leg_count = @legs[stop.at].size
+    if not @pay(leg_count, leg_count * bytes_per_entry, edit budget) { return }
+    @explore(stop)
+  }
+
+  bytes_per_row = bytes_per_entry + @home.key_at(0).size * bytes_per_item
+  while @waiting.last() is some(stop) {
+    cost = @legs[stop.at].sum(leg => @targets(stop, leg).size * @changes_used(stop, leg).size)
+    row_count = @legs[stop.at].sum(leg => @targets(stop, leg).size)
+    if not @pay(cost, row_count * bytes_per_row, edit budget) { return }
+    @table[stop] = @rows_leading_home(stop)
+    _ = @waiting.pop()
+  }
+}
+
+// Returns false, and pays nothing, if the allowance or the room is too small.
+fn Endings.pay(edit self, rows: Size, bytes: Int, edit budget: Budget) -> Bool fails OutOfBudget {
+  if rows > @allowance or bytes > @room { return false }
+  budget.spend(rows)
+  @allowance -= rows
+  @room -= bytes
+  true
+}
+
+fn Endings.explore(edit self, stop: Stop) {
+  for leg in @legs[stop.at] {
+    if not @is_last(stop, leg) { @stops.add(stop.after(leg)) }
+  }
+
+  @explored += 1
+  if @explored == @stops.size { @waiting = @stops.keys().sorted_by(known => known.changes) }
+}
+
+fn Endings.rows_leading_home(self, stop: Stop) -> Set<List<Int>> {
+  var rows = Set<List<Int>>()
+  for leg in @legs[stop.at] {
+    for target in @targets(stop, leg) {
+      var row = copy target
+      for _, change in reverse @changes_used(stop, leg) { row = change.apply(row) }
+      rows.put(row)
+    }
+  }
+
+  rows
+}
+
+// The rows that this leg has to lead to.
+fn Endings.targets(self, stop: Stop, leg: Leg) -> read Set<List<Int>> {
+  if @is_last(stop, leg) { @home } else { @table[stop.after(leg)] }
+}
+
+fn Endings.is_last(self, stop: Stop, leg: Leg) -> Bool {
+  leg.changes.size >= @length - stop.changes
+}
+
+// A run can end partway through its last leg.
+fn Endings.changes_used(self, stop: Stop, leg: Leg) -> [Change] {
+  leg.changes.first_items(@length - stop.changes)
+}
