@@ -44,7 +44,11 @@ internal fn Run.add(edit self, change: Change) {
 }
 
 // The number of changes, which is one less than the number of rows.
-pub fn Run.length(self) -> Size { @rows.size - 1 }
+pub fn Run.length(self) -> Size {
+  claim result == @rows.size - 1
+
+  @rows.size - 1
+}
 
 // Returns the item's position in each row, or none if it isn't one of the run's items.
 pub fn Run.path(self, item: Item) -> List<Int>? {

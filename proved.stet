@@ -1,0 +1,45 @@
+// The rules about runs, stated from a user's side and in terms of the public calls alone. Generic
+// code is proved only for the types that it's used with, so this also has it proved for Text.
+import ./weave { Call, Pattern, Run, SearchResult, Until, Variation }
+
+pub fn expand(
+  items: [Text],
+  changes: Str,
+  variations: [Variation],
+  until: Until,
+  calls: [Call],
+) -> Run<Text> {
+  // No item is ever lost or doubled, and no stranger gets in.
+  claim if succeeds {
+    every row in result.rows {
+      row.size == items.size and every item in items { row.has(item) } and every i in 0..row.size {
+        every j in 0..i { row[i] != row[j] }
+      }
+    }
+  }
+
+  Pattern.new(items, changes, variations).expand(until, calls)
+}
+
+pub fn path(run: Run<Text>, item: Text) -> List<Int>? {
+  // Someone who follows a path never has to jump.
+  claim if result is some(places) {
+    every row in 1..places.size { places[row - 1] - 1 <= places[row] <= places[row - 1] + 1 }
+  }
+
+  run.path(item)
+}
+
+// Two people who follow their paths never stand in the same place.
+pub proof fn paths_never_collide(run: Run<Text>, one: Text, other: Text) {
+  claim if one != other and run.path(one) is some(first) and run.path(other) is some(second) {
+    every number in 0..run.rows.size { first[number] != second[number] }
+  }
+}
+
+pub fn search(pattern: Pattern<Text>, length: Int, budget: Int) -> SearchResult<Text> {
+  // What a search finds is never rejected afterward.
+  claim if result is :found(solution) { solution.run.verdict() is :accepted }
+
+  pattern.search(length, budget)
+}
