@@ -69,3 +69,13 @@ test "any text is read or refused" (notation: Text, width: u8) {
     return
   }
 }
+
+test "every change on up to eight items reads back as it was written" {
+  width = each(1..=8)
+  for mask in 1..1 << width {
+    positions = List.filled_by(width, i => i + 1).filter(place => ((mask >> (place - 1)) & 1) == 1)
+    _ = Change.new(width, Set.of(positions.map(place => place - 1))) catch _ { continue }
+    expect still(positions.map(place => "{place}").join(""), width) == [positions]
+    expect still(positions.map(place => "({place})").join(""), width) == [positions]
+  }
+}
