@@ -13,3 +13,15 @@
 5. A rejection names two rows that really match, or a return that really failed.
 6. An item's path says where it really is in every row.
 7. A search keeps to my budget, gives me only an accepted run of the length that I asked for, and says that there is none only if there is none.
+
+## Other rules
+- If a run both repeats a row and fails to come home, its verdict names the first repeat.
+- Coming home early and going on is a repeat of row 0.
+- A run has at least one change. `expand` refuses fewer, and `search` calls that impossible.
+- A change may hold every position still. A run of just that change is accepted.
+- The positions of a change have to ascend, since "3412" most likely lacks a dot. Letters may be in either case.
+- Each variation has a name of its own, and lies within one pass. For the same call at two points, declare two variations.
+- Variations may overlap, but two that overlap can't be called on the same pass.
+- Calls may be given in any order. One that the run never reaches is refused, and not ignored.
+- A search always gives the same answer to the same question, and a larger budget finds the same calls. They needn't be the fewest.
+- A budget of 0 or less lets a search try nothing.
