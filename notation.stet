@@ -11,7 +11,7 @@ pub data NotationError { notation: Text, offset: Int, reason: Reason }
 pub table Reason    | explanation: Str {
   no_changes        | "a change is missing"
   unknown_symbol    | "this isn't a position, a cross or a separator"
-  no_such_position  | "there aren't that many items"
+  no_such_position  | "positions run from 1 to the number of items"
   not_ascending     | "the positions of a change have to ascend, so a dot may be missing"
   unpaired_position | "this change leaves a position with no neighbor to swap with"
 }

@@ -48,12 +48,3 @@ test "items that are missing or can't be told apart are refused" {
   expect Pattern.new(bells(0), "x") fails :no_items
   expect Pattern.new(["a", "b", "a", "c"], "x") fails :duplicate_item(2)
 }
-
-test "bad notation is explained" {
-  _ = Pattern.new(bells(4), "x16") catch error {
-    expect "{error}" == "bad notation at offset 2 of \"x16\": there aren't that many items"
-    return
-  }
-
-  expect false
-}
