@@ -1,4 +1,5 @@
 // How many more rows a search may work out.
+import ./change { Change }
 
 pub type Budget { pub readonly left: Int }
 
@@ -12,4 +13,10 @@ pub fn Budget.spend(edit self, rows: Size) fails OutOfBudget {
 
   if rows > @left { fail OutOfBudget {} }
   @left -= rows
+}
+
+// Every row that a function worked out was paid for from this budget, which never went into debt.
+// It counts the calls that make rows, so it doesn't rely on what the search says that it spent.
+pub spec fn paid_for_each_row(before: Budget, after: Budget) -> Bool {
+  Change.apply.calls.size <= before.left - after.left and after.left >= min(before.left, 0)
 }

@@ -3,7 +3,7 @@
 // With many items, a walk has almost no chance of ending on the opening row by luck. It has a far
 // better one of meeting some row in this table. Repeats are ignored here, so the table can have
 // rows that won't work, but it never leaves out one that would.
-import ./budget { Budget, OutOfBudget }
+import ./budget { Budget, OutOfBudget, paid_for_each_row }
 import ./change { Change }
 import ./legs { Leg }
 
@@ -52,6 +52,8 @@ pub fn Endings.rules_out(self, stop: Stop, row: [Int]) -> Bool {
 // Spends up to this many rows. A stop is added whole or not at all, so what isn't spent is saved
 // for the next call.
 pub fn Endings.grow(edit self, rows: Int, edit budget: Budget) fails OutOfBudget {
+  claim paid_for_each_row(old budget, budget)
+
   @allowance += rows
   while @explored < @stops.size {
     stop = @stops.key_at(@explored)
@@ -62,9 +64,8 @@ pub fn Endings.grow(edit self, rows: Int, edit budget: Budget) fails OutOfBudget
 
   bytes_per_row = bytes_per_entry + @home.key_at(0).size * bytes_per_item
   while @waiting.last() is some(stop) {
-    cost = @legs[stop.at].sum(leg => @targets(stop, leg).size * @changes_used(stop, leg).size)
     row_count = @legs[stop.at].sum(leg => @targets(stop, leg).size)
-    if not @pay(cost, row_count * bytes_per_row, edit budget) { return }
+    if not @pay(@cost(stop), row_count * bytes_per_row, edit budget) { return }
     @table[stop] = @rows_leading_home(stop)
     _ = @waiting.pop()
   }
@@ -88,17 +89,65 @@ fn Endings.explore(edit self, stop: Stop) {
   if @explored == @stops.size { @waiting = @stops.keys().sorted_by(known => known.changes) }
 }
 
+// How many rows have to be worked out to add this stop to the table.
+fn Endings.cost(self, stop: Stop) -> Size {
+  claim result == @legs[stop.at].sum(leg => @leg_cost(stop, leg))
+
+  var cost = 0
+  for index, leg in @legs[stop.at] {
+    invariant cost == @legs[stop.at][..index].sum(done => @leg_cost(stop, done))
+
+    cost += @targets(stop, leg).size * @changes_used(stop, leg).size
+  }
+
+  cost
+}
+
+spec fn Endings.leg_cost(self, stop: Stop, leg: Leg) -> Int {
+  claim result >= 0
+
+  left = max(@length - stop.changes, 0)
+  if leg.changes.size >= left { return @home.size * left }
+  next = Stop { changes: stop.changes + leg.changes.size, at: leg.next }
+  targets = @table.get(next) else return 0
+  targets.size * leg.changes.size
+}
+
 fn Endings.rows_leading_home(self, stop: Stop) -> Set<List<Int>> {
+  claim Change.apply.calls.size <= @legs[stop.at].sum(leg => @leg_cost(stop, leg))
+
   var rows = Set<List<Int>>()
-  for leg in @legs[stop.at] {
-    for target in @targets(stop, leg) {
-      var row = copy target
-      for _, change in reverse @changes_used(stop, leg) { row = change.apply(row) }
-      rows.put(row)
-    }
+  for index, leg in @legs[stop.at] {
+    invariant Change.apply.calls.size <= @legs[stop.at][..index].sum(done => @leg_cost(stop, done))
+
+    add_rows_before(@targets(stop, leg), @changes_used(stop, leg), edit rows)
   }
 
   rows
+}
+
+// Adds each row from which these changes lead to one of the targets.
+fn add_rows_before(targets: Set<List<Int>>, changes: [Change], edit rows: Set<List<Int>>) {
+  claim Change.apply.calls.size <= targets.size * changes.size
+
+  for number in 0..targets.size {
+    invariant Change.apply.calls.size <= number * changes.size
+
+    rows.put(row_before(targets.key_at(number), changes))
+  }
+}
+
+fn row_before(target: [Int], changes: [Change]) -> List<Int> {
+  claim Change.apply.calls.size <= changes.size
+
+  var row = copy target
+  for index, change in reverse changes {
+    invariant Change.apply.calls.size <= changes.size - index
+
+    row = change.apply(row)
+  }
+
+  row
 }
 
 // The rows that this leg has to lead to.

@@ -53,3 +53,18 @@ test "a table with no room left rules nothing more out" {
   endings.grow(1000, edit budget)
   expect endings.table.keys() == [Stop { changes: 6, at: 0 }]
 }
+
+// Eight changes of x14 have four stops. Finding each costs a row, and working back to it costs two.
+test "the table pays for each row, and stops when the budget can't" {
+  changes = notation.parse("x14", 4)
+  legs = all_legs.from_each_point(changes, [])
+  rows = each(0..=13)
+  var endings = Endings(legs, [0, 1, 2, 3], 8), budget = Budget(rows)
+  if rows < 12 {
+    expect endings.grow(1000, edit budget) fails OutOfBudget {}
+    expect endings.table.size == max(rows - 4, 0) / 2
+  } else {
+    endings.grow(1000, edit budget)
+    expect endings.table.size == 4 and budget.left == rows - 12
+  }
+}

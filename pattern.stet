@@ -107,6 +107,7 @@ ExpandError is Shown {
 pub fn Pattern.expand(self, until: Until, called: [Call] = []) -> Run<Item> fails ExpandError {
   claim if succeeds { result.rows[0] == @items and result.length() > 0 }
   claim if succeeds and until is :changes(count) { result.length() == count }
+  claim if succeeds { Change.apply.calls.size == result.length() }
 
   if until.count() < 1 { fail :too_short }
   var schedule = calls.Schedule.new(called, @detours) catch error { fail :bad_call(error) }
@@ -153,6 +154,11 @@ pub fn Pattern.search(self, length: Int, budget: Int) -> SearchResult<Item> {
     solution.run.rows[0] == @items
       and solution.run.length() == length
       and is_round_trip(solution.run.rows)
+  }
+
+  // The only rows beyond the budget are those of the run that's returned.
+  claim if succeeds {
+    Change.apply.calls.size <= max(budget, 0) + if result is :found(_) { length } else { 0 }
   }
 
   choices = legs.from_each_point(@changes, @detours)

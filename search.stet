@@ -5,6 +5,7 @@
 // Between their turns, the table of endings that guides them both grows.
 import random
 import ./budget { Budget, OutOfBudget }
+import ./change { Change }
 import ./endings { Endings }
 import ./legs { Leg }
 import ./walk { Answer, Walk }
@@ -16,6 +17,9 @@ const lengths_per_turn = 4
 // from where a smaller one stopped.
 pub fn find_calls(legs: [List<Leg>], width: Size, length: Int, rows: Int) -> Answer
     fails OutOfBudget {
+  // This holds whether it finds an answer or runs out.
+  claim if succeeds or fails { Change.apply.calls.size <= max(rows, 0) }
+
   if length < 1 { return :impossible }
 
   // Which items a pattern has makes no difference to a search, so it uses numbers.
@@ -24,6 +28,9 @@ pub fn find_calls(legs: [List<Leg>], width: Size, length: Int, rows: Int) -> Ans
   var budget = Budget(rows), seed: u64 = 0
   var thorough = Walk.new(legs, opening, length, none), endings = Endings(legs, opening, length)
   loop {
+    invariant Change.apply.calls.size <= rows - budget.left
+    invariant budget.left >= min(rows, 0)
+
     if thorough.advance(turn, endings, edit budget) is some(answer) { return answer }
     endings.grow(turn, edit budget)
 

@@ -1,6 +1,6 @@
 // A depth-first walk through every way to call the variations, which can be paused and resumed.
 import random
-import ./budget { Budget, OutOfBudget }
+import ./budget { Budget, OutOfBudget, paid_for_each_row }
 import ./calls { Call }
 import ./endings { Endings, Stop }
 import ./legs { Leg }
@@ -30,6 +30,8 @@ pub fn Walk.new(legs: [List<Leg>], opening: [Int], length: Int, take dice: rando
 // Walks on for about this many rows. Returns none if that doesn't settle the search.
 pub fn Walk.advance(edit self, rows: Int, endings: Endings, edit budget: Budget) -> Answer?
     fails OutOfBudget {
+  claim paid_for_each_row(old budget, budget)
+
   start = budget.left
   while start - budget.left < rows {
     edit fork = @forks.last() else return :impossible
@@ -67,6 +69,8 @@ type Progress = open | dead_end | home
 
 fn Walk.follow(edit self, leg: Leg, endings: Endings, edit budget: Budget) -> Progress
     fails OutOfBudget {
+  claim paid_for_each_row(old budget, budget)
+
   for change in leg.changes {
     budget.spend(1)
     row = change.apply(@last_row())

@@ -1,0 +1,35 @@
+import ./calls { Detour }
+import ./legs as all_legs
+import ./notation
+
+// Plain Bob on six bells, with its bob and its single.
+fn plain_bob_detours() -> List<Detour> {
+  [("bob", "14"), ("single", "1234")].map(((name, changes)) => {
+    Detour { name, from: 11, to: 12, changes: notation.parse(changes, 6) }
+  })
+}
+
+test "the thorough walk, the table and the fresh walks all spend from one budget" {
+  changes = notation.parse("x16x16x16,12", 6)
+  detours = plain_bob_detours()
+  legs = all_legs.from_each_point(changes, detours)
+  opening: List<Int> = [0, 1, 2, 3, 4, 5]
+  var won_by_a_fresh_walk = 0
+  for length in 12..=720 by 12 {
+    // Takes the first turns by hand, to see what they cost together.
+    turn = length * lengths_per_turn
+    var budget = Budget(1_000_000), endings = Endings(legs, opening, length)
+    var thorough = Walk.new(legs, opening, length, none)
+    if thorough.advance(turn, endings, edit budget) is not none { continue }
+    endings.grow(turn, edit budget)
+    var fresh = Walk.new(legs, opening, length, random.new(0))
+    answer = fresh.advance(turn, endings, edit budget) else continue
+    won_by_a_fresh_walk += 1
+
+    cost = 1_000_000 - budget.left
+    expect find_calls(legs, 6, length, cost) == answer
+    expect find_calls(legs, 6, length, cost - 1) fails OutOfBudget {}
+  }
+
+  expect won_by_a_fresh_walk > 0
+}
