@@ -3,7 +3,9 @@ import ./calls { Call, CallError, Detour }
 import ./change { Change }
 import ./legs
 import ./notation { NotationError }
+import ./plan { Plan, is_well_formed, keeps_to }
 import ./run { Run, is_distinct, is_round_trip }
+import ./schedule { Schedule }
 import ./search
 
 pub type Pattern<Item: Key + Copy + Owned> {
@@ -12,7 +14,8 @@ pub type Pattern<Item: Key + Copy + Owned> {
   detours: List<Detour>,
 }
   claim is_distinct(@items)
-  claim @changes.size > 0 and every change in @changes { change.sources.size == @items.size }
+  claim is_well_formed(@changes, @detours)
+  claim every change in @changes { change.sources.size == @items.size }
 
 // Changes that can be called in place of the pattern's own, starting at the pattern's change number
 // `at`, counted from 0. They replace as many changes as they have, unless `replaces` says
@@ -43,7 +46,17 @@ PatternError is Shown {
 // The items are given in their opening order, and the changes in place notation.
 pub fn Pattern.new(items: [Item], changes: Str, variations: [Variation] = []) -> Pattern<Item>
     fails PatternError {
-  claim if succeeds { result.items == items }
+  claim if succeeds {
+    result.items == items
+      and notation.parse(changes, items.size) returns parsed
+      and result.changes == parsed
+  }
+
+  claim if succeeds {
+    result.detours.size == variations.size and every index, variation in variations {
+      variation.reads_as(result.detours[index], items.size)
+    }
+  }
 
   if items.is_empty() { fail :no_items }
   if find_duplicate(items) is some(index) { fail :duplicate_item(index) }
@@ -56,7 +69,17 @@ pub fn Pattern.new(items: [Item], changes: Str, variations: [Variation] = []) ->
   Pattern { items, changes: plain, detours }
 }
 
+spec fn Variation.reads_as(self, detour: Detour, width: Size) -> Bool {
+  notation.parse(@changes, width) returns parsed
+    and detour.changes == parsed
+    and detour.name == @name
+    and detour.from == @at
+    and detour.to == @at + (@replaces else detour.changes.size)
+}
+
 fn Variation.detour(self, width: Size, pattern_length: Size) -> Detour fails PatternError {
+  claim if succeeds { @reads_as(result, width) and result.to <= pattern_length }
+
   changes = parse(@changes, width)
   replaced = @replaces else changes.size
   if @at < 0 or not (1 <= replaced <= pattern_length - @at) { fail :misplaced_variation(@name) }
@@ -80,6 +103,10 @@ fn parse(changes: Str, width: Size) -> List<Change> fails PatternError {
 
 // The number of changes in one pass through the pattern.
 pub fn Pattern.length(self) -> Size { @changes.size }
+
+internal fn Pattern.plan(self, called: [Call]) -> Plan {
+  Plan { changes: @changes, detours: @detours, calls: called }
+}
 
 // When a run ends: after so many changes, after so many passes through the pattern, or as soon as
 // it comes home but after no more than so many changes.
@@ -106,27 +133,27 @@ ExpandError is Shown {
 // in any order. The run may have repeats or fail to come home, so ask for its verdict.
 pub fn Pattern.expand(self, until: Until, called: [Call] = []) -> Run<Item> fails ExpandError {
   claim if succeeds { result.rows[0] == @items and result.length() > 0 }
+  claim if succeeds { keeps_to(result.rows, @plan(called)) }
   claim if succeeds and until is :changes(count) { result.length() == count }
   claim if succeeds { Change.apply.calls.size == result.length() }
 
   if until.count() < 1 { fail :too_short }
-  var schedule = calls.Schedule.new(called, @detours) catch error { fail :bad_call(error) }
-  var run = Run.start(@items), pass = 0, at = 0, has_ended = false
+  var schedule = Schedule.new(@plan(called)) catch error { fail :bad_call(error) }
+  var run = Run.start(@items), has_ended = false
   while not has_ended {
-    detour = schedule.take_due(pass, at)
-    changes = if detour is some(taken) { taken.changes[..] } else { @changes[at..at + 1] }
-    for change in changes {
+    invariant schedule.plan == @plan(called) and keeps_to(run.rows, @plan(called))
+    invariant has_ended or run.length() == schedule.count()
+
+    spec start = run.length()
+    for index, change in schedule.next_changes() {
+      invariant run.length() == start + index and keeps_to(run.rows, @plan(called))
+
       run.add(change)
       has_ended = ends_midway(until, run)
       if has_ended { break }
     }
 
-    at = detour?.to else (at + 1)
-    if at == @changes.size {
-      at = 0
-      pass += 1
-      if until == :passes(pass) { has_ended = true }
-    }
+    if until == :passes(schedule.pass) { has_ended = true }
   }
 
   schedule.finish() catch error { fail :bad_call(error) }

@@ -21,6 +21,25 @@ pub fn expand(
   Pattern.new(items, changes, variations).expand(until, calls)
 }
 
+// Wherever the pattern and its calls hold a position still, its item stays. Every other item
+// trades places with a neighbor.
+pub proof fn only_the_held_positions_stay(pattern: Pattern<Text>, until: Until, calls: [Call]) {
+  claim if pattern.expand(until, calls) returns run {
+    every number in 0..run.length() {
+      (before, after) = (run.rows[number], run.rows[number + 1])
+      pattern.plan(calls).change(number) is some(change) and every position, item in before {
+        if change.sources[position] == position {
+          after[position] == item
+        } else {
+          after[position] != item and any beside in [position - 1, position + 1] {
+            after.get(beside) == item and before.get(beside) == after[position]
+          }
+        }
+      }
+    }
+  }
+}
+
 pub fn path(run: Run<Text>, item: Text) -> List<Int>? {
   // Someone who follows a path never has to jump.
   claim if result is some(places) {

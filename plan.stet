@@ -1,0 +1,99 @@
+// What a pattern and its calls stand for: every change of every pass, written out in order.
+//
+// The claims about runs are stated in these terms. None of these functions runs, and they share no
+// code with what they judge.
+import ./calls { Call, Detour }
+import ./change { Change }
+
+pub data Plan { changes: [Change], detours: [Detour], calls: [Call] }
+
+// Each row comes from the one before it by the change that the plan has there.
+pub spec fn keeps_to<Item: Exact>(rows: [List<Item>], plan: Plan) -> Bool {
+  every number in 0..rows.size - 1 {
+    plan.change(number) is some(change) and leads_to(rows[number], change, rows[number + 1])
+  }
+}
+
+pub spec fn leads_to<Item: Exact>(before: [Item], change: Change, after: [Item]) -> Bool {
+  before.size == after.size == change.sources.size
+    and every position, source in change.sources { after[position] == before[source] }
+}
+
+// The change that leads on from the row of this number.
+pub spec fn Plan.change(self, number: Int) -> Change? { @changes_before(number + 1, 0).get(number) }
+
+// All the changes that come before this point of this pass.
+pub spec fn Plan.changes_before(self, pass: Int, at: Int) -> [Change] {
+  decreases (max(pass, 0), max(at, 0))
+
+  if at > 0 {
+    return @changes_before(pass, at - 1) + @changes_at(pass, at - 1)
+  }
+
+  if pass > 0 { @changes_before(pass - 1, @changes.size) } else { [] }
+}
+
+// What stands in the place of one of the pattern's changes on this pass. A variation that's called
+// puts all its changes in the place of the first one that it replaces.
+pub spec fn Plan.changes_at(self, pass: Int, at: Int) -> [Change] {
+  if @detours.first_where(detour => @replaces(detour, pass, at)) is some(detour) {
+    return if detour.from == at { detour.changes } else { [] }
+  }
+
+  if 0 <= at < @changes.size { [@changes[at]] } else { [] }
+}
+
+pub spec fn Plan.replaces(self, detour: Detour, pass: Int, at: Int) -> Bool {
+  detour.from <= at < detour.to
+    and any call in @calls { call.pass == pass and call.name == detour.name }
+}
+
+// The pattern has a change, and each variation has a name of its own and lies within one pass.
+pub spec fn is_well_formed(changes: [Change], detours: [Detour]) -> Bool {
+  changes.size > 0 and every i, detour in detours {
+    detour.to <= changes.size and every j in 0..i { detours[j].name != detour.name }
+  }
+}
+
+pub proof fn later_points_add_changes(
+  plan: Plan,
+  pass: Int,
+  at: Int,
+  later_pass: Int,
+  later_at: Int,
+) {
+  require 0 <= pass and 0 <= at <= plan.changes.size and 0 <= later_at <= plan.changes.size
+  require pass < later_pass or (pass == later_pass and at <= later_at)
+  decreases (later_pass, later_at)
+  claim plan.changes_before(pass, at).is_prefix_of(plan.changes_before(later_pass, later_at))
+
+  if pass == later_pass and at == later_at { return }
+  if later_at > 0 {
+    later_points_add_changes(plan, pass, at, later_pass, later_at - 1)
+  } else {
+    later_points_add_changes(plan, pass, at, later_pass - 1, plan.changes.size)
+  }
+}
+
+pub proof fn each_pass_has_a_change(plan: Plan, passes: Int) {
+  require plan.changes.size > 0 and passes >= 0
+  claim plan.changes_before(passes, 0).size >= passes
+
+  if passes > 0 {
+    each_pass_has_a_change(plan, passes - 1)
+    prove plan.changes_at(passes - 1, 0).size > 0
+    later_points_add_changes(plan, passes - 1, 1, passes - 1, plan.changes.size)
+  }
+}
+
+pub proof fn changes_are_numbered(plan: Plan, pass: Int, at: Int) {
+  require plan.changes.size > 0 and 0 <= pass and 0 <= at <= plan.changes.size
+  claim every number, change in plan.changes_before(pass, at) { plan.change(number) == change } by {
+    each_pass_has_a_change(plan, number + 1)
+    if pass <= number {
+      later_points_add_changes(plan, pass, at, number + 1, 0)
+    } else {
+      later_points_add_changes(plan, number + 1, 0, pass, at)
+    }
+  }
+}

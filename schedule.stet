@@ -1,0 +1,144 @@
+// Hands out a plan's changes in order, and refuses calls that can't be made.
+import ./calls { Call, CallError, Detour }
+import ./change { Change }
+import ./plan { Plan, is_well_formed, changes_are_numbered, later_points_add_changes }
+
+// The run has got to the pattern's change `at` on this pass. The entries are its calls in the order
+// in which it reaches them, and it has made the first `made` of them.
+pub type Schedule {
+  pub readonly plan: Plan,
+  pub readonly pass: Int,
+  pub readonly at: Int,
+  entries: List<Entry>,
+  made: Size,
+}
+  claim is_well_formed(@plan.changes, @plan.detours)
+  claim 0 <= @pass and 0 <= @at < @plan.changes.size and @made <= @entries.size
+  claim lists_the_calls(@entries, @plan) and are_apart(@entries)
+  claim every index, entry in @entries {
+    if index < @made {
+      is_in_order(entry.call.pass, entry.detour.to, @pass, @at)
+    } else {
+      is_in_order(@pass, @at, entry.call.pass, entry.detour.from)
+    }
+  }
+
+type Entry { call: Call, detour: read Detour }
+
+spec fn is_in_order(pass: Int, at: Int, later_pass: Int, later_at: Int) -> Bool {
+  pass < later_pass or (pass == later_pass and at <= later_at)
+}
+
+spec fn is_of(entry: Entry, plan: Plan) -> Bool {
+  plan.calls.has(entry.call)
+    and plan.detours.has(entry.detour)
+    and entry.call.name == entry.detour.name
+    and entry.call.pass >= 0
+}
+
+spec fn lists_the_calls(entries: [Entry], plan: Plan) -> Bool {
+  every entry in entries { is_of(entry, plan) } and every call in plan.calls {
+    any entry in entries { entry.call == call }
+  }
+}
+
+spec fn are_apart(entries: [Entry]) -> Bool {
+  every j, later in entries {
+    every i in 0..j {
+      is_in_order(entries[i].call.pass, entries[i].detour.to, later.call.pass, later.detour.from)
+    }
+  }
+}
+
+pub fn Schedule.new(plan: Plan) -> Schedule fails CallError {
+  proved require is_well_formed(plan.changes, plan.detours)
+  claim if succeeds { result.plan == plan and result.pass == 0 and result.at == 0 }
+
+  var entries = List<Entry>()
+  for index, call in plan.calls {
+    invariant entries.size == index
+      and every i, entry in entries { entry.call == plan.calls[i] and is_of(entry, plan) }
+
+    detour =
+      plan.detours.first_where(known => known.name == call.name) else fail :unknown_variation(call)
+    if call.pass < 0 { fail :not_reached(call) }
+    entries.push(Entry { call, detour })
+  }
+
+  prove lists_the_calls(entries, plan)
+  entries.sort_by(entry => (entry.call.pass, entry.detour.from))
+  prove lists_the_calls(entries, plan)
+  for index in 1..entries.size {
+    invariant are_apart(entries.first_items(index))
+
+    if overlaps(entries[index - 1], entries[index]) {
+      fail :overlap(entries[index - 1].call, entries[index].call)
+    }
+  }
+
+  Schedule { plan, pass: 0, at: 0, entries, made: 0 }
+}
+
+fn overlaps(earlier: Entry, later: Entry) -> Bool {
+  earlier.call.pass == later.call.pass and later.detour.from < earlier.detour.to
+}
+
+// How many changes have been handed out.
+pub spec fn Schedule.count(self) -> Int { @plan.changes_before(@pass, @at).size }
+
+// Returns the changes of the variation that's called here, or else the pattern's next change.
+pub fn Schedule.next_changes(edit self) -> [Change] {
+  claim @plan == old @plan
+  claim result.size > 0 and @count() == (old self).count() + result.size
+  claim every index, change in result { @plan.change((old self).count() + index) == change }
+  claim @pass == old @pass or (@pass == old @pass + 1 and @at == 0)
+
+  spec pass = @pass
+  spec at = @at
+  var changes = @plan.changes[@at..@at + 1]
+  if @entries.get(@made) is some(next) and next.call.pass == @pass and next.detour.from == @at {
+    prove every other in @plan.detours {
+      every point in at..next.detour.to {
+        if @plan.replaces(other, pass, point) { other == next.detour }
+      }
+    }
+
+    proof a_variation_takes_the_place(@plan, pass, next.detour, next.detour.to)
+    changes = next.detour.changes
+    @at = next.detour.to
+    @made += 1
+  } else {
+    prove every other in @plan.detours { not @plan.replaces(other, pass, at) }
+    @at += 1
+  }
+
+  prove @plan.changes_before(@pass, @at) == @plan.changes_before(pass, at) + changes
+  proof changes_are_numbered(@plan, @pass, @at)
+  if @at == @plan.changes.size {
+    @at = 0
+    @pass += 1
+  }
+
+  changes
+}
+
+proof fn a_variation_takes_the_place(plan: Plan, pass: Int, detour: Detour, at: Int) {
+  require plan.detours.has(detour) and plan.replaces(detour, pass, detour.from)
+  require detour.from < at <= detour.to
+  require every other in plan.detours {
+    every point in detour.from..detour.to {
+      if plan.replaces(other, pass, point) { other == detour }
+    }
+  }
+
+  claim plan.changes_before(pass, at) == plan.changes_before(pass, detour.from) + detour.changes
+
+  prove plan.replaces(detour, pass, at - 1)
+
+  if at > detour.from + 1 { a_variation_takes_the_place(plan, pass, detour, at - 1) }
+}
+
+// Fails if a call is left over, since the run then isn't the one that was asked for.
+pub fn Schedule.finish(self) fails CallError {
+  if @entries.get(@made) is some(entry) { fail :not_reached(entry.call) }
+}
