@@ -7,6 +7,7 @@ import ./plan { Plan, is_well_formed, keeps_to }
 import ./run { Run, is_distinct, is_round_trip }
 import ./schedule { Schedule }
 import ./search
+import ./until { Until, ends_as_asked, ends_midway, may_go_on }
 
 pub type Pattern<Item: Key + Copy + Owned> {
   pub readonly items: List<Item>,
@@ -108,16 +109,6 @@ internal fn Pattern.plan(self, called: [Call]) -> Plan {
   Plan { changes: @changes, detours: @detours, calls: called }
 }
 
-// When a run ends: after so many changes, after so many passes through the pattern, or as soon as
-// it comes home but after no more than so many changes.
-pub type Until = changes(Int) | passes(Int) | home_within(Int)
-
-fn Until.count(self) -> Int {
-  match self {
-    :changes(count) | :passes(count) | :home_within(count) => count
-  }
-}
-
 pub type ExpandError = too_short | bad_call(CallError)
 
 ExpandError is Shown {
@@ -132,21 +123,29 @@ ExpandError is Shown {
 // Repeats the pattern from the opening row, with the variations that are called, which may be given
 // in any order. The run may have repeats or fail to come home, so ask for its verdict.
 pub fn Pattern.expand(self, until: Until, called: [Call] = []) -> Run<Item> fails ExpandError {
-  claim if succeeds { result.rows[0] == @items and result.length() > 0 }
-  claim if succeeds { keeps_to(result.rows, @plan(called)) }
-  claim if succeeds and until is :changes(count) { result.length() == count }
+  spec plan = @plan(called)
+
+  claim if succeeds {
+    result.rows[0] == @items
+      and keeps_to(result.rows, plan)
+      and ends_as_asked(result.rows, until, plan)
+  }
+
   claim if succeeds { Change.apply.calls.size == result.length() }
 
   if until.count() < 1 { fail :too_short }
   var schedule = Schedule.new(@plan(called)) catch error { fail :bad_call(error) }
   var run = Run.start(@items), has_ended = false
   while not has_ended {
-    invariant schedule.plan == @plan(called) and keeps_to(run.rows, @plan(called))
-    invariant has_ended or run.length() == schedule.count()
+    invariant schedule.plan == plan and keeps_to(run.rows, plan)
+    invariant has_ended or (run.length() == schedule.count() and may_go_on(run.rows, until))
+    invariant if has_ended { ends_as_asked(run.rows, until, plan) }
+    invariant if until is :passes(count) and not has_ended { schedule.pass < count }
 
     spec start = run.length()
     for index, change in schedule.next_changes() {
-      invariant run.length() == start + index and keeps_to(run.rows, @plan(called))
+      invariant run.length() == start + index and keeps_to(run.rows, plan)
+      invariant may_go_on(run.rows, until) and not has_ended
 
       run.add(change)
       has_ended = ends_midway(until, run)
@@ -158,14 +157,6 @@ pub fn Pattern.expand(self, until: Until, called: [Call] = []) -> Run<Item> fail
 
   schedule.finish() catch error { fail :bad_call(error) }
   run
-}
-
-fn ends_midway<Item: Key + Copy + Owned>(until: Until, run: Run<Item>) -> Bool {
-  match until {
-    :changes(count) => run.length() == count
-    :passes(_) => false
-    :home_within(count) => run.length() == count or run.comes_home()
-  }
 }
 
 // The calls that a search found, in order, and the run that they give.

@@ -1,7 +1,7 @@
 // Hands out a plan's changes in order, and refuses calls that can't be made.
 import ./calls { Call, CallError, Detour }
 import ./change { Change }
-import ./plan { Plan, is_well_formed, changes_are_numbered, later_points_add_changes }
+import ./plan { Plan, is_well_formed, changes_are_numbered }
 
 // The run has got to the pattern's change `at` on this pass. The entries are its calls in the order
 // in which it reaches them, and it has made the first `made` of them.

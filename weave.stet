@@ -7,6 +7,7 @@ import ./calls
 import ./notation
 import ./pattern
 import ./run
+import ./until
 
 pub type Pattern<Item: Key + Copy + Owned> = pattern.Pattern<Item>
 pub type Variation = pattern.Variation
@@ -14,7 +15,7 @@ pub type PatternError = pattern.PatternError
 pub type NotationError = notation.NotationError
 pub type NotationReason = notation.Reason
 
-pub type Until = pattern.Until
+pub type Until = until.Until
 pub type Call = calls.Call
 pub type ExpandError = pattern.ExpandError
 pub type CallError = calls.CallError

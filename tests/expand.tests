@@ -38,6 +38,24 @@ test "a run can come home partway through the pattern" {
   expect Pattern.new([1, 2], "x.x.12").expand(:home_within(Int.max_value())).length() == 2
 }
 
+test "a run can come home after one change" {
+  run = Pattern.new([1, 2], "12.x").expand(:home_within(100))
+  expect run.length() == 1 and run.verdict() == :accepted
+}
+
+test "a run that's to stop at home is a longer one, cut at its first return" (
+  first: u8,
+  rest: List<u8>,
+  extra: u8,
+) {
+  changes = ([first] + rest).map(pick => ["1", "3", "123"][pick % 3]).join(".")
+  pattern = Pattern.new(bells(3), changes)
+  limit = 1 + Int(extra)
+  rows = pattern.expand(:changes(limit)).rows
+  length = 1 + (rows[1..].find(bells(3)) else (limit - 1))
+  expect pattern.expand(:home_within(limit)).rows == rows[..=length]
+}
+
 test "a run of no changes is refused" {
   count = each(0, -1, Int.min_value())
   pattern = Pattern.new([1, 2], "x")
