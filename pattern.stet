@@ -131,6 +131,34 @@ pub fn Pattern.expand(self, until: Until, called: [Call] = []) -> Run<Item> fail
       and ends_as_asked(result.rows, until, plan)
   }
 
+  // No call is ignored.
+  claim if succeeds {
+    plan.has_no_clash() and every call in called { plan.reaches(call, result.length()) }
+  }
+
+  // Each refusal is true. Together they say that a good request is never refused.
+  claim (fails :too_short) == (until.count() < 1)
+  claim if fails :bad_call(:unknown_variation(call)) {
+    called.has(call) and plan.detour(call) is none
+  }
+
+  claim if fails :bad_call(:overlap(one, other)) {
+    plan.clash(one, other)
+      and called.has(one)
+      and called.has(other)
+      and (one != other or called.count_of(one) > 1)
+  }
+
+  claim if fails :bad_call(:not_reached(call)) {
+    called.has(call)
+      and (call.pass < 0 or any rows: List<List<Item>> {
+        rows.first() == @items
+          and keeps_to(rows, plan)
+          and ends_as_asked(rows, until, plan)
+          and not plan.reaches(call, rows.size - 1)
+      })
+  }
+
   claim if succeeds { Change.apply.calls.size == result.length() }
 
   if until.count() < 1 { fail :too_short }
@@ -140,6 +168,7 @@ pub fn Pattern.expand(self, until: Until, called: [Call] = []) -> Run<Item> fail
     invariant schedule.plan == plan and keeps_to(run.rows, plan)
     invariant has_ended or (run.length() == schedule.count() and may_go_on(run.rows, until))
     invariant if has_ended { ends_as_asked(run.rows, until, plan) }
+    invariant run.length() <= schedule.count() and schedule.has_made_calls_within(run.length())
     invariant if until is :passes(count) and not has_ended { schedule.pass < count }
 
     spec start = run.length()

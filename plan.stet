@@ -48,6 +48,34 @@ pub spec fn Plan.replaces(self, detour: Detour, pass: Int, at: Int) -> Bool {
     and any call in @calls { call.pass == pass and call.name == detour.name }
 }
 
+pub spec fn Plan.detour(self, call: Call) -> Detour? {
+  @detours.first_where(detour => detour.name == call.name)
+}
+
+// The run takes this many changes to get to the call, or none if it never can.
+pub spec fn Plan.start(self, call: Call) -> Int? {
+  detour = try @detour(call)
+  if call.pass >= 0 { @changes_before(call.pass, detour.from).size } else { none }
+}
+
+pub spec fn Plan.reaches(self, call: Call, length: Int) -> Bool {
+  @start(call) is some(start) and start < length
+}
+
+// Both calls replace the same change of the same pass.
+pub spec fn Plan.clash(self, one: Call, other: Call) -> Bool {
+  one.pass == other.pass
+    and @detour(one) is some(first)
+    and @detour(other) is some(second)
+    and max(first.from, second.from) < min(first.to, second.to)
+}
+
+pub spec fn Plan.has_no_clash(self) -> Bool {
+  every j, call in @calls {
+    every i in 0..j { not @clash(@calls[i], call) }
+  }
+}
+
 // The pattern has a change, and each variation has a name of its own and lies within one pass.
 pub spec fn is_well_formed(changes: [Change], detours: [Detour]) -> Bool {
   changes.size > 0 and every i, detour in detours {

@@ -1,7 +1,7 @@
 // Hands out a plan's changes in order, and refuses calls that can't be made.
 import ./calls { Call, CallError, Detour }
 import ./change { Change }
-import ./plan { Plan, is_well_formed, changes_are_numbered }
+import ./plan { Plan, is_well_formed, changes_are_numbered, later_points_add_changes }
 
 // The run has got to the pattern's change `at` on this pass. The entries are its calls in the order
 // in which it reaches them, and it has made the first `made` of them.
@@ -18,6 +18,7 @@ pub type Schedule {
   claim every index, entry in @entries {
     if index < @made {
       is_in_order(entry.call.pass, entry.detour.to, @pass, @at)
+        and @plan.reaches(entry.call, @plan.changes_before(@pass, @at).size)
     } else {
       is_in_order(@pass, @at, entry.call.pass, entry.detour.from)
     }
@@ -32,6 +33,7 @@ spec fn is_in_order(pass: Int, at: Int, later_pass: Int, later_at: Int) -> Bool 
 spec fn is_of(entry: Entry, plan: Plan) -> Bool {
   plan.calls.has(entry.call)
     and plan.detours.has(entry.detour)
+    and plan.detour(entry.call) == entry.detour
     and entry.call.name == entry.detour.name
     and entry.call.pass >= 0
 }
@@ -52,7 +54,22 @@ spec fn are_apart(entries: [Entry]) -> Bool {
 
 pub fn Schedule.new(plan: Plan) -> Schedule fails CallError {
   proved require is_well_formed(plan.changes, plan.detours)
-  claim if succeeds { result.plan == plan and result.pass == 0 and result.at == 0 }
+  claim if succeeds {
+    result.plan == plan
+      and result.pass == 0
+      and result.at == 0
+      and plan.has_no_clash()
+      and result.has_made_calls_within(0)
+  }
+
+  claim if fails :unknown_variation(call) { plan.calls.has(call) and plan.detour(call) is none }
+  claim if fails :not_reached(call) { plan.calls.has(call) and call.pass < 0 }
+  claim if fails :overlap(one, other) {
+    plan.clash(one, other)
+      and plan.calls.has(one)
+      and plan.calls.has(other)
+      and (one != other or plan.calls.count_of(one) > 1)
+  }
 
   var entries = List<Entry>()
   for index, call in plan.calls {
@@ -66,8 +83,10 @@ pub fn Schedule.new(plan: Plan) -> Schedule fails CallError {
   }
 
   prove lists_the_calls(entries, plan)
+  prove entries.map(entry => entry.call) == plan.calls
   entries.sort_by(entry => (entry.call.pass, entry.detour.from))
   prove lists_the_calls(entries, plan)
+  prove is_permutation(entries.map(entry => entry.call), plan.calls)
   for index in 1..entries.size {
     invariant are_apart(entries.first_items(index))
 
@@ -86,11 +105,19 @@ fn overlaps(earlier: Entry, later: Entry) -> Bool {
 // How many changes have been handed out.
 pub spec fn Schedule.count(self) -> Int { @plan.changes_before(@pass, @at).size }
 
+// Every call that has been made begins within this many changes.
+pub spec fn Schedule.has_made_calls_within(self, length: Int) -> Bool {
+  every index in 0..@made {
+    index < @entries.size and @plan.reaches(@entries[index].call, length)
+  }
+}
+
 // Returns the changes of the variation that's called here, or else the pattern's next change.
 pub fn Schedule.next_changes(edit self) -> [Change] {
   claim @plan == old @plan
   claim result.size > 0 and @count() == (old self).count() + result.size
   claim every index, change in result { @plan.change((old self).count() + index) == change }
+  claim @has_made_calls_within((old self).count() + 1)
   claim @pass == old @pass or (@pass == old @pass + 1 and @at == 0)
 
   spec pass = @pass
@@ -140,5 +167,16 @@ proof fn a_variation_takes_the_place(plan: Plan, pass: Int, detour: Detour, at: 
 
 // Fails if a call is left over, since the run then isn't the one that was asked for.
 pub fn Schedule.finish(self) fails CallError {
-  if @entries.get(@made) is some(entry) { fail :not_reached(entry.call) }
+  claim succeeds or fails :not_reached(_)
+  claim if fails :not_reached(call) { @plan.calls.has(call) and not @plan.reaches(call, @count()) }
+  claim every length: Int {
+    if succeeds and @has_made_calls_within(length) {
+      every call in @plan.calls { @plan.reaches(call, length) }
+    }
+  }
+
+  if @entries.get(@made) is some(entry) {
+    proof later_points_add_changes(@plan, @pass, @at, entry.call.pass, entry.detour.from)
+    fail :not_reached(entry.call)
+  }
 }
