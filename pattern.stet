@@ -203,6 +203,11 @@ pub fn Pattern.search(self, length: Int, budget: Int) -> SearchResult<Item> {
       and is_round_trip(solution.run.rows)
   }
 
+  // The calls that it returns give the run that it returns.
+  claim if result is :found(solution) {
+    @expand(:changes(length), solution.calls) returns run and run.rows == solution.run.rows
+  }
+
   // The only rows beyond the budget are those of the run that's returned.
   claim if succeeds {
     Change.apply.calls.size <= max(budget, 0) + if result is :found(_) { length } else { 0 }

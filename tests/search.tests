@@ -115,7 +115,8 @@ test "the search agrees with trying every set of calls" (
   for length in 1..=14 {
     answer = pattern.search(length, budget: Int.max_value())
     expect if can_finish(pattern, names, length, [], 0) {
-      answer is :found(_)
+      answer is :found(solution)
+        and pattern.expand(:changes(length), solution.calls).rows == solution.run.rows
     } else {
       answer is :impossible
     }
