@@ -89,9 +89,21 @@ pub fn Run.repeats(self) -> List<Repeat> {
     }
   }
 
+  claim every repeat in result { not @rows[..repeat.first].has(@rows[repeat.again]) }
+  claim every j, later in result {
+    every i in 0..j { result[i].again < later.again }
+  }
+
   var first_seen = Map<[Item], Int>(), repeats = List<Repeat>()
   for again in 0..if @comes_home() { @length() } else { @rows.size } {
-    invariant every row, number in first_seen { 0 <= number < again and @rows[number] == row }
+    invariant every row, number in first_seen {
+      0 <= number < again and @rows[number] == row and not @rows[..number].has(row)
+    }
+
+    invariant every number in 0..again { first_seen.has(@rows[number]) }
+    invariant every j, later in repeats {
+      later.again < again and every i in 0..j { repeats[i].again < later.again }
+    }
 
     first = first_seen.get_or_insert(@rows[again], again)
     if first != again { repeats.push(Repeat { first, again }) }
@@ -123,9 +135,12 @@ pub fn Run.verdict(self) -> Verdict {
     0 <= repeat.first < repeat.again <= last
       and @rows[repeat.first] == @rows[repeat.again]
       and not (repeat.first == 0 and repeat.again == last)
+      and is_distinct(@rows[..repeat.again])
   }
 
-  claim if result is :not_home(number) { number == last and @rows[last] != @rows[0] }
+  claim if result is :not_home(number) {
+    number == last and @rows[last] != @rows[0] and is_distinct(@rows)
+  }
 
   if @repeats().first() is some(repeat) { return :repeated(repeat) }
   if @comes_home() { :accepted } else { :not_home(@length()) }
