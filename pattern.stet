@@ -59,6 +59,26 @@ pub fn Pattern.new(items: [Item], changes: Str, variations: [Variation] = []) ->
     }
   }
 
+  // Each refusal is true. Together they say that a good pattern is accepted if its notation is.
+  claim (fails :no_items) == items.is_empty()
+  claim if fails :duplicate_item(index) { is_repeat(items, index) }
+  claim if fails :duplicate_variation(name) {
+    any j, later in variations {
+      later.name == name and any i in 0..j { variations[i].name == name }
+    }
+  }
+
+  claim if fails :misplaced_variation(name) {
+    notation.parse(changes, items.size) returns parsed and any variation in variations {
+      variation.name == name and variation.is_misplaced(items.size, parsed.size)
+    }
+  }
+
+  claim if fails :bad_notation(_) {
+    notation.parse(changes, items.size) fails _
+      or any variation in variations { notation.parse(variation.changes, items.size) fails _ }
+  }
+
   if items.is_empty() { fail :no_items }
   if find_duplicate(items) is some(index) { fail :duplicate_item(index) }
   if find_duplicate(variations.map(variation => variation.name)) is some(index) {
@@ -78,8 +98,16 @@ spec fn Variation.reads_as(self, detour: Detour, width: Size) -> Bool {
     and detour.to == @at + (@replaces else detour.changes.size)
 }
 
+spec fn Variation.is_misplaced(self, width: Size, pattern_length: Int) -> Bool {
+  notation.parse(@changes, width) returns parsed
+    and not (0 <= @at < @at + (@replaces else parsed.size) <= pattern_length)
+}
+
 fn Variation.detour(self, width: Size, pattern_length: Size) -> Detour fails PatternError {
   claim if succeeds { @reads_as(result, width) and result.to <= pattern_length }
+  claim if fails :misplaced_variation(name) {
+    name == @name and @is_misplaced(width, pattern_length)
+  }
 
   changes = parse(@changes, width)
   replaced = @replaces else changes.size
@@ -87,8 +115,13 @@ fn Variation.detour(self, width: Size, pattern_length: Size) -> Detour fails Pat
   Detour { name: @name, from: @at, to: @at + replaced, changes }
 }
 
+spec fn is_repeat<Item: Exact>(items: [Item], index: Int) -> Bool {
+  0 <= index < items.size and items[..index].has(items[index])
+}
+
 fn find_duplicate<Item: Key + Copy + Owned>(items: [Item]) -> Int? {
   claim (result is none) == is_distinct(items)
+  claim if result is some(index) { is_repeat(items, index) }
 
   var seen = Set<Item>()
   for index, item in items {
