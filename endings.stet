@@ -5,7 +5,7 @@
 // rows that won't work, but it never leaves out one that would.
 import ./budget { Budget, OutOfBudget, paid_for_each_row }
 import ./change { Change }
-import ./legs { Leg }
+import ./legs { Leg, can_give, can_give_by, gives }
 
 // The table stops growing at about this many bytes, so that a large budget doesn't fill memory. The
 // walks still try everything that it doesn't cover.
@@ -34,6 +34,16 @@ pub type Endings {
   allowance: Int = 0,
   room: Int = capacity,
 }
+  // The table never leaves out a row that would work.
+  claim every rows: List<List<Int>> {
+    if rows.size > 0 and rows.size == @length + 1 and @home.has(rows[@length]) {
+      every stop, known in @table {
+        if 0 <= stop.changes < @length and can_give(@legs, rows, stop.changes, stop.at) {
+          known.has(rows[stop.changes])
+        }
+      }
+    }
+  }
 
 pub fn Endings.new(legs: [List<Leg>], opening: [Int], length: Int) -> Endings {
   Endings {
@@ -89,6 +99,10 @@ fn Endings.explore(edit self, stop: Stop) {
   if @explored == @stops.size { @waiting = @stops.keys().sorted_by(known => known.changes) }
 }
 
+spec fn Endings.is_finished(self, rows: [List<Int>]) -> Bool {
+  rows.size > 0 and rows.size == @length + 1 and @home.has(rows[@length])
+}
+
 // How many rows have to be worked out to add this stop to the table.
 fn Endings.cost(self, stop: Stop) -> Size {
   claim result == @legs[stop.at].sum(leg => @leg_cost(stop, leg))
@@ -115,12 +129,40 @@ spec fn Endings.leg_cost(self, stop: Stop, leg: Leg) -> Int {
 
 fn Endings.rows_leading_home(self, stop: Stop) -> Set<List<Int>> {
   claim Change.apply.calls.size <= @legs[stop.at].sum(leg => @leg_cost(stop, leg))
+  claim every run: List<List<Int>> {
+    if @is_finished(run)
+        and 0 <= stop.changes < @length
+        and can_give(@legs, run, stop.changes, stop.at) {
+      result.has(run[stop.changes])
+    }
+  }
 
   var rows = Set<List<Int>>()
   for index, leg in @legs[stop.at] {
     invariant Change.apply.calls.size <= @legs[stop.at][..index].sum(done => @leg_cost(stop, done))
+    invariant every run: List<List<Int>> {
+      every done in 0..index {
+        if @is_finished(run)
+            and 0 <= stop.changes < @length
+            and can_give_by(@legs, run, stop.changes, @legs[stop.at][done]) {
+          rows.has(run[stop.changes])
+        }
+      }
+    }
 
-    add_rows_before(@targets(stop, leg), @changes_used(stop, leg), edit rows)
+    targets = @targets(stop, leg)
+    changes = @changes_used(stop, leg)
+    add_rows_before(targets, changes, edit rows)
+    prove every run: List<List<Int>> {
+      if @is_finished(run)
+          and 0 <= stop.changes < @length
+          and can_give_by(@legs, run, stop.changes, leg) {
+        rows.has(run[stop.changes])
+      }
+    } by {
+      prove gives(changes, run, stop.changes)
+      prove targets.has(run[stop.changes + changes.size])
+    }
   }
 
   rows
@@ -129,9 +171,25 @@ fn Endings.rows_leading_home(self, stop: Stop) -> Set<List<Int>> {
 // Adds each row from which these changes lead to one of the targets.
 fn add_rows_before(targets: Set<List<Int>>, changes: [Change], edit rows: Set<List<Int>>) {
   claim Change.apply.calls.size <= targets.size * changes.size
+  claim every row in old rows { rows.has(row) }
+  claim every run: List<List<Int>> {
+    every start in 0..run.size - changes.size {
+      if gives(changes, run, start) and targets.has(run[start + changes.size]) {
+        rows.has(run[start])
+      }
+    }
+  }
 
   for number in 0..targets.size {
     invariant Change.apply.calls.size <= number * changes.size
+    invariant every row in old rows { rows.has(row) }
+    invariant every run: List<List<Int>> {
+      every start in 0..run.size - changes.size {
+        if gives(changes, run, start) and targets.keys()[..number].has(run[start + changes.size]) {
+          rows.has(run[start])
+        }
+      }
+    }
 
     rows.put(row_before(targets.key_at(number), changes))
   }
@@ -139,10 +197,22 @@ fn add_rows_before(targets: Set<List<Int>>, changes: [Change], edit rows: Set<Li
 
 fn row_before(target: [Int], changes: [Change]) -> List<Int> {
   claim Change.apply.calls.size <= changes.size
+  claim every run: List<List<Int>> {
+    every start in 0..run.size - changes.size {
+      if gives(changes, run, start) and target == run[start + changes.size] { result == run[start] }
+    }
+  }
 
   var row = copy target
   for index, change in reverse changes {
     invariant Change.apply.calls.size <= changes.size - index
+    invariant every run: List<List<Int>> {
+      every start in 0..run.size - changes.size {
+        if gives(changes, run, start) and target == run[start + changes.size] {
+          row == run[start + index]
+        }
+      }
+    }
 
     row = change.apply(row)
   }

@@ -1,6 +1,7 @@
 // A pattern as a search sees it: stretches of changes, with a choice to make between them.
 import ./calls { Detour }
 import ./change { Change }
+import ./plan { leads_to }
 
 // A variation, or the pattern's own changes up to the next mark or the end of the pass. `next` is
 // the point of the pattern that it leads to, which is 0 if it ends the pass.
@@ -26,4 +27,30 @@ pub fn from_each_point(changes: [Change], detours: [Detour]) -> List<List<Leg>> 
   }
 
   legs
+}
+
+// Some choice of legs gives the rest of these rows, from the one of this number and this point of
+// the pattern. The last leg may be cut short.
+pub spec fn can_give(legs: [List<Leg>], rows: [List<Int>], number: Int, at: Int) -> Bool {
+  0 <= at < legs.size and any leg in legs[at] { can_give_by(legs, rows, number, leg) }
+}
+
+// The same, if the first of those legs is this one.
+pub spec fn can_give_by(legs: [List<Leg>], rows: [List<Int>], number: Int, leg: Leg) -> Bool {
+  decreases rows.size - number
+
+  if leg.changes.size == 0 or not gives(leg.changes, rows, number) { return false }
+  end = number + leg.changes.size
+  end >= rows.size - 1
+    or (0 <= leg.next < legs.size
+      and any next in legs[leg.next] { can_give_by(legs, rows, end, next) })
+}
+
+// These changes lead on from the row of this number, for as long as there are rows.
+pub spec fn gives(changes: [Change], rows: [List<Int>], number: Int) -> Bool {
+  0 <= number < rows.size - 1 and every index, change in changes {
+    if number + index < rows.size - 1 {
+      leads_to(rows[number + index], change, rows[number + index + 1])
+    }
+  }
 }
