@@ -54,6 +54,10 @@ pub fn Endings.new(legs: [List<Leg>], opening: [Int], length: Int) -> Endings {
   }
 }
 
+pub spec fn Endings.is_for(self, legs: [List<Leg>], opening: [Int], length: Int) -> Bool {
+  @legs == legs and @home.has(opening) and @length == length
+}
+
 // Whether it's known that no legs lead home from this row at this stop.
 pub fn Endings.rules_out(self, stop: Stop, row: [Int]) -> Bool {
   @table.get(stop) is some(rows) and not rows.has(row)

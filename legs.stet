@@ -2,6 +2,7 @@
 import ./calls { Detour }
 import ./change { Change }
 import ./plan { leads_to }
+import ./run { is_round_trip }
 
 // A variation, or the pattern's own changes up to the next mark or the end of the pass. `next` is
 // the point of the pattern that it leads to, which is 0 if it ends the pass.
@@ -27,6 +28,11 @@ pub fn from_each_point(changes: [Change], detours: [Detour]) -> List<List<Leg>> 
   }
 
   legs
+}
+
+// The rows of a run that a search would be right to find, if its legs can give them.
+pub spec fn is_wanted(rows: [List<Int>], opening: [Int], length: Int) -> Bool {
+  length > 0 and rows.size == length + 1 and rows[0] == opening and is_round_trip(rows)
 }
 
 // Some choice of legs gives the rest of these rows, from the one of this number and this point of

@@ -7,7 +7,7 @@ import random
 import ./budget { Budget, OutOfBudget }
 import ./change { Change }
 import ./endings { Endings }
-import ./legs { Leg }
+import ./legs { Leg, can_give, is_wanted }
 import ./walk { Answer, Walk }
 
 // A turn is long enough to reach the end of the run and then try some other endings.
@@ -20,16 +20,30 @@ pub fn find_calls(legs: [List<Leg>], width: Size, length: Int, rows: Int) -> Ans
   // This holds whether it finds an answer or runs out.
   claim if succeeds or fails { Change.apply.calls.size <= max(rows, 0) }
 
+  // It only gives up if no choice of legs would do.
+  claim if succeeds and result is :impossible {
+    every run: List<List<Int>> {
+      not (is_wanted(run, range_list(0, width), length) and can_give(legs, run, 0, 0))
+    }
+  }
+
   if length < 1 { return :impossible }
 
   // Which items a pattern has makes no difference to a search, so it uses numbers.
   opening = List.filled_by(width, item => item)
+  prove opening == range_list(0, width)
   turn = length.checked_mul(lengths_per_turn) else Int.max_value()
   var budget = Budget(rows), seed: u64 = 0
   var thorough = Walk.new(legs, opening, length, none), endings = Endings(legs, opening, length)
   loop {
     invariant Change.apply.calls.size <= rows - budget.left
     invariant budget.left >= min(rows, 0)
+    invariant thorough.is_for(legs, opening, length) and endings.is_for(legs, opening, length)
+    invariant every run: List<List<Int>> {
+      if is_wanted(run, opening, length) and can_give(legs, run, 0, 0) {
+        thorough.has_yet_to_try(run)
+      }
+    }
 
     if thorough.advance(turn, endings, edit budget) is some(answer) { return answer }
     endings.grow(turn, edit budget)

@@ -3,7 +3,7 @@ import random
 import ./budget { Budget, OutOfBudget, paid_for_each_row }
 import ./calls { Call }
 import ./endings { Endings, Stop }
-import ./legs { Leg }
+import ./legs { Leg, can_give, can_give_by, is_wanted }
 
 pub type Answer = found(List<Call>) | impossible
 
@@ -16,24 +16,79 @@ pub type Walk {
   forks: List<Fork>,
   dice: random.Rng?,
 }
+  claim 0 < @rows.size <= @length
+  claim every depth, fork in @forks {
+    0 < fork.row_count <= @rows.size
+      and every earlier in 0..depth { @forks[earlier].row_count <= fork.row_count }
+  }
 
 // A point that the walk reached with this many rows. It tries the legs there in turn, starting from
 // `first` and wrapping around.
 data Fork { pass: Int, at: Int, row_count: Size, first: Int, tried: Size = 0 }
 
 pub fn Walk.new(legs: [List<Leg>], opening: [Int], length: Int, take dice: random.Rng?) -> Walk {
+  proved require length > 0
+  claim result.is_for(legs, opening, length)
+  claim every run: List<List<Int>> {
+    if is_wanted(run, opening, length) and can_give(legs, run, 0, 0) { result.has_yet_to_try(run) }
+  }
+
   var walk = Walk { legs, length, rows: Set.of([copy opening]), forks: [], dice }
   walk.add_fork(0, 0)
   walk
+}
+
+pub spec fn Walk.is_for(self, legs: [List<Leg>], opening: [Int], length: Int) -> Bool {
+  @legs == legs and @rows.keys().first() == opening and @length == length
+}
+
+// The run parts from the walk at some fork, by a leg that hasn't been tried there.
+pub spec fn Walk.has_yet_to_try(self, run: [List<Int>]) -> Bool {
+  any fork in @forks { fork.has_yet_to_try(run, @legs, @rows.keys()) }
+}
+
+spec fn Fork.has_yet_to_try(self, run: [List<Int>], legs: [List<Leg>], rows: [List<Int>]) -> Bool {
+  0 <= @at < legs.size
+    and @row_count <= rows.size
+    and @row_count <= run.size
+    and (every number in 0..@row_count { rows[number] == run[number] })
+    and 0 <= @first < legs[@at].size
+    and any index, leg in legs[@at] {
+      turn = if index >= @first { index - @first } else { index - @first + legs[@at].size }
+      turn >= @tried and can_give_by(legs, run, @row_count - 1, leg)
+    }
+}
+
+spec fn Walk.wants(self, run: [List<Int>], endings: Endings) -> Bool {
+  @rows.keys().first() is some(opening)
+    and is_wanted(run, opening, @length)
+    and endings.is_for(@legs, opening, @length)
 }
 
 // Walks on for about this many rows. Returns none if that doesn't settle the search.
 pub fn Walk.advance(edit self, rows: Int, endings: Endings, edit budget: Budget) -> Answer?
     fails OutOfBudget {
   claim paid_for_each_row(old budget, budget)
+  claim @legs == old @legs
+    and @length == old @length
+    and @rows.keys().first() == (old @rows).keys().first()
+
+  // It never passes over a run that it should find.
+  claim every run: List<List<Int>> {
+    if succeeds and @wants(run, endings) and (old self).has_yet_to_try(run) {
+      result is some(:found(_)) or (result is none and @has_yet_to_try(run))
+    }
+  }
 
   start = budget.left
   while start - budget.left < rows {
+    invariant @legs == old @legs
+      and @length == old @length
+      and @rows.keys().first() == (old @rows).keys().first()
+    invariant every run: List<List<Int>> {
+      if @wants(run, endings) and (old self).has_yet_to_try(run) { @has_yet_to_try(run) }
+    }
+
     edit fork = @forks.last() else return :impossible
     if fork.tried == @legs[fork.at].size {
       _ = @forks.pop()
@@ -55,6 +110,14 @@ pub fn Walk.advance(edit self, rows: Int, endings: Endings, edit budget: Budget)
 }
 
 fn Walk.add_fork(edit self, pass: Int, at: Int) {
+  claim @legs == old @legs and @length == old @length and identical(@rows, old @rows)
+  claim every run: List<List<Int>> {
+    if (old self).has_yet_to_try(run)
+        or (@rows.keys().is_prefix_of(run) and can_give(@legs, run, @rows.size - 1, at)) {
+      @has_yet_to_try(run)
+    }
+  }
+
   // Dice still favor the plain leg, since a run with fewer calls is easier to perform.
   var first = 0
   if edit @dice is some(dice) and dice.below(2) == 0 { first = dice.below(@legs[at].size) }
@@ -70,8 +133,32 @@ type Progress = open | dead_end | home
 fn Walk.follow(edit self, leg: Leg, endings: Endings, edit budget: Budget) -> Progress
     fails OutOfBudget {
   claim paid_for_each_row(old budget, budget)
+  claim @legs == old @legs and @length == old @length and @forks == old @forks
+  claim (old @rows).keys().is_prefix_of(@rows.keys())
+  claim every run: List<List<Int>> {
+    if succeeds
+        and @wants(run, endings)
+        and (old @rows).keys().is_prefix_of(run)
+        and can_give_by(@legs, run, old @rows.size - 1, leg) {
+      result == :home
+        or (result == :open
+          and @rows.keys().is_prefix_of(run)
+          and can_give(@legs, run, @rows.size - 1, leg.next))
+    }
+  }
 
-  for change in leg.changes {
+  for index, change in leg.changes {
+    invariant @rows.size == old @rows.size + index
+      and @rows.size <= @length
+      and (old @rows).keys().is_prefix_of(@rows.keys())
+    invariant every run: List<List<Int>> {
+      if @wants(run, endings)
+          and (old @rows).keys().is_prefix_of(run)
+          and can_give_by(@legs, run, old @rows.size - 1, leg) {
+        @rows.keys().is_prefix_of(run)
+      }
+    }
+
     budget.spend(1)
     row = change.apply(@last_row())
     if @rows.size == @length {
@@ -88,7 +175,16 @@ fn Walk.follow(edit self, leg: Leg, endings: Endings, edit budget: Budget) -> Pr
 fn Walk.last_row(self) -> [Int] { @rows.key_at(@rows.size - 1) }
 
 fn Walk.back_up(edit self, row_count: Size) {
-  while @rows.size > row_count { @rows.swap_remove(copy @last_row()) }
+  proved require 0 < row_count <= @rows.size
+    and every fork in @forks { fork.row_count <= row_count }
+  claim @legs == old @legs and @length == old @length and @forks == old @forks
+  claim @rows.keys() == (old @rows).keys()[..row_count]
+
+  while @rows.size > row_count {
+    invariant @rows.size >= row_count and @rows.keys().is_prefix_of((old @rows).keys())
+
+    @rows.swap_remove(copy @last_row())
+  }
 }
 
 fn Walk.calls_made(self) -> List<Call> {
