@@ -1,7 +1,11 @@
 // A pattern as a search sees it: stretches of changes, with a choice to make between them.
+part proofs/legs
+
 import ./calls { Detour }
 import ./change { Change }
-import ./plan { leads_to }
+import ./plan {
+  Plan, a_variation_takes_the_place, changes_are_numbered, is_well_formed, keeps_to, leads_to,
+}
 import ./run { is_round_trip }
 
 // A variation, or the pattern's own changes up to the next mark or the end of the pass. `next` is
@@ -10,14 +14,32 @@ pub data Leg { changes: [Change], next: Int, variation: Str? }
 
 // Lists the legs that can start at each point of the pattern, with the plain one first.
 pub fn from_each_point(changes: [Change], detours: [Detour]) -> List<List<Leg>> {
+  claim if is_well_formed(changes, detours) { are_legs_of(result, changes, detours) }
+
   var legs = List.filled_by(changes.size, _ => List<Leg>())
-  for detour in detours {
+  for index, detour in detours {
+    invariant legs.size == changes.size
+    invariant every done in detours[..index] {
+      done.from < legs.size and any leg in legs[done.from] { is_leg_of(leg, done, changes.size) }
+    }
+
     next = detour.to % changes.size
     legs[detour.from].push(Leg { changes: detour.changes, next, variation: detour.name })
   }
 
   var stop = changes.size
   for at in reverse 0..changes.size {
+    invariant legs.size == changes.size and at <= stop <= changes.size
+    invariant every detour in detours {
+      detour.from < legs.size
+        and not (at <= detour.from < stop)
+        and any leg in legs[detour.from] { is_leg_of(leg, detour, changes.size) }
+    }
+
+    invariant every done in at..changes.size {
+      legs[done].size > 0 and is_plain_leg(legs[done][0], done, changes, detours)
+    }
+
     legs[at].insert(0, Leg {
       changes: changes[at..stop],
       next: stop % changes.size,
@@ -28,6 +50,30 @@ pub fn from_each_point(changes: [Change], detours: [Detour]) -> List<List<Leg>> 
   }
 
   legs
+}
+
+// Each point has its plain leg first, and each variation has a leg at its mark.
+pub spec fn are_legs_of(legs: [List<Leg>], changes: [Change], detours: [Detour]) -> Bool {
+  legs.size == changes.size
+    and (every at, choices in legs {
+      choices.size > 0 and is_plain_leg(choices[0], at, changes, detours)
+    })
+    and every detour in detours {
+      detour.from < legs.size
+        and any leg in legs[detour.from] { is_leg_of(leg, detour, changes.size) }
+    }
+}
+
+spec fn is_plain_leg(leg: Leg, at: Int, changes: [Change], detours: [Detour]) -> Bool {
+  to = at + leg.changes.size
+  0 <= at < to <= changes.size
+    and leg.changes == changes[at..to]
+    and leg.next == to % changes.size
+    and every detour in detours { not (at < detour.from < to) }
+}
+
+spec fn is_leg_of(leg: Leg, detour: Detour, pattern_length: Int) -> Bool {
+  pattern_length > 0 and leg.changes == detour.changes and leg.next == detour.to % pattern_length
 }
 
 // The rows of a run that a search would be right to find, if its legs can give them.

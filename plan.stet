@@ -125,3 +125,19 @@ pub proof fn changes_are_numbered(plan: Plan, pass: Int, at: Int) {
     }
   }
 }
+
+pub proof fn a_variation_takes_the_place(plan: Plan, pass: Int, detour: Detour, at: Int) {
+  require plan.detours.has(detour) and plan.replaces(detour, pass, detour.from)
+  require detour.from < at <= detour.to
+  require every other in plan.detours {
+    every point in detour.from..detour.to {
+      if plan.replaces(other, pass, point) { other == detour }
+    }
+  }
+
+  claim plan.changes_before(pass, at) == plan.changes_before(pass, detour.from) + detour.changes
+
+  prove plan.replaces(detour, pass, at - 1)
+
+  if at > detour.from + 1 { a_variation_takes_the_place(plan, pass, detour, at - 1) }
+}

@@ -1,7 +1,9 @@
 // Hands out a plan's changes in order, and refuses calls that can't be made.
 import ./calls { Call, CallError, Detour }
 import ./change { Change }
-import ./plan { Plan, is_well_formed, changes_are_numbered, later_points_add_changes }
+import ./plan {
+  Plan, is_well_formed, changes_are_numbered, later_points_add_changes, a_variation_takes_the_place,
+}
 
 // The run has got to the pattern's change `at` on this pass. The entries are its calls in the order
 // in which it reaches them, and it has made the first `made` of them.
@@ -147,22 +149,6 @@ pub fn Schedule.next_changes(edit self) -> [Change] {
   }
 
   changes
-}
-
-proof fn a_variation_takes_the_place(plan: Plan, pass: Int, detour: Detour, at: Int) {
-  require plan.detours.has(detour) and plan.replaces(detour, pass, detour.from)
-  require detour.from < at <= detour.to
-  require every other in plan.detours {
-    every point in detour.from..detour.to {
-      if plan.replaces(other, pass, point) { other == detour }
-    }
-  }
-
-  claim plan.changes_before(pass, at) == plan.changes_before(pass, detour.from) + detour.changes
-
-  prove plan.replaces(detour, pass, at - 1)
-
-  if at > detour.from + 1 { a_variation_takes_the_place(plan, pass, detour, at - 1) }
 }
 
 // Fails if a call is left over, since the run then isn't the one that was asked for.
