@@ -76,6 +76,13 @@ spec fn is_leg_of(leg: Leg, detour: Detour, pattern_length: Int) -> Bool {
   pattern_length > 0 and leg.changes == detour.changes and leg.next == detour.to % pattern_length
 }
 
+// Some choice of legs gives an accepted run of this length, of the numbers below `width`.
+pub spec fn can_be_found(legs: [List<Leg>], width: Int, length: Int) -> Bool {
+  any rows: List<List<Int>> {
+    is_wanted(rows, range_list(0, width), length) and can_give(legs, rows, 0, 0)
+  }
+}
+
 // The rows of a run that a search would be right to find, if its legs can give them.
 pub spec fn is_wanted(rows: [List<Int>], opening: [Int], length: Int) -> Bool {
   length > 0 and rows.size == length + 1 and rows[0] == opening and is_round_trip(rows)

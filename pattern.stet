@@ -1,7 +1,9 @@
 // Some items, the changes that they repeat, and the variations that can be called on the way.
+part proofs/pattern
+
 import ./calls { Call, CallError, Detour }
 import ./change { Change }
-import ./legs
+import ./legs { Leg, can_be_found }
 import ./notation { NotationError }
 import ./plan { Plan, is_well_formed, keeps_to }
 import ./run { Run, is_distinct, is_round_trip }
@@ -241,6 +243,13 @@ pub fn Pattern.search(self, length: Int, budget: Int) -> SearchResult<Item> {
     @expand(:changes(length), solution.calls) returns run and run.rows == solution.run.rows
   }
 
+  // It says that there's no such run only if no calls at all would give one.
+  claim if result is :impossible {
+    every called: List<Call> {
+      if @expand(:changes(length), called) returns run { not is_round_trip(run.rows) }
+    }
+  }
+
   // The only rows beyond the budget are those of the run that's returned.
   claim if succeeds {
     Change.apply.calls.size <= max(budget, 0) + if result is :found(_) { length } else { 0 }
@@ -249,7 +258,10 @@ pub fn Pattern.search(self, length: Int, budget: Int) -> SearchResult<Item> {
   choices = legs.from_each_point(@changes, @detours)
   answer = search.find_calls(choices, @items.size, length, budget) catch _ { return :out_of_budget }
   match answer {
-    :impossible => :impossible
+    :impossible => {
+      proof a_search_would_find_any_run(self, choices, length)
+      :impossible
+    }
     :found(found) => {
       // The search isn't proved, so its answer is put to the same test as any other run.
       run = @expand(:changes(length), found) catch _ { panic("the search made an invalid call") }

@@ -7,7 +7,7 @@ import random
 import ./budget { Budget, OutOfBudget }
 import ./change { Change }
 import ./endings { Endings }
-import ./legs { Leg, can_give, is_wanted }
+import ./legs { Leg, can_be_found, can_give, is_wanted }
 import ./walk { Answer, Walk }
 
 // A turn is long enough to reach the end of the run and then try some other endings.
@@ -21,11 +21,7 @@ pub fn find_calls(legs: [List<Leg>], width: Size, length: Int, rows: Int) -> Ans
   claim if succeeds or fails { Change.apply.calls.size <= max(rows, 0) }
 
   // It only gives up if no choice of legs would do.
-  claim if succeeds and result is :impossible {
-    every run: List<List<Int>> {
-      not (is_wanted(run, range_list(0, width), length) and can_give(legs, run, 0, 0))
-    }
-  }
+  claim if succeeds and result is :impossible { not can_be_found(legs, width, length) }
 
   if length < 1 { return :impossible }
 

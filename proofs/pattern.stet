@@ -1,0 +1,73 @@
+// Why a search, which weaves numbers, can speak for a pattern of any items.
+part of pattern
+
+proof fn a_search_would_find_any_run<Item: Key + Copy + Owned>(
+  pattern: Pattern<Item>,
+  choices: [List<Leg>],
+  length: Int,
+) {
+  require legs.are_legs_of(choices, pattern.changes, pattern.detours)
+  claim every called: List<Call> {
+    if pattern.expand(:changes(length), called) returns run and is_round_trip(run.rows) {
+      can_be_found(choices, pattern.items.size, length)
+    }
+  } by {
+    a_search_would_find(
+      choices,
+      pattern.plan(called),
+      pattern.expand(:changes(length), called).rows,
+    )
+  }
+}
+
+proof fn a_search_would_find<Item: Key + Copy + Owned>(
+  choices: [List<Leg>],
+  plan: Plan,
+  rows: [List<Item>],
+) {
+  require is_well_formed(plan.changes, plan.detours)
+    and legs.are_legs_of(choices, plan.changes, plan.detours)
+  require plan.has_no_clash() and rows.size > 1 and keeps_to(rows, plan) and is_round_trip(rows)
+  require is_distinct(rows[0]) and rows.size <= 1 << 48 and rows[0].size <= 1 << 48
+  claim can_be_found(choices, rows[0].size, rows.size - 1)
+
+  run = numbered(rows)
+  prove every number in 0..rows.size { is_made_of(rows[number], rows[0]) } by {
+    no_stranger_gets_in(rows, plan, number)
+  }
+
+  prove every number, row in rows {
+    run[number].size == row.size
+      and every position, item in row { rows[0].get(run[number][position]) == item }
+  }
+
+  prove every row in run {
+    row.size == rows[0].size and every number in row { 0 <= number < row.size }
+  }
+
+  prove run[0] == range_list(0, rows[0].size)
+  prove keeps_to(run, plan)
+  prove every j in 0..rows.size {
+    every i in 0..j { (run[i] == run[j]) == (rows[i] == rows[j]) }
+  }
+
+  prove legs.is_wanted(run, range_list(0, rows[0].size), rows.size - 1)
+  legs.legs_give_every_plan(choices, plan, run, 0, 0)
+}
+
+// Each item is replaced by its position in the opening row.
+spec fn numbered<Item: Exact>(rows: [List<Item>]) -> [List<Int>] {
+  opening = rows.first() else return []
+  rows.map(row => row.map(item => opening.find(item) else 0))
+}
+
+spec fn is_made_of<Item: Exact>(row: [Item], items: [Item]) -> Bool {
+  every item in row { items.has(item) }
+}
+
+proof fn no_stranger_gets_in<Item: Exact>(rows: [List<Item>], plan: Plan, number: Int) {
+  require keeps_to(rows, plan) and 0 <= number < rows.size
+  claim is_made_of(rows[number], rows[0])
+
+  if number > 0 { no_stranger_gets_in(rows, plan, number - 1) }
+}
