@@ -70,6 +70,8 @@ pub fn Endings.grow(edit self, rows: Int, edit budget: Budget) fails OutOfBudget
 
   @allowance += rows
   while @explored < @stops.size {
+    decreases (max(@allowance, 0), @stops.size - @explored)
+
     stop = @stops.key_at(@explored)
     leg_count = @legs[stop.at].size
     if not @pay(leg_count, leg_count * bytes_per_entry, edit budget) { return }
@@ -78,6 +80,8 @@ pub fn Endings.grow(edit self, rows: Int, edit budget: Budget) fails OutOfBudget
 
   bytes_per_row = bytes_per_entry + @home.key_at(0).size * bytes_per_item
   while @waiting.last() is some(stop) {
+    decreases @waiting.size
+
     row_count = @legs[stop.at].sum(leg => @targets(stop, leg).size)
     if not @pay(@cost(stop), row_count * bytes_per_row, edit budget) { return }
     @table[stop] = @rows_leading_home(stop)

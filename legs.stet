@@ -10,7 +10,7 @@ import ./run { is_round_trip }
 
 // A variation, or the pattern's own changes up to the next mark or the end of the pass. `next` is
 // the point of the pattern that it leads to, which is 0 if it ends the pass.
-pub data Leg { changes: [Change], next: Int, variation: Str? }
+pub data Leg { changes: [Change], next: Int, variation: Str? } where changes.size > 0
 
 // Lists the legs that can start at each point of the pattern, with the plain one first.
 pub fn from_each_point(changes: [Change], detours: [Detour]) -> List<List<Leg>> {

@@ -200,6 +200,10 @@ pub fn Pattern.expand(self, until: Until, called: [Call] = []) -> Run<Item> fail
   var schedule = Schedule.new(@plan(called)) catch error { fail :bad_call(error) }
   var run = Run.start(@items), has_ended = false
   while not has_ended {
+    decreases (
+      until.count() - if until is :passes(_) { schedule.pass } else { run.length() },
+      @changes.size - schedule.at,
+    )
     invariant schedule.plan == plan and keeps_to(run.rows, plan)
     invariant has_ended or (run.length() == schedule.count() and may_go_on(run.rows, until))
     invariant if has_ended { ends_as_asked(run.rows, until, plan) }
@@ -249,6 +253,8 @@ pub fn Pattern.search(self, length: Int, budget: Int) -> SearchResult<Item> {
       if @expand(:changes(length), called) returns run { not is_round_trip(run.rows) }
     }
   }
+
+  claim terminates
 
   // The only rows beyond the budget are those of the run that's returned.
   claim if succeeds {

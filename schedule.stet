@@ -120,7 +120,7 @@ pub fn Schedule.next_changes(edit self) -> [Change] {
   claim result.size > 0 and @count() == (old self).count() + result.size
   claim every index, change in result { @plan.change((old self).count() + index) == change }
   claim @has_made_calls_within((old self).count() + 1)
-  claim @pass == old @pass or (@pass == old @pass + 1 and @at == 0)
+  claim (@pass == old @pass and @at > old @at) or (@pass == old @pass + 1 and @at == 0)
 
   spec pass = @pass
   spec at = @at

@@ -32,6 +32,7 @@ pub fn find_calls(legs: [List<Leg>], width: Size, length: Int, rows: Int) -> Ans
   var budget = Budget(rows), seed: u64 = 0
   var thorough = Walk.new(legs, opening, length, none), endings = Endings(legs, opening, length)
   loop {
+    decreases max(budget.left, 0)
     invariant Change.apply.calls.size <= rows - budget.left
     invariant budget.left >= min(rows, 0)
     invariant thorough.is_for(legs, opening, length) and endings.is_for(legs, opening, length)

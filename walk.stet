@@ -73,6 +73,8 @@ pub fn Walk.advance(edit self, rows: Int, endings: Endings, edit budget: Budget)
     and @length == old @length
     and @rows.keys().first() == (old @rows).keys().first()
 
+  claim if succeeds and result is none { old budget.left - budget.left >= rows }
+
   // It never passes over a run that it should find.
   claim every run: List<List<Int>> {
     if succeeds and @wants(run, endings) and (old self).has_yet_to_try(run) {
@@ -82,6 +84,7 @@ pub fn Walk.advance(edit self, rows: Int, endings: Endings, edit budget: Budget)
 
   start = budget.left
   while start - budget.left < rows {
+    decreases (max(budget.left, 0), @forks.size)
     invariant @legs == old @legs
       and @length == old @length
       and @rows.keys().first() == (old @rows).keys().first()
@@ -134,6 +137,7 @@ fn Walk.follow(edit self, leg: Leg, endings: Endings, edit budget: Budget) -> Pr
     fails OutOfBudget {
   claim paid_for_each_row(old budget, budget)
   claim @legs == old @legs and @length == old @length and @forks == old @forks
+  claim if succeeds { budget.left < old budget.left }
   claim (old @rows).keys().is_prefix_of(@rows.keys())
   claim every run: List<List<Int>> {
     if succeeds
@@ -181,6 +185,7 @@ fn Walk.back_up(edit self, row_count: Size) {
   claim @rows.keys() == (old @rows).keys()[..row_count]
 
   while @rows.size > row_count {
+    decreases @rows.size
     invariant @rows.size >= row_count and @rows.keys().is_prefix_of((old @rows).keys())
 
     @rows.swap_remove(copy @last_row())
