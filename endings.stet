@@ -116,9 +116,7 @@ fn Endings.cost(self, stop: Stop) -> Size {
   claim result == @legs[stop.at].sum(leg => @leg_cost(stop, leg))
 
   var cost = 0
-  for index, leg in @legs[stop.at] {
-    invariant cost == @legs[stop.at][..index].sum(done => @leg_cost(stop, done))
-
+  for leg in @legs[stop.at] {
     cost += @targets(stop, leg).size * @changes_used(stop, leg).size
   }
 

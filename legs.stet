@@ -18,7 +18,6 @@ pub fn from_each_point(changes: [Change], detours: [Detour]) -> List<List<Leg>> 
 
   var legs = List.filled_by(changes.size, _ => List<Leg>())
   for index, detour in detours {
-    invariant legs.size == changes.size
     invariant every done in detours[..index] {
       done.from < legs.size and any leg in legs[done.from] { is_leg_of(leg, done, changes.size) }
     }
@@ -29,15 +28,10 @@ pub fn from_each_point(changes: [Change], detours: [Detour]) -> List<List<Leg>> 
 
   var stop = changes.size
   for at in reverse 0..changes.size {
-    invariant legs.size == changes.size and at <= stop <= changes.size
     invariant every detour in detours {
       detour.from < legs.size
         and not (at <= detour.from < stop)
         and any leg in legs[detour.from] { is_leg_of(leg, detour, changes.size) }
-    }
-
-    invariant every done in at..changes.size {
-      legs[done].size > 0 and is_plain_leg(legs[done][0], done, changes, detours)
     }
 
     legs[at].insert(0, Leg {

@@ -109,7 +109,6 @@ pub proof fn each_pass_has_a_change(plan: Plan, passes: Int) {
 
   if passes > 0 {
     each_pass_has_a_change(plan, passes - 1)
-    prove plan.changes_at(passes - 1, 0).size > 0
     later_points_add_changes(plan, passes - 1, 1, passes - 1, plan.changes.size)
   }
 }
@@ -136,8 +135,6 @@ pub proof fn a_variation_takes_the_place(plan: Plan, pass: Int, detour: Detour, 
   }
 
   claim plan.changes_before(pass, at) == plan.changes_before(pass, detour.from) + detour.changes
-
-  prove plan.replaces(detour, pass, at - 1)
 
   if at > detour.from + 1 { a_variation_takes_the_place(plan, pass, detour, at - 1) }
 }

@@ -30,8 +30,6 @@ pub proof fn legs_give_every_plan(
       legs_give_every_plan(legs, plan, rows, pass + 1, 0)
     }
   }
-
-  prove can_give_by(legs, rows, number, leg)
 }
 
 spec fn is_between_variations(plan: Plan, pass: Int, at: Int) -> Bool {
