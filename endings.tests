@@ -68,3 +68,11 @@ test "the table pays for each row, and stops when the budget can't" {
     expect endings.table.size == 4 and budget.left == rows - 12
   }
 }
+
+test "an allowance that's too small for the next stop is saved" {
+  changes = notation.parse("x14", 4)
+  legs = all_legs.from_each_point(changes, [])
+  var endings = Endings(legs, [0, 1, 2, 3], 8), budget = Budget(1000)
+  for _ in 0..12 { endings.grow(1, edit budget) }
+  expect endings.table.size == 4
+}

@@ -33,6 +33,19 @@ test "each symbol holds its own position still, in either case" {
   expect unmoved(written, place) == [if place % 2 == 1 { [place] } else { [1, place] }]
 }
 
+test "a number in parentheses can be any position" {
+  place = each(1, 99, 255, 257, 1001, 65_537)
+  expect unmoved("({place})", place + 2) == [[place]]
+}
+
+// On an even number of items, dropping such a position would turn its change into a cross.
+test "a position just past the last is refused" {
+  width = each(1..=32)
+  written = each("{alphabet()[width]}", "({width + 1})")
+  expect Pattern.new(numbers(width), written) fails :bad_notation(error)
+    and error.reason == :no_such_position
+}
+
 test "no other character is taken for a position, a cross or a separator" {
   for code in 0..=255 {
     character = Char(u8(code))

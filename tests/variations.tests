@@ -51,6 +51,8 @@ test "calling variations is the same as writing their changes out" (
   expect run.rows == written_out.expand(:passes(1)).rows
 }
 
+test "variations don't add to a pattern's length" { expect with_many_marks().length() == 4 }
+
 test "a run can end inside a variation" {
   expect with_many_marks().expand(:changes(3), [call(0, "long")]).length() == 3
 }
