@@ -107,6 +107,7 @@ fn Endings.explore(edit self, stop: Stop) {
   if @explored == @stops.size { @waiting = @stops.keys().sorted_by(known => known.changes) }
 }
 
+// The rows make a whole run, which ends at home.
 spec fn Endings.is_finished(self, rows: [List<Int>]) -> Bool {
   rows.size > 0 and rows.size == @length + 1 and @home.has(rows[@length])
 }

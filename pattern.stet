@@ -140,7 +140,8 @@ fn parse(changes: Str, width: Size) -> List<Change> fails PatternError {
 // The number of changes in one pass through the pattern.
 pub fn Pattern.length(self) -> Size { @changes.size }
 
-internal fn Pattern.plan(self, called: [Call]) -> Plan {
+// For claims only. `expand` builds its own, so that one slip can't change both.
+internal spec fn Pattern.plan(self, called: [Call]) -> Plan {
   Plan { changes: @changes, detours: @detours, calls: called }
 }
 
@@ -160,6 +161,7 @@ ExpandError is Shown {
 pub fn Pattern.expand(self, until: Until, called: [Call] = []) -> Run<Item> fails ExpandError {
   spec plan = @plan(called)
 
+  // The rows are those that the pattern and the calls stand for.
   claim if succeeds {
     result.rows[0] == @items
       and keeps_to(result.rows, plan)
@@ -172,7 +174,8 @@ pub fn Pattern.expand(self, until: Until, called: [Call] = []) -> Run<Item> fail
   }
 
   // Each refusal is true. Together they say that a good request is never refused.
-  claim (fails :too_short) == (until.count() < 1)
+  claim (fails :too_short)
+    == (until is :changes(count) | :passes(count) | :home_within(count) and count < 1)
   claim if fails :bad_call(:unknown_variation(call)) {
     called.has(call) and plan.detour(call) is none
   }
@@ -184,6 +187,7 @@ pub fn Pattern.expand(self, until: Until, called: [Call] = []) -> Run<Item> fail
       and (one != other or called.count_of(one) > 1)
   }
 
+  // The run that was asked for ends before it gets to the call.
   claim if fails :bad_call(:not_reached(call)) {
     called.has(call)
       and (call.pass < 0 or any rows: List<List<Item>> {
@@ -197,7 +201,14 @@ pub fn Pattern.expand(self, until: Until, called: [Call] = []) -> Run<Item> fail
   claim if succeeds { Change.apply.calls.size == result.length() }
 
   if until.count() < 1 { fail :too_short }
-  var schedule = Schedule.new(@plan(called)) catch error { fail :bad_call(error) }
+  var schedule = Schedule.new(Plan {
+    changes: @changes,
+    detours: @detours,
+    calls: called,
+  }) catch error {
+    fail :bad_call(error)
+  }
+
   var run = Run.start(@items), has_ended = false
   while not has_ended {
     decreases (
@@ -269,7 +280,7 @@ pub fn Pattern.search(self, length: Int, budget: Int) -> SearchResult<Item> {
       :impossible
     }
     :found(found) => {
-      // The search isn't proved, so its answer is put to the same test as any other run.
+      // What the search finds isn't proved, so it's put to the same test as any other run.
       run = @expand(:changes(length), found) catch _ { panic("the search made an invalid call") }
       if run.verdict() is not :accepted { panic("the search found a run that isn't accepted") }
       :found(Solution { calls: found, run })

@@ -2,6 +2,8 @@
 //
 // The claims about runs are stated in these terms. None of these functions runs, and they share no
 // code with what they judge.
+part proofs/plan
+
 import ./calls { Call, Detour }
 import ./change { Change }
 
@@ -52,7 +54,7 @@ pub spec fn Plan.detour(self, call: Call) -> Detour? {
   @detours.first_where(detour => detour.name == call.name)
 }
 
-// The run takes this many changes to get to the call, or none if it never can.
+// How many changes a run takes to get to the call, or none if no run can.
 pub spec fn Plan.start(self, call: Call) -> Int? {
   detour = try @detour(call)
   if call.pass >= 0 { @changes_before(call.pass, detour.from).size } else { none }
@@ -81,60 +83,4 @@ pub spec fn is_well_formed(changes: [Change], detours: [Detour]) -> Bool {
   changes.size > 0 and every i, detour in detours {
     detour.to <= changes.size and every j in 0..i { detours[j].name != detour.name }
   }
-}
-
-pub proof fn later_points_add_changes(
-  plan: Plan,
-  pass: Int,
-  at: Int,
-  later_pass: Int,
-  later_at: Int,
-) {
-  require 0 <= pass and 0 <= at <= plan.changes.size and 0 <= later_at <= plan.changes.size
-  require pass < later_pass or (pass == later_pass and at <= later_at)
-  decreases (later_pass, later_at)
-  claim plan.changes_before(pass, at).is_prefix_of(plan.changes_before(later_pass, later_at))
-
-  if pass == later_pass and at == later_at { return }
-  if later_at > 0 {
-    later_points_add_changes(plan, pass, at, later_pass, later_at - 1)
-  } else {
-    later_points_add_changes(plan, pass, at, later_pass - 1, plan.changes.size)
-  }
-}
-
-pub proof fn each_pass_has_a_change(plan: Plan, passes: Int) {
-  require plan.changes.size > 0 and passes >= 0
-  claim plan.changes_before(passes, 0).size >= passes
-
-  if passes > 0 {
-    each_pass_has_a_change(plan, passes - 1)
-    later_points_add_changes(plan, passes - 1, 1, passes - 1, plan.changes.size)
-  }
-}
-
-pub proof fn changes_are_numbered(plan: Plan, pass: Int, at: Int) {
-  require plan.changes.size > 0 and 0 <= pass and 0 <= at <= plan.changes.size
-  claim every number, change in plan.changes_before(pass, at) { plan.change(number) == change } by {
-    each_pass_has_a_change(plan, number + 1)
-    if pass <= number {
-      later_points_add_changes(plan, pass, at, number + 1, 0)
-    } else {
-      later_points_add_changes(plan, number + 1, 0, pass, at)
-    }
-  }
-}
-
-pub proof fn a_variation_takes_the_place(plan: Plan, pass: Int, detour: Detour, at: Int) {
-  require plan.detours.has(detour) and plan.replaces(detour, pass, detour.from)
-  require detour.from < at <= detour.to
-  require every other in plan.detours {
-    every point in detour.from..detour.to {
-      if plan.replaces(other, pass, point) { other == detour }
-    }
-  }
-
-  claim plan.changes_before(pass, at) == plan.changes_before(pass, detour.from) + detour.changes
-
-  if at > detour.from + 1 { a_variation_takes_the_place(plan, pass, detour, at - 1) }
 }

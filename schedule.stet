@@ -2,7 +2,7 @@
 import ./calls { Call, CallError, Detour }
 import ./change { Change }
 import ./plan {
-  Plan, is_well_formed, changes_are_numbered, later_points_add_changes, a_variation_takes_the_place,
+  Plan, a_variation_takes_the_place, changes_are_numbered, is_well_formed, later_points_add_changes,
 }
 
 // The run has got to the pattern's change `at` on this pass. The entries are its calls in the order

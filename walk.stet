@@ -59,6 +59,7 @@ spec fn Fork.has_yet_to_try(self, run: [List<Int>], legs: [List<Leg>], rows: [Li
     }
 }
 
+// The run is one that this walk should find, and the table was made for the same search.
 spec fn Walk.wants(self, run: [List<Int>], endings: Endings) -> Bool {
   @rows.keys().first() is some(opening)
     and is_wanted(run, opening, @length)

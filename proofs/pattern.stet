@@ -28,7 +28,10 @@ proof fn a_search_would_find<Item: Key + Copy + Owned>(
   require is_well_formed(plan.changes, plan.detours)
     and legs.are_legs_of(choices, plan.changes, plan.detours)
   require plan.has_no_clash() and rows.size > 1 and keeps_to(rows, plan) and is_round_trip(rows)
-  require is_distinct(rows[0]) and rows.size <= 1 << 48 and rows[0].size <= 1 << 48
+  require is_distinct(rows[0])
+
+  // These hold of any real list. Without them, the proof takes far longer.
+  require rows.size <= 1 << 48 and rows[0].size <= 1 << 48
   claim can_be_found(choices, rows[0].size, rows.size - 1)
 
   run = numbered(rows)
