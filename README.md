@@ -65,15 +65,32 @@ Patterns are in the ringers' place notation. Each change lists the positions tha
 
 ## What's proved
 
+**Rows**
 - Every row of a run has each of your items exactly once, and no item moves more than one place between rows.
-- A change holds still exactly the positions that it was built from, and swaps the others with a neighbor.
-- A run is accepted exactly when it returns to its opening row with no other repeat. A rejection names two rows that do match, or a last row that isn't the opening one.
-- `repeats` lists only rows that match, and misses no row that repeats an earlier one.
+- A run has just the changes of your pattern, pass after pass, with each variation that you called in its place. plan.stet says what that means.
+- At each change, the positions that it holds stay still, and every other item trades places with a neighbor. Reading those positions from your notation is only tested.
+- A run ends where you asked: after n changes, after n passes, or for `:home_within`, at its first return or else at the limit.
+
+**Verdicts and paths**
+- A run is accepted exactly when it returns to its opening row with no other repeat. A rejection names its first repeat, or if there is none, a last row that isn't the opening one.
+- `repeats` lists, in order, just the rows that repeat an earlier one, each with its first appearance.
 - A path gives the item's true position in every row. It never jumps, and two paths never collide.
-- A run that's expanded to `:changes(n)` has n changes.
 
-The code is generic, and these proofs are checked for items of Text.
+**Refusals**
+- `expand` ignores no call. It refuses only a count below 1, or a call that really is unknown, overlaps another or is never reached.
+- `Pattern.new` refuses only missing or repeated items, a repeated name, a variation that's out of place, or notation that its reader refuses. It names an item or a variation that really is at fault.
 
-**Checked on every call:** a run that a search finds is accepted, and has the length that you asked for.
+**Searches**
+- A search always ends, and works out no more rows than its budget. If it finds a run, it also works out that run's rows once more. The proof counts the rows that are made by applying a change, and isn't a limit on time or memory.
+- It says `:impossible` only if no calls at all give an accepted run of that length.
+- The calls that it returns give the run that it returns.
 
-**Only tested:** reading the notation, which changes a run uses for given calls, where `:passes` and `:home_within` end, that good input isn't refused, and that `repeats` is in order and names each row's first appearance. So are the search's keeping to its budget and its saying `:impossible` only when that's so, which is compared with trying every set of calls on small patterns.
+The code is generic, and these proofs are checked for items of Text. They're about calls that return, so they don't rule out a panic, or running out of memory on a very long run. The prover says that the search's claims would also hold if it always answered `:impossible`, but such an edit does fail the proof.
+
+**Checked on every call:** a run that a search finds is accepted. It would panic before it returned one that isn't.
+
+**Only tested:**
+- Reading the notation: which positions a text names, how blocks are mirrored, and which texts are refused, with their offsets. The tests try every symbol, and generated patterns on up to 40 items.
+- The sentences that refusals and verdicts print, and `pattern.length()`.
+- That a search finds anything, since the proofs would let it always answer `:out_of_budget`. It's compared with trying every set of calls on small patterns, and run on well-known methods.
+- That a larger budget finds the same calls, and that the search's table keeps to its limit on memory.
