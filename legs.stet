@@ -17,11 +17,7 @@ pub fn from_each_point(changes: [Change], detours: [Detour]) -> List<List<Leg>> 
   claim if is_well_formed(changes, detours) { are_legs_of(result, changes, detours) }
 
   var legs = List.filled_by(changes.size, _ => List<Leg>())
-  for index, detour in detours {
-    invariant every done in detours[..index] {
-      done.from < legs.size and any leg in legs[done.from] { is_leg_of(leg, done, changes.size) }
-    }
-
+  for detour in detours {
     next = detour.to % changes.size
     legs[detour.from].push(Leg { changes: detour.changes, next, variation: detour.name })
   }
