@@ -1,0 +1,24 @@
+#!/bin/sh
+# Does what README.md tells a user to do: adds the package to a new project, and ships the example.
+set -eu
+
+package=$PWD
+project=$(mktemp -d)
+trap 'rm -rf "$project"' EXIT
+cd "$project"
+
+stet new . tool empty >/dev/null
+stet add "$package" local/weave >/dev/null
+sed -n '/^```stet$/,/^```$/{/^```/!p;}' "$package/README.md" >src/main.stet
+stet release
+
+out/main >printed
+diff printed - <<'END'
+Bo Ann Cy
+[0, 1, 2, 2, 1, 0, 0]
+accepted
+rejected: row 40 repeats row 0
+bob on pass 3
+bob on pass 7
+bob on pass 11
+END
