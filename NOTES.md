@@ -13,6 +13,7 @@
 5. A rejection names two rows that really match, or a return that really failed.
 6. An item's path says where it really is in every row.
 7. A search keeps to my budget, gives me only an accepted run of the length that I asked for, and says that there is none only if there is none.
+8. My program can be released whatever its items are. Unless it makes claims of its own, it has none of the package's to prove.
 
 ## Other rules
 - If a run both repeats a row and fails to come home, its verdict names the first repeat.

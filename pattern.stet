@@ -3,10 +3,11 @@ part proofs/pattern
 
 import ./calls { Call, CallError, Detour }
 import ./change { Change }
+import ./distinct { find_duplicate, is_distinct, is_repeat }
 import ./legs { Leg, can_be_found }
 import ./notation { NotationError }
 import ./plan { Plan, is_well_formed, keeps_to }
-import ./run { Run, is_distinct, is_round_trip }
+import ./run { Run, is_round_trip }
 import ./schedule { Schedule }
 import ./search
 import ./until { Until, ends_as_asked, ends_midway, may_go_on }
@@ -115,22 +116,6 @@ fn Variation.detour(self, width: Size, pattern_length: Size) -> Detour fails Pat
   replaced = @replaces else changes.size
   if @at < 0 or not (1 <= replaced <= pattern_length - @at) { fail :misplaced_variation(@name) }
   Detour { name: @name, from: @at, to: @at + replaced, changes }
-}
-
-spec fn is_repeat<Item: Exact>(items: [Item], index: Int) -> Bool {
-  0 <= index < items.size and items[..index].has(items[index])
-}
-
-fn find_duplicate<Item: Key + Copy + Owned>(items: [Item]) -> Int? {
-  claim (result is none) == is_distinct(items)
-  claim if result is some(index) { is_repeat(items, index) }
-
-  var seen = Set<Item>()
-  for index, item in items {
-    if not seen.add(item) { return index }
-  }
-
-  none
 }
 
 fn parse(changes: Str, width: Size) -> List<Change> fails PatternError {

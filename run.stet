@@ -1,5 +1,6 @@
 // A run of rows, each one change after the last, and what can be asked about it.
 import ./change { Change }
+import ./distinct { find_duplicate, is_distinct }
 
 // Row 0 is the opening row, and row n is the order after n changes.
 pub type Run<Item: Key + Copy + Owned> { pub readonly rows: List<List<Item>> }
@@ -10,12 +11,6 @@ pub type Run<Item: Key + Copy + Owned> { pub readonly rows: List<List<Item>> }
 // The row has each of the items, has none of them twice, and has nothing else.
 pub spec fn has_each_once<Item: Exact>(row: [Item], items: [Item]) -> Bool {
   row.size == items.size and is_distinct(row) and every item in items { row.has(item) }
-}
-
-pub spec fn is_distinct<Item: Exact>(row: [Item]) -> Bool {
-  every i in 0..row.size {
-    every j in 0..i { row[i] != row[j] }
-  }
 }
 
 // Wherever an item is in both rows, those positions are the same or neighbors.
@@ -29,7 +24,7 @@ pub spec fn moves_one_place<Item: Exact>(before: [Item], after: [Item]) -> Bool 
 
 // Begins a run that has only its opening row.
 internal fn Run.start(items: [Item]) -> Run<Item> {
-  proved require is_distinct(items)
+  require find_duplicate(items) is none
   claim result.rows.size == 1 and result.rows[0] == items
 
   Run { rows: [copy items] }

@@ -1,6 +1,7 @@
 // Hands out a plan's changes in order, and refuses calls that can't be made.
 import ./calls { Call, CallError, Detour }
 import ./change { Change }
+import ./distinct { find_duplicate }
 import ./plan {
   Plan, a_variation_takes_the_place, changes_are_numbered, is_well_formed, later_points_add_changes,
 }
@@ -55,7 +56,8 @@ spec fn are_apart(entries: [Entry]) -> Bool {
 }
 
 pub fn Schedule.new(plan: Plan) -> Schedule fails CallError {
-  proved require is_well_formed(plan.changes, plan.detours)
+  require plan.changes.size > 0 and plan.detours.all(detour => detour.to <= plan.changes.size)
+  require find_duplicate(plan.detours.map(detour => detour.name)) is none
   claim if succeeds {
     result.plan == plan
       and result.pass == 0

@@ -27,7 +27,7 @@ pub type Walk {
 data Fork { pass: Int, at: Int, row_count: Size, first: Int, tried: Size = 0 }
 
 pub fn Walk.new(legs: [List<Leg>], opening: [Int], length: Int, take dice: random.Rng?) -> Walk {
-  proved require length > 0
+  require length > 0
   claim result.is_for(legs, opening, length)
   claim every run: List<List<Int>> {
     if is_wanted(run, opening, length) and can_give(legs, run, 0, 0) { result.has_yet_to_try(run) }
