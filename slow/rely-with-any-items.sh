@@ -1,0 +1,62 @@
+#!/bin/sh
+# A program can rely on our claims about runs and searches, whatever its items are. This takes a few
+# minutes, so the gate doesn't run it. Run it from the package's folder after you change a proof.
+set -eu
+
+package=$PWD
+project=$(mktemp -d)
+trap 'rm -rf "$project"' EXIT
+cd "$project"
+
+stet new . tool empty >/dev/null
+stet add "$package" local/weave >/dev/null
+cat >src/main.stet <<'END'
+import local/weave { Call, Pattern, Run, SearchResult }
+
+type Color = red | green | blue
+data Dancer { name: Text, age: u8 }
+
+fn braid<Item: Key + Copy + Owned>(items: [Item]) -> Run<Item> {
+  claim if succeeds {
+    every row in result.rows { row.size == items.size and every item in items { row.has(item) } }
+  }
+
+  Pattern.new(items, "3.1").expand(:passes(3))
+}
+
+fn follow<Item: Key + Copy + Owned>(run: Run<Item>, item: Item) -> List<Int>? {
+  claim if result is some(places) {
+    every row in 1..places.size { places[row - 1] - 1 <= places[row] <= places[row - 1] + 1 }
+  }
+
+  run.path(item)
+}
+
+fn compose<Item: Key + Copy + Owned>(pattern: Pattern<Item>, length: Int) -> SearchResult<Item> {
+  claim if result is :found(solution) { solution.run.verdict() is :accepted }
+  claim if result is :impossible {
+    every calls: List<Call> {
+      if pattern.expand(:changes(length), calls) returns run and run.verdict() returns verdict {
+        verdict is not :accepted
+      }
+    }
+  }
+
+  pattern.search(length, budget: 100)
+}
+
+fn use<Item: Key + Copy + Owned>(items: [Item]) {
+  is_found = compose(Pattern.new(items, "3.1"), 6) is :found(_)
+  Console.print("{follow(braid(items), items[0]) else []} {is_found}")
+}
+
+fn main() {
+  use<Text>(["a", "b", ""])
+  use<Color>(Color.all)
+  use<Dancer>([7, 8, 9].map(age => Dancer { name: "Ann", age: u8(age) }))
+  use<Int?>([none, 0, 1])
+  use<List<u8>>([[], [0], [0, 0]])
+}
+END
+
+stet release
