@@ -1,4 +1,6 @@
 // A run of rows, each one change after the last, and what can be asked about it.
+part proofs/run
+
 import ./change { Change }
 import ./distinct { find_duplicate, is_distinct }
 
@@ -35,7 +37,11 @@ internal fn Run.add(edit self, change: Change) {
   require change.sources.size == @rows[0].size
   claim @rows == old @rows + [change.apply((old @rows)[old @rows.size - 1])]
 
-  @rows.push(change.apply(@rows[@length()]))
+  row = change.apply(@rows[@length()])
+
+  // Without this, the proof is a long search that fails for some importers' items.
+  proof a_change_keeps_every_item(@rows[@rows.size - 1], change, row)
+  @rows.push(row)
 }
 
 // The number of changes, which is one less than the number of rows.

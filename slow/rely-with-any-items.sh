@@ -1,6 +1,7 @@
 #!/bin/sh
-# A program can rely on our claims about runs and searches, whatever its items are. This takes a few
-# minutes, so the gate doesn't run it. Run it from the package's folder after you change a proof.
+# A program can rely on our claims about runs and searches, whatever its items are. From an empty
+# cache this takes two minutes of CPU, so the gate doesn't run it. Run it from the package's folder
+# after you change a proof.
 set -eu
 
 package=$PWD
