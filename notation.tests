@@ -51,6 +51,8 @@ test "a mistake is reported with its offset" {
     ("x18", 2, Reason.no_such_position),
     ("(0)", 0, Reason.no_such_position),
     ("(9223372036854775807)", 0, Reason.no_such_position),
+    ("(9223372036854775808)", 0, Reason.no_such_position),
+    ("1(99999999999999999999999)", 1, Reason.no_such_position),
     ("3412", 2, Reason.not_ascending),
     ("11", 1, Reason.not_ascending),
     ("x.13", 2, Reason.unpaired_position),
