@@ -97,7 +97,7 @@ fn Reader.position(edit self) -> Int? {
   if next == '(' {
     (digits, rest) = @notation.bytes[@offset + 1..].cut(')')
     if rest is none { return none }
-    number = try digits.parse_digits(10)
+    number = try digits.parse_size_clamped()
     @offset += digits.size + 2
     return number - 1
   }
