@@ -11,16 +11,26 @@ pub type Change { pub readonly sources: List<Int> }
 // A position that has to move, though there's no neighbor left for it to swap with.
 pub data Unpaired { position: Int }
 
+spec fn Change.holds_just(self, width: Size, still: Set<Int>) -> Bool {
+  @sources.size == width
+    and every position, source in @sources { (source == position) == still.has(position) }
+}
+
 // Makes the change that holds just the given positions still, in a row of this width.
 pub fn Change.new(width: Size, still: Set<Int>) -> Change fails Unpaired {
-  claim if succeeds {
-    result.sources.size == width
-      and every position, source in result.sources { (source == position) == still.has(position) }
+  claim if succeeds { result.holds_just(width, still) }
+
+  // It's refused only if no change at all would do.
+  claim if fails {
+    every change: Change { not change.holds_just(width, still) }
   }
 
   var sources = List<Int>()
   while sources.size < width {
     decreases width - sources.size
+    invariant every change: Change {
+      if change.holds_just(width, still) { sources.is_prefix_of(change.sources) }
+    }
 
     position = sources.size
     if still.has(position) {

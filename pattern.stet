@@ -20,6 +20,9 @@ pub type Pattern<Item: Key + Copy + Owned> {
   claim is_distinct(@items)
   claim is_well_formed(@changes, @detours)
   claim every change in @changes { change.sources.size == @items.size }
+  claim every detour in @detours {
+    every change in detour.changes { change.sources.size == @items.size }
+  }
 
 // Changes that can be called in place of the pattern's own, starting at the pattern's change number
 // `at`, counted from 0. They replace as many changes as they have, unless `replaces` says
@@ -54,6 +57,7 @@ pub fn Pattern.new(items: [Item], changes: Str, variations: [Variation] = []) ->
     result.items == items
       and notation.parse(changes, items.size) returns parsed
       and result.changes == parsed
+      and result.length() == parsed.size
   }
 
   claim if succeeds {
@@ -77,9 +81,9 @@ pub fn Pattern.new(items: [Item], changes: Str, variations: [Variation] = []) ->
     }
   }
 
-  claim if fails :bad_notation(_) {
-    notation.parse(changes, items.size) fails _
-      or any variation in variations { notation.parse(variation.changes, items.size) fails _ }
+  claim if fails :bad_notation(error) {
+    notation.parse(changes, items.size) fails error
+      or any variation in variations { notation.parse(variation.changes, items.size) fails error }
   }
 
   if items.is_empty() { fail :no_items }
