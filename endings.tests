@@ -54,6 +54,25 @@ test "a table with no room left rules nothing more out" {
   expect endings.table.keys() == [Stop { changes: 6, at: 0 }]
 }
 
+// The sizes are written out, so that changing the table's own can't change this too.
+test "the table counts all that it holds against its 128 MB" {
+  width = each(4, 6, 40)
+  bob = Detour { name: "bob", from: 1, to: 2, changes: notation.parse("12", width) }
+  changes = notation.parse("x1", width)
+  detours = [bob]
+  legs = all_legs.from_each_point(changes, detours)
+  var endings = Endings(legs, List.filled_by(width, item => item), 12), budget = Budget(100_000)
+  expect endings.room == 128 << 20
+
+  room = each(500, 5000, 1_000_000)
+  endings.room = room
+  endings.grow(100_000, edit budget)
+  leg_count = endings.stops.keys()[..endings.explored].sum(stop => legs[stop.at].size)
+  row_count = endings.table.values().sum(rows => rows.size)
+  expect 64 * leg_count + (64 + 8 * width) * row_count <= room - endings.room <= room
+  if room == 1_000_000 { expect endings.table.size == endings.stops.size }
+}
+
 // Eight changes of x14 have four stops. Finding each costs a row, and working back to it costs two.
 test "the table pays for each row, and stops when the budget can't" {
   changes = notation.parse("x14", 4)

@@ -35,6 +35,7 @@ test "blocks between commas are mirrored around their last change" {
 test "a block can say whether it's mirrored" {
   expect still("&3.1.5", 5) == still("3.1.5.1.3", 5)
   expect still("&x14, +12.34", 4) == still("x14x12.34", 4)
+  expect still("& x14, + 12.34", 4) == still("x14x12.34", 4)
 }
 
 test "a mistake is reported with its offset" {
@@ -47,6 +48,7 @@ test "a mistake is reported with its offset" {
     ("x&16", 1, Reason.unknown_symbol),
     ("(12", 0, Reason.unknown_symbol),
     ("(-1)", 0, Reason.unknown_symbol),
+    ("(1 )", 0, Reason.unknown_symbol),
     ("()", 0, Reason.unknown_symbol),
     ("x18", 2, Reason.no_such_position),
     ("(0)", 0, Reason.no_such_position),
