@@ -4,6 +4,8 @@
 - **What is a run's length?** We count changes, as ringers do. A run of length 120 has 121 rows, since the opening row is there at both ends.
 - **May a run end partway through the pattern?** We say that it may, even inside a variation, since ringers finish that way too.
 - **What is a marked point?** We let each variation mark its own: it names the change of the pattern where it begins. It can be called there on any pass through the pattern.
+- **Should a run's length have a limit?** We set none, so `expand` or `search` can run out of memory on a huge one. The alternative is a limit that the caller can change.
+- **Should a search refuse at once a length above the number of orders?** We don't check for that, so it may spend its budget and answer `:out_of_budget`. The alternative is `:impossible`, at no cost.
 
 ## Rules that must always hold
 1. Every row contains each item exactly once.

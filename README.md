@@ -48,7 +48,7 @@ A *row* is one ordering of the items, a *change* leads from one row to the next,
 
 `Pattern.new` fails with a `PatternError` and `expand` with an `ExpandError`, and both print as a sentence. A run keeps all its rows in memory: 3.6 million rows of ten Chars take about 300 MB.
 
-The budget is the number of rows that a search may try, at roughly ten million a second. A million finds 5,040 changes of Plain Bob on eight or ten bells. Runs that use every order of seven or more items are usually beyond it.
+The budget is the number of rows that a search may try, at roughly ten million a second on a dozen items or fewer. A million finds 5,040 changes of Plain Bob on eight or ten bells. Runs that use every order of seven or more items are usually beyond it. A search's table takes up to about 128 MB. It also keeps the runs that it's trying, so check a length that comes from outside: an endless length with a budget of ten million takes over 1 GB on twelve items.
 
 ## Notation
 
@@ -67,30 +67,33 @@ Patterns are in the ringers' place notation. Each change lists the positions tha
 
 **Rows**
 - Every row of a run has each of your items exactly once, and no item moves more than one place between rows.
+- `pattern.length()` is the number of changes that were read from your notation.
 - A run has just the changes of your pattern, pass after pass, with each variation that you called in its place. plan.stet says what that means.
 - At each change, the positions that it holds stay still, and every other item trades places with a neighbor. Reading those positions from your notation is only tested.
 - A run ends where you asked: after n changes, after n passes, or for `:home_within`, at its first return or else at the limit.
 
 **Verdicts and paths**
 - A run is accepted exactly when it returns to its opening row with no other repeat. A rejection names its first repeat, or if there is none, a last row that isn't the opening one.
-- `repeats` lists, in order, just the rows that repeat an earlier one, each with its first appearance.
+- `repeats` lists, in order, just the rows that repeat an earlier one, each with its first appearance. The final return isn't one.
 - A path gives the item's true position in every row. It never jumps, and two paths never collide.
 
 **Refusals**
 - `expand` ignores no call. It refuses only a count below 1, or a call that really is unknown, overlaps another or is never reached.
-- `Pattern.new` refuses only missing or repeated items, a repeated name, a variation that's out of place, or notation that its reader refuses. It names an item or a variation that really is at fault.
+- `Pattern.new` refuses only missing or repeated items, a repeated name, a variation that's out of place, or notation that its reader refuses. It names an item or a variation that really is at fault, or passes on the reader's own offset and reason.
+- Once a change's positions have been read, it's refused as unpaired only if no swaps of neighbors leave just those still.
 
 **Searches**
 - A search always ends, and works out no more rows than its budget. If it finds a run, it also works out that run's rows once more. The proof counts the rows that are made by applying a change, and isn't a limit on time or memory.
 - It says `:impossible` only if no calls at all give an accepted run of that length.
 - The calls that it returns give the run that it returns.
 
-The code is generic, and these proofs are checked for items of Text. They're about calls that return, so they don't rule out a panic, or running out of memory on a very long run. The prover says that the search's claims would also hold if it always answered `:impossible`, but such an edit does fail the proof.
+The code is generic, and these proofs are checked for items of Text. To rely on one for your own items, put a claim on your function that calls the package, and your release proves it again. If you make no claims, it has none of ours to prove. The proofs are about calls that return, so they don't rule out a panic, or running out of memory on a very long run. The prover says that the search's claims would also hold if it always answered `:impossible`, but such an edit does fail the proof.
 
 **Checked on every call:** a run that a search finds is accepted. It would panic before it returned one that isn't.
 
 **Only tested:**
 - Reading the notation: which positions a text names, how blocks are mirrored, and which texts are refused, with their offsets. The tests try every symbol, and generated patterns on up to 40 items.
-- The sentences that refusals and verdicts print, and `pattern.length()`.
-- That a search finds anything, since the proofs would let it always answer `:out_of_budget`. It's compared with trying every set of calls on small patterns, and run on well-known methods.
-- That a larger budget finds the same calls, and that the search's table keeps to its limit on memory.
+- The sentences that refusals and verdicts print.
+- That a search finds anything, since the proofs would let it answer `:out_of_budget` at any time, even with budget left. It's compared with trying every set of calls on small patterns, and run on well-known methods.
+- That a larger budget finds the same calls, and that the search's table keeps to its limit on memory. That limit is on an estimate of the table's size.
+- That a program which imports the package can be released. The scripts in test/ try the example above and eight kinds of item. slow/rely-with-any-items.sh tries relying on the proofs for five kinds.
