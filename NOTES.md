@@ -1,11 +1,7 @@
 # Notes
 
 ## Open questions
-- **What is a run's length?** We count changes, as ringers do. A run of length 120 has 121 rows, since the opening row is there at both ends.
-- **May a run end partway through the pattern?** We say that it may, even inside a variation, since ringers finish that way too.
-- **What is a marked point?** We let each variation mark its own: it names the change of the pattern where it begins. It can be called there on any pass through the pattern.
-- **Should a run's length have a limit?** We set none, so `expand` or `search` can run out of memory on a huge one. The alternative is a limit that the caller can change.
-- **Should a search refuse at once a length above the number of orders?** We don't check for that, so it may spend its budget and answer `:out_of_budget`. The alternative is `:impossible`, at no cost.
+None.
 
 ## Rules that must always hold
 1. Every row contains each item exactly once.
@@ -16,8 +12,14 @@
 6. An item's path says where it really is in every row.
 7. A search keeps to my budget, gives me only an accepted run of the length that I asked for, and says that there is none only if there is none.
 8. My program can be released whatever its items are. Unless it makes claims of its own, it has none of the package's to prove.
+9. A length above the number of orders is impossible, whatever my budget. The search tries no rows to say so.
+10. A search says that it ran out of budget only if it really did: what's left can't pay for its next step.
 
 ## Other rules
+- A run's length counts its changes. A run of length 120 has 121 rows, since the opening row is there at both ends.
+- A run may end partway through the pattern, even inside a variation.
+- Each variation marks its own point: the change of the pattern where it begins. It can be called there on any pass.
+- A run's length has no limit, so `expand` or `search` can run out of memory on a huge one. `expand` makes a run even if it's longer than the number of orders, and its verdict rejects it.
 - If a run both repeats a row and fails to come home, its verdict names the first repeat.
 - Coming home early and going on is a repeat of row 0.
 - A run has at least one change. `expand` refuses fewer, and `search` calls that impossible.
