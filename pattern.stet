@@ -234,7 +234,8 @@ pub data Solution<Item: Key + Copy + Owned> { calls: List<Call>, run: Run<Item> 
 pub type SearchResult<Item: Key + Copy + Owned> = found(Solution<Item>) | impossible | out_of_budget
 
 // Looks for calls that give an accepted run of exactly this many changes. The budget is the number
-// of rows that the search may try, so the same question always gets the same answer.
+// of rows that the search may try, so the same question always gets the same answer. A length
+// above the number of orders of the items is impossible, and takes no budget.
 pub fn Pattern.search(self, length: Int, budget: Int) -> SearchResult<Item> {
   claim if result is :found(solution) {
     solution.run.rows[0] == @items

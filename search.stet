@@ -8,6 +8,7 @@ import ./budget { Budget, OutOfBudget }
 import ./change { Change }
 import ./endings { Endings }
 import ./legs { Leg, can_be_found, can_give, is_wanted }
+import ./orders { count_orders }
 import ./walk { Answer, Walk }
 
 // A turn is long enough to reach the end of the run and then try some other endings.
@@ -24,6 +25,7 @@ pub fn find_calls(legs: [List<Leg>], width: Size, length: Int, rows: Int) -> Ans
   claim if succeeds and result is :impossible { not can_be_found(legs, width, length) }
 
   if length < 1 { return :impossible }
+  if count_orders(width) is some(count) and length > count { return :impossible }
 
   // Which items a pattern has makes no difference to a search, so it uses numbers.
   opening = List.filled_by(width, item => item)

@@ -10,6 +10,8 @@ data Swaps { positions: List<Int>, written: Text }
 // Changes that can take the place of the pattern's from..to. Each of its own changes is one too.
 data Way { from: Int, to: Int, changes: List<Swaps> }
 
+const orders_of = [1, 1, 2, 6, 24, 120]
+
 fn draw_swaps(edit dice: random.Rng, width: Int) -> Swaps {
   var positions = List<Int>(), written = "", position = 0
   while position < width {
@@ -64,6 +66,14 @@ test "a search finds a run just when the model does, and the same calls on any b
 
   pattern = Pattern.new(items, written(plain), variations)
   for length in 1..=12 {
+    // With no budget, a search can only tell that there are too few orders.
+    unfunded = pattern.search(length, budget: 0)
+    expect if length > orders_of[items.size] {
+      unfunded is :impossible
+    } else {
+      unfunded is :out_of_budget
+    }
+
     answer = pattern.search(length, budget: Int.max_value())
     if not can_finish(ways, plain.size, [items], 0, length) {
       expect answer is :impossible

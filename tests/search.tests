@@ -46,7 +46,7 @@ test "a budget that's too small for the run is never enough" {
 }
 
 test "a huge length costs no more than the budget" {
-  expect plain_bob(12).search(Int.max_value(), budget: 1000) is :out_of_budget
+  expect plain_bob(12).search(479_001_600, budget: 1000) is :out_of_budget
 }
 
 type Pick = Int where 0 <= it < 60
