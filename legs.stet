@@ -3,6 +3,8 @@ part proofs/legs
 
 import ./calls { Detour }
 import ./change { Change }
+import ./distinct { is_distinct }
+import ./orders { factorial, is_order_of, orders_run_out }
 import ./plan {
   Plan, a_variation_takes_the_place, changes_are_numbered, is_well_formed, keeps_to, leads_to,
 }

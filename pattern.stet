@@ -6,6 +6,7 @@ import ./change { Change }
 import ./distinct { find_duplicate, is_distinct, is_repeat }
 import ./legs { Leg, can_be_found }
 import ./notation { NotationError }
+import ./orders { factorial }
 import ./plan { Plan, is_well_formed, keeps_to }
 import ./run { Run, is_round_trip }
 import ./schedule { Schedule }
@@ -254,6 +255,9 @@ pub fn Pattern.search(self, length: Int, budget: Int) -> SearchResult<Item> {
       if @expand(:changes(length), called) returns run { not is_round_trip(run.rows) }
     }
   }
+
+  // It says so at once if the items have too few orders, whatever the budget.
+  claim if length > factorial(@items.size) { result is :impossible and Change.apply never called }
 
   claim terminates
 

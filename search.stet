@@ -7,8 +7,8 @@ import random
 import ./budget { Budget, OutOfBudget }
 import ./change { Change }
 import ./endings { Endings }
-import ./legs { Leg, can_be_found, can_give, is_wanted }
-import ./orders { count_orders }
+import ./legs { Leg, can_be_found, can_give, is_wanted, no_run_outlasts_the_orders }
+import ./orders { count_orders, factorial }
 import ./walk { Answer, Walk }
 
 // A turn is long enough to reach the end of the run and then try some other endings.
@@ -24,8 +24,15 @@ pub fn find_calls(legs: [List<Leg>], width: Size, length: Int, rows: Int) -> Ans
   // It only gives up if no choice of legs would do.
   claim if succeeds and result is :impossible { not can_be_found(legs, width, length) }
 
+  claim if length > factorial(width) {
+    succeeds and result is :impossible and Change.apply never called
+  }
+
   if length < 1 { return :impossible }
-  if count_orders(width) is some(count) and length > count { return :impossible }
+  if count_orders(width) is some(count) and length > count {
+    proof no_run_outlasts_the_orders(legs, width, length)
+    return :impossible
+  }
 
   // Which items a pattern has makes no difference to a search, so it uses numbers.
   opening = List.filled_by(width, item => item)

@@ -99,3 +99,55 @@ proof fn plain_changes_stand(plan: Plan, pass: Int, from: Int, to: Int) {
 
   if from < to { plain_changes_stand(plan, pass, from, to - 1) }
 }
+
+// But for its return, a wanted run has a different order in each row.
+pub proof fn no_run_outlasts_the_orders(legs: [List<Leg>], width: Int, length: Int) {
+  require width >= 0
+  claim if length > factorial(width) { not can_be_found(legs, width, length) }
+
+  opening = range_list(0, width)
+  prove every rows: List<List<Int>> {
+    if is_wanted(rows, opening, length) and can_give(legs, rows, 0, 0) {
+      length <= factorial(width)
+    }
+  } by {
+    prove every number in 0..length { is_order_of(rows[number], opening) } by {
+      every_row_is_an_order(legs, rows, number)
+    }
+
+    orders_run_out(rows[..length], opening)
+  }
+}
+
+proof fn every_row_is_an_order(legs: [List<Leg>], rows: [List<Int>], number: Int) {
+  require can_give(legs, rows, 0, 0) and 0 <= number < rows.size and is_distinct(rows[0])
+  claim is_order_of(rows[number], rows[0])
+
+  if number == 0 { return }
+  every_row_is_an_order(legs, rows, number - 1)
+  prove every leg in legs[0] {
+    if can_give_by(legs, rows, 0, leg) { is_order_of(rows[number], rows[0]) }
+  } by {
+    legs_only_reorder(legs, rows, 0, leg, number - 1)
+  }
+}
+
+proof fn legs_only_reorder(
+  legs: [List<Leg>],
+  rows: [List<Int>],
+  start: Int,
+  leg: Leg,
+  number: Int,
+) {
+  require can_give_by(legs, rows, start, leg) and start <= number < rows.size - 1
+  require is_order_of(rows[number], rows[0])
+  decreases rows.size - start
+  claim is_order_of(rows[number + 1], rows[0])
+
+  end = start + leg.changes.size
+  if number < end {
+    prove leads_to(rows[number], leg.changes[number - start], rows[number + 1])
+  } else if legs[leg.next].first_where(next => can_give_by(legs, rows, end, next)) is some(next) {
+    legs_only_reorder(legs, rows, end, next, number)
+  }
+}
