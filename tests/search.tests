@@ -45,6 +45,12 @@ test "a budget that's too small for the run is never enough" {
   expect plain_bob(6).search(60, budget: 60) is :found(_)
 }
 
+test "a search uses a budget of millions, if it needs one" {
+  bob = Variation { name: "bob", at: 23, changes: "14" }
+  cambridge = Pattern.new(bells(6), "x36x14x12x36x14x56,12", [bob])
+  expect cambridge.search(696, budget: 100_000_000) is :impossible
+}
+
 test "a huge length costs no more than the budget" {
   expect plain_bob(12).search(479_001_600, budget: 1000) is :out_of_budget
 }
