@@ -5,7 +5,11 @@ pub type Budget { pub readonly left: Int }
 
 pub data OutOfBudget {}
 
-pub fn Budget.new(rows: Int) -> Budget { Budget { left: rows } }
+pub fn Budget.new(rows: Int) -> Budget {
+  claim result.left == rows
+
+  Budget { left: rows }
+}
 
 pub fn Budget.spend(edit self, rows: Size) fails OutOfBudget {
   claim fails == (rows > old @left)

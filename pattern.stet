@@ -1,6 +1,7 @@
 // Some items, the changes that they repeat, and the variations that can be called on the way.
 part proofs/pattern
 
+import ./budget { Budget }
 import ./calls { Call, CallError, Detour }
 import ./change { Change }
 import ./distinct { find_duplicate, is_distinct, is_repeat }
@@ -258,6 +259,10 @@ pub fn Pattern.search(self, length: Int, budget: Int) -> SearchResult<Item> {
 
   // It says so at once if the items have too few orders, whatever the budget.
   claim if length > factorial(@items.size) { result is :impossible and Change.apply never called }
+
+  // It's given the whole budget, and runs out only when that can't pay for a step.
+  claim before Budget.new(rows) { rows == budget }
+  claim if result is :out_of_budget { Budget.spend failed _ }
 
   claim terminates
 
