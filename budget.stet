@@ -24,3 +24,8 @@ pub fn Budget.spend(edit self, rows: Size) fails OutOfBudget {
 pub spec fn paid_for_each_row(before: Budget, after: Budget) -> Bool {
   Change.apply.calls.size <= before.left - after.left and after.left >= min(before.left, 0)
 }
+
+// All that a function spent went on rows that it worked out.
+pub spec fn spent_only_on_rows(before: Budget, after: Budget) -> Bool {
+  Change.apply.calls.size == before.left - after.left
+}

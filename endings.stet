@@ -31,7 +31,7 @@ pub type Endings {
   explored: Size = 0,
   waiting: List<Stop> = [],
   table: Map<Stop, Set<List<Int>>> = Map(),
-  allowance: Int = 0,
+  pub readonly allowance: Int = 0,
   room: Int = capacity,
 }
   // The table never leaves out a row that would work.
@@ -67,6 +67,9 @@ pub fn Endings.rules_out(self, stop: Stop, row: [Int]) -> Bool {
 // for the next call.
 pub fn Endings.grow(edit self, rows: Int, edit budget: Budget) fails OutOfBudget {
   claim paid_for_each_row(old budget, budget)
+  claim old budget.left - budget.left == old @allowance + rows - @allowance
+  claim @allowance >= min(old @allowance + rows, 0)
+  claim if fails { budget.left < @allowance }
 
   @allowance += rows
   while @explored < @stops.size {

@@ -264,6 +264,10 @@ pub fn Pattern.search(self, length: Int, budget: Int) -> SearchResult<Item> {
   claim before Budget.new(rows) { rows == budget }
   claim if result is :out_of_budget { Budget.spend failed _ }
 
+  // Whatever it says that its steps cost, it never gives up before it has really worked out half as
+  // many rows as the budget.
+  claim if result is :out_of_budget { 2 * Change.apply.calls.size >= budget }
+
   claim terminates
 
   // The only rows beyond the budget are those of the run that's returned.

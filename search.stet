@@ -21,6 +21,9 @@ pub fn find_calls(legs: [List<Leg>], width: Size, length: Int, rows: Int) -> Ans
   // This holds whether it finds an answer or runs out.
   claim if succeeds or fails { Change.apply.calls.size <= max(rows, 0) }
 
+  // The table is never allowed more than the thorough walk has spent, and walks pay only for rows.
+  claim if fails { 2 * Change.apply.calls.size >= rows }
+
   // It only gives up if no choice of legs would do.
   claim if succeeds and result is :impossible { not can_be_found(legs, width, length) }
 
@@ -43,6 +46,8 @@ pub fn find_calls(legs: [List<Leg>], width: Size, length: Int, rows: Int) -> Ans
   loop {
     decreases max(budget.left, 0)
     invariant Change.apply.calls.size <= rows - budget.left
+    invariant 2 * Change.apply.calls.size >= rows - budget.left + endings.allowance
+    invariant endings.allowance >= 0
     invariant budget.left >= min(rows, 0)
     invariant thorough.is_for(legs, opening, length) and endings.is_for(legs, opening, length)
     invariant every run: List<List<Int>> {

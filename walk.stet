@@ -1,6 +1,6 @@
 // A depth-first walk through every way to call the variations, which can be paused and resumed.
 import random
-import ./budget { Budget, OutOfBudget, paid_for_each_row }
+import ./budget { Budget, OutOfBudget, paid_for_each_row, spent_only_on_rows }
 import ./calls { Call }
 import ./endings { Endings, Stop }
 import ./legs { Leg, can_give, can_give_by, is_wanted }
@@ -69,7 +69,8 @@ spec fn Walk.wants(self, run: [List<Int>], endings: Endings) -> Bool {
 // Walks on for about this many rows. Returns none if that doesn't settle the search.
 pub fn Walk.advance(edit self, rows: Int, endings: Endings, edit budget: Budget) -> Answer?
     fails OutOfBudget {
-  claim paid_for_each_row(old budget, budget)
+  claim paid_for_each_row(old budget, budget) and spent_only_on_rows(old budget, budget)
+  claim if fails { budget.left <= 0 }
   claim @legs == old @legs
     and @length == old @length
     and @rows.keys().first() == (old @rows).keys().first()
@@ -136,7 +137,8 @@ type Progress = open | dead_end | home
 
 fn Walk.follow(edit self, leg: Leg, endings: Endings, edit budget: Budget) -> Progress
     fails OutOfBudget {
-  claim paid_for_each_row(old budget, budget)
+  claim paid_for_each_row(old budget, budget) and spent_only_on_rows(old budget, budget)
+  claim if fails { budget.left <= 0 }
   claim @legs == old @legs and @length == old @length and @forks == old @forks
   claim if succeeds { budget.left < old budget.left }
   claim (old @rows).keys().is_prefix_of(@rows.keys())
