@@ -67,6 +67,7 @@ pub fn Endings.rules_out(self, stop: Stop, row: [Int]) -> Bool {
 // for the next call.
 pub fn Endings.grow(edit self, rows: Int, edit budget: Budget) fails OutOfBudget {
   claim paid_for_each_row(old budget, budget)
+  claim budget.left <= old budget.left
   claim old budget.left - budget.left == old @allowance + rows - @allowance
   claim @allowance >= min(old @allowance + rows, 0)
   claim if fails { budget.left < @allowance }

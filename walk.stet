@@ -75,6 +75,7 @@ pub fn Walk.advance(edit self, rows: Int, endings: Endings, edit budget: Budget)
     and @length == old @length
     and @rows.keys().first() == (old @rows).keys().first()
 
+  claim min(old budget.left, 0) <= budget.left <= old budget.left
   claim if succeeds and result is none { old budget.left - budget.left >= rows }
 
   // It never passes over a run that it should find.
@@ -87,6 +88,9 @@ pub fn Walk.advance(edit self, rows: Int, endings: Endings, edit budget: Budget)
   start = budget.left
   while start - budget.left < rows {
     decreases (max(budget.left, 0), @forks.size)
+
+    // Stated here and by `follow`, so that the claim on these bounds is quick to prove.
+    invariant min(start, 0) <= budget.left <= start
     invariant @legs == old @legs
       and @length == old @length
       and @rows.keys().first() == (old @rows).keys().first()
@@ -140,6 +144,7 @@ fn Walk.follow(edit self, leg: Leg, endings: Endings, edit budget: Budget) -> Pr
   claim paid_for_each_row(old budget, budget) and spent_only_on_rows(old budget, budget)
   claim if fails { budget.left <= 0 }
   claim @legs == old @legs and @length == old @length and @forks == old @forks
+  claim min(old budget.left, 0) <= budget.left <= old budget.left
   claim if succeeds { budget.left < old budget.left }
   claim (old @rows).keys().is_prefix_of(@rows.keys())
   claim every run: List<List<Int>> {
