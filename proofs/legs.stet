@@ -146,6 +146,7 @@ proof fn legs_only_reorder(
 
   end = start + leg.changes.size
   if number < end {
+    // The step is one of this leg's changes. Otherwise it's in a later leg.
     prove leads_to(rows[number], leg.changes[number - start], rows[number + 1])
   } else if legs[leg.next].first_where(next => can_give_by(legs, rows, end, next)) is some(next) {
     legs_only_reorder(legs, rows, end, next, number)

@@ -31,18 +31,12 @@ spec fn rank(row: [Int], items: [Int]) -> Int {
   digit + items.size * rank(row[1..], items.without(digit))
 }
 
-proof fn the_rest_is_an_order(row: [Int], items: [Int]) {
-  require is_order_of(row, items) and row.size > 0
-  claim items.find(row[0]) is some(digit) and is_order_of(row[1..], items.without(digit))
-}
-
 proof fn ranks_are_in_range(row: [Int], items: [Int]) {
   require is_order_of(row, items)
   decreases row.size
   claim 0 <= rank(row, items) < factorial(items.size)
 
   if row.size == 0 { return }
-  the_rest_is_an_order(row, items)
   digit = items.find(row[0]) else return
   ranks_are_in_range(row[1..], items.without(digit))
 }
@@ -53,8 +47,6 @@ proof fn ranks_differ(one: [Int], other: [Int], items: [Int]) {
   claim if rank(one, items) == rank(other, items) { one == other }
 
   if one.size == 0 { return }
-  the_rest_is_an_order(one, items)
-  the_rest_is_an_order(other, items)
   if one[0] == other[0] and items.find(one[0]) is some(digit) {
     ranks_differ(one[1..], other[1..], items.without(digit))
   }
