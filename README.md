@@ -39,7 +39,7 @@ A *row* is one ordering of the items, a *change* leads from one row to the next,
 | `Pattern.new(items, changes, variations)` | Reads a pattern. The items can be of any type that can be a Map's key, and have to differ. The variations are optional. |
 | `Variation { name, at, changes, replaces }` | Changes that can be called in place of the pattern's own, from its change `at`. They replace as many as they have, unless `replaces` is given. |
 | `pattern.expand(until, calls)` | Returns the run. `until` is `:changes(n)`, `:passes(n)`, or `:home_within(n)`, which stops at the first return or after n changes. The calls are optional. |
-| `pattern.search(length, budget)` | Returns `:found` with the `calls` and the `run`, `:impossible`, or `:out_of_budget`. |
+| `pattern.search(length, budget)` | Returns `:found` with the `calls` and the `run`, `:impossible`, or `:out_of_budget`. A length above the number of orders of the items, such as 721 on six, is `:impossible` at once. |
 | `run.rows`, `run.length()` | The rows, from the opening one to the last, and the number of changes. |
 | `run.path(item)` | The item's position in each row, or none if it isn't in the run. |
 | `run.repeats()` | Each row that was seen before, as `Repeat { first, again }`. The final return isn't one. |
@@ -48,7 +48,7 @@ A *row* is one ordering of the items, a *change* leads from one row to the next,
 
 `Pattern.new` fails with a `PatternError` and `expand` with an `ExpandError`, and both print as a sentence. A run keeps all its rows in memory: 3.6 million rows of ten Chars take about 300 MB.
 
-The budget is the number of rows that a search may try, at roughly ten million a second on a dozen items or fewer. A million finds 5,040 changes of Plain Bob on eight or ten bells. Runs that use every order of seven or more items are usually beyond it. A search's table takes up to about 128 MB. It also keeps the runs that it's trying, so check a length that comes from outside: an endless length with a budget of ten million takes over 1 GB on twelve items.
+The budget is the number of rows that a search may try, at roughly ten million a second on a dozen items or fewer. A million finds 5,040 changes of Plain Bob on eight or ten bells. Runs that use every order of seven or more items are usually beyond it. A search's table takes up to about 128 MB. It also keeps the runs that it's trying, and a length has no limit, so check one that comes from outside: a length of 400 million with a budget of ten million takes over 1 GB on twelve items.
 
 ## Notation
 
@@ -85,6 +85,8 @@ Patterns are in the ringers' place notation. Each change lists the positions tha
 **Searches**
 - A search always ends, and works out no more rows than its budget. If it finds a run, it also works out that run's rows once more. The proof counts the rows that are made by applying a change, and isn't a limit on time or memory.
 - It says `:impossible` only if no calls at all give an accepted run of that length.
+- A length above the number of orders (1 × 2 × … × the number of items) gets that answer on any budget, even 0 or less, and no row is worked out. The line above covers this too: it's proved that no accepted run is that long.
+- It says `:out_of_budget` only when what's left of your whole budget can't pay for its next step. A step is one row of a run that it's trying, or one piece of its table, which can cost many rows. Whatever its steps cost, it has by then really worked out at least half as many rows as the budget.
 - The calls that it returns give the run that it returns.
 
 The code is generic, and these proofs are checked for items of Text. To rely on one for your own items, put a claim on your function that calls the package, and your release proves it again. If you make no claims, it has none of ours to prove. The proofs are about calls that return, so they don't rule out a panic, or running out of memory on a very long run. The prover says that the search's claims would also hold if it always answered `:impossible`, but such an edit does fail the proof.
@@ -94,6 +96,7 @@ The code is generic, and these proofs are checked for items of Text. To rely on 
 **Only tested:**
 - Reading the notation: which positions a text names, how blocks are mirrored, and which texts are refused, with their offsets. The tests try every symbol, and generated patterns on up to 40 items.
 - The sentences that refusals and verdicts print.
-- That a search finds anything, since the proofs would let it answer `:out_of_budget` at any time, even with budget left. It's compared with trying every set of calls on small patterns, and run on well-known methods.
+- That a search finds anything, since the proofs would let it spend its whole budget on rows that lead nowhere. It's compared with trying every set of calls on small patterns, and run on well-known methods.
+- That the table is charged no more than its work costs, beyond the bound of half above.
 - That a larger budget finds the same calls, and that the search's table keeps to its limit on memory. That limit is on an estimate of the table's size.
 - That a program which imports the package can be released. The scripts in test/ try the example above and eight kinds of item. slow/rely-with-any-items.sh tries relying on the proofs for five kinds.
