@@ -14,12 +14,15 @@ None.
 8. My program can be released whatever its items are. Unless it makes claims of its own, it has none of the package's to prove.
 9. A length above the number of orders is impossible, whatever my budget. The search tries no rows to say so.
 10. A search says that it ran out of budget only if it really did: what's left can't pay for its next step.
+11. A run that `compose` gives me is accepted, and meets every condition that I set: its range of lengths, its identical parts, its most calls and its unaffected items.
+12. `compose` tells me that it's impossible only if no calls meet all my conditions. If my range has no length from 1 to the number of orders, it says so at once, whatever my budget.
+13. `compose` keeps to one budget for the whole question, and says that it ran out only if it really did.
 
 ## Other rules
 - A run's length counts its changes. A run of length 120 has 121 rows, since the opening row is there at both ends.
 - A run may end partway through the pattern, even inside a variation.
 - Each variation marks its own point: the change of the pattern where it begins. It can be called there on any pass.
-- A run's length has no limit, so `expand` or `search` can run out of memory on a huge one. `expand` makes a run even if it's longer than the number of orders, and its verdict rejects it.
+- A run's length has no limit, so `expand`, `search` or `compose` can run out of memory on a huge one. `expand` makes a run even if it's longer than the number of orders, and its verdict rejects it.
 - If a run both repeats a row and fails to come home, its verdict names the first repeat.
 - Coming home early and going on is a repeat of row 0.
 - A run has at least one change. `expand` refuses fewer, and `search` calls that impossible.
@@ -28,5 +31,10 @@ None.
 - Each variation has a name of its own, and lies within one pass. For the same call at two points, declare two variations.
 - Variations may overlap, but two that overlap can't be called on the same pass.
 - Calls may be given in any order. One that the run never reaches is refused, and not ignored.
-- A search always gives the same answer to the same question, and a larger budget finds the same calls. They needn't be the fewest.
+- Either kind of search always gives the same answer to the same question, and a larger budget finds the same calls. They needn't be the fewest.
 - A budget of 0 or less lets a search try nothing.
+- `compose` may give any length in the range, and not always the shortest that would do.
+- With two or more parts, a run ends at the end of a pass. With one it may end anywhere, and a last pass that's cut short counts as one.
+- A call leaves an item alone if its whole variation ends with the item where the changes that it replaces would have left it, even if the run ends sooner. Naming an item twice is the same as once.
+- `compose` refuses faulty conditions before it looks at the range or the budget. It names an unknown item by its index in my list, since an item needn't be printable.
+- If no length in the range divides into the parts, `compose` calls that impossible at once too.
