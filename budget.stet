@@ -29,3 +29,11 @@ pub spec fn paid_for_each_row(before: Budget, after: Budget) -> Bool {
 pub spec fn spent_only_on_rows(before: Budget, after: Budget) -> Bool {
   Change.apply.calls.size == before.left - after.left
 }
+
+// Pays for one row, and makes it: each position gets the item that `row` has at its source.
+pub fn Budget.work_out(edit self, row: [Int], sources: [Int]) -> List<Int> fails OutOfBudget {
+  @spend(1)
+  rearranged(row, sources)
+}
+
+pub fn rearranged(row: [Int], sources: [Int]) -> List<Int> { sources.map(source => row[source]) }

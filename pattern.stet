@@ -1,13 +1,17 @@
 // Some items, the changes that they repeat, and the variations that can be called on the way.
-part proofs/pattern
+part compose, proofs/pattern
 
 import ./budget { Budget }
 import ./calls { Call, CallError, Detour }
 import ./change { Change }
+import ./composer
+import ./conditions { ConditionError, Conditions }
 import ./distinct { find_duplicate, is_distinct, is_repeat }
+import ./draft { Part }
+import ./goal { Goal }
 import ./legs { Leg, can_be_found }
 import ./notation { NotationError }
-import ./orders { factorial }
+import ./orders { count_orders, factorial }
 import ./plan { Plan, is_well_formed, keeps_to }
 import ./run { Run, is_round_trip }
 import ./schedule { Schedule }

@@ -4,6 +4,7 @@
 pub module
 
 import ./calls
+import ./conditions
 import ./notation
 import ./pattern
 import ./run
@@ -26,3 +27,8 @@ pub type Verdict = run.Verdict
 
 pub type SearchResult<Item: Key + Copy + Owned> = pattern.SearchResult<Item>
 pub type Solution<Item: Key + Copy + Owned> = pattern.Solution<Item>
+
+pub type Conditions = conditions.Conditions
+pub type ConditionError = conditions.ConditionError
+pub type ComposeResult<Item: Key + Copy + Owned> = pattern.ComposeResult<Item>
+pub type Composition<Item: Key + Copy + Owned> = pattern.Composition<Item>

@@ -1,0 +1,45 @@
+// Composing to order: a search for any run that meets some conditions.
+part of pattern
+
+// All the calls, in order, and the run that they give. A ringer only writes down `part_calls`,
+// which are those of the first part, and `part_passes`. A last pass that's cut short counts as one.
+pub data Composition<Item: Key + Copy + Owned> {
+  calls: List<Call>,
+  run: Run<Item>,
+  part_calls: List<Call>,
+  part_passes: Int,
+}
+
+// `impossible` means that no calls meet the conditions. After `out_of_budget`, some still might.
+pub type ComposeResult<Item: Key + Copy + Owned> =
+  | found(Composition<Item>)
+  | impossible
+  | out_of_budget
+
+// Looks for calls that give an accepted run and meet the conditions. The budget is the number of
+// rows that it may try for the whole question, so the same question always gets the same answer. A
+// range with no length from 1 to the number of orders is impossible, and takes no budget.
+pub fn Pattern.compose(self, conditions: Conditions, budget: Int) -> ComposeResult<Item>
+    fails ConditionError {
+  conditions.check()
+  shortest = max(conditions.shortest, 1)
+  longest = min(conditions.longest, count_orders(@items.size) else Int.max_value())
+  if shortest > longest { return :impossible }
+
+  choices = legs.from_each_point(@changes, @detours)
+  goal = Goal { legs: choices, width: @items.size, shortest, longest }
+  match composer.find_part(goal, budget) catch _ { return :out_of_budget } {
+    :impossible => :impossible
+    :found(part) => :found(@write_out(part))
+  }
+}
+
+// What the search finds isn't proved, so it's put to the same test as any other run.
+fn Pattern.write_out(self, part: Part) -> Composition<Item> {
+  run = @expand(:changes(part.length), part.calls) catch _ {
+    panic("the search made an invalid call")
+  }
+
+  if run.verdict() is not :accepted { panic("the search found a run that isn't accepted") }
+  Composition { calls: part.calls, run, part_calls: part.calls, part_passes: part.passes }
+}

@@ -1,0 +1,55 @@
+// Composing to order, on patterns that are small enough to try in full.
+import weave { Composition, Conditions, Pattern, Variation }
+import ./helpers { bells }
+
+const ample = 50_000_000
+
+fn doubles() -> Pattern<Char> {
+  Pattern.new(bells(5), "5.1.5.1.5,125", [Variation { name: "bob", at: 9, changes: "145" }])
+}
+
+fn found(pattern: Pattern<Char>, conditions: Conditions) -> Composition<Char> {
+  :found(composition) = pattern.compose(conditions, ample) else panic("nothing was found")
+  composition
+}
+
+test "any length in the range will do, and both of its ends are included" {
+  (shortest, longest) = each((101, Int.max_value()), (101, 120), (120, 120))
+  composition = found(doubles(), Conditions { shortest, longest })
+  expect composition.run.length() == 120 and composition.part_passes == 12
+  expect composition.part_calls == composition.calls
+  expect doubles().expand(:passes(12), composition.calls).rows == composition.run.rows
+  expect doubles().compose(Conditions { shortest: 101, longest: 119 }, ample) is :impossible
+}
+
+test "a last pass that's cut short counts as one" {
+  composition = found(Pattern.new(bells(3), "3.1.3.1"), Conditions { shortest: 1, longest: 6 })
+  expect composition.run.length() == 6 and composition.part_passes == 2
+}
+
+test "a range with no length from 1 to the number of orders is impossible on any budget" {
+  (shortest, longest) = each((121, 5040), (-5, 0), (Int.min_value(), 0), (121, Int.max_value()))
+  expect doubles().compose(Conditions { shortest, longest }, each(0, -1, ample)) is :impossible
+}
+
+test "any other range takes a budget" {
+  (shortest, longest) = each((1, 120), (-5, 1), (120, 5040), (Int.min_value(), Int.max_value()))
+  budget = each(0, -1, Int.min_value())
+  expect doubles().compose(Conditions { shortest, longest }, budget) is :out_of_budget
+}
+
+test "the plain course takes a budget of just its own rows" {
+  expect doubles().compose(Conditions { shortest: 40, longest: 120 }, 39) is :out_of_budget
+  expect doubles().compose(Conditions { shortest: 40, longest: 120 }, 40) is :found(_)
+}
+
+fn refusal(conditions: Conditions, budget: Int) -> Text {
+  _ = doubles().compose(conditions, budget) catch error { return "{error}" }
+  "not refused"
+}
+
+test "faulty conditions are refused on any budget" {
+  budget = each(0, ample)
+  expect refusal(Conditions { shortest: 120, longest: 60 }, budget)
+    == "the shortest length, 120, is above the longest, 60"
+}
