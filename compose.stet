@@ -19,15 +19,23 @@ pub type ComposeResult<Item: Key + Copy + Owned> =
 // Looks for calls that give an accepted run and meet the conditions. The budget is the number of
 // rows that it may try for the whole question, so the same question always gets the same answer. A
 // range with no length from 1 to the number of orders is impossible, and takes no budget.
-pub fn Pattern.compose(self, conditions: Conditions, budget: Int) -> ComposeResult<Item>
+pub fn Pattern.compose(self, conditions: Conditions<Item>, budget: Int) -> ComposeResult<Item>
     fails ConditionError {
-  conditions.check()
+  conditions.check(@items)
   shortest = max(conditions.shortest, 1)
   longest = min(conditions.longest, count_orders(@items.size) else Int.max_value())
   if shortest > longest { return :impossible }
 
   choices = legs.from_each_point(@changes, @detours)
-  goal = Goal { legs: choices, width: @items.size, shortest, longest }
+  all_moves = moves.from_legs(choices, @changes, @items.size)
+  goal = Goal {
+    moves: all_moves,
+    shortest,
+    longest,
+    most_calls: conditions.most_calls else Int.max_value(),
+    is_unaffected: @items.map(item => conditions.unaffected.has(item)),
+  }
+
   match composer.find_part(goal, budget) catch _ { return :out_of_budget } {
     :impossible => :impossible
     :found(part) => :found(@write_out(part))

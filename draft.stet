@@ -4,6 +4,7 @@ import ./budget { Budget, OutOfBudget }
 import ./calls { Call }
 import ./goal { Goal }
 import ./legs { Leg }
+import ./moves { Move }
 
 pub data Part { calls: List<Call>, passes: Int, length: Int }
 
@@ -12,11 +13,12 @@ pub type Outcome = found(Part) | impossible
 // A Set keeps its order, so `rows` is both the run so far and the test for a repeat.
 pub type Draft { rows: Set<List<Int>>, forks: List<Fork> }
 
-// A point that the draft reached with this many rows. It tries the legs there in turn.
-data Fork { pass: Int, at: Int, row_count: Size, tried: Size = 0 }
+// A point that the draft reached with this many rows and calls. It tries the moves there in turn.
+data Fork { pass: Int, at: Int, row_count: Size, call_count: Int, tried: Size = 0 }
 
 pub fn Draft.new(goal: Goal) -> Draft {
-  Draft { rows: Set.of([goal.opening()]), forks: [Fork { pass: 0, at: 0, row_count: 1 }] }
+  start = Fork { pass: 0, at: 0, row_count: 1, call_count: 0 }
+  Draft { rows: Set.of([goal.opening()]), forks: [start] }
 }
 
 // Goes on for about this many rows. Returns none if that doesn't settle the search.
@@ -25,19 +27,21 @@ pub fn Draft.advance(edit self, rows: Int, goal: Goal, edit budget: Budget) -> O
   start = budget.left
   while start - budget.left < rows {
     edit fork = @forks.last() else return :impossible
-    if fork.tried == goal.legs[fork.at].size {
+    if fork.tried == goal.moves[fork.at].size {
       _ = @forks.pop()
       continue
     }
 
     fork.tried += 1
-    leg = fork.latest_leg(goal)
+    move = fork.latest_move(goal)
     pass = fork.pass
+    call_count = fork.call_count + move.call_count()
     @back_up(fork.row_count)
-    match @follow(leg, goal, edit budget) {
+    if call_count > goal.most_calls or not goal.allows(move, @last_row()) { continue }
+    match @follow(move.leg, goal, edit budget) {
       :open => {
-        next_pass = if leg.next == 0 { pass + 1 } else { pass }
-        @forks.push(Fork { pass: next_pass, at: leg.next, row_count: @rows.size })
+        next_pass = if move.leg.next == 0 { pass + 1 } else { pass }
+        @forks.push(Fork { pass: next_pass, at: move.leg.next, row_count: @rows.size, call_count })
       }
       :dead_end => {}
       :home =>
@@ -48,7 +52,7 @@ pub fn Draft.advance(edit self, rows: Int, goal: Goal, edit budget: Budget) -> O
   none
 }
 
-fn Fork.latest_leg(self, goal: Goal) -> Leg { goal.legs[@at][@tried - 1] }
+fn Fork.latest_move(self, goal: Goal) -> Move { goal.moves[@at][@tried - 1] }
 
 type Progress = open | dead_end | home
 
@@ -74,5 +78,8 @@ fn Draft.back_up(edit self, row_count: Size) {
 }
 
 fn Draft.calls_made(self, goal: Goal) -> List<Call> {
-  @forks.filter_map(fork => Call { pass: fork.pass, name: try fork.latest_leg(goal).variation })
+  @forks.filter_map(fork => Call {
+    pass: fork.pass,
+    name: try fork.latest_move(goal).leg.variation,
+  })
 }

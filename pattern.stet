@@ -10,6 +10,7 @@ import ./distinct { find_duplicate, is_distinct, is_repeat }
 import ./draft { Part }
 import ./goal { Goal }
 import ./legs { Leg, can_be_found }
+import ./moves
 import ./notation { NotationError }
 import ./orders { count_orders, factorial }
 import ./plan { Plan, is_well_formed, keeps_to }

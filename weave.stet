@@ -28,7 +28,7 @@ pub type Verdict = run.Verdict
 pub type SearchResult<Item: Key + Copy + Owned> = pattern.SearchResult<Item>
 pub type Solution<Item: Key + Copy + Owned> = pattern.Solution<Item>
 
-pub type Conditions = conditions.Conditions
+pub type Conditions<Item: Key + Copy + Owned> = conditions.Conditions<Item>
 pub type ConditionError = conditions.ConditionError
 pub type ComposeResult<Item: Key + Copy + Owned> = pattern.ComposeResult<Item>
 pub type Composition<Item: Key + Copy + Owned> = pattern.Composition<Item>

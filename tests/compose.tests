@@ -1,5 +1,5 @@
 // Composing to order, on patterns that are small enough to try in full.
-import weave { Composition, Conditions, Pattern, Variation }
+import weave { Call, Composition, Conditions, Pattern, Variation }
 import ./helpers { bells }
 
 const ample = 50_000_000
@@ -8,7 +8,7 @@ fn doubles() -> Pattern<Char> {
   Pattern.new(bells(5), "5.1.5.1.5,125", [Variation { name: "bob", at: 9, changes: "145" }])
 }
 
-fn found(pattern: Pattern<Char>, conditions: Conditions) -> Composition<Char> {
+fn found(pattern: Pattern<Char>, conditions: Conditions<Char>) -> Composition<Char> {
   :found(composition) = pattern.compose(conditions, ample) else panic("nothing was found")
   composition
 }
@@ -43,7 +43,25 @@ test "the plain course takes a budget of just its own rows" {
   expect doubles().compose(Conditions { shortest: 40, longest: 120 }, 40) is :found(_)
 }
 
-fn refusal(conditions: Conditions, budget: Int) -> Text {
+test "a run has no more calls than the most, which may be 0" {
+  extent = Conditions<Char> { shortest: 101, longest: 120, most_calls: 3 }
+  expect found(doubles(), extent).calls.size == 3
+  expect doubles().compose(Conditions { ..extent, most_calls: 2 }, ample) is :impossible
+  expect found(doubles(), Conditions { shortest: 1, longest: 120, most_calls: 0 }).run.length()
+    == 40
+}
+
+test "an item is unaffected if the whole variation ends with it in place" {
+  pattern =
+    Pattern.new(bells(4), "x.14", [Variation { name: "v", at: 1, changes: "x.12", replaces: 1 }])
+  two = Conditions { shortest: 2, longest: 2, unaffected: each("3", "33").char_list() }
+  composition = found(pattern, two)
+  expect composition.calls == [Call { pass: 0, name: "v" }] and composition.part_passes == 1
+  expect pattern.compose(Conditions { ..two, unaffected: [each('1', '2', '4')] }, ample)
+    is :impossible
+}
+
+fn refusal(conditions: Conditions<Char>, budget: Int) -> Text {
   _ = doubles().compose(conditions, budget) catch error { return "{error}" }
   "not refused"
 }
@@ -52,4 +70,8 @@ test "faulty conditions are refused on any budget" {
   budget = each(0, ample)
   expect refusal(Conditions { shortest: 120, longest: 60 }, budget)
     == "the shortest length, 120, is above the longest, 60"
+  expect refusal(Conditions { shortest: 1, longest: 120, most_calls: -1 }, budget)
+    == "the most calls has to be 0 or more, and not -1"
+  expect refusal(Conditions { shortest: 1, longest: 120, unaffected: ['5', '6'] }, budget)
+    == "the pattern doesn't have the unaffected item at index 1"
 }
