@@ -22,32 +22,41 @@ pub type ComposeResult<Item: Key + Copy + Owned> =
 pub fn Pattern.compose(self, conditions: Conditions<Item>, budget: Int) -> ComposeResult<Item>
     fails ConditionError {
   conditions.check(@items)
-  shortest = max(conditions.shortest, 1)
-  longest = min(conditions.longest, count_orders(@items.size) else Int.max_value())
+  parts = conditions.parts
+  shortest = max(conditions.shortest, 1).ceil_div(parts)
+  longest = min(conditions.longest, count_orders(@items.size) else Int.max_value()) / parts
   if shortest > longest { return :impossible }
 
   choices = legs.from_each_point(@changes, @detours)
   all_moves = moves.from_legs(choices, @changes, @items.size)
   goal = Goal {
     moves: all_moves,
+    parts,
     shortest,
     longest,
-    most_calls: conditions.most_calls else Int.max_value(),
+    most_calls: (conditions.most_calls else Int.max_value()) / parts,
     is_unaffected: @items.map(item => conditions.unaffected.has(item)),
   }
 
   match composer.find_part(goal, budget) catch _ { return :out_of_budget } {
     :impossible => :impossible
-    :found(part) => :found(@write_out(part))
+    :found(part) => :found(@write_out(part, parts))
   }
 }
 
 // What the search finds isn't proved, so it's put to the same test as any other run.
-fn Pattern.write_out(self, part: Part) -> Composition<Item> {
-  run = @expand(:changes(part.length), part.calls) catch _ {
+fn Pattern.write_out(self, part: Part, parts: Int) -> Composition<Item> {
+  var called = List<Call>()
+  for number in 0..parts {
+    for call in part.calls {
+      called.push(Call { ..call, pass: number * part.passes + call.pass })
+    }
+  }
+
+  run = @expand(:changes(parts * part.length), called) catch _ {
     panic("the search made an invalid call")
   }
 
   if run.verdict() is not :accepted { panic("the search found a run that isn't accepted") }
-  Composition { calls: part.calls, run, part_calls: part.calls, part_passes: part.passes }
+  Composition { calls: called, run, part_calls: part.calls, part_passes: part.passes }
 }

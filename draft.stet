@@ -1,5 +1,5 @@
-// A composition in the making: a depth-first walk through every way to call the variations, which
-// can be paused and resumed. Unlike a Walk, it has no one length to reach.
+// The first part of a composition in the making: a depth-first walk through every way to call the
+// variations, which can be paused and resumed. Unlike a Walk, it has no one length to reach.
 import ./budget { Budget, OutOfBudget }
 import ./calls { Call }
 import ./goal { Goal }
@@ -10,14 +10,17 @@ pub data Part { calls: List<Call>, passes: Int, length: Int }
 
 pub type Outcome = found(Part) | impossible
 
-// A Set keeps its order, so `rows` is both the run so far and the test for a repeat.
+// A Set keeps its order, so `rows` is both the part so far and the test for a repeat.
 pub type Draft { rows: Set<List<Int>>, forks: List<Fork> }
 
-// A point that the draft reached with this many rows and calls. It tries the moves there in turn.
-data Fork { pass: Int, at: Int, row_count: Size, call_count: Int, tried: Size = 0 }
+// A point that the draft reached with this many rows. It tries the moves there in turn.
+data Fork { pass: Int, at: Int, row_count: Size, tally: Tally, tried: Size = 0 }
+
+// How many calls have been made, and the items that they've affected.
+data Tally { calls: Int, affected: List<Int> }
 
 pub fn Draft.new(goal: Goal) -> Draft {
-  start = Fork { pass: 0, at: 0, row_count: 1, call_count: 0 }
+  start = Fork { pass: 0, at: 0, row_count: 1, tally: Tally { calls: 0, affected: [] } }
   Draft { rows: Set.of([goal.opening()]), forks: [start] }
 }
 
@@ -33,15 +36,18 @@ pub fn Draft.advance(edit self, rows: Int, goal: Goal, edit budget: Budget) -> O
     }
 
     fork.tried += 1
-    move = fork.latest_move(goal)
+    move = goal.moves[fork.at][fork.latest_choice()]
     pass = fork.pass
-    call_count = fork.call_count + move.call_count()
+    tally = fork.tally.after(move, @rows.key_at(fork.row_count - 1))
     @back_up(fork.row_count)
-    if call_count > goal.most_calls or not goal.allows(move, @last_row()) { continue }
-    match @follow(move.leg, goal, edit budget) {
+    if tally.calls > goal.most_calls or not goal.spares(@rows.key_at(0), tally.affected) {
+      continue
+    }
+
+    match @follow(move.leg, tally, goal, edit budget) {
       :open => {
         next_pass = if move.leg.next == 0 { pass + 1 } else { pass }
-        @forks.push(Fork { pass: next_pass, at: move.leg.next, row_count: @rows.size, call_count })
+        @forks.push(Fork { pass: next_pass, at: move.leg.next, row_count: @rows.size, tally })
       }
       :dead_end => {}
       :home =>
@@ -52,15 +58,26 @@ pub fn Draft.advance(edit self, rows: Int, goal: Goal, edit budget: Budget) -> O
   none
 }
 
-fn Fork.latest_move(self, goal: Goal) -> Move { goal.moves[@at][@tried - 1] }
+fn Fork.latest_choice(self) -> Int { @tried - 1 }
+
+// The tally once this move has been made from this row.
+fn Tally.after(self, move: Move, row: [Int]) -> Tally {
+  var affected = copy @affected
+  for position in move.affected { affected.push_unique(row[position]) }
+  Tally { calls: @calls + move.call_count(), affected }
+}
 
 type Progress = open | dead_end | home
 
-fn Draft.follow(edit self, leg: Leg, goal: Goal, edit budget: Budget) -> Progress
+fn Draft.follow(edit self, leg: Leg, tally: Tally, goal: Goal, edit budget: Budget) -> Progress
     fails OutOfBudget {
-  for change in leg.changes {
+  for index, change in leg.changes {
     row = budget.work_out(@last_row(), change.sources)
-    if @rows.size >= goal.shortest and row == @rows.key_at(0) { return :home }
+    ends_a_pass = index == leg.changes.size - 1 and leg.next == 0
+    if @rows.size >= goal.shortest and (goal.parts == 1 or ends_a_pass) {
+      if goal.is_met_by(@rows, row, tally.affected, edit budget) { return :home }
+    }
+
     if @rows.size >= goal.longest or not @rows.put(row) { return :dead_end }
   }
 
@@ -80,6 +97,6 @@ fn Draft.back_up(edit self, row_count: Size) {
 fn Draft.calls_made(self, goal: Goal) -> List<Call> {
   @forks.filter_map(fork => Call {
     pass: fork.pass,
-    name: try fork.latest_move(goal).leg.variation,
+    name: try goal.moves[fork.at][fork.latest_choice()].leg.variation,
   })
 }

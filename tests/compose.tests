@@ -1,6 +1,6 @@
 // Composing to order, on patterns that are small enough to try in full.
 import weave { Call, Composition, Conditions, Pattern, Variation }
-import ./helpers { bells }
+import ./helpers { bells, cambridge_major }
 
 const ample = 50_000_000
 
@@ -61,6 +61,59 @@ test "an item is unaffected if the whole variation ends with it in place" {
     is :impossible
 }
 
+fn passes(calls: [Call]) -> List<Int> { calls.map(call => call.pass) }
+
+test "every order of five bells comes in three parts, with any one working bell unaffected" {
+  (bell, bobs) = each(('5', [3, 7, 11]), ('2', [1, 5, 9]))
+  wanted = Conditions {
+    shortest: 101,
+    longest: Int.max_value(),
+    parts: 3,
+    most_calls: 3,
+    unaffected: [bell],
+  }
+
+  composition = found(doubles(), wanted)
+  expect composition.run.length() == 120 and passes(composition.calls) == bobs
+  expect composition.part_passes == 4
+  expect composition.part_calls == [Call { pass: bobs[0], name: "bob" }]
+
+  expect doubles().compose(Conditions { ..wanted, most_calls: 2 }, ample) is :impossible
+  expect doubles().compose(Conditions { ..wanted, parts: 2 }, ample) is :impossible
+  expect doubles().compose(Conditions { ..wanted, unaffected: ['4', '5'] }, ample) is :impossible
+}
+
+test "a part may have no calls, but has a whole number of passes" {
+  plain = Conditions<Char> { shortest: 1, longest: 120, most_calls: 0 }
+  (parts, part_passes) = each((1, 4), (2, 2), (4, 1))
+  composition = found(doubles(), Conditions { ..plain, parts })
+  expect composition.run.length() == 40 and composition.part_passes == part_passes
+  expect composition.calls.is_empty() and composition.part_calls.is_empty()
+  expect doubles().compose(Conditions { ..plain, parts: each(3, 8, Int.max_value()) }, ample)
+    is :impossible
+}
+
+test "a run in parts can't end partway through a pass" {
+  conditions = Conditions<Char> { shortest: 1, longest: 6, parts: each(2, 3) }
+  expect Pattern.new(bells(3), "3.1.3.1").compose(conditions, ample) is :impossible
+}
+
+test "the calls of the later parts have to leave an item alone too" {
+  short = Conditions<Char> { shortest: 1, longest: 39, parts: 2 }
+  composition = found(doubles(), short)
+  expect composition.run.length() == 20 and passes(composition.calls) == [0, 1]
+  expect doubles().compose(Conditions { ..short, unaffected: ['4'] }, ample) is :impossible
+}
+
+test "Cambridge Major has a five-part peal with the tenors unaffected, but only of 5,600" {
+  peal = Conditions { shortest: 5000, longest: 6000, parts: 5, unaffected: ['7', '8'] }
+  composition = found(cambridge_major(), peal)
+  expect composition.run.length() == 5600 and composition.part_passes == 35
+  expect composition.part_calls.size == 7 and composition.calls.size == 35
+  expect cambridge_major().compose(Conditions { ..peal, longest: 5599 }, ample) is :impossible
+  expect cambridge_major().compose(Conditions { ..peal, most_calls: 34 }, ample) is :impossible
+}
+
 fn refusal(conditions: Conditions<Char>, budget: Int) -> Text {
   _ = doubles().compose(conditions, budget) catch error { return "{error}" }
   "not refused"
@@ -70,6 +123,9 @@ test "faulty conditions are refused on any budget" {
   budget = each(0, ample)
   expect refusal(Conditions { shortest: 120, longest: 60 }, budget)
     == "the shortest length, 120, is above the longest, 60"
+  (shortest, longest) = each((1, 120), (121, 5040))
+  expect refusal(Conditions { shortest, longest, parts: 0 }, budget)
+    == "the number of parts has to be 1 or more, and not 0"
   expect refusal(Conditions { shortest: 1, longest: 120, most_calls: -1 }, budget)
     == "the most calls has to be 0 or more, and not -1"
   expect refusal(Conditions { shortest: 1, longest: 120, unaffected: ['5', '6'] }, budget)

@@ -13,6 +13,13 @@ pub fn plain_bob(count: Size) -> Pattern<Char> {
   ])
 }
 
+// Cambridge on eight bells, with only its bob.
+pub fn cambridge_major() -> Pattern<Char> {
+  Pattern.new(bells(8), "x38x14x1258x36x14x58x16x78,12", [
+    Variation { name: "bob", at: 31, changes: "14" },
+  ])
+}
+
 // Grandsire on an odd number of bells, whose calls replace the last two changes.
 pub fn grandsire(count: Size) -> Pattern<Char> {
   at = 2 * count - 2
