@@ -1,14 +1,16 @@
-// Compares the search with a model that shares no code with the package. The patterns include what
+// Compares both searches with models that share no code with the package. The patterns include what
 // ringers' methods don't: changes where nothing moves, and variations that overlap or change the
 // length of a pass.
 import random
-import weave { Pattern, Variation }
+import weave { Call, Conditions, Pattern, Variation }
 
 // The item at each of these positions swaps with the next one.
 data Swaps { positions: List<Int>, written: Text }
 
 // Changes that can take the place of the pattern's from..to. Each of its own changes is one too.
-data Way { from: Int, to: Int, changes: List<Swaps> }
+data Way { from: Int, to: Int, changes: List<Swaps>, name: Text? = none }
+
+data Drawn { items: List<Int>, plain: List<Swaps>, ways: List<Way>, pattern: Pattern<Int> }
 
 const orders_of = [1, 1, 2, 6, 24, 120]
 
@@ -33,6 +35,22 @@ fn draw_changes(edit dice: random.Rng, width: Int, most: Int) -> List<Swaps> {
 
 fn written(changes: [Swaps]) -> Text { changes.map(change => change.written).join(".") }
 
+fn draw_pattern(edit dice: random.Rng) -> Drawn {
+  items = List.filled_by(1 + dice.below(5), item => item)
+  plain = draw_changes(edit dice, items.size, 6)
+  var ways = List.filled_by(plain.size, at => Way { from: at, to: at + 1, changes: [plain[at]] })
+  var variations = List<Variation>()
+  for number in 0..dice.below(5) {
+    at = dice.below(plain.size)
+    replaces = 1 + dice.below(plain.size - at)
+    changes = draw_changes(edit dice, items.size, 4)
+    ways.push(Way { from: at, to: at + replaces, changes, name: "v{number}" })
+    variations.push(Variation { name: "v{number}", at, changes: written(changes), replaces })
+  }
+
+  Drawn { items, plain, ways, pattern: Pattern.new(items, written(plain), variations) }
+}
+
 // Whether these rows can go on, from this point of the pattern, to an accepted run of this length.
 fn can_finish(ways: [Way], pass_length: Int, rows: [List<Int>], at: Int, length: Int) -> Bool {
   ways.any(way => {
@@ -52,19 +70,7 @@ fn can_finish(ways: [Way], pass_length: Int, rows: [List<Int>], at: Int, length:
 
 test "a search finds a run just when the model does, and the same calls on any budget" (seed: u64) {
   var dice = random.new(seed)
-  items = List.filled_by(1 + dice.below(5), item => item)
-  plain = draw_changes(edit dice, items.size, 6)
-  var ways = List.filled_by(plain.size, at => Way { from: at, to: at + 1, changes: [plain[at]] })
-  var variations = List<Variation>()
-  for number in 0..dice.below(5) {
-    at = dice.below(plain.size)
-    replaces = 1 + dice.below(plain.size - at)
-    changes = draw_changes(edit dice, items.size, 4)
-    ways.push(Way { from: at, to: at + replaces, changes })
-    variations.push(Variation { name: "v{number}", at, changes: written(changes), replaces })
-  }
-
-  pattern = Pattern.new(items, written(plain), variations)
+  Drawn { items, plain, ways, pattern } = draw_pattern(edit dice)
   for length in 1..=12 {
     // With no budget, a search can only tell that there are too few orders.
     unfunded = pattern.search(length, budget: 0)
@@ -90,6 +96,135 @@ test "a search finds a run just when the model does, and the same calls on any b
         }
         :out_of_budget => expect not was_found
         :impossible => panic("the search denied a run of {length}")
+      }
+    }
+  }
+}
+
+// A run so far, which is at this point of this pass, and the items that its calls have affected.
+data Touch {
+  rows: List<List<Int>>,
+  pass: Int = 0,
+  at: Int = 0,
+  calls: List<Call> = [],
+  affected: List<Int> = [],
+}
+
+// An accepted run. It's `whole` if it ends at the end of its last pass.
+data Finished { length: Int, passes: Int, is_whole: Bool, calls: List<Call>, affected: List<Int> }
+
+const longest_modeled = 12
+
+fn after(row: [Int], changes: [Swaps]) -> List<Int> {
+  var next = copy row
+  for change in changes {
+    for position in change.positions { next.swap(position, position + 1) }
+  }
+
+  next
+}
+
+// Adds every accepted run that begins with this touch.
+fn finish(drawn: Drawn, touch: Touch, edit runs: List<Finished>) {
+  for way in drawn.ways {
+    if way.from == touch.at { finish_by(drawn, touch, way, edit runs) }
+  }
+}
+
+fn finish_by(drawn: Drawn, take touch: Touch, way: Way, edit runs: List<Finished>) {
+  var more = touch
+  start = copy more.rows[more.rows.size - 1]
+  if way.name is some(name) {
+    more.calls.push(Call { pass: more.pass, name })
+    (called, plain) = (after(start, way.changes), after(start, drawn.plain[way.from..way.to]))
+    more.affected += drawn.items.filter(item => called.find(item) != plain.find(item))
+  }
+
+  for count in 1..=way.changes.size {
+    row = after(start, way.changes[..count])
+    if row == drawn.items {
+      runs.push(Finished {
+        length: more.rows.size,
+        passes: more.pass + 1,
+        is_whole: count == way.changes.size and way.to == drawn.plain.size,
+        calls: more.calls,
+        affected: more.affected,
+      })
+    }
+
+    if more.rows.has(row) or more.rows.size == longest_modeled { return }
+    more.rows.push(row)
+  }
+
+  more.at = way.to % drawn.plain.size
+  if more.at == 0 { more.pass += 1 }
+  finish(drawn, more, edit runs)
+}
+
+// The calls of one of so many equal stretches, counted from its own start.
+fn Finished.part(self, number: Int, parts: Int) -> List<Call> {
+  passes = @passes / parts
+  @calls
+    .filter(call => call.pass / passes == number)
+    .map(call => Call { pass: call.pass % passes, name: call.name })
+}
+
+fn Finished.meets(self, conditions: Conditions<Int>) -> Bool {
+  parts = conditions.parts
+  if parts > 1 and not (@is_whole and @passes % parts == 0) { return false }
+  for number in 1..parts {
+    if @part(number, parts) != @part(0, parts) { return false }
+  }
+
+  conditions.shortest <= @length <= conditions.longest
+    and not (conditions.most_calls is some(most) and @calls.size > most)
+    and not conditions.unaffected.any(item => @affected.has(item))
+}
+
+fn draw_conditions(edit dice: random.Rng, items: [Int]) -> Conditions<Int> {
+  longest = dice.below(longest_modeled + 1)
+  Conditions {
+    shortest: longest - dice.below(longest + 2),
+    longest,
+    parts: 1 + dice.below(4),
+    most_calls: if dice.below(2) == 0 { dice.below(7) } else { none },
+    unaffected: List.filled_by(dice.below(3), _ => dice.below(items.size)),
+  }
+}
+
+test "compose finds one of the model's runs if it has any, and the same one on any budget" (
+  seed: u64,
+) {
+  var dice = random.new(seed), runs = List<Finished>()
+  drawn = draw_pattern(edit dice)
+  finish(drawn, Touch { rows: [drawn.items] }, edit runs)
+  for _ in 0..40 {
+    conditions = draw_conditions(edit dice, drawn.items)
+    wanted = runs.filter(run => run.meets(conditions))
+    answer = drawn.pattern.compose(conditions, budget: Int.max_value())
+    if wanted.is_empty() {
+      expect answer is :impossible
+      continue
+    }
+
+    :found(found) = answer else panic("compose missed a run")
+    expect wanted.any(run => {
+      run.calls == found.calls
+        and run.length == found.run.length()
+        and run.passes == conditions.parts * found.part_passes
+        and run.part(0, conditions.parts) == found.part_calls
+    })
+
+    expect drawn.pattern.expand(:changes(found.run.length()), found.calls).rows == found.run.rows
+    var was_found = false
+    for times in [1, 2, 5, 10, 40] {
+      match drawn.pattern.compose(conditions, budget: times * found.run.length()) {
+        :found(sooner) => {
+          expect sooner.calls == found.calls
+          was_found = true
+        }
+        :out_of_budget => expect not was_found
+        :impossible => panic("compose denied a run")
       }
     }
   }
