@@ -29,13 +29,14 @@ pub fn Pattern.compose(self, conditions: Conditions<Item>, budget: Int) -> Compo
 
   choices = legs.from_each_point(@changes, @detours)
   all_moves = moves.from_legs(choices, @changes, @items.size)
+  is_unaffected = @items.map(item => conditions.unaffected.has(item))
   goal = Goal {
     moves: all_moves,
     parts,
     shortest,
     longest,
     most_calls: (conditions.most_calls else Int.max_value()) / parts,
-    is_unaffected: @items.map(item => conditions.unaffected.has(item)),
+    is_unaffected,
   }
 
   match composer.find_part(goal, budget) catch _ { return :out_of_budget } {

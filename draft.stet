@@ -1,8 +1,10 @@
 // The first part of a composition in the making: a depth-first walk through every way to call the
 // variations, which can be paused and resumed. Unlike a Walk, it has no one length to reach.
+import random
 import ./budget { Budget, OutOfBudget }
 import ./calls { Call }
 import ./goal { Goal }
+import ./guide { Guide }
 import ./legs { Leg }
 import ./moves { Move }
 
@@ -10,23 +12,41 @@ pub data Part { calls: List<Call>, passes: Int, length: Int }
 
 pub type Outcome = found(Part) | impossible
 
-// A Set keeps its order, so `rows` is both the part so far and the test for a repeat.
-pub type Draft { rows: Set<List<Int>>, forks: List<Fork> }
+// A Set keeps its order, so `rows` is both the part so far and the test for a repeat. A draft
+// without dice tries the plain move first at every fork.
+pub type Draft { rows: Set<List<Int>>, forks: List<Fork>, dice: Dice? }
 
-// A point that the draft reached with this many rows. It tries the moves there in turn.
-data Fork { pass: Int, at: Int, row_count: Size, tally: Tally, tried: Size = 0 }
+// At one fork in `odds`, any move may be tried first.
+type Dice { rng: random.Rng, odds: Int }
+
+// A point that the draft reached with this many rows. It tries the moves there in turn, starting
+// from `first` and wrapping around.
+data Fork { pass: Int, at: Int, row_count: Size, tally: Tally, first: Int, tried: Size = 0 }
 
 // How many calls have been made, and the items that they've affected.
 data Tally { calls: Int, affected: List<Int> }
 
-pub fn Draft.new(goal: Goal) -> Draft {
-  start = Fork { pass: 0, at: 0, row_count: 1, tally: Tally { calls: 0, affected: [] } }
-  Draft { rows: Set.of([goal.opening()]), forks: [start] }
+pub fn Draft.new(goal: Goal, take rng: random.Rng?) -> Draft {
+  var draft = Draft { rows: Set.of([goal.opening()]), forks: [], dice: rng.map(Dice.new) }
+  draft.add_fork(0, 0, Tally { calls: 0, affected: [] }, goal)
+  draft
+}
+
+// Some compositions need many calls and some may have only a few, so each draft has its own odds.
+fn Dice.new(rng: random.Rng) -> Dice {
+  var own = rng
+  odds = 2 << own.below(5)
+  Dice { rng: own, odds }
 }
 
 // Goes on for about this many rows. Returns none if that doesn't settle the search.
-pub fn Draft.advance(edit self, rows: Int, goal: Goal, edit budget: Budget) -> Outcome?
-    fails OutOfBudget {
+pub fn Draft.advance(
+  edit self,
+  rows: Int,
+  goal: Goal,
+  guide: read Guide?,
+  edit budget: Budget,
+) -> Outcome? fails OutOfBudget {
   start = budget.left
   while start - budget.left < rows {
     edit fork = @forks.last() else return :impossible
@@ -36,7 +56,7 @@ pub fn Draft.advance(edit self, rows: Int, goal: Goal, edit budget: Budget) -> O
     }
 
     fork.tried += 1
-    move = goal.moves[fork.at][fork.latest_choice()]
+    move = goal.moves[fork.at][fork.latest_choice(goal)]
     pass = fork.pass
     tally = fork.tally.after(move, @rows.key_at(fork.row_count - 1))
     @back_up(fork.row_count)
@@ -46,8 +66,9 @@ pub fn Draft.advance(edit self, rows: Int, goal: Goal, edit budget: Budget) -> O
 
     match @follow(move.leg, tally, goal, edit budget) {
       :open => {
-        next_pass = if move.leg.next == 0 { pass + 1 } else { pass }
-        @forks.push(Fork { pass: next_pass, at: move.leg.next, row_count: @rows.size, tally })
+        at = move.leg.next
+        if guide is some(table) and @is_off_course(at, tally, goal, table) { continue }
+        @add_fork(if at == 0 { pass + 1 } else { pass }, at, tally, goal)
       }
       :dead_end => {}
       :home =>
@@ -58,7 +79,20 @@ pub fn Draft.advance(edit self, rows: Int, goal: Goal, edit budget: Budget) -> O
   none
 }
 
-fn Fork.latest_choice(self) -> Int { @tried - 1 }
+fn Draft.is_off_course(self, at: Int, tally: Tally, goal: Goal, guide: Guide) -> Bool {
+  guide.rules_out(at, @last_row(), goal.longest - (@rows.size - 1), goal.most_calls - tally.calls)
+}
+
+fn Draft.add_fork(edit self, pass: Int, at: Int, take tally: Tally, goal: Goal) {
+  var first = 0
+  if edit @dice is some(dice) and dice.rng.below(dice.odds) == 0 {
+    first = dice.rng.below(goal.moves[at].size)
+  }
+
+  @forks.push(Fork { pass, at, row_count: @rows.size, tally, first })
+}
+
+fn Fork.latest_choice(self, goal: Goal) -> Int { (@first + @tried - 1) % goal.moves[@at].size }
 
 // The tally once this move has been made from this row.
 fn Tally.after(self, move: Move, row: [Int]) -> Tally {
@@ -97,6 +131,6 @@ fn Draft.back_up(edit self, row_count: Size) {
 fn Draft.calls_made(self, goal: Goal) -> List<Call> {
   @forks.filter_map(fork => Call {
     pass: fork.pass,
-    name: try goal.moves[fork.at][fork.latest_choice()].leg.variation,
+    name: try goal.moves[fork.at][fork.latest_choice(goal)].leg.variation,
   })
 }

@@ -13,7 +13,7 @@ pub data Goal {
   shortest: Int,
   longest: Int,
   most_calls: Int,
-  is_unaffected: List<Bool>,
+  is_unaffected: [Bool],
 }
 
 pub fn Goal.opening(self) -> List<Int> { List.filled_by(@is_unaffected.size, item => item) }

@@ -1,0 +1,102 @@
+// Steers a draft toward the end of its part, by a table of the rows that are near it.
+//
+// With many items, a draft has almost no chance of ending on the right row by luck. It has a far
+// better one of meeting some row in this table, which is worked out backward from the end, nearest
+// rows first. A guide may rule out drafts that would work, so the thorough draft never has one.
+import ./budget { Budget, OutOfBudget }
+import ./goal { Goal }
+import ./moves { Move }
+
+// The table stops growing at about this many bytes, so that a large budget doesn't fill memory.
+const capacity = 128 << 20
+const bytes_per_entry = 128
+const bytes_per_item = 8
+
+// A row at a point of the pattern.
+data Spot { at: Int, row: List<Int> }
+
+// A move from the point `at`. Rearranging a row by `backward` undoes it.
+data Step { at: Int, move: Move, backward: List<Int> }
+
+// The spot at this index of the table, which the table has yet to look back from.
+data Waiting { distance: Int, index: Size }
+
+// A distance is a number of changes, plus `call_weight` for each call. That weight is the changes
+// that a part has for each of its calls, so where calls are scarce, the table favors saving them.
+pub type Guide {
+  goal: read Goal,
+  call_weight: Int,
+  steps: List<Step> = [],
+  distances: Map<Spot, Int> = Map(),
+  waiting: Heap<Waiting> = Heap(),
+  room: Int = capacity,
+}
+
+pub fn Guide.new(goal: Goal, edit budget: Budget) -> Guide fails OutOfBudget {
+  var guide = Guide { goal, call_weight: goal.shortest / max(goal.most_calls, 1) }
+  for at in fork_points(goal.moves) {
+    for move in goal.moves[at] { guide.add_step(at, move, edit budget) }
+  }
+
+  guide
+}
+
+// The points at which a draft can have to choose a move.
+fn fork_points(moves: [List<Move>]) -> List<Int> {
+  Set.of(moves.flat_map(choices => choices.map(move => move.leg.next))).keys()
+}
+
+// Also adds each row from which the move comes home, even partway through.
+fn Guide.add_step(edit self, at: Int, move: Move, edit budget: Budget) fails OutOfBudget {
+  from move
+
+  var backward = @goal.opening()
+  for index, change in move.leg.changes {
+    backward = budget.work_out(change.sources, backward)
+    @add(at, move, backward, index + 1)
+  }
+
+  @steps.push(Step { at, move, backward })
+}
+
+// Records that this move from this row leads to the end, at this distance if it's not a call.
+fn Guide.add(edit self, at: Int, move: Move, take row: List<Int>, plain_distance: Int) {
+  if move.affected.any(position => @goal.is_unaffected[row[position]]) { return }
+  bytes = bytes_per_entry + row.size * bytes_per_item
+  if bytes > @room { return }
+  distance = plain_distance + move.call_count() * @call_weight
+  index = @distances.position_or_insert(Spot { at, row }, Int.max_value())
+  if distance >= @distances.value_at(index) { return }
+  @distances.value_at(index) = distance
+  @waiting.push(Waiting { distance, index }, is_nearer)
+  @room -= bytes
+}
+
+fn is_nearer(one: Waiting, other: Waiting) -> Bool { one.distance < other.distance }
+
+// Works out about this many more rows, unless the table is complete or full.
+pub fn Guide.grow(edit self, rows: Int, edit budget: Budget) fails OutOfBudget {
+  start = budget.left
+  while start - budget.left < rows and not @is_full() {
+    next = @waiting.pop(is_nearer) else return
+    spot = copy @distances.key_at(next.index)
+    for index in 0..@steps.size {
+      step = @steps[index]
+      if step.move.leg.next != spot.at { continue }
+      row = budget.work_out(spot.row, step.backward)
+      @add(step.at, copy step.move, row, next.distance + step.move.leg.changes.size)
+    }
+  }
+}
+
+fn Guide.is_full(self) -> Bool {
+  @room < bytes_per_entry + @goal.is_unaffected.size * bytes_per_item
+}
+
+// Whether the end is out of reach from this row, for a draft with so many changes and calls left.
+pub fn Guide.rules_out(self, at: Int, row: [Int], changes: Int, calls: Int) -> Bool {
+  // Spare calls count for no more than the changes do, or they'd hide how near the end is.
+  reach = changes + min(min(calls, changes) * @call_weight, changes)
+  if @waiting.peek() is some(next) and reach > next.distance { return false }
+  not (@distances.get(Spot { at, row: copy row }) is some(distance) and distance <= reach)
+}

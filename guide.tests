@@ -1,0 +1,72 @@
+import ./calls { Detour }
+import ./legs
+import ./moves as all_moves
+import ./notation
+
+// Plays forward from this row in every way, with no thought for repeats.
+fn can_come_home(moves: [List<Move>], at: Int, row: [Int], changes: Int) -> Bool {
+  moves[at].any(move => {
+    var next = copy row
+    for change in move.leg.changes.first_items(changes) {
+      next = change.apply(next)
+      if next == [0, 1, 2, 3] { return true }
+    }
+
+    left = changes - move.leg.changes.size
+    left > 0 and can_come_home(moves, move.leg.next, next, left)
+  })
+}
+
+fn goal_of(moves: [List<Move>], is_unaffected: [Bool]) -> Goal {
+  Goal { moves, parts: 1, shortest: 1, longest: 24, most_calls: Int.max_value(), is_unaffected }
+}
+
+test "with no limit on calls, a guide only rules out rows that can't come home in time" {
+  changes = notation.parse("x14x12", 4)
+  detours = [
+    Detour { name: "short", from: 1, to: 4, changes: notation.parse("34", 4) },
+    Detour { name: "long", from: 2, to: 3, changes: notation.parse("12.34", 4) },
+  ]
+
+  choices = legs.from_each_point(changes, detours)
+  moves = all_moves.from_legs(choices, changes, 4)
+  is_unaffected = List.filled(4, false)
+  goal = goal_of(moves, is_unaffected)
+  var budget = Budget(1_000_000), guide = Guide.new(goal, edit budget)
+  rows = each(0, 10, 50, 100_000)
+  guide.grow(rows, edit budget)
+
+  var row: List<Int> = [0, 1, 2, 3]
+  for change in notation.parse("x14x14x14x12".repeat(3), 4) {
+    row = change.apply(row)
+    for at in 0..4 {
+      for left in 1..8 {
+        is_hopeless = not can_come_home(moves, at, row, left)
+        if guide.rules_out(at, row, left, 100) {
+          expect is_hopeless
+        } else {
+          expect not is_hopeless or rows < 100_000
+        }
+      }
+    }
+  }
+}
+
+// The sizes are written out, so that changing the guide's own can't change this too.
+test "a guide counts its table against its 128 MB" {
+  width = each(6, 40)
+  changes = notation.parse("x1", width)
+  detours = [Detour { name: "bob", from: 1, to: 2, changes: notation.parse("12", width) }]
+  choices = legs.from_each_point(changes, detours)
+  moves = all_moves.from_legs(choices, changes, width)
+  is_unaffected = List.filled(width, false)
+  goal = goal_of(moves, is_unaffected)
+  var budget = Budget(1_000_000), guide = Guide.new(goal, edit budget)
+  size = 128 + 8 * width
+  expect guide.room <= (128 << 20) - size * guide.distances.size
+
+  before = guide.distances.size
+  guide.room = 10 * size
+  guide.grow(100_000, edit budget)
+  expect guide.distances.size == before + 10 and budget.left > 999_000
+}
