@@ -26,11 +26,19 @@ pub fn find_part(goal: Goal, rows: Int) -> Outcome fails OutOfBudget {
     turn = narrowed.longest.saturating_mul(goal.parts).saturating_mul(lengths_per_turn)
     if thorough.advance(turn, goal, none, edit budget) is some(outcome) { return outcome }
 
-    if guide is none and goal.parts == 1 { guide = Guide.new(goal, edit budget) }
     if edit guide is some(table) { table.grow(turn, edit budget) }
     var fresh = Draft.new(narrowed, random.new(dice.next()))
     if fresh.advance(turn, narrowed, guide, edit budget) is some(:found(part)) {
       return :found(part)
+    }
+
+    if guide is none {
+      if fresh.suggest_heads(turn, goal, edit dice, edit budget) is some(heads) {
+        guide = Guide.new(goal, heads, edit budget)
+      }
+    } else if goal.parts > 1 and is_square(number) {
+      // No run may have these heads, so others get a go. Each lasts longer, to grow a larger table.
+      guide = none
     }
   }
 }
@@ -45,3 +53,5 @@ fn pick_longest(goal: Goal, turn_number: Int, edit dice: random.Rng) -> Int {
   // The end of a range is often the length that's hoped for, so that gets half of the turns.
   goal.shortest + if dice.below(2) == 0 or spread == 0 { spread } else { dice.below(spread) }
 }
+
+fn is_square(number: Int) -> Bool { number.isqrt() * number.isqrt() == number }

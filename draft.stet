@@ -3,7 +3,7 @@
 import random
 import ./budget { Budget, OutOfBudget }
 import ./calls { Call }
-import ./goal { Goal }
+import ./goal { Goal, repeats_later }
 import ./guide { Guide }
 import ./legs { Leg }
 import ./moves { Move }
@@ -64,7 +64,7 @@ pub fn Draft.advance(
       continue
     }
 
-    match @follow(move.leg, tally, goal, edit budget) {
+    match @follow(move.leg, tally, goal, guide, edit budget) {
       :open => {
         at = move.leg.next
         if guide is some(table) and @is_off_course(at, tally, goal, table) { continue }
@@ -80,7 +80,13 @@ pub fn Draft.advance(
 }
 
 fn Draft.is_off_course(self, at: Int, tally: Tally, goal: Goal, guide: Guide) -> Bool {
-  guide.rules_out(at, @last_row(), goal.longest - (@rows.size - 1), goal.most_calls - tally.calls)
+  not guide.spares(tally.affected)
+    or guide.rules_out(
+      at,
+      @last_row(),
+      goal.longest - (@rows.size - 1),
+      goal.most_calls - tally.calls,
+    )
 }
 
 fn Draft.add_fork(edit self, pass: Int, at: Int, take tally: Tally, goal: Goal) {
@@ -103,8 +109,14 @@ fn Tally.after(self, move: Move, row: [Int]) -> Tally {
 
 type Progress = open | dead_end | home
 
-fn Draft.follow(edit self, leg: Leg, tally: Tally, goal: Goal, edit budget: Budget) -> Progress
-    fails OutOfBudget {
+fn Draft.follow(
+  edit self,
+  leg: Leg,
+  tally: Tally,
+  goal: Goal,
+  guide: read Guide?,
+  edit budget: Budget,
+) -> Progress fails OutOfBudget {
   for index, change in leg.changes {
     row = budget.work_out(@last_row(), change.sources)
     ends_a_pass = index == leg.changes.size - 1 and leg.next == 0
@@ -113,6 +125,9 @@ fn Draft.follow(edit self, leg: Leg, tally: Tally, goal: Goal, edit budget: Budg
     }
 
     if @rows.size >= goal.longest or not @rows.put(row) { return :dead_end }
+    if guide is some(table) and repeats_later(@last_row(), @rows, table.later_heads, edit budget) {
+      return :dead_end
+    }
   }
 
   :open
@@ -133,4 +148,28 @@ fn Draft.calls_made(self, goal: Goal) -> List<Call> {
     pass: fork.pass,
     name: try goal.moves[fork.at][fork.latest_choice(goal)].leg.variation,
   })
+}
+
+// Looks among the ends of this draft's passes for one that suggests the heads of the later parts.
+// Works out about this many rows at most.
+pub fn Draft.suggest_heads(
+  self,
+  rows: Int,
+  goal: Goal,
+  edit dice: random.Rng,
+  edit budget: Budget,
+) -> List<List<Int>>? fails OutOfBudget {
+  if goal.parts == 1 { return [] }
+  start = budget.left
+  for _ in 0..@forks.size {
+    fork = @forks[dice.below(@forks.size)]
+    if fork.at != 0 { continue }
+    most = rows - (start - budget.left)
+    if goal.heads_from(@rows.key_at(fork.row_count - 1), fork.tally.affected, most, edit budget)
+        is some(heads) {
+      return heads
+    }
+  }
+
+  none
 }

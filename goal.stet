@@ -62,11 +62,38 @@ fn Goal.later_heads(self, opening: [Int], end: [Int], edit budget: Budget) -> Li
 }
 
 // Whether this row of the first part becomes one of `rows` in a part with one of these heads.
-fn repeats_later(row: [Int], rows: Set<List<Int>>, heads: [List<Int>], edit budget: Budget) -> Bool
-    fails OutOfBudget {
+pub fn repeats_later(
+  row: [Int],
+  rows: Set<List<Int>>,
+  heads: [List<Int>],
+  edit budget: Budget,
+) -> Bool fails OutOfBudget {
   for head in heads {
     if rows.has(budget.work_out(head, row)) { return true }
   }
 
   false
+}
+
+// Suggests the head of each part but the first. Calls that lead to `row` and affect these items
+// could be made again and again until they came home, and the heads are evenly spaced on the way.
+// Returns none if they can't be, or if that would take more than `most` rows.
+pub fn Goal.heads_from(
+  self,
+  row: [Int],
+  affected: [Int],
+  most: Int,
+  edit budget: Budget,
+) -> List<List<Int>>? fails OutOfBudget {
+  opening = @opening()
+  var visited = List<List<Int>>(), head = copy row
+  while head != opening {
+    if visited.size >= most or not @spares(head, affected) { return none }
+    next = budget.work_out(row, head)
+    visited.push(replace(edit head, next))
+  }
+
+  times = visited.size + 1
+  if times % @parts != 0 { return none }
+  List.filled_by(@parts - 1, index => copy visited[(index + 1) * (times / @parts) - 1])
 }

@@ -2,7 +2,10 @@
 //
 // With many items, a draft has almost no chance of ending on the right row by luck. It has a far
 // better one of meeting some row in this table, which is worked out backward from the end, nearest
-// rows first. A guide may rule out drafts that would work, so the thorough draft never has one.
+// rows first. With two or more parts, a guide also settles their heads in advance, so a draft
+// learns at once if a row would repeat in a later part.
+//
+// A guide may rule out drafts that would work, so the thorough draft never has one.
 import ./budget { Budget, OutOfBudget }
 import ./goal { Goal }
 import ./moves { Move }
@@ -25,6 +28,8 @@ data Waiting { distance: Int, index: Size }
 // that a part has for each of its calls, so where calls are scarce, the table favors saving them.
 pub type Guide {
   goal: read Goal,
+  pub readonly later_heads: List<List<Int>>,
+  is_spared: List<Bool>,
   call_weight: Int,
   steps: List<Step> = [],
   distances: Map<Spot, Int> = Map(),
@@ -32,10 +37,22 @@ pub type Guide {
   room: Int = capacity,
 }
 
-pub fn Guide.new(goal: Goal, edit budget: Budget) -> Guide fails OutOfBudget {
-  var guide = Guide { goal, call_weight: goal.shortest / max(goal.most_calls, 1) }
+// It's given the head of each part but the first.
+pub fn Guide.new(goal: Goal, take later_heads: List<List<Int>>, edit budget: Budget) -> Guide
+    fails OutOfBudget {
+  is_spared = goal.opening().map(item => {
+    goal.is_unaffected[item] or later_heads.any(head => goal.is_unaffected[head[item]])
+  })
+
+  call_weight = goal.shortest / max(goal.most_calls, 1)
+  var guide = Guide { goal, later_heads, is_spared, call_weight }
   for at in fork_points(goal.moves) {
     for move in goal.moves[at] { guide.add_step(at, move, edit budget) }
+  }
+
+  // The first part may end on any head from which the parts would visit all the others.
+  for number in 1..goal.parts {
+    if number.gcd(goal.parts) == 1 { guide.add(0, copy guide.later_heads[number - 1], 0) }
   }
 
   guide
@@ -46,25 +63,28 @@ fn fork_points(moves: [List<Move>]) -> List<Int> {
   Set.of(moves.flat_map(choices => choices.map(move => move.leg.next))).keys()
 }
 
-// Also adds each row from which the move comes home, even partway through.
+// A run in one part can end anywhere, so this also adds the rows from which the move comes home.
 fn Guide.add_step(edit self, at: Int, move: Move, edit budget: Budget) fails OutOfBudget {
   from move
 
   var backward = @goal.opening()
   for index, change in move.leg.changes {
     backward = budget.work_out(change.sources, backward)
-    @add(at, move, backward, index + 1)
+    if @goal.parts == 1 { @add_before(at, move, copy backward, index + 1) }
   }
 
   @steps.push(Step { at, move, backward })
 }
 
 // Records that this move from this row leads to the end, at this distance if it's not a call.
-fn Guide.add(edit self, at: Int, move: Move, take row: List<Int>, plain_distance: Int) {
-  if move.affected.any(position => @goal.is_unaffected[row[position]]) { return }
+fn Guide.add_before(edit self, at: Int, move: Move, take row: List<Int>, plain_distance: Int) {
+  if move.affected.any(position => @is_spared[row[position]]) { return }
+  @add(at, row, plain_distance + move.call_count() * @call_weight)
+}
+
+fn Guide.add(edit self, at: Int, take row: List<Int>, distance: Int) {
   bytes = bytes_per_entry + row.size * bytes_per_item
   if bytes > @room { return }
-  distance = plain_distance + move.call_count() * @call_weight
   index = @distances.position_or_insert(Spot { at, row }, Int.max_value())
   if distance >= @distances.value_at(index) { return }
   @distances.value_at(index) = distance
@@ -84,7 +104,7 @@ pub fn Guide.grow(edit self, rows: Int, edit budget: Budget) fails OutOfBudget {
       step = @steps[index]
       if step.move.leg.next != spot.at { continue }
       row = budget.work_out(spot.row, step.backward)
-      @add(step.at, copy step.move, row, next.distance + step.move.leg.changes.size)
+      @add_before(step.at, copy step.move, row, next.distance + step.move.leg.changes.size)
     }
   }
 }
@@ -92,6 +112,9 @@ pub fn Guide.grow(edit self, rows: Int, edit budget: Budget) fails OutOfBudget {
 fn Guide.is_full(self) -> Bool {
   @room < bytes_per_entry + @goal.is_unaffected.size * bytes_per_item
 }
+
+// Whether every part leaves the unaffected items alone, if the first part affects these.
+pub fn Guide.spares(self, affected: [Int]) -> Bool { not affected.any(item => @is_spared[item]) }
 
 // Whether the end is out of reach from this row, for a draft with so many changes and calls left.
 pub fn Guide.rules_out(self, at: Int, row: [Int], changes: Int, calls: Int) -> Bool {

@@ -32,7 +32,7 @@ test "with no limit on calls, a guide only rules out rows that can't come home i
   moves = all_moves.from_legs(choices, changes, 4)
   is_unaffected = List.filled(4, false)
   goal = goal_of(moves, is_unaffected)
-  var budget = Budget(1_000_000), guide = Guide.new(goal, edit budget)
+  var budget = Budget(1_000_000), guide = Guide.new(goal, [], edit budget)
   rows = each(0, 10, 50, 100_000)
   guide.grow(rows, edit budget)
 
@@ -61,7 +61,7 @@ test "a guide counts its table against its 128 MB" {
   moves = all_moves.from_legs(choices, changes, width)
   is_unaffected = List.filled(width, false)
   goal = goal_of(moves, is_unaffected)
-  var budget = Budget(1_000_000), guide = Guide.new(goal, edit budget)
+  var budget = Budget(1_000_000), guide = Guide.new(goal, [], edit budget)
   size = 128 + 8 * width
   expect guide.room <= (128 << 20) - size * guide.distances.size
 

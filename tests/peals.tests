@@ -56,6 +56,17 @@ test "Plain Bob Major has a five-part peal with the tenors unaffected" {
   })
 }
 
+test "Plain Bob Triples has a peal of every order, in three, five or six parts" {
+  triples = Pattern.new(bells(7), "7.1.7.1.7.1.7,127", [
+    Variation { name: "bob", at: 13, changes: "147" },
+    Variation { name: "single", at: 13, changes: "12347" },
+  ])
+
+  (parts, passes) = each((3, 120), (5, 72), (6, 60))
+  expect composed(triples, Conditions { shortest: 5040, longest: 5040, parts }).part_passes
+    == passes
+}
+
 test "Cambridge Maximus has a peal, though not of the shortest length" {
   _ = composed(cambridge_maximus(), Conditions {
     shortest: 5000,
