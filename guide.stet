@@ -9,6 +9,7 @@
 import ./budget { Budget, OutOfBudget }
 import ./goal { Goal }
 import ./moves { Move }
+import ./tracks { Tracks }
 
 // The table stops growing at about this many bytes, so that a large budget doesn't fill memory.
 const capacity = 128 << 20
@@ -19,7 +20,7 @@ const bytes_per_item = 8
 data Spot { at: Int, row: List<Int> }
 
 // A move from the point `at`. Rearranging a row by `backward` undoes it.
-data Step { at: Int, move: Move, backward: List<Int> }
+data Step { at: Int, move: read Move, backward: List<Int> }
 
 // The spot at this index of the table, which the table has yet to look back from.
 data Waiting { distance: Int, index: Size }
@@ -31,6 +32,7 @@ pub type Guide {
   pub readonly later_heads: List<List<Int>>,
   is_spared: List<Bool>,
   call_weight: Int,
+  tracks: Tracks,
   steps: List<Step> = [],
   distances: Map<Spot, Int> = Map(),
   waiting: Heap<Waiting> = Heap(),
@@ -45,8 +47,9 @@ pub fn Guide.new(goal: Goal, take later_heads: List<List<Int>>, edit budget: Bud
   })
 
   call_weight = goal.shortest / max(goal.most_calls, 1)
-  var guide = Guide { goal, later_heads, is_spared, call_weight }
-  for at in fork_points(goal.moves) {
+  tracks = Tracks.new(goal.moves, is_spared.size)
+  var guide = Guide { goal, later_heads, is_spared, call_weight, tracks }
+  for at in guide.tracks.points() {
     for move in goal.moves[at] { guide.add_step(at, move, edit budget) }
   }
 
@@ -58,11 +61,6 @@ pub fn Guide.new(goal: Goal, take later_heads: List<List<Int>>, edit budget: Bud
   guide
 }
 
-// The points at which a draft can have to choose a move.
-fn fork_points(moves: [List<Move>]) -> List<Int> {
-  Set.of(moves.flat_map(choices => choices.map(move => move.leg.next))).keys()
-}
-
 // A run in one part can end anywhere, so this also adds the rows from which the move comes home.
 fn Guide.add_step(edit self, at: Int, move: Move, edit budget: Budget) fails OutOfBudget {
   from move
@@ -70,7 +68,9 @@ fn Guide.add_step(edit self, at: Int, move: Move, edit budget: Budget) fails Out
   var backward = @goal.opening()
   for index, change in move.leg.changes {
     backward = budget.work_out(change.sources, backward)
-    if @goal.parts == 1 { @add_before(at, move, copy backward, index + 1) }
+    if @goal.parts == 1 and @tracks.allow(at, backward) {
+      @add_before(at, move, copy backward, index + 1)
+    }
   }
 
   @steps.push(Step { at, move, backward })
@@ -104,7 +104,7 @@ pub fn Guide.grow(edit self, rows: Int, edit budget: Budget) fails OutOfBudget {
       step = @steps[index]
       if step.move.leg.next != spot.at { continue }
       row = budget.work_out(spot.row, step.backward)
-      @add_before(step.at, copy step.move, row, next.distance + step.move.leg.changes.size)
+      @add_before(step.at, step.move, row, next.distance + step.move.leg.changes.size)
     }
   }
 }

@@ -17,11 +17,28 @@ fn can_come_home(moves: [List<Move>], at: Int, row: [Int], changes: Int) -> Bool
   })
 }
 
+// Every row that a run can have at each point where it chooses a move.
+fn reachable(moves: [List<Move>]) -> Set<Spot> {
+  var spots = Set.of([Spot { at: 0, row: [0, 1, 2, 3] }]), explored = 0
+  while explored < spots.size {
+    spot = copy spots.key_at(explored)
+    for move in moves[spot.at] {
+      var row = copy spot.row
+      for change in move.leg.changes { row = change.apply(row) }
+      spots.add(Spot { at: move.leg.next, row })
+    }
+
+    explored += 1
+  }
+
+  spots
+}
+
 fn goal_of(moves: [List<Move>], is_unaffected: [Bool]) -> Goal {
   Goal { moves, parts: 1, shortest: 1, longest: 24, most_calls: Int.max_value(), is_unaffected }
 }
 
-test "with no limit on calls, a guide only rules out rows that can't come home in time" {
+test "with no limit on calls, a guide only stops a draft that can't come home in time" {
   changes = notation.parse("x14x12", 4)
   detours = [
     Detour { name: "short", from: 1, to: 4, changes: notation.parse("34", 4) },
@@ -36,6 +53,7 @@ test "with no limit on calls, a guide only rules out rows that can't come home i
   rows = each(0, 10, 50, 100_000)
   guide.grow(rows, edit budget)
 
+  spots = reachable(moves)
   var row: List<Int> = [0, 1, 2, 3]
   for change in notation.parse("x14x14x14x12".repeat(3), 4) {
     row = change.apply(row)
@@ -43,7 +61,7 @@ test "with no limit on calls, a guide only rules out rows that can't come home i
       for left in 1..8 {
         is_hopeless = not can_come_home(moves, at, row, left)
         if guide.rules_out(at, row, left, 100) {
-          expect is_hopeless
+          expect is_hopeless or not spots.has(Spot { at, row })
         } else {
           expect not is_hopeless or rows < 100_000
         }

@@ -1,0 +1,15 @@
+import ./calls { Detour }
+import ./legs
+import ./moves as all_moves
+import ./notation
+
+test "in Plain Bob, the treble has a track of its own, and the other bells share one" {
+  changes = notation.parse("x16x16x16,12", 6)
+  detours = [Detour { name: "bob", from: 11, to: 12, changes: notation.parse("14", 6) }]
+  choices = legs.from_each_point(changes, detours)
+  tracks = Tracks.new(all_moves.from_legs(choices, changes, 6), 6)
+  expect tracks.points() == [0, 11]
+  at = each(0, 11)
+  expect tracks.allow(at, [0, 5, 1, 3, 2, 4])
+  expect not tracks.allow(at, [1, 0, 2, 3, 4, 5])
+}
