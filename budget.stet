@@ -32,8 +32,18 @@ pub spec fn spent_only_on_rows(before: Budget, after: Budget) -> Bool {
 
 // Pays for one row, and makes it: each position gets the item that `row` has at its source.
 pub fn Budget.work_out(edit self, row: [Int], sources: [Int]) -> List<Int> fails OutOfBudget {
+  claim is_exact(old self, self)
+  claim fails == (old @left <= 0)
+  claim @left == if succeeds { old @left - 1 } else { old @left }
+
   @spend(1)
   rearranged(row, sources)
 }
 
 pub fn rearranged(row: [Int], sources: [Int]) -> List<Int> { sources.map(source => row[source]) }
+
+// A function spent one for each row that it worked out by `rearranged`, and never went into debt.
+pub spec fn is_exact(before: Budget, after: Budget) -> Bool {
+  rearranged.calls.size == before.left - after.left
+    and min(before.left, 0) <= after.left <= before.left
+}

@@ -21,6 +21,22 @@ pub type ComposeResult<Item: Key + Copy + Owned> =
 // range with no length from 1 to the number of orders is impossible, and takes no budget.
 pub fn Pattern.compose(self, conditions: Conditions<Item>, budget: Int) -> ComposeResult<Item>
     fails ConditionError {
+  // It works out no more rows than its budget, and runs out only once it has worked out that many.
+  claim if succeeds { rearranged.calls.size <= max(budget, 0) }
+  claim if succeeds and result is :out_of_budget { rearranged.calls.size >= budget }
+
+  // The only other rows are those of the run that's returned.
+  claim Change.apply.calls.size
+    == if succeeds and result is :found(found) { found.run.length() } else { 0 }
+  claim terminates
+
+  // A refusal takes no budget, and nor does a range in which no run can be.
+  claim if fails { rearranged never called }
+  claim if succeeds
+      and max(conditions.shortest, 1) > min(conditions.longest, factorial(@items.size)) {
+    result is :impossible and rearranged never called
+  }
+
   conditions.check(@items)
   parts = conditions.parts
   shortest = max(conditions.shortest, 1).ceil_div(parts)

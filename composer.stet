@@ -4,7 +4,7 @@
 // will try everything takes turns with fresh ones, which choose at random, follow a guide and are
 // soon abandoned. Only the thorough draft can show that there's no such part.
 import random
-import ./budget { Budget, OutOfBudget }
+import ./budget { Budget, OutOfBudget, rearranged }
 import ./draft { Draft, Outcome }
 import ./goal { Goal }
 import ./guide { Guide }
@@ -18,13 +18,24 @@ const least_spread = 256
 // Works out at most `rows` rows. The turns don't depend on that, so a larger budget only goes on
 // from where a smaller one stopped.
 pub fn find_part(goal: Goal, rows: Int) -> Outcome fails OutOfBudget {
+  require 0 < goal.shortest <= goal.longest and goal.parts > 0
+  claim if succeeds { rearranged.calls.size <= max(rows, 0) }
+  claim if fails { rearranged.calls.size == max(rows, 0) }
+
   var budget = Budget(rows), dice = random.new(0), number = 0
   var thorough = Draft.new(goal, none), guide: Guide? = none
   loop {
+    decreases max(budget.left, 0)
+    invariant rearranged.calls.size == rows - budget.left and budget.left >= min(rows, 0)
+
     number += 1
     narrowed = Goal { ..goal, longest: pick_longest(goal, number, edit dice) }
     turn = narrowed.longest.saturating_mul(goal.parts).saturating_mul(lengths_per_turn)
+    prove turn > 0
+    spec before = budget.left
     if thorough.advance(turn, goal, none, edit budget) is some(outcome) { return outcome }
+    prove 0 <= budget.left < before
+    spec after = budget.left
 
     if edit guide is some(table) { table.grow(turn, edit budget) }
     var fresh = Draft.new(narrowed, random.new(dice.next()))
@@ -32,6 +43,7 @@ pub fn find_part(goal: Goal, rows: Int) -> Outcome fails OutOfBudget {
       return :found(part)
     }
 
+    prove budget.left <= after
     if guide is none {
       if fresh.suggest_heads(turn, goal, edit dice, edit budget) is some(heads) {
         guide = Guide.new(goal, heads, edit budget)
@@ -47,8 +59,12 @@ pub fn find_part(goal: Goal, rows: Int) -> Outcome fails OutOfBudget {
 // go twice as far beyond the shortest, every fourth four times and so on, so that a wide range
 // spreads its budget over lengths of all sizes.
 fn pick_longest(goal: Goal, turn_number: Int, edit dice: random.Rng) -> Int {
+  require goal.shortest <= goal.longest and turn_number > 0
+  claim goal.shortest <= result <= goal.longest
+
   width = goal.longest - goal.shortest
-  spread = min(width, max(goal.shortest, least_spread).saturating_mul(turn_number & -turn_number))
+  spread =
+    min(width, max(goal.shortest, least_spread).saturating_mul(1 << turn_number.trailing_zeros()))
 
   // The end of a range is often the length that's hoped for, so that gets half of the turns.
   goal.shortest + if dice.below(2) == 0 or spread == 0 { spread } else { dice.below(spread) }

@@ -1,7 +1,7 @@
 // The first part of a composition in the making: a depth-first walk through every way to call the
 // variations, which can be paused and resumed. Unlike a Walk, it has no one length to reach.
 import random
-import ./budget { Budget, OutOfBudget }
+import ./budget { Budget, OutOfBudget, is_exact }
 import ./calls { Call }
 import ./goal { Goal, repeats_later }
 import ./guide { Guide }
@@ -47,10 +47,20 @@ pub fn Draft.advance(
   guide: read Guide?,
   edit budget: Budget,
 ) -> Outcome? fails OutOfBudget {
+  claim is_exact(old budget, budget)
+  claim if fails { budget.left <= 0 }
+  claim if succeeds and result is none { old budget.left - budget.left >= rows }
+
   start = budget.left
   while start - budget.left < rows {
+    decreases (
+      max(budget.left, 0),
+      @forks.size,
+      if @forks.last() is some(last) { last.untried(goal) } else { 0 },
+    )
+
     edit fork = @forks.last() else return :impossible
-    if fork.tried == goal.moves[fork.at].size {
+    if fork.tried >= goal.moves[fork.at].size {
       _ = @forks.pop()
       continue
     }
@@ -107,6 +117,10 @@ fn Tally.after(self, move: Move, row: [Int]) -> Tally {
   Tally { calls: @calls + move.call_count(), affected }
 }
 
+spec fn Fork.untried(self, goal: Goal) -> Int {
+  max((goal.moves.get(@at)?.size else 0) - @tried, 0)
+}
+
 type Progress = open | dead_end | home
 
 fn Draft.follow(
@@ -117,7 +131,13 @@ fn Draft.follow(
   guide: read Guide?,
   edit budget: Budget,
 ) -> Progress fails OutOfBudget {
+  claim is_exact(old budget, budget)
+  claim if fails { budget.left <= 0 } else { budget.left < old budget.left }
+  claim @forks == old @forks
+
   for index, change in leg.changes {
+    invariant budget.left <= old budget.left - index
+
     row = budget.work_out(@last_row(), change.sources)
     ends_a_pass = index == leg.changes.size - 1 and leg.next == 0
     if @rows.size >= goal.shortest and (goal.parts == 1 or ends_a_pass) {
@@ -159,6 +179,9 @@ pub fn Draft.suggest_heads(
   edit dice: random.Rng,
   edit budget: Budget,
 ) -> List<List<Int>>? fails OutOfBudget {
+  claim is_exact(old budget, budget)
+  claim if fails { budget.left <= 0 }
+
   if goal.parts == 1 { return [] }
   start = budget.left
   for _ in 0..@forks.size {

@@ -3,7 +3,7 @@
 //
 // A part's opening row is its head. The parts have the same changes, so each row of a later part is
 // a row of the first, with each item replaced by the one that's in its place in that part's head.
-import ./budget { Budget, OutOfBudget }
+import ./budget { Budget, OutOfBudget, is_exact }
 import ./moves { Move }
 
 // The lengths and the calls are those of one part.
@@ -32,6 +32,9 @@ pub fn Goal.is_met_by(
   affected: [Int],
   edit budget: Budget,
 ) -> Bool fails OutOfBudget {
+  claim is_exact(old budget, budget)
+  claim if fails { budget.left <= 0 }
+
   heads = @later_heads(rows.key_at(0), end, edit budget) else return false
   if not heads.all(head => @spares(head, affected)) { return false }
 
@@ -47,6 +50,9 @@ pub fn Goal.is_met_by(
 // part is the first one to come home.
 fn Goal.later_heads(self, opening: [Int], end: [Int], edit budget: Budget) -> List<List<Int>>?
     fails OutOfBudget {
+  claim is_exact(old budget, budget)
+  claim if fails { budget.left <= 0 }
+
   if @parts == 1 {
     return if end == opening { [] } else { none }
   }
@@ -68,6 +74,9 @@ pub fn repeats_later(
   heads: [List<Int>],
   edit budget: Budget,
 ) -> Bool fails OutOfBudget {
+  claim is_exact(old budget, budget)
+  claim if fails { budget.left <= 0 }
+
   for head in heads {
     if rows.has(budget.work_out(head, row)) { return true }
   }
@@ -85,9 +94,14 @@ pub fn Goal.heads_from(
   most: Int,
   edit budget: Budget,
 ) -> List<List<Int>>? fails OutOfBudget {
+  claim is_exact(old budget, budget)
+  claim if fails { budget.left <= 0 }
+
   opening = @opening()
   var visited = List<List<Int>>(), head = copy row
   while head != opening {
+    decreases max(budget.left, 0)
+
     if visited.size >= most or not @spares(head, affected) { return none }
     next = budget.work_out(row, head)
     visited.push(replace(edit head, next))

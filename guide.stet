@@ -6,7 +6,7 @@
 // learns at once if a row would repeat in a later part.
 //
 // A guide may rule out drafts that would work, so the thorough draft never has one.
-import ./budget { Budget, OutOfBudget }
+import ./budget { Budget, OutOfBudget, is_exact }
 import ./goal { Goal }
 import ./moves { Move }
 import ./tracks { Tracks }
@@ -42,6 +42,9 @@ pub type Guide {
 // It's given the head of each part but the first.
 pub fn Guide.new(goal: Goal, take later_heads: List<List<Int>>, edit budget: Budget) -> Guide
     fails OutOfBudget {
+  claim is_exact(old budget, budget)
+  claim if fails { budget.left <= 0 }
+
   is_spared = goal.opening().map(item => {
     goal.is_unaffected[item] or later_heads.any(head => goal.is_unaffected[head[item]])
   })
@@ -49,8 +52,9 @@ pub fn Guide.new(goal: Goal, take later_heads: List<List<Int>>, edit budget: Bud
   call_weight = goal.shortest / max(goal.most_calls, 1)
   tracks = Tracks.new(goal.moves, is_spared.size)
   var guide = Guide { goal, later_heads, is_spared, call_weight, tracks }
-  for at in guide.tracks.points() {
-    for move in goal.moves[at] { guide.add_step(at, move, edit budget) }
+  for at, choices in goal.moves {
+    if not guide.tracks.reach(at) { continue }
+    for move in choices { guide.add_step(at, move, edit budget) }
   }
 
   // The first part may end on any head from which the parts would visit all the others.
@@ -64,6 +68,8 @@ pub fn Guide.new(goal: Goal, take later_heads: List<List<Int>>, edit budget: Bud
 // A run in one part can end anywhere, so this also adds the rows from which the move comes home.
 fn Guide.add_step(edit self, at: Int, move: Move, edit budget: Budget) fails OutOfBudget {
   from move
+  claim is_exact(old budget, budget)
+  claim if fails { budget.left <= 0 }
 
   var backward = @goal.opening()
   for index, change in move.leg.changes {
@@ -96,8 +102,13 @@ fn is_nearer(one: Waiting, other: Waiting) -> Bool { one.distance < other.distan
 
 // Works out about this many more rows, unless the table is complete or full.
 pub fn Guide.grow(edit self, rows: Int, edit budget: Budget) fails OutOfBudget {
+  claim is_exact(old budget, budget)
+  claim if fails { budget.left <= 0 }
+
   start = budget.left
   while start - budget.left < rows and not @is_full() {
+    decreases (max(budget.left, 0), @waiting.size)
+
     next = @waiting.pop(is_nearer) else return
     spot = copy @distances.key_at(next.index)
     for index in 0..@steps.size {

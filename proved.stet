@@ -1,6 +1,6 @@
 // The rules about runs, stated from a user's side and in terms of the public calls alone. Generic
 // code is proved only for the types that it's used with, so this also has it proved for Text.
-import ./weave { Call, Pattern, Run, SearchResult, Until, Variation }
+import ./weave { Call, ComposeResult, Conditions, Pattern, Run, SearchResult, Until, Variation }
 
 pub fn expand(
   items: [Text],
@@ -61,4 +61,15 @@ pub fn search(pattern: Pattern<Text>, length: Int, budget: Int) -> SearchResult<
   claim if result is :found(solution) { solution.run.verdict() is :accepted }
 
   pattern.search(length, budget)
+}
+
+pub fn compose(
+  pattern: Pattern<Text>,
+  conditions: Conditions<Text>,
+  budget: Int,
+) -> ComposeResult<Text> {
+  // What's composed is never rejected afterward.
+  claim if succeeds and result is :found(found) { found.run.verdict() is :accepted }
+
+  pattern.compose(conditions, budget)
 }

@@ -2,33 +2,37 @@
 // work on every pass, so most of the rows that could end a run can't be reached at all.
 import ./moves { Move, carry }
 
-// Maps a point of the pattern and a position to its track. No move takes an item off its track.
-pub type Tracks { track_of: Map<(Int, Int), Int> }
+// No move takes an item off its track. The one that goes through a position at a point of the
+// pattern is track_of[point * width + position], or none if a run has no move to choose there.
+pub type Tracks { width: Size, track_of: List<Int?> } where width > 0
 
 pub fn Tracks.new(moves: [List<Move>], width: Size) -> Tracks {
-  var track_of = Map<(Int, Int), Int>(), explored = 0
+  var track_of = List<Int?>.filled(moves.size * width, none)
   for item in 0..width {
-    _ = track_of.get_or_insert((0, item), item)
-    while explored < track_of.size {
-      (at, position) = track_of.key_at(explored)
-      for move in moves[at] {
-        _ = track_of.get_or_insert((move.leg.next, carry(move.leg.changes, position)), item)
-      }
+    var waiting: List<(Int, Int)> = [(0, item)]
+    while waiting.size > 0 {
+      decreases (track_of.count(track => track is none), waiting.size)
 
-      explored += 1
+      (at, position) = waiting.remove(waiting.size - 1)
+      index = at * width + position
+      if track_of[index] is not none { continue }
+      track_of[index] = item
+      for move in moves[at] {
+        waiting.push((move.leg.next, carry(move.leg.changes, position)))
+      }
     }
   }
 
-  Tracks { track_of }
+  Tracks { width, track_of }
 }
 
-// The points at which a run can have a move to choose.
-pub fn Tracks.points(self) -> List<Int> { Set.of(@track_of.keys().map(((at, _)) => at)).keys() }
+// Whether a run can have a move to choose at this point.
+pub fn Tracks.reach(self, at: Int) -> Bool { @track_of[at * @width] is not none }
 
 // Whether each item of this row, at this point, is on the track that it started on.
 pub fn Tracks.allow(self, at: Int, row: [Int]) -> Bool {
   for position, item in row {
-    if @track_of.get((at, position)) != @track_of.get((0, item)) { return false }
+    if @track_of[at * @width + position] != @track_of[item] { return false }
   }
 
   true
