@@ -21,6 +21,18 @@ pub type ComposeResult<Item: Key + Copy + Owned> =
 // range with no length from 1 to the number of orders is impossible, and takes no budget.
 pub fn Pattern.compose(self, conditions: Conditions<Item>, budget: Int) -> ComposeResult<Item>
     fails ConditionError {
+  // The calls that it returns give the run that it returns, which meets every condition.
+  claim if succeeds and result is :found(found) {
+    @expand(:changes(found.run.length()), found.calls) returns run
+      and run.rows == found.run.rows
+      and conditions.are_met(@plan(found.calls), found.run.rows, found.part_passes)
+      and found.part_calls == found.calls.filter(call => call.pass < found.part_passes)
+  }
+
+  // It refuses just the conditions that are faulty, and names a fault that they really have.
+  claim fails == conditions.are_faulty(@items)
+  claim if fails error { conditions.have_fault(error, @items) }
+
   // It works out no more rows than its budget, and runs out only once it has worked out that many.
   claim if succeeds { rearranged.calls.size <= max(budget, 0) }
   claim if succeeds and result is :out_of_budget { rearranged.calls.size >= budget }
@@ -57,23 +69,28 @@ pub fn Pattern.compose(self, conditions: Conditions<Item>, budget: Int) -> Compo
 
   match composer.find_part(goal, budget) catch _ { return :out_of_budget } {
     :impossible => :impossible
-    :found(part) => :found(@write_out(part, parts))
+    :found(part) => :found(@write_out(part, conditions))
   }
 }
 
-// What the search finds isn't proved, so it's put to the same test as any other run.
-fn Pattern.write_out(self, part: Part, parts: Int) -> Composition<Item> {
+// Repeats the first part, and checks the whole run.
+fn Pattern.write_out(self, part: Part, conditions: Conditions<Item>) -> Composition<Item> {
   var called = List<Call>()
-  for number in 0..parts {
+  for number in 0..conditions.parts {
     for call in part.calls {
       called.push(Call { ..call, pass: number * part.passes + call.pass })
     }
   }
 
-  run = @expand(:changes(parts * part.length), called) catch _ {
+  run = @expand(:changes(conditions.parts * part.length), called) catch _ {
     panic("the search made an invalid call")
   }
 
-  if run.verdict() is not :accepted { panic("the search found a run that isn't accepted") }
-  Composition { calls: called, run, part_calls: part.calls, part_passes: part.passes }
+  plan = Plan { changes: @changes, detours: @detours, calls: called }
+  if not audit.meets(conditions, plan, run, part.passes) {
+    panic("the search found a run that doesn't meet its conditions")
+  }
+
+  part_calls = called.filter(call => call.pass < part.passes)
+  Composition { calls: called, run, part_calls, part_passes: part.passes }
 }

@@ -1,4 +1,8 @@
 // What a composition has to be like.
+import ./calls { Call }
+import ./change { Change }
+import ./plan { Plan }
+import ./run { is_round_trip }
 
 // Any length from `shortest` to `longest` will do, both included. Two or more `parts` each have the
 // same whole number of passes, with the same calls. `most_calls` counts those of every part, and
@@ -31,10 +35,87 @@ ConditionError is Shown {
 }
 
 internal fn Conditions.check(self, items: [Item]) fails ConditionError {
+  claim fails == @are_faulty(items)
+  claim if fails error { @have_fault(error, items) }
+
   if @shortest > @longest { fail :backward_range(@shortest, @longest) }
   if @parts < 1 { fail :too_few_parts(@parts) }
   if @most_calls is some(most) and most < 0 { fail :negative_calls(most) }
   if @unaffected.find_where(item => not items.has(item)) is some(index) {
     fail :unknown_item(index)
   }
+}
+
+internal spec fn Conditions.are_faulty(self, items: [Item]) -> Bool {
+  @shortest > @longest
+    or @parts < 1
+    or (@most_calls is some(most) and most < 0)
+    or any item in @unaffected { not items.has(item) }
+}
+
+internal spec fn Conditions.have_fault(self, error: ConditionError, items: [Item]) -> Bool {
+  match error {
+    :backward_range(shortest, longest) => @shortest == shortest > longest == @longest
+    :too_few_parts(parts) => @parts == parts < 1
+    :negative_calls(most) => @most_calls == most and most < 0
+    :unknown_item(index) => 0 <= index < @unaffected.size and not items.has(@unaffected[index])
+  }
+}
+
+// What the conditions mean, for the plan's run if it has these rows and this many passes in a part.
+// Like the plan's own, these functions never run, and share no code with what they judge.
+internal spec fn Conditions.are_met(self, plan: Plan, rows: [List<Item>], passes: Int) -> Bool {
+  is_round_trip(rows)
+    and @shortest <= rows.size - 1 <= @longest
+    and is_in_parts(plan, rows.size - 1, @parts, passes)
+    and not (@most_calls is some(most) and plan.calls.size > most)
+    and every call in plan.calls { leaves_alone(@unaffected, plan, rows, call) }
+}
+
+// The run ends in the last pass of its last part. Only a run of one part may cut that pass short.
+pub spec fn is_in_parts(plan: Plan, length: Int, parts: Int, passes: Int) -> Bool {
+  total = parts * passes
+  passes > 0
+    and plan.changes_before(total - 1, 0).size < length <= plan.changes_before(total, 0).size
+    and (parts == 1 or length == plan.changes_before(total, 0).size)
+    and repeats_its_calls(plan.calls, passes, total)
+}
+
+// Each call is also made a part earlier and a part later, where the run has such a part.
+pub spec fn repeats_its_calls(calls: [Call], passes: Int, total: Int) -> Bool {
+  every call in calls {
+    0 <= call.pass < total
+      and (call.pass < passes or is_called(calls, call.name, call.pass - passes))
+      and (call.pass + passes >= total or is_called(calls, call.name, call.pass + passes))
+  }
+}
+
+spec fn is_called(calls: [Call], name: Str, pass: Int) -> Bool {
+  any call in calls { call.pass == pass and call.name == name }
+}
+
+// The call's whole variation takes each of these items to where the changes that it replaces would.
+pub spec fn leaves_alone<Item: Exact>(
+  items: [Item],
+  plan: Plan,
+  rows: [List<Item>],
+  call: Call,
+) -> Bool {
+  detour = plan.detour(call) else return false
+  start = plan.start(call) else return false
+  0 <= start < rows.size
+    and detour.to <= plan.changes.size
+    and every position, item in rows[start] {
+      if items.has(item) {
+        carried(detour.changes, position) == carried(plan.changes[detour.from..detour.to], position)
+      }
+    }
+}
+
+// Where these changes take the item at this position. A change only swaps, so an item goes to the
+// position that its own is filled from.
+pub spec fn carried(changes: [Change], position: Int) -> Int {
+  last = changes.last() else return position
+  before = carried(changes[..changes.size - 1], position)
+  last.sources.get(before) else before
 }

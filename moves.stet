@@ -1,5 +1,6 @@
 // The legs of a pattern, with the positions that each one affects.
 import ./change { Change }
+import ./conditions { carried }
 import ./legs { Leg }
 
 // An item that starts the leg in one of the `affected` positions doesn't end it where the pattern's
@@ -30,7 +31,14 @@ fn affected_by(leg: Leg, at: Int, changes: [Change], width: Size) -> List<Int> {
 
 // Where these changes take the item that's at this position.
 pub fn carry(changes: [Change], position: Int) -> Int {
+  claim result == carried(changes, position)
+
   var now = position
-  for change in changes { now = change.sources[now] }
+  for index, change in changes {
+    invariant now == carried(changes[..index], position)
+
+    now = change.sources[now]
+  }
+
   now
 }

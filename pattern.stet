@@ -1,6 +1,7 @@
 // Some items, the changes that they repeat, and the variations that can be called on the way.
 part compose, proofs/pattern
 
+import ./audit
 import ./budget { Budget, rearranged }
 import ./calls { Call, CallError, Detour }
 import ./change { Change }

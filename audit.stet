@@ -1,0 +1,97 @@
+// Checks a finished run against its conditions. What the search finds isn't proved, so this decides
+// whether it's returned.
+import ./calls { Call, CallError }
+import ./conditions { Conditions, is_in_parts, leaves_alone, repeats_its_calls }
+import ./moves { carry }
+import ./plan { Plan }
+import ./run { Run }
+import ./schedule { Schedule }
+
+// The run is the plan's, and each of its parts is said to have this many passes.
+pub fn meets<Item: Key + Copy + Owned>(
+  conditions: Conditions<Item>,
+  plan: Plan,
+  run: Run<Item>,
+  passes: Int,
+) -> Bool {
+  claim if result { conditions.are_met(plan, run.rows, passes) }
+
+  if run.verdict() is not :accepted { return false }
+  if not (conditions.shortest <= run.length() <= conditions.longest) { return false }
+  if conditions.most_calls is some(most) and plan.calls.size > most { return false }
+
+  starts = count_changes(plan, conditions.parts * passes) catch _ { return false }
+  has_parts(plan, starts, run.length(), conditions.parts, passes)
+    and plan.calls.all(call => spares(conditions.unaffected, plan, starts, run, call))
+}
+
+// Each pass and point that's listed is reached after that many changes.
+spec fn are_starts_of(starts: Map<(Int, Int), Int>, plan: Plan) -> Bool {
+  every (pass, at), count in starts { pass >= 0 and count == plan.changes_before(pass, at).size }
+}
+
+// Lists each point that the plan comes to, up to the end of this many passes.
+fn count_changes(plan: Plan, passes: Int) -> Map<(Int, Int), Int> fails CallError {
+  claim if succeeds { are_starts_of(result, plan) }
+
+  var schedule = Schedule.new(plan), count = 0, starts = Map.of_pairs([((0, 0), 0)])
+  while schedule.pass < passes {
+    decreases (passes - schedule.pass, plan.changes.size - schedule.at)
+    invariant schedule.plan == plan and count == schedule.count() and are_starts_of(starts, plan)
+
+    count += schedule.next_changes().size
+    starts[(schedule.pass, schedule.at)] = count
+  }
+
+  starts
+}
+
+fn has_parts(
+  plan: Plan,
+  starts: Map<(Int, Int), Int>,
+  length: Int,
+  parts: Int,
+  passes: Int,
+) -> Bool {
+  claim if result and are_starts_of(starts, plan) { is_in_parts(plan, length, parts, passes) }
+
+  total = parts * passes
+  last_pass = starts.get((total - 1, 0)) else return false
+  end = starts.get((total, 0)) else return false
+  passes > 0
+    and last_pass < length <= end
+    and (parts == 1 or length == end)
+    and has_same_calls(plan.calls, passes, total)
+}
+
+fn has_same_calls(calls: [Call], passes: Int, total: Int) -> Bool {
+  claim if result { repeats_its_calls(calls, passes, total) }
+
+  made = Set.of(calls)
+  calls.all(call => {
+    0 <= call.pass < total
+      and (call.pass < passes or made.has(Call { ..call, pass: call.pass - passes }))
+      and (call.pass + passes >= total or made.has(Call { ..call, pass: call.pass + passes }))
+  })
+}
+
+fn spares<Item: Key + Copy + Owned>(
+  items: [Item],
+  plan: Plan,
+  starts: Map<(Int, Int), Int>,
+  run: Run<Item>,
+  call: Call,
+) -> Bool {
+  claim if result and are_starts_of(starts, plan) { leaves_alone(items, plan, run.rows, call) }
+
+  detour = plan.detours.first_where(known => known.name == call.name) else return false
+  row = run.rows.get(starts.get((call.pass, detour.from)) else return false) else return false
+  replaced = plan.changes[detour.from..detour.to]
+  for position, item in row {
+    if items.has(item) and carry(detour.changes, position) != carry(replaced, position) {
+      return false
+    }
+  }
+
+  true
+}
