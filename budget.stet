@@ -35,6 +35,7 @@ pub fn Budget.work_out(edit self, row: [Int], sources: [Int]) -> List<Int> fails
   claim is_exact(old self, self)
   claim fails == (old @left <= 0)
   claim @left == if succeeds { old @left - 1 } else { old @left }
+  claim if succeeds { result == looked_up(row, sources) }
 
   @spend(1)
   rearranged(row, sources)
@@ -46,4 +47,9 @@ pub fn rearranged(row: [Int], sources: [Int]) -> List<Int> { sources.map(source 
 pub spec fn is_exact(before: Budget, after: Budget) -> Bool {
   rearranged.calls.size == before.left - after.left
     and min(before.left, 0) <= after.left <= before.left
+}
+
+// What `rearranged` returns, for claims.
+pub spec fn looked_up(row: [Int], sources: [Int]) -> [Int] {
+  sources.map(source => row.get(source) else 0)
 }

@@ -22,11 +22,17 @@ pub fn find_part(goal: Goal, rows: Int) -> Outcome fails OutOfBudget {
   claim if succeeds { rearranged.calls.size <= max(rows, 0) }
   claim if fails { rearranged.calls.size == max(rows, 0) }
 
+  // It only gives up if no choice of moves would do.
+  claim if succeeds and result is :impossible { not goal.can_be_met() }
+
   var budget = Budget(rows), dice = random.new(0), number = 0
   var thorough = Draft.new(goal, none), guide: Guide? = none
   loop {
     decreases max(budget.left, 0)
     invariant rearranged.calls.size == rows - budget.left and budget.left >= min(rows, 0)
+    invariant every part: List<List<Int>> {
+      if goal.wants(part) and goal.can_give(part, 0, 0, 0) { thorough.has_yet_to_try(part, goal) }
+    }
 
     number += 1
     narrowed = Goal { ..goal, longest: pick_longest(goal, number, edit dice) }

@@ -5,7 +5,6 @@ import ./budget { Budget, OutOfBudget, is_exact }
 import ./calls { Call }
 import ./goal { Goal, repeats_later }
 import ./guide { Guide }
-import ./legs { Leg }
 import ./moves { Move }
 
 pub data Part { calls: List<Call>, passes: Int, length: Int }
@@ -15,6 +14,11 @@ pub type Outcome = found(Part) | impossible
 // A Set keeps its order, so `rows` is both the part so far and the test for a repeat. A draft
 // without dice tries the plain move first at every fork.
 pub type Draft { rows: Set<List<Int>>, forks: List<Fork>, dice: Dice? }
+  claim @rows.size > 0
+  claim every depth, fork in @forks {
+    0 < fork.row_count <= @rows.size
+      and every earlier in 0..depth { @forks[earlier].row_count <= fork.row_count }
+  }
 
 // At one fork in `odds`, any move may be tried first.
 type Dice { rng: random.Rng, odds: Int }
@@ -27,6 +31,10 @@ data Fork { pass: Int, at: Int, row_count: Size, tally: Tally, first: Int, tried
 data Tally { calls: Int, affected: List<Int> }
 
 pub fn Draft.new(goal: Goal, take rng: random.Rng?) -> Draft {
+  claim every part: List<List<Int>> {
+    if goal.wants(part) and goal.can_give(part, 0, 0, 0) { result.has_yet_to_try(part, goal) }
+  }
+
   var draft = Draft { rows: Set.of([goal.opening()]), forks: [], dice: rng.map(Dice.new) }
   draft.add_fork(0, 0, Tally { calls: 0, affected: [] }, goal)
   draft
@@ -37,6 +45,31 @@ fn Dice.new(rng: random.Rng) -> Dice {
   var own = rng
   odds = 2 << own.below(5)
   Dice { rng: own, odds }
+}
+
+// The part leaves the draft at some fork, by a move that hasn't been tried there.
+pub spec fn Draft.has_yet_to_try(self, part: [List<Int>], goal: Goal) -> Bool {
+  any fork in @forks { fork.has_yet_to_try(part, goal, @rows.keys()) }
+}
+
+spec fn Fork.has_yet_to_try(self, part: [List<Int>], goal: Goal, rows: [List<Int>]) -> Bool {
+  0 <= @at < goal.moves.size
+    and 0 < @row_count <= rows.size
+    and @row_count <= part.size
+    and (every number in 0..@row_count { rows[number] == part[number] })
+    and goal.may_affect_all(part[part.size - 1], @tally.affected)
+    and 0 <= @first < goal.moves[@at].size
+    and any index, move in goal.moves[@at] {
+      turn = if index >= @first { index - @first } else { index - @first + goal.moves[@at].size }
+      turn >= @tried and goal.can_give_by(part, @row_count - 1, @tally.calls, move)
+    }
+}
+
+// The part begins with the draft's rows, and its calls may affect all that the draft's have.
+spec fn Draft.leads_into(self, part: [List<Int>], tally: Tally, goal: Goal) -> Bool {
+  goal.wants(part)
+    and @rows.keys().is_prefix_of(part)
+    and goal.may_affect_all(part[part.size - 1], tally.affected)
 }
 
 // Goes on for about this many rows. Returns none if that doesn't settle the search.
@@ -51,6 +84,13 @@ pub fn Draft.advance(
   claim if fails { budget.left <= 0 }
   claim if succeeds and result is none { old budget.left - budget.left >= rows }
 
+  // Without a guide, it never passes over a part that it should find.
+  claim every part: List<List<Int>> {
+    if succeeds and guide is none and goal.wants(part) and (old self).has_yet_to_try(part, goal) {
+      result is some(:found(_)) or (result is none and @has_yet_to_try(part, goal))
+    }
+  }
+
   start = budget.left
   while start - budget.left < rows {
     decreases (
@@ -58,6 +98,11 @@ pub fn Draft.advance(
       @forks.size,
       if @forks.last() is some(last) { last.untried(goal) } else { 0 },
     )
+    invariant every part: List<List<Int>> {
+      if guide is none and goal.wants(part) and (old self).has_yet_to_try(part, goal) {
+        @has_yet_to_try(part, goal)
+      }
+    }
 
     edit fork = @forks.last() else return :impossible
     if fork.tried >= goal.moves[fork.at].size {
@@ -68,13 +113,10 @@ pub fn Draft.advance(
     fork.tried += 1
     move = goal.moves[fork.at][fork.latest_choice(goal)]
     pass = fork.pass
-    tally = fork.tally.after(move, @rows.key_at(fork.row_count - 1))
+    var tally = copy fork.tally
     @back_up(fork.row_count)
-    if tally.calls > goal.most_calls or not goal.spares(@rows.key_at(0), tally.affected) {
-      continue
-    }
-
-    match @follow(move.leg, tally, goal, guide, edit budget) {
+    if not tally.add(move, @last_row(), goal) { continue }
+    match @follow(move, tally, goal, guide, edit budget) {
       :open => {
         at = move.leg.next
         if guide is some(table) and @is_off_course(at, tally, goal, table) { continue }
@@ -100,6 +142,15 @@ fn Draft.is_off_course(self, at: Int, tally: Tally, goal: Goal, guide: Guide) ->
 }
 
 fn Draft.add_fork(edit self, pass: Int, at: Int, take tally: Tally, goal: Goal) {
+  claim identical(@rows, old @rows) and @forks.size == old @forks.size + 1
+  claim every part: List<List<Int>> {
+    if (old self).has_yet_to_try(part, goal)
+        or ((old self).leads_into(part, tally, goal)
+          and goal.can_give(part, @rows.size - 1, at, tally.calls)) {
+      @has_yet_to_try(part, goal)
+    }
+  }
+
   var first = 0
   if edit @dice is some(dice) and dice.rng.below(dice.odds) == 0 {
     first = dice.rng.below(goal.moves[at].size)
@@ -110,11 +161,30 @@ fn Draft.add_fork(edit self, pass: Int, at: Int, take tally: Tally, goal: Goal) 
 
 fn Fork.latest_choice(self, goal: Goal) -> Int { (@first + @tried - 1) % goal.moves[@at].size }
 
-// The tally once this move has been made from this row.
-fn Tally.after(self, move: Move, row: [Int]) -> Tally {
-  var affected = copy @affected
-  for position in move.affected { affected.push_unique(row[position]) }
-  Tally { calls: @calls + move.call_count(), affected }
+// Counts a move from this row. Returns false if the goal doesn't allow it.
+fn Tally.add(edit self, move: Move, row: [Int], goal: Goal) -> Bool {
+  claim if result { @calls == old @calls + move.call_count() }
+  claim every part: List<List<Int>> {
+    every number, known in part {
+      if known == row
+          and goal.can_give_by(part, number, old @calls, move)
+          and goal.may_affect_all(part[part.size - 1], old @affected) {
+        result and goal.may_affect_all(part[part.size - 1], @affected)
+      }
+    }
+  }
+
+  @calls += move.call_count()
+  for position in move.affected {
+    invariant every item in @affected {
+      (old @affected).has(item) or any other in move.affected { row.get(other) == item }
+    }
+
+    if goal.is_unaffected[row[position]] { return false }
+    @affected.push_unique(row[position])
+  }
+
+  @calls <= goal.most_calls
 }
 
 spec fn Fork.untried(self, goal: Goal) -> Int {
@@ -125,18 +195,39 @@ type Progress = open | dead_end | home
 
 fn Draft.follow(
   edit self,
-  leg: Leg,
+  move: Move,
   tally: Tally,
   goal: Goal,
   guide: read Guide?,
   edit budget: Budget,
 ) -> Progress fails OutOfBudget {
+  spec calls_before = tally.calls - if move.leg.variation is none { 0 } else { 1 }
+
   claim is_exact(old budget, budget)
   claim if fails { budget.left <= 0 } else { budget.left < old budget.left }
-  claim @forks == old @forks
+  claim @forks == old @forks and (old @rows).keys().is_prefix_of(@rows.keys())
+  claim every part: List<List<Int>> {
+    if succeeds
+        and guide is none
+        and (old self).leads_into(part, tally, goal)
+        and goal.can_give_by(part, old @rows.size - 1, calls_before, move) {
+      result == :home
+        or (result == :open
+          and @leads_into(part, tally, goal)
+          and goal.can_give(part, @rows.size - 1, move.leg.next, tally.calls))
+    }
+  }
 
+  leg = move.leg
   for index, change in leg.changes {
     invariant budget.left <= old budget.left - index
+    invariant @rows.size == old @rows.size + index and (old @rows).keys().is_prefix_of(@rows.keys())
+    invariant every part: List<List<Int>> {
+      if (old self).leads_into(part, tally, goal)
+          and goal.can_give_by(part, old @rows.size - 1, calls_before, move) {
+        @rows.keys().is_prefix_of(part) and @rows.size < part.size
+      }
+    }
 
     row = budget.work_out(@last_row(), change.sources)
     ends_a_pass = index == leg.changes.size - 1 and leg.next == 0
@@ -156,8 +247,13 @@ fn Draft.follow(
 fn Draft.last_row(self) -> [Int] { @rows.key_at(@rows.size - 1) }
 
 fn Draft.back_up(edit self, row_count: Size) {
+  proved require 0 < row_count <= @rows.size
+    and every fork in @forks { fork.row_count <= row_count }
+  claim @forks == old @forks and @rows.keys() == (old @rows).keys()[..row_count]
+
   while @rows.size > row_count {
     decreases @rows.size
+    invariant @rows.size >= row_count and @rows.keys().is_prefix_of((old @rows).keys())
 
     @rows.swap_remove(copy @last_row())
   }

@@ -3,7 +3,9 @@
 //
 // A part's opening row is its head. The parts have the same changes, so each row of a later part is
 // a row of the first, with each item replaced by the one that's in its place in that part's head.
-import ./budget { Budget, OutOfBudget, is_exact }
+import ./budget { Budget, OutOfBudget, is_exact, looked_up }
+import ./distinct { is_distinct }
+import ./legs { gives }
 import ./moves { Move }
 
 // The lengths and the calls are those of one part.
@@ -34,6 +36,9 @@ pub fn Goal.is_met_by(
 ) -> Bool fails OutOfBudget {
   claim is_exact(old budget, budget)
   claim if fails { budget.left <= 0 }
+  claim if succeeds and @repeats_into_a_run(rows.keys(), end) and @may_affect_all(end, affected) {
+    result
+  }
 
   heads = @later_heads(rows.key_at(0), end, edit budget) else return false
   if not heads.all(head => @spares(head, affected)) { return false }
@@ -52,13 +57,21 @@ fn Goal.later_heads(self, opening: [Int], end: [Int], edit budget: Budget) -> Li
     fails OutOfBudget {
   claim is_exact(old budget, budget)
   claim if fails { budget.left <= 0 }
+  claim if succeeds and @comes_home_last(opening, end) {
+    result is some(heads)
+      and heads.size == @parts - 1
+      and every index, head in heads { head == head_of(index + 1, end) }
+  }
 
   if @parts == 1 {
     return if end == opening { [] } else { none }
   }
 
   var heads = List<List<Int>>(), head = copy end
-  for _ in 1..@parts {
+  for number in 1..@parts {
+    invariant head == head_of(number, end) and heads.size == number - 1
+    invariant every index, known in heads { known == head_of(index + 1, end) }
+
     if head == opening { return none }
     next = budget.work_out(end, head)
     heads.push(replace(edit head, next))
@@ -76,6 +89,9 @@ pub fn repeats_later(
 ) -> Bool fails OutOfBudget {
   claim is_exact(old budget, budget)
   claim if fails { budget.left <= 0 }
+  claim if succeeds and result {
+    any head in heads { rows.has(looked_up(head, row)) }
+  }
 
   for head in heads {
     if rows.has(budget.work_out(head, row)) { return true }
@@ -110,4 +126,77 @@ pub fn Goal.heads_from(
   times = visited.size + 1
   if times % @parts != 0 { return none }
   List.filled_by(@parts - 1, index => copy visited[(index + 1) * (times / @parts) - 1])
+}
+
+// Some choice of moves gives a first part that meets the goal.
+pub spec fn Goal.can_be_met(self) -> Bool {
+  any part: List<List<Int>> { @wants(part) and @can_give(part, 0, 0, 0) }
+}
+
+// The rows of a first part, with the one that it ends on, that a search would be right to find.
+pub spec fn Goal.wants(self, part: [List<Int>]) -> Bool {
+  length = part.size - 1
+  length > 0
+    and @shortest <= length <= @longest
+    and part[0] == range_list(0, @is_unaffected.size)
+    and is_distinct(part[..length])
+    and @repeats_into_a_run(part[..length], part[length])
+}
+
+spec fn Goal.repeats_into_a_run(self, rows: [List<Int>], end: [Int]) -> Bool {
+  rows.size > 0 and @comes_home_last(rows[0], end) and every number in 1..@parts {
+    every row in rows { not rows.has(looked_up(head_of(number, end), row)) }
+  }
+}
+
+spec fn Goal.comes_home_last(self, opening: [Int], end: [Int]) -> Bool {
+  @parts > 0
+    and head_of(@parts, end) == opening
+    and every number in 1..@parts { head_of(number, end) != opening }
+}
+
+// The row that this many parts lead to, if the first ends on `end`.
+spec fn head_of(number: Int, end: [Int]) -> [Int] {
+  if number <= 1 { end } else { looked_up(end, head_of(number - 1, end)) }
+}
+
+// No part has an unaffected item in the place that this one has in the first.
+pub spec fn Goal.may_affect(self, end: [Int], item: Int) -> Bool {
+  @is_unaffected.get(item) != true and every number in 1..@parts {
+    if head_of(number, end).get(item) is some(other) { @is_unaffected.get(other) != true }
+  }
+}
+
+pub spec fn Goal.may_affect_all(self, end: [Int], items: [Int]) -> Bool {
+  every item in items { @may_affect(end, item) }
+}
+
+// Some choice of moves gives the rest of the part, from the row of this number and this point of
+// the pattern, after this many calls.
+pub spec fn Goal.can_give(self, part: [List<Int>], number: Int, at: Int, calls: Int) -> Bool {
+  0 <= at < @moves.size and any move in @moves[at] { @can_give_by(part, number, calls, move) }
+}
+
+// The same, if the first of those moves is this one.
+pub spec fn Goal.can_give_by(self, part: [List<Int>], number: Int, calls: Int, move: Move) -> Bool {
+  decreases part.size - number
+
+  if move.leg.changes.size == 0 or not gives(move.leg.changes, part, number) { return false }
+  made = calls + if move.leg.variation is none { 0 } else { 1 }
+  if made > @most_calls or not @allows(part, number, move) { return false }
+  end = number + move.leg.changes.size
+  if end >= part.size - 1 {
+    return @parts == 1 or (end == part.size - 1 and move.leg.next == 0)
+  }
+
+  0 <= move.leg.next < @moves.size
+    and any next in @moves[move.leg.next] { @can_give_by(part, end, made, next) }
+}
+
+// The move leaves the unaffected items alone in every part, if it's made from this row of the
+// first.
+pub spec fn Goal.allows(self, part: [List<Int>], number: Int, move: Move) -> Bool {
+  0 <= number < part.size and every position in move.affected {
+    if part[number].get(position) is some(item) { @may_affect(part[part.size - 1], item) }
+  }
 }
