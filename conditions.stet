@@ -1,7 +1,9 @@
 // What a composition has to be like.
+part proofs/conditions
+
 import ./calls { Call }
 import ./change { Change }
-import ./plan { Plan }
+import ./plan { Plan, is_well_formed }
 import ./run { is_round_trip }
 
 // Any length from `shortest` to `longest` will do, both included. Two or more `parts` each have the
