@@ -3,10 +3,21 @@
 //
 // A part's opening row is its head. The parts have the same changes, so each row of a later part is
 // a row of the first, with each item replaced by the one that's in its place in that part's head.
+part proofs/goal
+
 import ./budget { Budget, OutOfBudget, is_exact, looked_up }
+import ./calls { Detour }
+import ./conditions {
+  a_part_later, calls_before, carried, is_periodic, later_points_add_calls, leaves_alone,
+  makes_a_call, some_parts_later,
+}
 import ./distinct { is_distinct }
-import ./legs { gives }
-import ./moves { Move }
+import ./legs { Leg, are_legs_of, gives, is_between_variations, leg_taken, the_plan_takes_a_leg }
+import ./moves { Move, are_moves_of, is_move_at }
+import ./plan {
+  Plan, changes_are_numbered, is_well_formed, keeps_to, later_points_add_changes, leads_to,
+}
+import ./run { is_round_trip }
 
 // The lengths and the calls are those of one part.
 pub data Goal {

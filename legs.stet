@@ -17,6 +17,7 @@ pub data Leg { changes: [Change], next: Int, variation: Str? } where changes.siz
 // Lists the legs that can start at each point of the pattern, with the plain one first.
 pub fn from_each_point(changes: [Change], detours: [Detour]) -> List<List<Leg>> {
   claim if is_well_formed(changes, detours) { are_legs_of(result, changes, detours) }
+  claim every choices in result { choices.size > 0 and choices[0].variation is none }
 
   var legs = List.filled_by(changes.size, _ => List<Leg>())
   for detour in detours {

@@ -32,14 +32,14 @@ pub proof fn legs_give_every_plan(
   }
 }
 
-spec fn is_between_variations(plan: Plan, pass: Int, at: Int) -> Bool {
+pub spec fn is_between_variations(plan: Plan, pass: Int, at: Int) -> Bool {
   every detour in plan.detours {
     if plan.replaces(detour, pass, at) { detour.from == at }
   }
 }
 
 // The leg that the plan takes from this point, and the point where it ends.
-spec fn leg_taken(legs: [List<Leg>], plan: Plan, pass: Int, at: Int) -> (Leg, Int)? {
+pub spec fn leg_taken(legs: [List<Leg>], plan: Plan, pass: Int, at: Int) -> (Leg, Int)? {
   choices = try legs.get(at)
   if plan.detours.first_where(detour => plan.replaces(detour, pass, at)) is some(detour) {
     return (try choices.first_where(leg => is_leg_of(leg, detour, plan.changes.size)), detour.to)
@@ -49,7 +49,7 @@ spec fn leg_taken(legs: [List<Leg>], plan: Plan, pass: Int, at: Int) -> (Leg, In
   (plain, at + plain.changes.size)
 }
 
-proof fn the_plan_takes_a_leg(legs: [List<Leg>], plan: Plan, pass: Int, at: Int) {
+pub proof fn the_plan_takes_a_leg(legs: [List<Leg>], plan: Plan, pass: Int, at: Int) {
   require is_well_formed(plan.changes, plan.detours)
     and are_legs_of(legs, plan.changes, plan.detours)
   require plan.has_no_clash()

@@ -1,0 +1,284 @@
+// Why a goal leaves nothing out: if any calls meet the conditions, their first part meets the goal.
+part of goal
+
+// A plan's run of numbers, in parts of this many passes and changes.
+pub spec data Whole { plan: Plan, rows: [List<Int>], parts: Int, passes: Int, part_length: Int }
+
+pub spec fn Whole.is_in_parts(self) -> Bool {
+  in_full = @plan.changes_before(@passes, 0).size
+  is_periodic(@plan, @parts, @passes)
+    and keeps_to(@rows, @plan)
+    and 0 < @part_length < @rows.size
+    and @rows.size == @parts * @part_length + 1
+    and (@part_length == in_full or (@parts == 1 and @part_length < in_full))
+    and @rows[0] == range_list(0, @rows[0].size)
+    and every row in @rows {
+      row.size == @rows[0].size and every item in row { 0 <= item < row.size }
+    }
+}
+
+spec fn Whole.first_part(self) -> [List<Int>] { @rows.first_items(max(@part_length + 1, 0)) }
+
+proof fn a_row_a_part_later(whole: Whole, number: Int) {
+  spec rows = whole.rows
+  spec length = whole.part_length
+
+  require whole.is_in_parts() and 0 <= number and number + length < rows.size
+  decreases number
+
+  claim rows[number + length] == looked_up(rows[length], rows[number])
+
+  if number == 0 { return }
+  a_row_a_part_later(whole, number - 1)
+  a_change_a_part_later(whole, number - 1)
+  prove whole.plan.change(number - 1) is some(change)
+    and leads_to(rows[number - 1], change, rows[number])
+    and leads_to(rows[number - 1 + length], change, rows[number + length])
+}
+
+proof fn a_change_a_part_later(whole: Whole, number: Int) {
+  require whole.is_in_parts() and 0 <= number and number + whole.part_length < whole.rows.size - 1
+  claim whole.plan.change(number + whole.part_length) == whole.plan.change(number)
+
+  total = whole.parts * whole.passes
+  some_parts_later(whole.plan, whole.parts, whole.passes, whole.parts, 0, 0)
+  a_part_later(whole.plan, whole.parts, whole.passes, total - whole.passes, 0)
+  changes_are_numbered(whole.plan, total, 0)
+  changes_are_numbered(whole.plan, total - whole.passes, 0)
+  prove whole.plan.changes_before(total, 0)[number + whole.part_length]
+    == whole.plan.changes_before(total - whole.passes, 0)[number]
+}
+
+proof fn a_row_some_parts_later(whole: Whole, parts: Int, number: Int) {
+  spec rows = whole.rows
+  spec later = parts * whole.part_length + number
+
+  require whole.is_in_parts() and parts >= 1 and number >= 0 and later < rows.size
+  decreases parts
+
+  claim head_of(parts, rows[whole.part_length]).size == rows[0].size
+  claim rows[later] == looked_up(head_of(parts, rows[whole.part_length]), rows[number])
+  claim if number == 0 { rows[later] == head_of(parts, rows[whole.part_length]) }
+
+  a_row_a_part_later(whole, later - whole.part_length)
+  if parts > 1 { a_row_some_parts_later(whole, parts - 1, number) }
+}
+
+proof fn the_first_part_repeats_into_the_run(goal: Goal, whole: Whole) {
+  spec length = whole.part_length
+
+  require whole.is_in_parts() and is_round_trip(whole.rows) and goal.parts == whole.parts
+
+  claim goal.repeats_into_a_run(whole.rows[..length], whole.rows[length])
+
+  end = whole.rows[length]
+  a_row_some_parts_later(whole, whole.parts, 0)
+  prove every number in 1..whole.parts { head_of(number, end) != whole.rows[0] } by {
+    a_later_row_is_new(whole, number, 0)
+    a_row_some_parts_later(whole, number, 0)
+  }
+
+  prove every number in 1..whole.parts {
+    every index in 0..length {
+      not whole.rows[..length].has(looked_up(head_of(number, end), whole.rows[index]))
+    }
+  } by {
+    a_later_row_is_new(whole, number, index)
+    a_row_some_parts_later(whole, number, index)
+  }
+}
+
+proof fn a_later_row_is_new(whole: Whole, number: Int, index: Int) {
+  spec later = number * whole.part_length + index
+
+  require whole.is_in_parts() and is_round_trip(whole.rows)
+  require 1 <= number < whole.parts and 0 <= index < whole.part_length
+
+  claim whole.part_length <= later < whole.rows.size - 1
+  claim every earlier in 0..whole.part_length { whole.rows[earlier] != whole.rows[later] }
+}
+
+// The goal has the plan's moves, and asks no more of a part's calls than the plan's keep to.
+pub spec fn Goal.suits(self, whole: Whole, legs: [List<Leg>], unaffected: [Int]) -> Bool {
+  are_legs_of(legs, whole.plan.changes, whole.plan.detours)
+    and (every choices in legs { choices.size > 0 and choices[0].variation is none })
+    and are_moves_of(@moves, legs, whole.plan.changes)
+    and whole.plan.has_no_clash()
+    and @parts == whole.parts
+    and calls_before(whole.plan, whole.passes, 0) <= @most_calls
+    and (every item, is_named in @is_unaffected {
+      if is_named { unaffected.has(item) }
+    })
+    and every call in whole.plan.calls { leaves_alone(unaffected, whole.plan, whole.rows, call) }
+}
+
+// The variation takes the item at this position somewhere else than the changes that it replaces.
+spec fn is_affected(plan: Plan, detour: Detour, position: Int) -> Bool {
+  detour.to <= plan.changes.size
+    and carried(detour.changes, position) != carried(plan.changes[detour.from..detour.to], position)
+}
+
+proof fn a_call_spares(whole: Whole, unaffected: [Int], pass: Int, detour: Detour, position: Int) {
+  spec start = whole.plan.changes_before(pass, detour.from).size
+
+  require is_well_formed(whole.plan.changes, whole.plan.detours) and whole.plan.detours.has(detour)
+  require every call in whole.plan.calls { leaves_alone(unaffected, whole.plan, whole.rows, call) }
+  require whole.plan.replaces(detour, pass, detour.from)
+    and is_affected(whole.plan, detour, position)
+
+  claim start < whole.rows.size
+  claim if whole.rows[start].get(position) is some(item) { not unaffected.has(item) }
+
+  call = whole.plan.calls.first_where(known => known.pass == pass and known.name == detour.name)
+    else return
+  prove whole.plan.detour(call) == detour
+  prove leaves_alone(unaffected, whole.plan, whole.rows, call)
+}
+
+proof fn a_call_spares_in_every_part(
+  goal: Goal,
+  whole: Whole,
+  legs: [List<Leg>],
+  unaffected: [Int],
+  pass: Int,
+  detour: Detour,
+  position: Int,
+) {
+  spec start = whole.plan.changes_before(pass, detour.from).size
+
+  require whole.is_in_parts() and goal.suits(whole, legs, unaffected)
+  require 0 <= pass < whole.passes and start < whole.part_length and whole.plan.detours.has(detour)
+  require whole.plan.replaces(detour, pass, detour.from)
+    and is_affected(whole.plan, detour, position)
+
+  claim if whole.rows[start].get(position) is some(item) {
+    goal.may_affect(whole.rows[whole.part_length], item)
+  }
+
+  item = whole.rows[start].get(position) else return
+  a_call_spares(whole, unaffected, pass, detour, position)
+  prove every number in 1..whole.parts {
+    if head_of(number, whole.rows[whole.part_length]).get(item) is some(other) {
+      not unaffected.has(other)
+    }
+  } by {
+    some_parts_later(whole.plan, whole.parts, whole.passes, number, pass, detour.from)
+    a_call_spares(whole, unaffected, number * whole.passes + pass, detour, position)
+    a_row_some_parts_later(whole, number, start)
+  }
+}
+
+// The plan's leg from this point is a move that the goal allows, and costs no more than the plan's.
+proof fn the_plan_takes_a_move(
+  goal: Goal,
+  whole: Whole,
+  legs: [List<Leg>],
+  unaffected: [Int],
+  pass: Int,
+  at: Int,
+  move: Move,
+  to: Int,
+) {
+  spec plan = whole.plan
+  spec number = plan.changes_before(pass, at).size
+
+  require whole.is_in_parts() and goal.suits(whole, legs, unaffected)
+  require 0 <= pass < whole.passes and 0 <= at < plan.changes.size and number < whole.part_length
+  require is_between_variations(plan, pass, at) and goal.moves[at].has(move)
+  require leg_taken(legs, plan, pass, at) == (move.leg, to)
+
+  claim goal.allows(whole.first_part(), number, move)
+  claim calls_before(plan, pass, at) + (if move.leg.variation is none { 0 } else { 1 })
+    <= calls_before(plan, pass, to)
+
+  the_plan_takes_a_leg(legs, plan, pass, at)
+  later_points_add_calls(plan, pass, at + 1, pass, to)
+  prove is_move_at(move, at, plan.changes)
+  if plan.detours.first_where(detour => plan.replaces(detour, pass, at)) is some(detour) {
+    prove makes_a_call(plan, pass, at)
+    prove every position in move.affected { is_affected(plan, detour, position) }
+    prove every position in move.affected {
+      if whole.rows[number].get(position) is some(item) {
+        goal.may_affect(whole.rows[whole.part_length], item)
+      }
+    } by {
+      a_call_spares_in_every_part(goal, whole, legs, unaffected, pass, detour, position)
+    }
+  } else {
+    prove move.leg.variation is none
+  }
+}
+
+proof fn moves_give_every_plan(
+  goal: Goal,
+  whole: Whole,
+  legs: [List<Leg>],
+  unaffected: [Int],
+  pass: Int,
+  at: Int,
+  calls: Int,
+) {
+  spec plan = whole.plan
+  spec number = plan.changes_before(pass, at).size
+
+  require whole.is_in_parts() and goal.suits(whole, legs, unaffected)
+  require 0 <= pass and 0 <= at < plan.changes.size and number < whole.part_length
+  require is_between_variations(plan, pass, at) and calls <= calls_before(plan, pass, at)
+  decreases whole.part_length - number
+
+  claim goal.can_give(whole.first_part(), number, at, calls)
+
+  if pass >= whole.passes { later_points_add_changes(plan, whole.passes, 0, pass, at) }
+  prove pass < whole.passes
+  the_plan_takes_a_leg(legs, plan, pass, at)
+  (leg, to) = leg_taken(legs, plan, pass, at) else return
+  index = legs[at].find(leg) else return
+  move = goal.moves[at][index]
+  the_plan_takes_a_move(goal, whole, legs, unaffected, pass, at, move, to)
+  later_points_add_calls(plan, pass, to, whole.passes, 0)
+  changes_are_numbered(plan, pass, to)
+  prove gives(leg.changes, whole.first_part(), number)
+
+  made = calls + if leg.variation is none { 0 } else { 1 }
+  if number + leg.changes.size >= whole.part_length {
+    later_points_add_changes(plan, pass, to, whole.passes, 0)
+    a_part_ends_with_its_last_pass(plan, pass, to, whole.passes)
+  } else if to < plan.changes.size {
+    moves_give_every_plan(goal, whole, legs, unaffected, pass, to, made)
+  } else {
+    moves_give_every_plan(goal, whole, legs, unaffected, pass + 1, 0, made)
+  }
+
+  prove goal.can_give_by(whole.first_part(), number, calls, move)
+}
+
+// Wherever a move can start, the plan has another change to come.
+proof fn a_part_ends_with_its_last_pass(plan: Plan, pass: Int, at: Int, passes: Int) {
+  require 0 <= pass < passes and 0 <= at and is_between_variations(plan, pass, at)
+  claim if at < plan.changes.size {
+    plan.changes_before(pass, at).size < plan.changes_before(passes, 0).size
+  }
+
+  if at < plan.changes.size { later_points_add_changes(plan, pass, at + 1, passes, 0) }
+}
+
+pub proof fn the_first_part_meets_the_goal(
+  goal: Goal,
+  whole: Whole,
+  legs: [List<Leg>],
+  unaffected: [Int],
+) {
+  require whole.is_in_parts() and is_round_trip(whole.rows) and goal.suits(whole, legs, unaffected)
+  require goal.shortest <= whole.part_length <= goal.longest
+  require goal.is_unaffected.size == whole.rows[0].size
+
+  // These hold of any real list.
+  require whole.rows.size <= 1 << 48 and whole.rows[0].size <= 1 << 48
+  claim goal.can_be_met()
+
+  part = whole.first_part()
+  the_first_part_repeats_into_the_run(goal, whole)
+  moves_give_every_plan(goal, whole, legs, unaffected, 0, 0, 0)
+  prove part[..whole.part_length] == whole.rows[..whole.part_length]
+  prove goal.wants(part)
+}
