@@ -29,6 +29,19 @@ pub fn Pattern.compose(self, conditions: Conditions<Item>, budget: Int) -> Compo
       and found.part_calls == found.calls.filter(call => call.pass < found.part_passes)
   }
 
+  // It says that there's no such run only if no calls at all would give one.
+  claim if succeeds and result is :impossible {
+    every called: List<Call> {
+      every length: Int {
+        every passes: Int {
+          if @expand(:changes(length), called) returns run {
+            not conditions.are_met(@plan(called), run.rows, passes)
+          }
+        }
+      }
+    }
+  }
+
   // It refuses just the conditions that are faulty, and names a fault that they really have.
   claim fails == conditions.are_faulty(@items)
   claim if fails error { conditions.have_fault(error, @items) }
@@ -53,9 +66,13 @@ pub fn Pattern.compose(self, conditions: Conditions<Item>, budget: Int) -> Compo
   parts = conditions.parts
   shortest = max(conditions.shortest, 1).ceil_div(parts)
   longest = min(conditions.longest, count_orders(@items.size) else Int.max_value()) / parts
-  if shortest > longest { return :impossible }
-
   choices = legs.from_each_point(@changes, @detours)
+  prove covers_each_length(conditions, @items.size, shortest, longest)
+  if shortest > longest {
+    proof no_run_fits_an_empty_range(self, conditions, choices, shortest, longest)
+    return :impossible
+  }
+
   all_moves = moves.from_legs(choices, @changes, @items.size)
   is_unaffected = @items.map(item => conditions.unaffected.has(item))
   goal = Goal {
@@ -68,7 +85,10 @@ pub fn Pattern.compose(self, conditions: Conditions<Item>, budget: Int) -> Compo
   }
 
   match composer.find_part(goal, budget) catch _ { return :out_of_budget } {
-    :impossible => :impossible
+    :impossible => {
+      proof any_run_meets_the_goal(self, conditions, choices, goal)
+      :impossible
+    }
     :found(part) => :found(@write_out(part, conditions))
   }
 }

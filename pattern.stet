@@ -1,15 +1,18 @@
 // Some items, the changes that they repeat, and the variations that can be called on the way.
-part compose, proofs/pattern
+part compose, proofs/compose, proofs/pattern
 
 import ./audit
 import ./budget { Budget, rearranged }
 import ./calls { Call, CallError, Detour }
 import ./change { Change }
 import ./composer
-import ./conditions { ConditionError, Conditions }
+import ./conditions {
+  ConditionError, Conditions, calls_before, leaves_alone, some_parts_later,
+  the_parts_share_the_calls,
+}
 import ./distinct { find_duplicate, is_distinct, is_repeat }
 import ./draft { Part }
-import ./goal { Goal }
+import ./goal { Goal, Whole, the_first_part_meets_the_goal }
 import ./legs { Leg, can_be_found }
 import ./moves
 import ./notation { NotationError }

@@ -1,5 +1,8 @@
 // The rules about runs, stated from a user's side and in terms of the public calls alone. Generic
 // code is proved only for the types that it's used with, so this also has it proved for Text.
+import ./change { Change }
+import ./conditions { carried }
+import ./plan { leads_to }
 import ./weave { Call, ComposeResult, Conditions, Pattern, Run, SearchResult, Until, Variation }
 
 pub fn expand(
@@ -71,5 +74,26 @@ pub fn compose(
   // What's composed is never rejected afterward.
   claim if succeeds and result is :found(found) { found.run.verdict() is :accepted }
 
+  // Nobody is handed a run that's too short to count or too long to ring, or has too many calls.
+  claim if succeeds and result is :found(found) {
+    max(conditions.shortest, 1) <= found.run.length() <= conditions.longest
+      and found.calls.size <= (conditions.most_calls else found.calls.size)
+  }
+
   pattern.compose(conditions, budget)
+}
+
+// Whether a call leaves an item alone is defined by `carried`, which is where the item really goes.
+pub proof fn an_item_goes_where_it_is_carried(
+  changes: [Change],
+  rows: [List<Text>],
+  position: Int,
+) {
+  require rows.size == changes.size + 1 and 0 <= position < rows[0].size
+  require every number, change in changes { leads_to(rows[number], change, rows[number + 1]) }
+  claim rows[changes.size].get(carried(changes, position)) == rows[0][position]
+
+  if changes.size > 0 {
+    an_item_goes_where_it_is_carried(changes[..changes.size - 1], rows[..changes.size], position)
+  }
 }

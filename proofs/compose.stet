@@ -1,0 +1,195 @@
+// Why a goal, which is about one part of a run of numbers, can speak for a user's conditions.
+part of pattern
+
+// Each length of a part that the conditions and the number of orders allow is in this range.
+spec fn covers_each_length<Item: Key + Copy + Owned>(
+  conditions: Conditions<Item>,
+  width: Int,
+  shortest: Int,
+  longest: Int,
+) -> Bool {
+  parts = conditions.parts
+  parts > 0
+    and (shortest - 1) * parts < max(conditions.shortest, 1)
+    and (longest + 1) * parts > min(conditions.longest, factorial(width))
+}
+
+spec fn stands_for<Item: Key + Copy + Owned>(
+  goal: Goal,
+  conditions: Conditions<Item>,
+  items: [Item],
+) -> Bool {
+  covers_each_length(conditions, items.size, goal.shortest, goal.longest)
+    and goal.parts == conditions.parts
+    and (goal.most_calls + 1) * goal.parts > (conditions.most_calls else Int.max_value())
+    and goal.is_unaffected.size == items.size
+    and every index, is_named in goal.is_unaffected {
+      is_named == conditions.unaffected.has(items[index])
+    }
+}
+
+// The rows are a run of this plan, as `expand` makes them.
+spec fn is_run_of<Item: Exact>(rows: [List<Item>], plan: Plan, choices: [List<Leg>]) -> Bool {
+  is_well_formed(plan.changes, plan.detours)
+    and legs.are_legs_of(choices, plan.changes, plan.detours)
+    and plan.has_no_clash()
+    and plan.calls.size <= 1 << 48
+    and 1 < rows.size <= 1 << 48
+    and rows[0].size <= 1 << 48
+    and keeps_to(rows, plan)
+    and is_distinct(rows[0])
+}
+
+proof fn no_run_fits_an_empty_range<Item: Key + Copy + Owned>(
+  pattern: Pattern<Item>,
+  conditions: Conditions<Item>,
+  choices: [List<Leg>],
+  shortest: Int,
+  longest: Int,
+) {
+  require legs.are_legs_of(choices, pattern.changes, pattern.detours)
+  require covers_each_length(conditions, pattern.items.size, shortest, longest)
+    and shortest > longest
+  claim every called: List<Call> {
+    every length: Int {
+      every passes: Int {
+        if pattern.expand(:changes(length), called) returns run {
+          not conditions.are_met(pattern.plan(called), run.rows, passes)
+        }
+      }
+    }
+  } by {
+    a_part_is_in_range(
+      conditions,
+      choices,
+      pattern.plan(called),
+      pattern.expand(:changes(length), called).rows,
+      passes,
+      shortest,
+      longest,
+    )
+  }
+}
+
+proof fn any_run_meets_the_goal<Item: Key + Copy + Owned>(
+  pattern: Pattern<Item>,
+  conditions: Conditions<Item>,
+  choices: [List<Leg>],
+  goal: Goal,
+) {
+  require legs.are_legs_of(choices, pattern.changes, pattern.detours)
+  require every here in choices { here.size > 0 and here[0].variation is none }
+  require moves.are_moves_of(goal.moves, choices, pattern.changes)
+  require stands_for(goal, conditions, pattern.items)
+  claim every called: List<Call> {
+    every length: Int {
+      every passes: Int {
+        if pattern.expand(:changes(length), called) returns run
+            and conditions.are_met(pattern.plan(called), run.rows, passes) {
+          goal.can_be_met()
+        }
+      }
+    }
+  } by {
+    a_run_meets_the_goal(
+      conditions,
+      choices,
+      goal,
+      pattern.plan(called),
+      pattern.expand(:changes(length), called).rows,
+      passes,
+    )
+  }
+}
+
+spec fn part_length(plan: Plan, length: Int, parts: Int, passes: Int) -> Int {
+  if parts == 1 { length } else { plan.changes_before(passes, 0).size }
+}
+
+proof fn a_part_is_in_range<Item: Key + Copy + Owned>(
+  conditions: Conditions<Item>,
+  choices: [List<Leg>],
+  plan: Plan,
+  rows: [List<Item>],
+  passes: Int,
+  shortest: Int,
+  longest: Int,
+) {
+  spec length = part_length(plan, rows.size - 1, conditions.parts, passes)
+
+  require is_run_of(rows, plan, choices)
+    and covers_each_length(conditions, rows[0].size, shortest, longest)
+
+  claim if conditions.are_met(plan, rows, passes) {
+    rows.size - 1 == conditions.parts * length
+      and 0 < length < rows.size
+      and shortest <= length <= longest
+  }
+
+  if not conditions.are_met(plan, rows, passes) { return }
+  a_search_would_find(choices, plan, rows)
+  legs.no_run_outlasts_the_orders(choices, rows[0].size, rows.size - 1)
+  some_parts_later(plan, conditions.parts, passes, conditions.parts, 0, 0)
+  prove rows.size - 1 == conditions.parts * length
+}
+
+proof fn a_run_meets_the_goal<Item: Key + Copy + Owned>(
+  conditions: Conditions<Item>,
+  choices: [List<Leg>],
+  goal: Goal,
+  plan: Plan,
+  rows: [List<Item>],
+  passes: Int,
+) {
+  require is_run_of(rows, plan, choices) and stands_for(goal, conditions, rows[0])
+  require every here in choices { here.size > 0 and here[0].variation is none }
+  require moves.are_moves_of(goal.moves, choices, plan.changes)
+  require conditions.are_met(plan, rows, passes)
+  claim goal.can_be_met()
+
+  run = numbered(rows)
+  unaffected = range_list(0, rows[0].size).filter(index => goal.is_unaffected.get(index) == true)
+  length = part_length(plan, rows.size - 1, goal.parts, passes)
+  whole = Whole { plan, rows: run, parts: goal.parts, passes, part_length: length }
+  numbering_keeps_the_run(plan, rows)
+  a_part_is_in_range(conditions, choices, plan, rows, passes, goal.shortest, goal.longest)
+  the_parts_share_the_calls(plan, goal.parts, passes)
+  prove whole.is_in_parts()
+  prove calls_before(plan, passes, 0) <= goal.most_calls
+  prove every call in plan.calls { leaves_alone(unaffected, plan, run, call) } by {
+    prove leaves_alone(conditions.unaffected, plan, rows, call)
+  }
+
+  prove goal.suits(whole, choices, unaffected)
+  the_first_part_meets_the_goal(goal, whole, choices, unaffected)
+}
+
+proof fn numbering_keeps_the_run<Item: Exact>(plan: Plan, rows: [List<Item>]) {
+  spec run = numbered(rows)
+
+  require rows.size > 1 and keeps_to(rows, plan) and is_round_trip(rows) and is_distinct(rows[0])
+
+  claim run.size == rows.size and every number, row in rows {
+    run[number].size == row.size
+      and every position, item in row { rows[0].get(run[number][position]) == item }
+  }
+
+  claim every row in run {
+    row.size == rows[0].size and every item in row { 0 <= item < row.size }
+  }
+
+  claim run[0] == range_list(0, rows[0].size) and keeps_to(run, plan) and is_round_trip(run)
+
+  prove every number in 0..rows.size { is_made_of(rows[number], rows[0]) } by {
+    no_stranger_gets_in(rows, plan, number)
+  }
+
+  prove every number, row in rows {
+    run[number].size == row.size
+      and every position, item in row { rows[0].get(run[number][position]) == item }
+  }
+
+  prove every j in 0..rows.size {
+    every i in 0..j { (run[i] == run[j]) == (rows[i] == rows[j]) }
+  }
+}
