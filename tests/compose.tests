@@ -110,6 +110,13 @@ test "Cambridge Major has a five-part peal with the tenors unaffected, but only 
   composition = found(cambridge_major(), peal)
   expect composition.run.length() == 5600 and composition.part_passes == 35
   expect composition.part_calls.size == 7 and composition.calls.size == 35
+
+  // The five such runs begin at different courses of this one.
+  bobs = passes(composition.part_calls)
+  expect [0, 7, 14, 21, 28].any(shift => {
+    [6, 13, 16, 23, 24, 31, 34].map(pass => (pass + shift) % 35).sorted() == bobs
+  })
+
   expect cambridge_major().compose(Conditions { ..peal, longest: 5599 }, ample) is :impossible
   expect cambridge_major().compose(Conditions { ..peal, most_calls: 34 }, ample) is :impossible
 }

@@ -229,3 +229,23 @@ test "compose finds one of the model's runs if it has any, and the same one on a
     }
   }
 }
+
+// A run that's found has passed compose's own check, so this is mostly a search for panics.
+test "beyond the model's lengths, compose still denies none of the model's runs" (seed: u64) {
+  var dice = random.new(seed), runs = List<Finished>()
+  drawn = draw_pattern(edit dice)
+  finish(drawn, Touch { rows: [drawn.items] }, edit runs)
+  for _ in 0..10 {
+    conditions = Conditions {
+      ..draw_conditions(edit dice, drawn.items),
+      shortest: dice.below(orders_of[drawn.items.size] + 1),
+      longest: Int.max_value(),
+    }
+
+    match drawn.pattern.compose(conditions, budget: 5000) {
+      :found(found) => expect found.run.length() >= conditions.shortest
+      :impossible => expect not runs.any(run => run.meets(conditions))
+      :out_of_budget => {}
+    }
+  }
+}
