@@ -1,11 +1,11 @@
 # weave
 
-A Stet package that expands a short pattern of neighbor swaps into a long run of distinct orderings, as in change ringing. The same patterns can drive braids, dances and lighting chases. It traces each item's path, finds repeated rows, and searches for the variations that give a run of the length you want.
+A Stet package that expands a short pattern of neighbor swaps into a long run of distinct orderings, as in change ringing. The same patterns can drive braids, dances and lighting chases. It traces each item's path, finds repeated rows, and searches for the variations that give a run of the length you want, or one that's composed to order: in identical parts, with few calls, and with some items left alone.
 
 Add it to your project with `stet add PATH/TO/THIS/FOLDER local/weave`.
 
 ```stet
-import local/weave { Call, Pattern, Variation }
+import local/weave { Call, Conditions, Pattern, Variation }
 
 fn main() {
   // Three dancers. First the third position stays still, then the first, and so on.
@@ -25,6 +25,18 @@ fn main() {
     :impossible => Console.print("no calls give that length")
     :out_of_budget => Console.print("try a larger budget")
   }
+
+  // Any length above 100, in three identical parts, with few calls and none that affects bell 2.
+  wanted = Conditions { shortest: 101, longest: 5000, parts: 3, most_calls: 3, unaffected: [2] }
+  match bells.compose(wanted, budget: 100_000) {
+    :found(piece) => {
+      Console.print("{piece.run.length()} changes")            // 120 changes
+      Console.print("{piece.part_passes} passes in a part")    // 4 passes in a part
+      for call in piece.part_calls { Console.print("{call}") } // bob on pass 1
+    }
+    :impossible => Console.print("no calls meet those conditions")
+    :out_of_budget => Console.print("try a larger budget")
+  }
 }
 ```
 
@@ -40,15 +52,31 @@ A *row* is one ordering of the items, a *change* leads from one row to the next,
 | `Variation { name, at, changes, replaces }` | Changes that can be called in place of the pattern's own, from its change `at`. They replace as many as they have, unless `replaces` is given. |
 | `pattern.expand(until, calls)` | Returns the run. `until` is `:changes(n)`, `:passes(n)`, or `:home_within(n)`, which stops at the first return or after n changes. The calls are optional. |
 | `pattern.search(length, budget)` | Returns `:found` with the `calls` and the `run`, `:impossible`, or `:out_of_budget`. A length above the number of orders of the items, such as 721 on six, is `:impossible` at once. |
+| `pattern.compose(conditions, budget)` | Gives the same three answers, for any run that meets the [conditions](#composing-to-order). `:found` also has `part_calls` and `part_passes`, which are the first part's calls and the number of passes in a part. |
 | `run.rows`, `run.length()` | The rows, from the opening one to the last, and the number of changes. |
 | `run.path(item)` | The item's position in each row, or none if it isn't in the run. |
 | `run.repeats()` | Each row that was seen before, as `Repeat { first, again }`. The final return isn't one. |
 | `run.comes_home()` | Whether the last row is the opening row. |
 | `run.verdict()` | `:accepted`, `:repeated(repeat)`, or `:not_home(last_row_number)`. |
 
-`Pattern.new` fails with a `PatternError` and `expand` with an `ExpandError`, and both print as a sentence. A run keeps all its rows in memory: 3.6 million rows of ten Chars take about 300 MB.
+`Pattern.new` fails with a `PatternError`, `expand` with an `ExpandError` and `compose` with a `ConditionError`, and all print as a sentence. A run keeps all its rows in memory: 3.6 million rows of ten Chars take about 300 MB.
 
-The budget is the number of rows that a search may try, at roughly ten million a second on a dozen items or fewer. A million finds 5,040 changes of Plain Bob on eight or ten bells. Runs that use every order of seven or more items are usually beyond it. A search's table takes up to about 128 MB. It also keeps the runs that it's trying, and a length has no limit, so check one that comes from outside: a length of 400 million with a budget of ten million takes over 1 GB on twelve items.
+The budget is the number of rows that a search may try, at roughly ten million a second on a dozen items or fewer. A million finds 5,040 changes of Plain Bob on eight or ten bells. Runs that use every order of seven or more items are usually beyond `search`. Its table takes up to about 128 MB. It also keeps the runs that it's trying, and a length has no limit, so check one that comes from outside: a length of 400 million with a budget of ten million takes over 1 GB on twelve items.
+
+## Composing to order
+
+Only the range is required, and the conditions work in any combination.
+
+| In `Conditions` | What it asks for |
+|-|-|
+| `shortest`, `longest` | A length in this range, both included. `longest` may be `Int.max_value()`. A range with no length from 1 to the number of orders is `:impossible` at once. |
+| `parts` | This many stretches of the same whole number of passes, each with the same calls on the same passes. It's 1 by default, and then the run may end anywhere. A last pass that's cut short counts as one. |
+| `most_calls` | No more calls than this in the whole run, counting every part. By default there's no limit. |
+| `unaffected` | Items that every call leaves alone: its whole variation ends with each of them where the changes that it replaces would have left it. |
+
+`compose` refuses a shortest above the longest, fewer than 1 part, a most calls below 0, and an unaffected item that the pattern doesn't have. If several runs would do, it gives any one, which needn't be the shortest or have the fewest calls. It's always the same one, on any budget that's large enough.
+
+The budget is in rows here too, and is for the whole range. It gets through five to ten million a second on a dozen items or fewer. Three million find 5,040 changes of Plain Bob Triples in six parts, or 5,000 to 5,100 of Cambridge Maximus. Its table takes up to about 128 MB. Like `search`, it keeps the runs that it's trying, so give a `longest` that you'd really take: with no such limit, a fruitless budget of 50 million took 2.9 GB on twelve items.
 
 ## Notation
 
@@ -82,21 +110,30 @@ Patterns are in the ringers' place notation. Each change lists the positions tha
 - `Pattern.new` refuses only missing or repeated items, a repeated name, a variation that's out of place, or notation that its reader refuses. It names an item or a variation that really is at fault, or passes on the reader's own offset and reason.
 - Once a change's positions have been read, it's refused as unpaired only if no swaps of neighbors leave just those still.
 
-**Searches**
+**Searching for one length**
 - A search always ends, and works out no more rows than its budget. If it finds a run, it also works out that run's rows once more. The proof counts the rows that are made by applying a change, and isn't a limit on time or memory.
 - It says `:impossible` only if no calls at all give an accepted run of that length.
 - A length above the number of orders (1 × 2 × … × the number of items) gets that answer on any budget, even 0 or less, and no row is worked out. The line above covers this too: it's proved that no accepted run is that long.
 - It says `:out_of_budget` only when what's left of your whole budget can't pay for its next step. A step is one row of a run that it's trying, or one piece of its table, which can cost many rows. Whatever its steps cost, it has by then really worked out at least half as many rows as the budget.
 - The calls that it returns give the run that it returns.
 
+**Composing to order** (conditions.stet says what it means to meet the conditions)
+- `compose` says `:impossible` only if no calls at all give an accepted run that meets all your conditions.
+- A range with no length from 1 to the number of orders gets that answer on any budget, and no row is worked out.
+- It always ends, and works out no more rows than its budget. If it finds a run, it also works out that run's rows once more. The proof counts the rows that are made by rearranging another, which include those of its table and of the later parts, and isn't a limit on time or memory.
+- It says `:out_of_budget` only after it has really worked out as many rows as the budget.
+- The calls that it returns give the run that it returns, and `part_calls` are those on the first `part_passes` passes.
+- It refuses just the four faults above, before it works out any row, and names one that your conditions really have.
+
 The code is generic, and these proofs are checked for items of Text. To rely on one for your own items, put a claim on your function that calls the package, and your release proves it again. If you make no claims, it has none of ours to prove. The proofs are about calls that return, so they don't rule out a panic, or running out of memory on a very long run. The prover says that the search's claims would also hold if it always answered `:impossible`, but such an edit does fail the proof.
 
-**Checked on every call:** a run that a search finds is accepted. It would panic before it returned one that isn't.
+**Checked on every call:** a run that `search` or `compose` finds is accepted, and one that `compose` finds meets every condition, in parts of `part_passes` passes. They would panic before they returned one that doesn't. It's proved that no such run gets past the check.
 
 **Only tested:**
 - Reading the notation: which positions a text names, how blocks are mirrored, and which texts are refused, with their offsets. The tests try every symbol, and generated patterns on up to 40 items.
 - The sentences that refusals and verdicts print.
-- That a search finds anything, since the proofs would let it spend its whole budget on rows that lead nowhere. It's compared with trying every set of calls on small patterns, and run on well-known methods.
-- That the table is charged no more than its work costs, beyond the bound of half above.
-- That a larger budget finds the same calls, and that the search's table keeps to its limit on memory. That limit is on an estimate of the table's size.
+- That `search` or `compose` finds anything, since the proofs would let them spend the whole budget on rows that lead nowhere. Each is compared with trying every set of calls on small patterns, and run on well-known methods.
+- That `compose` spreads its budget over the range, and lists its calls in order.
+- That the table of `search` is charged no more than its work costs, beyond the bound of half above.
+- That a larger budget finds the same calls, and that each search's table keeps to its limit on memory. That limit is on an estimate of the table's size.
 - That a program which imports the package can be released. The scripts in test/ try the example above and eight kinds of item. slow/rely-with-any-items.sh tries relying on the proofs for five kinds.

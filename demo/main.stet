@@ -1,5 +1,5 @@
 // A program that uses the package: it draws a braid, and then composes a piece for five bells.
-import weave { Call, Pattern, Run, Variation }
+import weave { Call, Conditions, Pattern, Run, Variation }
 
 // Draws the rows, with the strands that join each one to the next.
 fn draw(run: Run<Char>) {
@@ -52,6 +52,12 @@ fn ring() {
     }
 
     Console.print("A search for {length} changes: {answer}")
+  }
+
+  wanted = Conditions { shortest: 101, longest: 120, parts: 3, unaffected: [5] }
+  if plain_bob.compose(wanted, budget: 100_000) is :found(piece) {
+    calls = piece.part_calls.map(call => "{call}").join(", ")
+    Console.print("In three parts of {piece.part_passes} passes, with 5 unaffected: {calls}")
   }
 }
 

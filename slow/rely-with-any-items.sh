@@ -12,7 +12,7 @@ cd "$project"
 stet new . tool empty >/dev/null
 stet add "$package" local/weave >/dev/null
 cat >src/main.stet <<'END'
-import local/weave { Call, Pattern, Run, SearchResult }
+import local/weave { Call, ComposeResult, Conditions, Pattern, Run, SearchResult }
 
 type Color = red | green | blue
 data Dancer { name: Text, age: u8 }
@@ -46,8 +46,17 @@ fn compose<Item: Key + Copy + Owned>(pattern: Pattern<Item>, length: Int) -> Sea
   pattern.search(length, budget: 100)
 }
 
+fn order<Item: Key + Copy + Owned>(pattern: Pattern<Item>, wanted: Conditions<Item>) -> ComposeResult<Item> {
+  claim if succeeds and result is :found(piece) {
+    piece.run.verdict() is :accepted and wanted.shortest <= piece.run.length() <= wanted.longest
+  }
+
+  pattern.compose(wanted, budget: 100)
+}
+
 fn use<Item: Key + Copy + Owned>(items: [Item]) {
   is_found = compose(Pattern.new(items, "3.1"), 6) is :found(_)
+  _ = order(Pattern.new(items, "3.1"), Conditions { shortest: 1, longest: 6 })
   Console.print("{follow(braid(items), items[0]) else []} {is_found}")
 }
 

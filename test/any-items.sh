@@ -11,7 +11,7 @@ cd "$project"
 stet new . tool empty >/dev/null
 stet add "$package" local/weave >/dev/null
 cat >src/main.stet <<'END'
-import local/weave { Pattern, Variation }
+import local/weave { Conditions, Pattern, Variation }
 
 type Color = red | green | blue
 type Light = off | dimmed(u8) | named(Text)
@@ -21,7 +21,9 @@ fn braid<Item: Key + Copy + Owned>(items: [Item]) {
   pattern = Pattern.new(items, "3.1", [Variation { name: "rest", at: 1, changes: "123" }])
   run = pattern.expand(:home_within(100))
   is_found = pattern.search(6, budget: 100) is :found(_)
-  Console.print("{run.verdict()} {run.path(items[0]) else []} {is_found}")
+  wanted = Conditions { shortest: 1, longest: 6, parts: 3, unaffected: [items[0]] }
+  is_composed = pattern.compose(wanted, budget: 100) is :found(_)
+  Console.print("{run.verdict()} {run.path(items[0]) else []} {is_found} {is_composed}")
 }
 
 fn main() {
@@ -44,4 +46,4 @@ if grep '^Proved' report; then
 fi
 
 out/main >printed
-for _ in 1 2 3 4 5 6 7 8; do echo "accepted [0, 1, 2, 2, 1, 0, 0] true"; done | diff printed -
+for _ in 1 2 3 4 5 6 7 8; do echo "accepted [0, 1, 2, 2, 1, 0, 0] true true"; done | diff printed -

@@ -21,4 +21,7 @@ rejected: row 40 repeats row 0
 bob on pass 3
 bob on pass 7
 bob on pass 11
+120 changes
+4 passes in a part
+bob on pass 1
 END
