@@ -67,7 +67,6 @@ pub fn Pattern.compose(self, conditions: Conditions<Item>, budget: Int) -> Compo
   shortest = max(conditions.shortest, 1).ceil_div(parts)
   longest = min(conditions.longest, count_orders(@items.size) else Int.max_value()) / parts
   choices = legs.from_each_point(@changes, @detours)
-  prove covers_each_length(conditions, @items.size, shortest, longest)
   if shortest > longest {
     proof no_run_fits_an_empty_range(self, conditions, choices, shortest, longest)
     return :impossible

@@ -30,6 +30,8 @@ pub fn find_part(goal: Goal, rows: Int) -> Outcome fails OutOfBudget {
   loop {
     decreases max(budget.left, 0)
     invariant rearranged.calls.size == rows - budget.left and budget.left >= min(rows, 0)
+
+    // This is why the thorough draft's `:impossible` can be believed.
     invariant every part: List<List<Int>> {
       if goal.wants(part) and goal.can_give(part, 0, 0, 0) { thorough.has_yet_to_try(part, goal) }
     }
@@ -37,11 +39,7 @@ pub fn find_part(goal: Goal, rows: Int) -> Outcome fails OutOfBudget {
     number += 1
     narrowed = Goal { ..goal, longest: pick_longest(goal, number, edit dice) }
     turn = narrowed.longest.saturating_mul(goal.parts).saturating_mul(lengths_per_turn)
-    prove turn > 0
-    spec before = budget.left
     if thorough.advance(turn, goal, none, edit budget) is some(outcome) { return outcome }
-    prove 0 <= budget.left < before
-    spec after = budget.left
 
     if edit guide is some(table) { table.grow(turn, edit budget) }
     var fresh = Draft.new(narrowed, random.new(dice.next()))
@@ -49,7 +47,6 @@ pub fn find_part(goal: Goal, rows: Int) -> Outcome fails OutOfBudget {
       return :found(part)
     }
 
-    prove budget.left <= after
     if guide is none {
       if fresh.suggest_heads(turn, goal, edit dice, edit budget) is some(heads) {
         guide = Guide.new(goal, heads, edit budget)

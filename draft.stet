@@ -176,10 +176,6 @@ fn Tally.add(edit self, move: Move, row: [Int], goal: Goal) -> Bool {
 
   @calls += move.call_count()
   for position in move.affected {
-    invariant every item in @affected {
-      (old @affected).has(item) or any other in move.affected { row.get(other) == item }
-    }
-
     if goal.is_unaffected[row[position]] { return false }
     @affected.push_unique(row[position])
   }

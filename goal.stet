@@ -81,7 +81,6 @@ fn Goal.later_heads(self, opening: [Int], end: [Int], edit budget: Budget) -> Li
   var heads = List<List<Int>>(), head = copy end
   for number in 1..@parts {
     invariant head == head_of(number, end) and heads.size == number - 1
-    invariant every index, known in heads { known == head_of(index + 1, end) }
 
     if head == opening { return none }
     next = budget.work_out(end, head)

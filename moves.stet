@@ -56,11 +56,6 @@ pub fn carry(changes: [Change], position: Int) -> Int {
   claim result == carried(changes, position)
 
   var now = position
-  for index, change in changes {
-    invariant now == carried(changes[..index], position)
-
-    now = change.sources[now]
-  }
-
+  for change in changes { now = change.sources[now] }
   now
 }

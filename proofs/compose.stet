@@ -130,7 +130,6 @@ proof fn a_part_is_in_range<Item: Key + Copy + Owned>(
   a_search_would_find(choices, plan, rows)
   legs.no_run_outlasts_the_orders(choices, rows[0].size, rows.size - 1)
   some_parts_later(plan, conditions.parts, passes, conditions.parts, 0, 0)
-  prove rows.size - 1 == conditions.parts * length
 }
 
 proof fn a_run_meets_the_goal<Item: Key + Copy + Owned>(

@@ -56,35 +56,8 @@ proof fn each_call_is_listed(plan: Plan, pass: Int, at: Int) {
 
   if at > 0 {
     each_call_is_listed(plan, pass, at - 1)
-    counts_grow(plan, plan.calls, pass, at - 1, pass, at)
   } else if pass > 0 {
     each_call_is_listed(plan, pass - 1, plan.changes.size)
-    counts_grow(plan, plan.calls, pass - 1, plan.changes.size, pass, 0)
-  }
-}
-
-proof fn counts_grow(
-  plan: Plan,
-  calls: [Call],
-  pass: Int,
-  at: Int,
-  later_pass: Int,
-  later_at: Int,
-) {
-  spec earlier = calls.count(call => comes_before(plan, call, pass, at))
-  spec later = calls.count(call => comes_before(plan, call, later_pass, later_at))
-
-  require pass < later_pass or (pass == later_pass and at <= later_at)
-
-  claim earlier <= later
-  claim every call in calls {
-    if comes_before(plan, call, later_pass, later_at) and not comes_before(plan, call, pass, at) {
-      earlier < later
-    }
-  }
-
-  if calls.size > 0 {
-    counts_grow(plan, calls[..calls.size - 1], pass, at, later_pass, later_at)
   }
 }
 
@@ -141,10 +114,7 @@ pub proof fn some_parts_later(
 
   if number == 0 { return }
   some_parts_later(plan, parts, passes, number - 1, pass, at)
-  prove (number - 1) * passes + pass == later - passes
-  prove if number < parts { later < parts * passes }
   a_part_later(plan, parts, passes, later - passes, at)
-  if number < parts { a_pass_repeats(plan, parts, passes, later - passes, at) }
 }
 
 pub proof fn the_parts_share_the_calls(plan: Plan, parts: Int, passes: Int) {

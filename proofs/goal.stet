@@ -44,7 +44,6 @@ proof fn a_change_a_part_later(whole: Whole, number: Int) {
   some_parts_later(whole.plan, whole.parts, whole.passes, whole.parts, 0, 0)
   a_part_later(whole.plan, whole.parts, whole.passes, total - whole.passes, 0)
   changes_are_numbered(whole.plan, total, 0)
-  changes_are_numbered(whole.plan, total - whole.passes, 0)
   prove whole.plan.changes_before(total, 0)[number + whole.part_length]
     == whole.plan.changes_before(total - whole.passes, 0)[number]
 }
@@ -73,29 +72,14 @@ proof fn the_first_part_repeats_into_the_run(goal: Goal, whole: Whole) {
 
   end = whole.rows[length]
   a_row_some_parts_later(whole, whole.parts, 0)
-  prove every number in 1..whole.parts { head_of(number, end) != whole.rows[0] } by {
-    a_later_row_is_new(whole, number, 0)
-    a_row_some_parts_later(whole, number, 0)
-  }
 
   prove every number in 1..whole.parts {
     every index in 0..length {
       not whole.rows[..length].has(looked_up(head_of(number, end), whole.rows[index]))
     }
   } by {
-    a_later_row_is_new(whole, number, index)
     a_row_some_parts_later(whole, number, index)
   }
-}
-
-proof fn a_later_row_is_new(whole: Whole, number: Int, index: Int) {
-  spec later = number * whole.part_length + index
-
-  require whole.is_in_parts() and is_round_trip(whole.rows)
-  require 1 <= number < whole.parts and 0 <= index < whole.part_length
-
-  claim whole.part_length <= later < whole.rows.size - 1
-  claim every earlier in 0..whole.part_length { whole.rows[earlier] != whole.rows[later] }
 }
 
 // The goal has the plan's moves, and asks no more of a part's calls than the plan's keep to.
@@ -128,11 +112,6 @@ proof fn a_call_spares(whole: Whole, unaffected: [Int], pass: Int, detour: Detou
 
   claim start < whole.rows.size
   claim if whole.rows[start].get(position) is some(item) { not unaffected.has(item) }
-
-  call = whole.plan.calls.first_where(known => known.pass == pass and known.name == detour.name)
-    else return
-  prove whole.plan.detour(call) == detour
-  prove leaves_alone(unaffected, whole.plan, whole.rows, call)
 }
 
 proof fn a_call_spares_in_every_part(
@@ -156,7 +135,6 @@ proof fn a_call_spares_in_every_part(
   }
 
   item = whole.rows[start].get(position) else return
-  a_call_spares(whole, unaffected, pass, detour, position)
   prove every number in 1..whole.parts {
     if head_of(number, whole.rows[whole.part_length]).get(item) is some(other) {
       not unaffected.has(other)
@@ -191,11 +169,9 @@ proof fn the_plan_takes_a_move(
   claim calls_before(plan, pass, at) + (if move.leg.variation is none { 0 } else { 1 })
     <= calls_before(plan, pass, to)
 
-  the_plan_takes_a_leg(legs, plan, pass, at)
   later_points_add_calls(plan, pass, at + 1, pass, to)
   prove is_move_at(move, at, plan.changes)
   if plan.detours.first_where(detour => plan.replaces(detour, pass, at)) is some(detour) {
-    prove makes_a_call(plan, pass, at)
     prove every position in move.affected { is_affected(plan, detour, position) }
     prove every position in move.affected {
       if whole.rows[number].get(position) is some(item) {
@@ -204,8 +180,6 @@ proof fn the_plan_takes_a_move(
     } by {
       a_call_spares_in_every_part(goal, whole, legs, unaffected, pass, detour, position)
     }
-  } else {
-    prove move.leg.variation is none
   }
 }
 
@@ -229,7 +203,6 @@ proof fn moves_give_every_plan(
   claim goal.can_give(whole.first_part(), number, at, calls)
 
   if pass >= whole.passes { later_points_add_changes(plan, whole.passes, 0, pass, at) }
-  prove pass < whole.passes
   the_plan_takes_a_leg(legs, plan, pass, at)
   (leg, to) = leg_taken(legs, plan, pass, at) else return
   index = legs[at].find(leg) else return
@@ -248,8 +221,6 @@ proof fn moves_give_every_plan(
   } else {
     moves_give_every_plan(goal, whole, legs, unaffected, pass + 1, 0, made)
   }
-
-  prove goal.can_give_by(whole.first_part(), number, calls, move)
 }
 
 // Wherever a move can start, the plan has another change to come.
@@ -280,5 +251,4 @@ pub proof fn the_first_part_meets_the_goal(
   the_first_part_repeats_into_the_run(goal, whole)
   moves_give_every_plan(goal, whole, legs, unaffected, 0, 0, 0)
   prove part[..whole.part_length] == whole.rows[..whole.part_length]
-  prove goal.wants(part)
 }
