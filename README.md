@@ -65,7 +65,7 @@ The budget is the number of rows that a search may try, at roughly ten million a
 
 ## Composing to order
 
-Only the range is required, and the conditions work in any combination.
+Only the range is required, and the conditions work in any combination. If you put them in a variable and name no item, give the items' type, as in `Conditions<Int> { … }`.
 
 | In `Conditions` | What it asks for |
 |-|-|

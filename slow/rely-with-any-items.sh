@@ -56,7 +56,7 @@ fn order<Item: Key + Copy + Owned>(pattern: Pattern<Item>, wanted: Conditions<It
 
 fn use<Item: Key + Copy + Owned>(items: [Item]) {
   is_found = compose(Pattern.new(items, "3.1"), 6) is :found(_)
-  _ = order(Pattern.new(items, "3.1"), Conditions { shortest: 1, longest: 6 })
+  _ = order(Pattern.new(items, "3.1"), Conditions<Item> { shortest: 1, longest: 6 })
   Console.print("{follow(braid(items), items[0]) else []} {is_found}")
 }
 
