@@ -41,6 +41,7 @@ pub fn find_part(goal: Goal, rows: Int) -> Outcome fails OutOfBudget {
     turn = narrowed.longest.saturating_mul(goal.parts).saturating_mul(lengths_per_turn)
     if thorough.advance(turn, goal, none, edit budget) is some(outcome) { return outcome }
 
+    if guide is none and goal.parts == 1 { guide = Guide.new(goal, [], edit budget) }
     if edit guide is some(table) { table.grow(turn, edit budget) }
     var fresh = Draft.new(narrowed, random.new(dice.next()))
     if fresh.advance(turn, narrowed, guide, edit budget) is some(:found(part)) {

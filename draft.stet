@@ -274,7 +274,6 @@ pub fn Draft.suggest_heads(
   claim is_exact(old budget, budget)
   claim if fails { budget.left <= 0 }
 
-  if goal.parts == 1 { return [] }
   start = budget.left
   for _ in 0..@forks.size {
     fork = @forks[dice.below(@forks.size)]

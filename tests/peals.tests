@@ -74,6 +74,11 @@ test "Cambridge Maximus has a peal, though not of the shortest length" {
   })
 }
 
+test "a long run in one part is guided home from the first turn" {
+  long = Conditions<Char> { shortest: 100_000, longest: Int.max_value() }
+  _ = composed(cambridge_maximus(), long, 3_000_000)
+}
+
 test "a larger budget composes the same calls" {
   quarter = Conditions<Char> { shortest: 1250, longest: 1350 }
   expect composed(plain_bob(8), quarter, 1_000_000).calls
