@@ -1,7 +1,7 @@
 # Notes
 
 ## Open questions
-None.
+- What are identical parts when the start isn't 0? The ticket doesn't say. I kept their definition, the same number of passes with the same calls, and counted the short pass 0 as a pass, as the ticket does. So the first part lacks the changes before the start, and the run ends at the end of a pass. From a start of 9, Plain Bob Doubles has 51 changes in two parts, but its plain course of 40 can't be had in parts, since it ends partway through a pass. If a part should instead go from the start to the start, that needs a new rule.
 
 ## Rules that must always hold
 1. Every row contains each item exactly once.
@@ -17,11 +17,13 @@ None.
 11. A run that `compose` gives me is accepted, and meets every condition that I set: its range of lengths, its identical parts, its most calls and its unaffected items.
 12. `compose` tells me that it's impossible only if no calls meet all my conditions. If my range has no length from 1 to the number of orders, it says so at once, whatever my budget.
 13. `compose` keeps to one budget for the whole question, and says that it ran out only if it really did.
+14. A run has just my pattern's changes, in order from its start, with each variation that I called in its place.
 
 ## Other rules
 - A run's length counts its changes. A run of length 120 has 121 rows, since the opening row is there at both ends.
 - A run may end partway through the pattern, even inside a variation.
-- Each variation marks its own point: the change of the pattern where it begins. It can be called there on any pass.
+- Each variation marks its own point: the change of the pattern where it begins. It can be called there on any pass, except on pass 0 if that point is before the pattern's start. Such a call is refused as never reached, even if the variation would end after the start.
+- A pattern's start is the point at which its runs begin, for `expand` and both searches. Pass 0 is the rest of the pattern from there, and counts as a pass. A start below 0, or not below the pattern's length, is refused when the pattern is read.
 - A run's length has no limit, so `expand`, `search` or `compose` can run out of memory on a huge one. `expand` makes a run even if it's longer than the number of orders, and its verdict rejects it.
 - If a run both repeats a row and fails to come home, its verdict names the first repeat.
 - Coming home early and going on is a repeat of row 0.
@@ -35,6 +37,7 @@ None.
 - A budget of 0 or less lets a search try nothing.
 - `compose` may give any length in the range, and not always the shortest that would do.
 - With two or more parts, a run ends at the end of a pass. With one it may end anywhere, and a last pass that's cut short counts as one.
+- With two or more parts, no part has a call before the start on its first pass, since the first part can't.
 - A call leaves an item alone if its whole variation ends with the item where the changes that it replaces would have left it, even if the run ends sooner. Naming an item twice is the same as once.
 - `compose` refuses faulty conditions before it looks at the range or the budget. It names an unknown item by its index in my list, since an item needn't be printable.
-- If no length in the range divides into the parts, `compose` calls that impossible at once too.
+- If no length in the range, with the start added to it, divides into parts that are longer than the start, `compose` calls that impossible at once too.
