@@ -12,7 +12,7 @@ fn passes_audit(conditions: Conditions<Int>, bobs: [Int], length: Int, passes: I
   detours = [Detour { name: "bob", from: 9, to: 10, changes: notation.parse("145", 5) }]
   meets(
     conditions,
-    Plan { changes, detours, calls },
+    Plan { changes, start: 0, detours, calls },
     doubles.expand(:changes(length), calls),
     passes,
   )

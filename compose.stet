@@ -105,7 +105,7 @@ fn Pattern.write_out(self, part: Part, conditions: Conditions<Item>) -> Composit
     panic("the search made an invalid call")
   }
 
-  plan = Plan { changes: @changes, detours: @detours, calls: called }
+  plan = Plan { changes: @changes, start: @start, detours: @detours, calls: called }
   if not audit.meets(conditions, plan, run, part.passes) {
     panic("the search found a run that doesn't meet its conditions")
   }

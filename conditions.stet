@@ -104,10 +104,10 @@ pub spec fn leaves_alone<Item: Exact>(
   call: Call,
 ) -> Bool {
   detour = plan.detour(call) else return false
-  start = plan.start(call) else return false
-  0 <= start < rows.size
+  number = plan.distance_to(call) else return false
+  0 <= number < rows.size
     and detour.to <= plan.changes.size
-    and every position, item in rows[start] {
+    and every position, item in rows[number] {
       if items.has(item) {
         carried(detour.changes, position) == carried(plan.changes[detour.from..detour.to], position)
       }

@@ -26,10 +26,11 @@ import ./until { Until, ends_as_asked, ends_midway, may_go_on }
 pub type Pattern<Item: Key + Copy + Owned> {
   pub readonly items: List<Item>,
   changes: List<Change>,
+  start: Size,
   detours: List<Detour>,
 }
   claim is_distinct(@items)
-  claim is_well_formed(@changes, @detours)
+  claim is_well_formed(@changes, @detours) and @start < @changes.size
   claim every change in @changes { change.sources.size == @items.size }
   claim every detour in @detours {
     every change in detour.changes { change.sources.size == @items.size }
@@ -47,6 +48,7 @@ pub type PatternError =
   | bad_notation(NotationError)
   | duplicate_variation(Text)
   | misplaced_variation(Text)
+  | misplaced_start(Int)
 
 PatternError is Shown {
   fn text(self) -> Text {
@@ -57,18 +59,27 @@ PatternError is Shown {
       :duplicate_variation(name) => "two variations are named \"{name}\""
       :misplaced_variation(name) =>
         "\"{name}\" has to replace one or more changes, all within the pattern"
+      :misplaced_start(start) =>
+        "the start has to be 0 or more and below the pattern's length, and not {start}"
     }
   }
 }
 
-// The items are given in their opening order, and the changes in place notation.
-pub fn Pattern.new(items: [Item], changes: Str, variations: [Variation] = []) -> Pattern<Item>
-    fails PatternError {
+// The items are given in their opening order, and the changes in place notation. Runs begin with
+// the change number `start`, counted from 0, and their pass 0 is the rest of the pattern from
+// there.
+pub fn Pattern.new(
+  items: [Item],
+  changes: Str,
+  variations: [Variation] = [],
+  start: Int = 0,
+) -> Pattern<Item> fails PatternError {
   claim if succeeds {
     result.items == items
       and notation.parse(changes, items.size) returns parsed
       and result.changes == parsed
       and result.length() == parsed.size
+      and result.start == start
   }
 
   claim if succeeds {
@@ -92,6 +103,12 @@ pub fn Pattern.new(items: [Item], changes: Str, variations: [Variation] = []) ->
     }
   }
 
+  claim if fails :misplaced_start(given) {
+    given == start
+      and notation.parse(changes, items.size) returns parsed
+      and not (0 <= start < parsed.size)
+  }
+
   claim if fails :bad_notation(error) {
     notation.parse(changes, items.size) fails error
       or any variation in variations { notation.parse(variation.changes, items.size) fails error }
@@ -105,7 +122,8 @@ pub fn Pattern.new(items: [Item], changes: Str, variations: [Variation] = []) ->
 
   plain = parse(changes, items.size)
   detours = variations.map(variation => variation.detour(items.size, plain.size))
-  Pattern { items, changes: plain, detours }
+  if not (0 <= start < plain.size) { fail :misplaced_start(start) }
+  Pattern { items, changes: plain, start, detours }
 }
 
 spec fn Variation.reads_as(self, detour: Detour, width: Size) -> Bool {
@@ -142,7 +160,7 @@ pub fn Pattern.length(self) -> Size { @changes.size }
 
 // For claims only. `expand` builds its own, so that one slip can't change both.
 internal spec fn Pattern.plan(self, called: [Call]) -> Plan {
-  Plan { changes: @changes, detours: @detours, calls: called }
+  Plan { changes: @changes, start: @start, detours: @detours, calls: called }
 }
 
 pub type ExpandError = too_short | bad_call(CallError)
@@ -156,8 +174,8 @@ ExpandError is Shown {
   }
 }
 
-// Repeats the pattern from the opening row, with the variations that are called, which may be given
-// in any order. The run may have repeats or fail to come home, so ask for its verdict.
+// Repeats the pattern from its start and the opening row, with the variations that are called, in
+// any order. The run may have repeats or fail to come home, so ask for its verdict.
 pub fn Pattern.expand(self, until: Until, called: [Call] = []) -> Run<Item> fails ExpandError {
   spec plan = @plan(called)
 
@@ -187,10 +205,10 @@ pub fn Pattern.expand(self, until: Until, called: [Call] = []) -> Run<Item> fail
       and (one != other or called.count_of(one) > 1)
   }
 
-  // The run that was asked for ends before it gets to the call.
+  // The run that was asked for begins after the call, or ends before it gets there.
   claim if fails :bad_call(:not_reached(call)) {
     called.has(call)
-      and (call.pass < 0 or any rows: List<List<Item>> {
+      and (plan.is_too_early(call) or any rows: List<List<Item>> {
         rows.first() == @items
           and keeps_to(rows, plan)
           and ends_as_asked(rows, until, plan)
@@ -203,6 +221,7 @@ pub fn Pattern.expand(self, until: Until, called: [Call] = []) -> Run<Item> fail
   if until.count() < 1 { fail :too_short }
   var schedule = Schedule.new(Plan {
     changes: @changes,
+    start: @start,
     detours: @detours,
     calls: called,
   }) catch error {
@@ -221,9 +240,9 @@ pub fn Pattern.expand(self, until: Until, called: [Call] = []) -> Run<Item> fail
     invariant run.length() <= schedule.count() and schedule.has_made_calls_within(run.length())
     invariant if until is :passes(count) and not has_ended { schedule.pass < count }
 
-    spec start = run.length()
+    spec earlier = run.length()
     for index, change in schedule.next_changes() {
-      invariant run.length() == start + index and keeps_to(run.rows, plan)
+      invariant run.length() == earlier + index and keeps_to(run.rows, plan)
       invariant may_go_on(run.rows, until) and not has_ended
 
       run.add(change)

@@ -7,7 +7,9 @@ part proofs/plan
 import ./calls { Call, Detour }
 import ./change { Change }
 
-pub data Plan { changes: [Change], detours: [Detour], calls: [Call] }
+// Pass 0 begins with the change at `start`, and each later pass with the pattern's first.
+pub data Plan { changes: [Change], start: Size, detours: [Detour], calls: [Call] }
+  where start < changes.size
 
 // Each row comes from the one before it by the change that the plan has there.
 pub spec fn keeps_to<Item: Exact>(rows: [List<Item>], plan: Plan) -> Bool {
@@ -28,6 +30,7 @@ pub spec fn Plan.change(self, number: Int) -> Change? { @changes_before(number +
 pub spec fn Plan.changes_before(self, pass: Int, at: Int) -> [Change] {
   decreases (max(pass, 0), max(at, 0))
 
+  if pass == 0 and at <= @start { return [] }
   if at > 0 {
     return @changes_before(pass, at - 1) + @changes_at(pass, at - 1)
   }
@@ -47,7 +50,13 @@ pub spec fn Plan.changes_at(self, pass: Int, at: Int) -> [Change] {
 
 pub spec fn Plan.replaces(self, detour: Detour, pass: Int, at: Int) -> Bool {
   detour.from <= at < detour.to
+    and @comes_to(pass, detour.from)
     and any call in @calls { call.pass == pass and call.name == detour.name }
+}
+
+// A run that's long enough has this point of this pass, since it isn't before the start.
+pub spec fn Plan.comes_to(self, pass: Int, at: Int) -> Bool {
+  pass > 0 or (pass == 0 and at >= @start)
 }
 
 pub spec fn Plan.detour(self, call: Call) -> Detour? {
@@ -55,13 +64,19 @@ pub spec fn Plan.detour(self, call: Call) -> Detour? {
 }
 
 // How many changes a run takes to get to the call, or none if no run can.
-pub spec fn Plan.start(self, call: Call) -> Int? {
+pub spec fn Plan.distance_to(self, call: Call) -> Int? {
   detour = try @detour(call)
-  if call.pass >= 0 { @changes_before(call.pass, detour.from).size } else { none }
+  if not @comes_to(call.pass, detour.from) { return none }
+  @changes_before(call.pass, detour.from).size
+}
+
+// The call's variation is known, but would begin before any run does.
+pub spec fn Plan.is_too_early(self, call: Call) -> Bool {
+  @detour(call) is some(detour) and not @comes_to(call.pass, detour.from)
 }
 
 pub spec fn Plan.reaches(self, call: Call, length: Int) -> Bool {
-  @start(call) is some(start) and start < length
+  @distance_to(call) is some(distance) and distance < length
 }
 
 // Both calls replace the same change of the same pass.

@@ -16,7 +16,7 @@ pub type Schedule {
   made: Size,
 }
   claim is_well_formed(@plan.changes, @plan.detours)
-  claim 0 <= @pass and 0 <= @at < @plan.changes.size and @made <= @entries.size
+  claim @plan.comes_to(@pass, @at) and 0 <= @at < @plan.changes.size and @made <= @entries.size
   claim lists_the_calls(@entries, @plan) and are_apart(@entries)
   claim every index, entry in @entries {
     if index < @made {
@@ -38,7 +38,7 @@ spec fn is_of(entry: Entry, plan: Plan) -> Bool {
     and plan.detours.has(entry.detour)
     and plan.detour(entry.call) == entry.detour
     and entry.call.name == entry.detour.name
-    and entry.call.pass >= 0
+    and plan.comes_to(entry.call.pass, entry.detour.from)
 }
 
 spec fn lists_the_calls(entries: [Entry], plan: Plan) -> Bool {
@@ -61,13 +61,13 @@ pub fn Schedule.new(plan: Plan) -> Schedule fails CallError {
   claim if succeeds {
     result.plan == plan
       and result.pass == 0
-      and result.at == 0
+      and result.at == plan.start
       and plan.has_no_clash()
       and result.has_made_calls_within(0)
   }
 
   claim if fails :unknown_variation(call) { plan.calls.has(call) and plan.detour(call) is none }
-  claim if fails :not_reached(call) { plan.calls.has(call) and call.pass < 0 }
+  claim if fails :not_reached(call) { plan.calls.has(call) and plan.is_too_early(call) }
   claim if fails :overlap(one, other) {
     plan.clash(one, other)
       and plan.calls.has(one)
@@ -82,7 +82,7 @@ pub fn Schedule.new(plan: Plan) -> Schedule fails CallError {
 
     detour =
       plan.detours.first_where(known => known.name == call.name) else fail :unknown_variation(call)
-    if call.pass < 0 { fail :not_reached(call) }
+    if call.pass < 0 or (call.pass == 0 and detour.from < plan.start) { fail :not_reached(call) }
     entries.push(Entry { call, detour })
   }
 
@@ -99,7 +99,7 @@ pub fn Schedule.new(plan: Plan) -> Schedule fails CallError {
     }
   }
 
-  Schedule { plan, pass: 0, at: 0, entries, made: 0 }
+  Schedule { plan, pass: 0, at: plan.start, entries, made: 0 }
 }
 
 fn overlaps(earlier: Entry, later: Entry) -> Bool {

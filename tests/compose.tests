@@ -1,12 +1,8 @@
 // Composing to order, on patterns that are small enough to try in full.
 import weave { Call, Composition, Conditions, Pattern, Variation }
-import ./helpers { bells, cambridge_major }
+import ./helpers { bells, cambridge_major, doubles }
 
 const ample = 50_000_000
-
-fn doubles() -> Pattern<Char> {
-  Pattern.new(bells(5), "5.1.5.1.5,125", [Variation { name: "bob", at: 9, changes: "145" }])
-}
 
 fn found(pattern: Pattern<Char>, conditions: Conditions<Char>) -> Composition<Char> {
   :found(composition) = pattern.compose(conditions, ample) else panic("nothing was found")

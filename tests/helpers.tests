@@ -13,6 +13,11 @@ pub fn plain_bob(count: Size) -> Pattern<Char> {
   ])
 }
 
+// Plain Bob on five bells, with only its bob.
+pub fn doubles(start: Int = 0) -> Pattern<Char> {
+  Pattern.new(bells(5), "5.1.5.1.5,125", [Variation { name: "bob", at: 9, changes: "145" }], start)
+}
+
 // Cambridge on eight bells, with only its bob.
 pub fn cambridge_major() -> Pattern<Char> {
   Pattern.new(bells(8), "x38x14x1258x36x14x58x16x78,12", [
@@ -21,10 +26,15 @@ pub fn cambridge_major() -> Pattern<Char> {
 }
 
 // Grandsire on an odd number of bells, whose calls replace the last two changes.
-pub fn grandsire(count: Size) -> Pattern<Char> {
+pub fn grandsire(count: Size, start: Int = 0) -> Pattern<Char> {
   at = 2 * count - 2
-  Pattern.new(bells(count), "3,1" + ".({count}).1".repeat(count / 2), [
-    Variation { name: "bob", at, changes: "3.1" },
-    Variation { name: "single", at, changes: "3.123" },
-  ])
+  Pattern.new(
+    bells(count),
+    "3,1" + ".({count}).1".repeat(count / 2),
+    [
+      Variation { name: "bob", at, changes: "3.1" },
+      Variation { name: "single", at, changes: "3.123" },
+    ],
+    start,
+  )
 }

@@ -2,8 +2,13 @@
 import weave { Call, Pattern, Until, Variation }
 import ./helpers { bells, plain_bob }
 
-fn pattern_refusal(items: [Char], changes: Str, variations: [Variation] = []) -> Text {
-  _ = Pattern.new(items, changes, variations) catch error { return "{error}" }
+fn pattern_refusal(
+  items: [Char],
+  changes: Str,
+  variations: [Variation] = [],
+  start: Int = 0,
+) -> Text {
+  _ = Pattern.new(items, changes, variations, start) catch error { return "{error}" }
   "not refused"
 }
 
@@ -40,6 +45,12 @@ test "a bad variation is named, and not the good one beside it" {
 
   expect pattern_refusal(bells(4), "x14", [bob, Variation { ..single, at: 2 }])
     == "\"single\" has to replace one or more changes, all within the pattern"
+}
+
+test "a start outside the pattern is given" {
+  start = each(-1, 10, Int.max_value(), Int.min_value())
+  expect pattern_refusal(bells(5), "5.1.5.1.5,125", start: start)
+    == "the start has to be 0 or more and below the pattern's length, and not {start}"
 }
 
 test "a run that can't be made is explained" {

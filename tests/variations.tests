@@ -17,13 +17,18 @@ test "a variation can replace several changes" {
 }
 
 // The pattern is x.14.12.34, and these overlap in some pairs and not in others.
-fn with_many_marks() -> Pattern<Char> {
-  Pattern.new(bells(4), "x.14.12.34", [
-    Variation { name: "short", at: 0, changes: "12", replaces: 2 },
-    Variation { name: "middle", at: 1, changes: "34.x" },
-    Variation { name: "long", at: 2, changes: "14.x.14", replaces: 1 },
-    Variation { name: "end", at: 3, changes: "x" },
-  ])
+fn with_many_marks(start: Int = 0) -> Pattern<Char> {
+  Pattern.new(
+    bells(4),
+    "x.14.12.34",
+    [
+      Variation { name: "short", at: 0, changes: "12", replaces: 2 },
+      Variation { name: "middle", at: 1, changes: "34.x" },
+      Variation { name: "long", at: 2, changes: "14.x.14", replaces: 1 },
+      Variation { name: "end", at: 3, changes: "x" },
+    ],
+    start,
+  )
 }
 
 // Each way to call one pass, and its changes written out by hand.
@@ -49,6 +54,30 @@ test "calling variations is the same as writing their changes out" (
   written_out = Pattern.new(bells(4), passes.map(calling => calling.changes).join("."))
   run = with_many_marks().expand(:passes(passes.size), calls)
   expect run.rows == written_out.expand(:passes(1)).rows
+}
+
+test "a start leaves out just the changes before it, and refuses the calls there" (
+  rest: List<Calling>,
+) {
+  (start, names, changes, too_early) = each(
+    (1, "", "14.12.34", "short"),
+    (1, "middle end", "34.x.x", "short"),
+    (2, "long", "14.x.14.34", "middle"),
+    (3, "", "34", "long"),
+    (3, "end", "x", "short"),
+  )
+
+  var calls = names.words().map(name => call(0, name))
+  for index, calling in rest {
+    for name in calling.names.words() { calls.push(call(index + 1, name)) }
+  }
+
+  written_out = Pattern.new(bells(4), changes + rest.map(calling => "." + calling.changes).join(""))
+  pattern = with_many_marks(start)
+  expect pattern.expand(:passes(1 + rest.size), calls).rows == written_out.expand(:passes(1)).rows
+  expect pattern.expand(:passes(1 + rest.size), calls + [call(0, too_early)]) fails :bad_call(
+    :not_reached(call(0, too_early))
+  )
 }
 
 test "variations don't add to a pattern's length" { expect with_many_marks().length() == 4 }

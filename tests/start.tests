@@ -1,0 +1,42 @@
+// Runs that begin partway through the pattern.
+import weave { Call, Pattern }
+import ./helpers { bells, doubles, grandsire, spelled }
+
+fn bobs(passes: [Int]) -> List<Call> { passes.map(pass => Call { pass, name: "bob" }) }
+
+test "a run begins with the change at the start, and pass 0 is the rest of the pattern" {
+  pattern = Pattern.new(bells(3), "3.1", start: 1)
+  run = pattern.expand(:home_within(100))
+  expect run.rows.map(spelled).join(" ") == "123 132 312 321 231 213 123"
+  expect run.verdict() == :accepted and run.path('1') == [0, 0, 1, 2, 2, 1, 0]
+  expect pattern.expand(:passes(1)).length() == 1 and pattern.expand(:passes(2)).length() == 3
+  expect pattern.length() == 2
+}
+
+test "a variation at the start can be called on pass 0, and keeps its point on later passes" {
+  pattern = doubles(start: 9)
+  expect pattern.expand(:passes(1)).rows.map(spelled) == ["12345", "12435"]
+  expect pattern.expand(:passes(1), bobs([0])).rows.map(spelled) == ["12345", "13245"]
+  run = pattern.expand(:passes(2), bobs([1]))
+  expect run.length() == 11 and spelled(run.rows[11]) == "12453"
+  expect pattern.expand(:home_within(100)).length() == 40
+}
+
+test "a variation before the start can't be called on pass 0, even if it would end after it" {
+  from_the_bob = grandsire(5, start: 8).expand(:passes(2), bobs([0]))
+  expect from_the_bob.length() == 12 and spelled(from_the_bob.rows[12]) == "23514"
+
+  pattern = grandsire(5, start: 9)
+  expect pattern.expand(
+    each(:passes(2), :changes(1), :home_within(100)),
+    bobs([0]),
+  ) fails :bad_call(:not_reached(Call { pass: 0, name: "bob" }))
+
+  run = pattern.expand(:passes(2), bobs([1]))
+  expect run.length() == 11 and spelled(run.rows[11]) == "15432"
+}
+
+test "a start has to be one of the pattern's points" {
+  start = each(-1, 10, Int.max_value())
+  expect doubles(start) fails :misplaced_start(start)
+}
