@@ -45,12 +45,12 @@ pub type Endings {
     }
   }
 
-pub fn Endings.new(legs: [List<Leg>], opening: [Int], length: Int) -> Endings {
+pub fn Endings.new(legs: [List<Leg>], start: Size, opening: [Int], length: Int) -> Endings {
   Endings {
     legs,
     length,
     home: Set.of([copy opening]),
-    stops: Set.of([Stop { changes: 0, at: 0 }]),
+    stops: Set.of([Stop { changes: 0, at: start }]),
   }
 }
 

@@ -31,7 +31,7 @@ test "the table rules out just the rows that can't come home, however far it has
 
   legs = all_legs.from_each_point(changes, detours)
   length = each(1..=11)
-  var endings = Endings(legs, [0, 1, 2, 3], length), budget = Budget(1_000_000)
+  var endings = Endings(legs, each(0..4), [0, 1, 2, 3], length), budget = Budget(1_000_000)
   allowance = each(0, 40, 200, 1_000_000)
   endings.grow(allowance, edit budget)
   expect 1_000_000 - budget.left <= allowance
@@ -48,7 +48,7 @@ test "the table rules out just the rows that can't come home, however far it has
 test "a table with no room left rules nothing more out" {
   changes = notation.parse("x14", 4)
   legs = all_legs.from_each_point(changes, [])
-  var endings = Endings(legs, [0, 1, 2, 3], 8), budget = Budget(1000)
+  var endings = Endings(legs, 0, [0, 1, 2, 3], 8), budget = Budget(1000)
   endings.room = 4 * bytes_per_entry + (bytes_per_entry + 4 * bytes_per_item)
   endings.grow(1000, edit budget)
   expect endings.table.keys() == [Stop { changes: 6, at: 0 }]
@@ -61,7 +61,7 @@ test "the table counts all that it holds against its 128 MB" {
   changes = notation.parse("x1", width)
   detours = [bob]
   legs = all_legs.from_each_point(changes, detours)
-  var endings = Endings(legs, List.filled_by(width, item => item), 12), budget = Budget(100_000)
+  var endings = Endings(legs, 0, List.filled_by(width, item => item), 12), budget = Budget(100_000)
   expect endings.room == 128 << 20
 
   room = each(500, 5000, 1_000_000)
@@ -78,7 +78,7 @@ test "the table pays for each row, and stops when the budget can't" {
   changes = notation.parse("x14", 4)
   legs = all_legs.from_each_point(changes, [])
   rows = each(0..=13)
-  var endings = Endings(legs, [0, 1, 2, 3], 8), budget = Budget(rows)
+  var endings = Endings(legs, 0, [0, 1, 2, 3], 8), budget = Budget(rows)
   if rows < 12 {
     expect endings.grow(1000, edit budget) fails OutOfBudget {}
     expect endings.table.size == max(rows - 4, 0) / 2
@@ -91,7 +91,7 @@ test "the table pays for each row, and stops when the budget can't" {
 test "an allowance that's too small for the next stop is saved" {
   changes = notation.parse("x14", 4)
   legs = all_legs.from_each_point(changes, [])
-  var endings = Endings(legs, [0, 1, 2, 3], 8), budget = Budget(1000)
+  var endings = Endings(legs, 0, [0, 1, 2, 3], 8), budget = Budget(1000)
   for _ in 0..12 { endings.grow(1, edit budget) }
   expect endings.table.size == 4
 }

@@ -69,10 +69,10 @@ spec fn is_leg_of(leg: Leg, detour: Detour, pattern_length: Int) -> Bool {
   pattern_length > 0 and leg.changes == detour.changes and leg.next == detour.to % pattern_length
 }
 
-// Some choice of legs gives an accepted run of this length, of the numbers below `width`.
-pub spec fn can_be_found(legs: [List<Leg>], width: Int, length: Int) -> Bool {
+// Some legs from this start give an accepted run of this length, of the numbers below `width`.
+pub spec fn can_be_found(legs: [List<Leg>], start: Int, width: Int, length: Int) -> Bool {
   any rows: List<List<Int>> {
-    is_wanted(rows, range_list(0, width), length) and can_give(legs, rows, 0, 0)
+    is_wanted(rows, range_list(0, width), length) and can_give(legs, rows, 0, start)
   }
 }
 

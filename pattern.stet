@@ -304,7 +304,10 @@ pub fn Pattern.search(self, length: Int, budget: Int) -> SearchResult<Item> {
   }
 
   choices = legs.from_each_point(@changes, @detours)
-  answer = search.find_calls(choices, @items.size, length, budget) catch _ { return :out_of_budget }
+  answer = search.find_calls(choices, @start, @items.size, length, budget) catch _ {
+    return :out_of_budget
+  }
+
   match answer {
     :impossible => {
       proof a_search_would_find_any_run(self, choices, length)

@@ -16,7 +16,7 @@ const lengths_per_turn = 4
 
 // Works out at most `rows` rows. The turns don't depend on that, so a larger budget only goes on
 // from where a smaller one stopped.
-pub fn find_calls(legs: [List<Leg>], width: Size, length: Int, rows: Int) -> Answer
+pub fn find_calls(legs: [List<Leg>], start: Size, width: Size, length: Int, rows: Int) -> Answer
     fails OutOfBudget {
   // This holds whether it finds an answer or runs out.
   claim if succeeds or fails { Change.apply.calls.size <= max(rows, 0) }
@@ -25,7 +25,7 @@ pub fn find_calls(legs: [List<Leg>], width: Size, length: Int, rows: Int) -> Ans
   claim if fails { 2 * Change.apply.calls.size >= rows }
 
   // It only gives up if no choice of legs would do.
-  claim if succeeds and result is :impossible { not can_be_found(legs, width, length) }
+  claim if succeeds and result is :impossible { not can_be_found(legs, start, width, length) }
 
   claim if length > factorial(width) {
     succeeds and result is :impossible and Change.apply never called
@@ -33,7 +33,7 @@ pub fn find_calls(legs: [List<Leg>], width: Size, length: Int, rows: Int) -> Ans
 
   if length < 1 { return :impossible }
   if count_orders(width) is some(count) and length > count {
-    proof no_run_outlasts_the_orders(legs, width, length)
+    proof no_run_outlasts_the_orders(legs, start, width, length)
     return :impossible
   }
 
@@ -42,7 +42,8 @@ pub fn find_calls(legs: [List<Leg>], width: Size, length: Int, rows: Int) -> Ans
   prove opening == range_list(0, width)
   turn = length.checked_mul(lengths_per_turn) else Int.max_value()
   var budget = Budget(rows), seed: u64 = 0
-  var thorough = Walk.new(legs, opening, length, none), endings = Endings(legs, opening, length)
+  var thorough = Walk.new(legs, start, opening, length, none)
+  var endings = Endings(legs, start, opening, length)
   loop {
     decreases max(budget.left, 0)
     invariant Change.apply.calls.size <= rows - budget.left
@@ -51,7 +52,7 @@ pub fn find_calls(legs: [List<Leg>], width: Size, length: Int, rows: Int) -> Ans
     invariant budget.left >= min(rows, 0)
     invariant thorough.is_for(legs, opening, length) and endings.is_for(legs, opening, length)
     invariant every run: List<List<Int>> {
-      if is_wanted(run, opening, length) and can_give(legs, run, 0, 0) {
+      if is_wanted(run, opening, length) and can_give(legs, run, 0, start) {
         thorough.has_yet_to_try(run)
       }
     }
@@ -59,7 +60,7 @@ pub fn find_calls(legs: [List<Leg>], width: Size, length: Int, rows: Int) -> Ans
     if thorough.advance(turn, endings, edit budget) is some(answer) { return answer }
     endings.grow(turn, edit budget)
 
-    var fresh = Walk.new(legs, opening, length, random.new(seed))
+    var fresh = Walk.new(legs, start, opening, length, random.new(seed))
     if fresh.advance(turn, endings, edit budget) is some(answer) { return answer }
     seed += 1
   }

@@ -18,17 +18,17 @@ test "the thorough walk, the table and the fresh walks all spend from one budget
   for length in 12..=720 by 12 {
     // Takes the first turns by hand, to see what they cost together.
     turn = length * lengths_per_turn
-    var budget = Budget(1_000_000), endings = Endings(legs, opening, length)
-    var thorough = Walk.new(legs, opening, length, none)
+    var budget = Budget(1_000_000), endings = Endings(legs, 0, opening, length)
+    var thorough = Walk.new(legs, 0, opening, length, none)
     if thorough.advance(turn, endings, edit budget) is not none { continue }
     endings.grow(turn, edit budget)
-    var fresh = Walk.new(legs, opening, length, random.new(0))
+    var fresh = Walk.new(legs, 0, opening, length, random.new(0))
     answer = fresh.advance(turn, endings, edit budget) else continue
     won_by_a_fresh_walk += 1
 
     cost = 1_000_000 - budget.left
-    expect find_calls(legs, 6, length, cost) == answer
-    expect find_calls(legs, 6, length, cost - 1) fails OutOfBudget {}
+    expect find_calls(legs, 0, 6, length, cost) == answer
+    expect find_calls(legs, 0, 6, length, cost - 1) fails OutOfBudget {}
   }
 
   expect won_by_a_fresh_walk > 0

@@ -26,15 +26,23 @@ pub type Walk {
 // `first` and wrapping around.
 data Fork { pass: Int, at: Int, row_count: Size, first: Int, tried: Size = 0 }
 
-pub fn Walk.new(legs: [List<Leg>], opening: [Int], length: Int, take dice: random.Rng?) -> Walk {
+pub fn Walk.new(
+  legs: [List<Leg>],
+  start: Size,
+  opening: [Int],
+  length: Int,
+  take dice: random.Rng?,
+) -> Walk {
   require length > 0
   claim result.is_for(legs, opening, length)
   claim every run: List<List<Int>> {
-    if is_wanted(run, opening, length) and can_give(legs, run, 0, 0) { result.has_yet_to_try(run) }
+    if is_wanted(run, opening, length) and can_give(legs, run, 0, start) {
+      result.has_yet_to_try(run)
+    }
   }
 
   var walk = Walk { legs, length, rows: Set.of([copy opening]), forks: [], dice }
-  walk.add_fork(0, 0)
+  walk.add_fork(0, start)
   walk
 }
 

@@ -128,7 +128,7 @@ proof fn a_part_is_in_range<Item: Key + Copy + Owned>(
 
   if not conditions.are_met(plan, rows, passes) { return }
   a_search_would_find(choices, plan, rows)
-  legs.no_run_outlasts_the_orders(choices, rows[0].size, rows.size - 1)
+  legs.no_run_outlasts_the_orders(choices, plan.start, rows[0].size, rows.size - 1)
   some_parts_later(plan, conditions.parts, passes, conditions.parts, 0, 0)
 }
 

@@ -101,31 +101,31 @@ proof fn plain_changes_stand(plan: Plan, pass: Int, from: Int, to: Int) {
 }
 
 // But for its return, a wanted run has a different order in each row.
-pub proof fn no_run_outlasts_the_orders(legs: [List<Leg>], width: Int, length: Int) {
+pub proof fn no_run_outlasts_the_orders(legs: [List<Leg>], start: Int, width: Int, length: Int) {
   require width >= 0
-  claim if length > factorial(width) { not can_be_found(legs, width, length) }
+  claim if length > factorial(width) { not can_be_found(legs, start, width, length) }
 
   opening = range_list(0, width)
   prove every rows: List<List<Int>> {
-    if is_wanted(rows, opening, length) and can_give(legs, rows, 0, 0) {
+    if is_wanted(rows, opening, length) and can_give(legs, rows, 0, start) {
       length <= factorial(width)
     }
   } by {
     prove every number in 0..length { is_order_of(rows[number], opening) } by {
-      every_row_is_an_order(legs, rows, number)
+      every_row_is_an_order(legs, start, rows, number)
     }
 
     orders_run_out(rows[..length], opening)
   }
 }
 
-proof fn every_row_is_an_order(legs: [List<Leg>], rows: [List<Int>], number: Int) {
-  require can_give(legs, rows, 0, 0) and 0 <= number < rows.size and is_distinct(rows[0])
+proof fn every_row_is_an_order(legs: [List<Leg>], start: Int, rows: [List<Int>], number: Int) {
+  require can_give(legs, rows, 0, start) and 0 <= number < rows.size and is_distinct(rows[0])
   claim is_order_of(rows[number], rows[0])
 
   if number == 0 { return }
-  every_row_is_an_order(legs, rows, number - 1)
-  prove every leg in legs[0] {
+  every_row_is_an_order(legs, start, rows, number - 1)
+  prove every leg in legs[start] {
     if can_give_by(legs, rows, 0, leg) { is_order_of(rows[number], rows[0]) }
   } by {
     legs_only_reorder(legs, rows, 0, leg, number - 1)

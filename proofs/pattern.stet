@@ -9,7 +9,7 @@ proof fn a_search_would_find_any_run<Item: Key + Copy + Owned>(
   require legs.are_legs_of(choices, pattern.changes, pattern.detours)
   claim every called: List<Call> {
     if pattern.expand(:changes(length), called) returns run and is_round_trip(run.rows) {
-      can_be_found(choices, pattern.items.size, length)
+      can_be_found(choices, pattern.start, pattern.items.size, length)
     }
   } by {
     a_search_would_find(
@@ -32,7 +32,7 @@ proof fn a_search_would_find<Item: Key + Copy + Owned>(
 
   // These hold of any real list. Without them, the proof takes far longer.
   require rows.size <= 1 << 48 and rows[0].size <= 1 << 48
-  claim can_be_found(choices, rows[0].size, rows.size - 1)
+  claim can_be_found(choices, plan.start, rows[0].size, rows.size - 1)
 
   run = numbered(rows)
   prove every number in 0..rows.size { is_made_of(rows[number], rows[0]) } by {
@@ -55,7 +55,7 @@ proof fn a_search_would_find<Item: Key + Copy + Owned>(
   }
 
   prove legs.is_wanted(run, range_list(0, rows[0].size), rows.size - 1)
-  legs.legs_give_every_plan(choices, plan, run, 0, 0)
+  legs.legs_give_every_plan(choices, plan, run, 0, plan.start)
 }
 
 // Each item is replaced by its position in the opening row.

@@ -25,6 +25,16 @@ pub fn cambridge_major() -> Pattern<Char> {
   ])
 }
 
+// Cambridge on twelve bells, with its bob and its single.
+pub fn cambridge_maximus(start: Int = 0) -> Pattern<Char> {
+  calls = [
+    Variation { name: "bob", at: 47, changes: "14" },
+    Variation { name: "single", at: 47, changes: "1234" },
+  ]
+
+  Pattern.new(bells(12), "x3Tx14x125Tx36x147Tx58x169Tx70x18x9Tx10xET,12", calls, start)
+}
+
 // Grandsire on an odd number of bells, whose calls replace the last two changes.
 pub fn grandsire(count: Size, start: Int = 0) -> Pattern<Char> {
   at = 2 * count - 2

@@ -10,7 +10,13 @@ data Swaps { positions: List<Int>, written: Text }
 // Changes that can take the place of the pattern's from..to. Each of its own changes is one too.
 data Way { from: Int, to: Int, changes: List<Swaps>, name: Text? = none }
 
-data Drawn { items: List<Int>, plain: List<Swaps>, ways: List<Way>, pattern: Pattern<Int> }
+data Drawn {
+  items: List<Int>,
+  plain: List<Swaps>,
+  ways: List<Way>,
+  start: Int,
+  pattern: Pattern<Int>,
+}
 
 const orders_of = [1, 1, 2, 6, 24, 120]
 
@@ -35,7 +41,7 @@ fn draw_changes(edit dice: random.Rng, width: Int, most: Int) -> List<Swaps> {
 
 fn written(changes: [Swaps]) -> Text { changes.map(change => change.written).join(".") }
 
-fn draw_pattern(edit dice: random.Rng) -> Drawn {
+fn draw_pattern(edit dice: random.Rng, may_start_late: Bool = false) -> Drawn {
   items = List.filled_by(1 + dice.below(5), item => item)
   plain = draw_changes(edit dice, items.size, 6)
   var ways = List.filled_by(plain.size, at => Way { from: at, to: at + 1, changes: [plain[at]] })
@@ -48,7 +54,14 @@ fn draw_pattern(edit dice: random.Rng) -> Drawn {
     variations.push(Variation { name: "v{number}", at, changes: written(changes), replaces })
   }
 
-  Drawn { items, plain, ways, pattern: Pattern.new(items, written(plain), variations) }
+  start = if may_start_late { dice.below(plain.size) } else { 0 }
+  Drawn {
+    items,
+    plain,
+    ways,
+    start,
+    pattern: Pattern.new(items, written(plain), variations, start),
+  }
 }
 
 // Whether these rows can go on, from this point of the pattern, to an accepted run of this length.
@@ -70,7 +83,7 @@ fn can_finish(ways: [Way], pass_length: Int, rows: [List<Int>], at: Int, length:
 
 test "a search finds a run just when the model does, and the same calls on any budget" (seed: u64) {
   var dice = random.new(seed)
-  Drawn { items, plain, ways, pattern } = draw_pattern(edit dice)
+  Drawn { items, plain, ways, start, pattern } = draw_pattern(edit dice, each(false, true))
   for length in 1..=12 {
     // With no budget, a search can only tell that there are too few orders.
     unfunded = pattern.search(length, budget: 0)
@@ -81,7 +94,7 @@ test "a search finds a run just when the model does, and the same calls on any b
     }
 
     answer = pattern.search(length, budget: Int.max_value())
-    if not can_finish(ways, plain.size, [items], 0, length) {
+    if not can_finish(ways, plain.size, [items], start, length) {
       expect answer is :impossible
       continue
     }

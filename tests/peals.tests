@@ -1,15 +1,8 @@
 // Composing to order, on methods that are far too large to try in full.
 import weave { Call, Composition, Conditions, Pattern, Variation }
-import ./helpers { bells, plain_bob }
+import ./helpers { bells, cambridge_maximus, plain_bob }
 
 const ample = 50_000_000
-
-fn cambridge_maximus() -> Pattern<Char> {
-  Pattern.new(bells(12), "x3Tx14x125Tx36x147Tx58x169Tx70x18x9Tx10xET,12", [
-    Variation { name: "bob", at: 47, changes: "14" },
-    Variation { name: "single", at: 47, changes: "1234" },
-  ])
-}
 
 // Returns the composition, once it's been checked against the conditions. Every call in these
 // methods replaces just the last change of a pass.

@@ -1,6 +1,8 @@
 // Runs that begin partway through the pattern.
-import weave { Call, Pattern }
-import ./helpers { bells, doubles, grandsire, spelled }
+import weave { Call, Pattern, Variation }
+import ./helpers { bells, cambridge_maximus, doubles, grandsire, spelled }
+
+const ample = 50_000_000
 
 fn bobs(passes: [Int]) -> List<Call> { passes.map(pass => Call { pass, name: "bob" }) }
 
@@ -39,4 +41,31 @@ test "a variation before the start can't be called on pass 0, even if it would e
 test "a start has to be one of the pattern's points" {
   start = each(-1, 10, Int.max_value())
   expect doubles(start) fails :misplaced_start(start)
+}
+
+test "a start of 0 finds the calls that no start does" {
+  expect doubles(start: 0).search(120, ample) is :found(found) and found.calls == bobs([3, 7, 11])
+}
+
+test "a search begins at the start, and numbers its passes from there" {
+  expect doubles(start: each(0, 8)).search(51, ample) is :impossible
+  :found(found) = doubles(start: 9).search(51, ample) else panic("nothing was found")
+  expect found.calls == bobs([0, 3]) or found.calls == bobs([2, 5])
+  expect doubles(start: 9).search(50, ample) is :impossible
+}
+
+fn cambridge_with_singles(start: Int) -> Pattern<Char> {
+  calls = [
+    Variation { name: "bob", at: 31, changes: "14" },
+    Variation { name: "single", at: 31, changes: "1234" },
+  ]
+
+  Pattern.new(bells(8), "x38x14x1258x36x14x58x16x78,12", calls, start)
+}
+
+test "a snap start gives lengths that Cambridge can't have from its first change" {
+  expect cambridge_with_singles(start: 0).search(1278, ample) is :impossible
+  expect cambridge_with_singles(start: 2).search(1278, ample) is :found(_)
+  expect cambridge_with_singles(start: 2).search(5022, ample) is :found(_)
+  expect cambridge_maximus(start: 2).search(5038, ample) is :found(_)
 }
