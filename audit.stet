@@ -30,11 +30,13 @@ spec fn are_starts_of(starts: Map<(Int, Int), Int>, plan: Plan) -> Bool {
   every (pass, at), count in starts { pass >= 0 and count == plan.changes_before(pass, at).size }
 }
 
-// Lists each point that the plan comes to, up to the end of this many passes.
+// Lists the beginning of each pass and each point that the plan comes to, up to the end of this
+// many passes.
 fn count_changes(plan: Plan, passes: Int) -> Map<(Int, Int), Int> fails CallError {
   claim if succeeds { are_starts_of(result, plan) }
 
-  var schedule = Schedule.new(plan), count = 0, starts = Map.of_pairs([((0, 0), 0)])
+  var schedule = Schedule.new(plan), count = 0
+  var starts = Map.of_pairs([((0, 0), 0), ((0, schedule.at), 0)])
   while schedule.pass < passes {
     decreases (passes - schedule.pass, plan.changes.size - schedule.at)
     invariant schedule.plan == plan and count == schedule.count() and are_starts_of(starts, plan)

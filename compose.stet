@@ -76,6 +76,7 @@ pub fn Pattern.compose(self, conditions: Conditions<Item>, budget: Int) -> Compo
   is_unaffected = @items.map(item => conditions.unaffected.has(item))
   goal = Goal {
     moves: all_moves,
+    skipped: @changes[..@start],
     parts,
     shortest,
     longest,

@@ -32,11 +32,13 @@ data Tally { calls: Int, affected: List<Int> }
 
 pub fn Draft.new(goal: Goal, take rng: random.Rng?) -> Draft {
   claim every part: List<List<Int>> {
-    if goal.wants(part) and goal.can_give(part, 0, 0, 0) { result.has_yet_to_try(part, goal) }
+    if goal.wants(part) and goal.can_give(part, 0, goal.start(), 0) {
+      result.has_yet_to_try(part, goal)
+    }
   }
 
   var draft = Draft { rows: Set.of([goal.opening()]), forks: [], dice: rng.map(Dice.new) }
-  draft.add_fork(0, 0, Tally { calls: 0, affected: [] }, goal)
+  draft.add_fork(0, goal.start(), Tally { calls: 0, affected: [] }, goal)
   draft
 }
 

@@ -7,6 +7,7 @@ part proofs/goal
 
 import ./budget { Budget, OutOfBudget, is_exact, looked_up }
 import ./calls { Detour }
+import ./change { Change }
 import ./conditions {
   a_part_later, calls_before, carried, is_periodic, later_points_add_calls, leaves_alone,
   makes_a_call, some_parts_later,
@@ -19,15 +20,19 @@ import ./plan {
 }
 import ./run { is_round_trip }
 
-// The lengths and the calls are those of one part.
+// The lengths and the calls are those of the first part, which begins after the pattern's `skipped`
+// changes.
 pub data Goal {
   moves: [List<Move>],
+  skipped: [Change],
   parts: Int,
   shortest: Int,
   longest: Int,
   most_calls: Int,
   is_unaffected: [Bool],
 }
+
+pub fn Goal.start(self) -> Size { @skipped.size }
 
 pub fn Goal.opening(self) -> List<Int> { List.filled_by(@is_unaffected.size, item => item) }
 
@@ -140,7 +145,7 @@ pub fn Goal.heads_from(
 
 // Some choice of moves gives a first part that meets the goal.
 pub spec fn Goal.can_be_met(self) -> Bool {
-  any part: List<List<Int>> { @wants(part) and @can_give(part, 0, 0, 0) }
+  any part: List<List<Int>> { @wants(part) and @can_give(part, 0, @skipped.size, 0) }
 }
 
 // The rows of a first part, with the one that it ends on, that a search would be right to find.

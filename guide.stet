@@ -50,7 +50,7 @@ pub fn Guide.new(goal: Goal, take later_heads: List<List<Int>>, edit budget: Bud
   })
 
   call_weight = goal.shortest / max(goal.most_calls, 1)
-  tracks = Tracks.new(goal.moves, is_spared.size)
+  tracks = Tracks.new(goal.moves, goal.start(), is_spared.size)
   var guide = Guide { goal, later_heads, is_spared, call_weight, tracks }
   for at, choices in goal.moves {
     if not guide.tracks.reach(at) { continue }

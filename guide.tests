@@ -35,7 +35,15 @@ fn reachable(moves: [List<Move>]) -> Set<Spot> {
 }
 
 fn goal_of(moves: [List<Move>], is_unaffected: [Bool]) -> Goal {
-  Goal { moves, parts: 1, shortest: 1, longest: 24, most_calls: Int.max_value(), is_unaffected }
+  Goal {
+    moves,
+    skipped: [],
+    parts: 1,
+    shortest: 1,
+    longest: 24,
+    most_calls: Int.max_value(),
+    is_unaffected,
+  }
 }
 
 test "with no limit on calls, a guide only stops a draft that can't come home in time" {

@@ -1,5 +1,5 @@
 // Runs that begin partway through the pattern.
-import weave { Call, Pattern, Variation }
+import weave { Call, Conditions, Pattern, Variation }
 import ./helpers { bells, cambridge_maximus, doubles, grandsire, spelled }
 
 const ample = 50_000_000
@@ -68,4 +68,24 @@ test "a snap start gives lengths that Cambridge can't have from its first change
   expect cambridge_with_singles(start: 2).search(1278, ample) is :found(_)
   expect cambridge_with_singles(start: 2).search(5022, ample) is :found(_)
   expect cambridge_maximus(start: 2).search(5038, ample) is :found(_)
+}
+
+test "compose begins at the start, and counts pass 0 as a pass" {
+  wanted = Conditions { shortest: 41, longest: 59, unaffected: ['1'] }
+  :found(found) = doubles(start: 9).compose(wanted, ample) else panic("nothing was found")
+  expect found.run.length() == 51 and found.part_passes == 6
+  expect found.calls == bobs([0, 3]) or found.calls == bobs([2, 5])
+  expect doubles(start: 9).compose(Conditions { ..wanted, most_calls: 1 }, ample) is :impossible
+
+  plain = Conditions<Char> { shortest: 1, longest: 120, most_calls: 0 }
+  :found(course) = doubles(start: 9).compose(plain, ample) else panic("nothing was found")
+  expect course.run.length() == 40 and course.part_passes == 5
+}
+
+test "a peal of Cambridge is composed from a snap start" {
+  expect cambridge_with_singles(start: 2)
+      .compose(Conditions { shortest: 5000, longest: 5023 }, ample)
+    is :found(_)
+  expect cambridge_maximus(start: 2).compose(Conditions { shortest: 5000, longest: 5039 }, ample)
+    is :found(_)
 }
