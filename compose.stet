@@ -64,8 +64,12 @@ pub fn Pattern.compose(self, conditions: Conditions<Item>, budget: Int) -> Compo
 
   conditions.check(@items)
   parts = conditions.parts
-  shortest = max(conditions.shortest, 1).ceil_div(parts)
-  longest = min(conditions.longest, count_orders(@items.size) else Int.max_value()) / parts
+  (shortest, longest) = first_part_range(
+    max(conditions.shortest, 1),
+    min(conditions.longest, count_orders(@items.size) else Int.max_value()),
+    parts,
+    @start,
+  )
   choices = legs.from_each_point(@changes, @detours)
   if shortest > longest {
     proof no_run_fits_an_empty_range(self, conditions, choices, shortest, longest)
@@ -93,6 +97,14 @@ pub fn Pattern.compose(self, conditions: Conditions<Item>, budget: Int) -> Compo
   }
 }
 
+// The least and the most changes that the first part can have, in a run whose length is in this
+// range. Each later part has `start` more.
+fn first_part_range(shortest: Int, longest: Int, parts: Int, start: Size) -> (Int, Int) {
+  least = (i128(shortest) + start + parts - 1) / parts - start
+  most = (i128(longest) + start) / parts - start
+  (max(Int(least), 1), Int(most))
+}
+
 // Repeats the first part, and checks the whole run.
 fn Pattern.write_out(self, part: Part, conditions: Conditions<Item>) -> Composition<Item> {
   var called = List<Call>()
@@ -102,9 +114,8 @@ fn Pattern.write_out(self, part: Part, conditions: Conditions<Item>) -> Composit
     }
   }
 
-  run = @expand(:changes(conditions.parts * part.length), called) catch _ {
-    panic("the search made an invalid call")
-  }
+  length = conditions.parts * (@start + part.length) - @start
+  run = @expand(:changes(length), called) catch _ { panic("the search made an invalid call") }
 
   plan = Plan { changes: @changes, start: @start, detours: @detours, calls: called }
   if not audit.meets(conditions, plan, run, part.passes) {

@@ -48,19 +48,19 @@ proof fn a_change_a_part_later(whole: Whole, number: Int) {
     == whole.plan.changes_before(total - whole.passes, 0)[number]
 }
 
-proof fn a_row_some_parts_later(whole: Whole, parts: Int, number: Int) {
+proof fn a_row_some_parts_later(goal: Goal, whole: Whole, parts: Int, number: Int) {
   spec rows = whole.rows
   spec later = parts * whole.part_length + number
 
   require whole.is_in_parts() and parts >= 1 and number >= 0 and later < rows.size
   decreases parts
 
-  claim head_of(parts, rows[whole.part_length]).size == rows[0].size
-  claim rows[later] == looked_up(head_of(parts, rows[whole.part_length]), rows[number])
-  claim if number == 0 { rows[later] == head_of(parts, rows[whole.part_length]) }
+  claim goal.head_of(parts, rows[whole.part_length]).size == rows[0].size
+  claim rows[later] == looked_up(goal.head_of(parts, rows[whole.part_length]), rows[number])
+  claim if number == 0 { rows[later] == goal.head_of(parts, rows[whole.part_length]) }
 
   a_row_a_part_later(whole, later - whole.part_length)
-  if parts > 1 { a_row_some_parts_later(whole, parts - 1, number) }
+  if parts > 1 { a_row_some_parts_later(goal, whole, parts - 1, number) }
 }
 
 proof fn the_first_part_repeats_into_the_run(goal: Goal, whole: Whole) {
@@ -71,14 +71,14 @@ proof fn the_first_part_repeats_into_the_run(goal: Goal, whole: Whole) {
   claim goal.repeats_into_a_run(whole.rows[..length], whole.rows[length])
 
   end = whole.rows[length]
-  a_row_some_parts_later(whole, whole.parts, 0)
+  a_row_some_parts_later(goal, whole, whole.parts, 0)
 
   prove every number in 1..whole.parts {
     every index in 0..length {
-      not whole.rows[..length].has(looked_up(head_of(number, end), whole.rows[index]))
+      not whole.rows[..length].has(looked_up(goal.head_of(number, end), whole.rows[index]))
     }
   } by {
-    a_row_some_parts_later(whole, number, index)
+    a_row_some_parts_later(goal, whole, number, index)
   }
 }
 
@@ -136,13 +136,13 @@ proof fn a_call_spares_in_every_part(
 
   item = whole.rows[start].get(position) else return
   prove every number in 1..whole.parts {
-    if head_of(number, whole.rows[whole.part_length]).get(item) is some(other) {
+    if goal.head_of(number, whole.rows[whole.part_length]).get(item) is some(other) {
       not unaffected.has(other)
     }
   } by {
     some_parts_later(whole.plan, whole.parts, whole.passes, number, pass, detour.from)
     a_call_spares(whole, unaffected, number * whole.passes + pass, detour, position)
-    a_row_some_parts_later(whole, number, start)
+    a_row_some_parts_later(goal, whole, number, start)
   }
 }
 

@@ -41,7 +41,7 @@ fn draw_changes(edit dice: random.Rng, width: Int, most: Int) -> List<Swaps> {
 
 fn written(changes: [Swaps]) -> Text { changes.map(change => change.written).join(".") }
 
-fn draw_pattern(edit dice: random.Rng, may_start_late: Bool = false) -> Drawn {
+fn draw_pattern(edit dice: random.Rng, may_start_late: Bool) -> Drawn {
   items = List.filled_by(1 + dice.below(5), item => item)
   plain = draw_changes(edit dice, items.size, 6)
   var ways = List.filled_by(plain.size, at => Way { from: at, to: at + 1, changes: [plain[at]] })
@@ -118,7 +118,7 @@ test "a search finds a run just when the model does, and the same calls on any b
 data Touch {
   rows: List<List<Int>>,
   pass: Int = 0,
-  at: Int = 0,
+  at: Int,
   calls: List<Call> = [],
   affected: List<Int> = [],
 }
@@ -209,8 +209,8 @@ test "compose finds one of the model's runs if it has any, and the same one on a
   seed: u64,
 ) {
   var dice = random.new(seed), runs = List<Finished>()
-  drawn = draw_pattern(edit dice)
-  finish(drawn, Touch { rows: [drawn.items] }, edit runs)
+  drawn = draw_pattern(edit dice, each(false, true))
+  finish(drawn, Touch { rows: [drawn.items], at: drawn.start }, edit runs)
   for _ in 0..40 {
     conditions = draw_conditions(edit dice, drawn.items)
     wanted = runs.filter(run => run.meets(conditions))
@@ -246,8 +246,8 @@ test "compose finds one of the model's runs if it has any, and the same one on a
 // A run that's found has passed compose's own check, so this is mostly a search for panics.
 test "beyond the model's lengths, compose still denies none of the model's runs" (seed: u64) {
   var dice = random.new(seed), runs = List<Finished>()
-  drawn = draw_pattern(edit dice)
-  finish(drawn, Touch { rows: [drawn.items] }, edit runs)
+  drawn = draw_pattern(edit dice, each(false, true))
+  finish(drawn, Touch { rows: [drawn.items], at: drawn.start }, edit runs)
   for _ in 0..10 {
     conditions = Conditions {
       ..draw_conditions(edit dice, drawn.items),
