@@ -234,7 +234,7 @@ fn Draft.follow(
     }
 
     if @rows.size >= goal.longest or not @rows.put(row) { return :dead_end }
-    if guide is some(table) and repeats_later(@last_row(), @rows, table.later_heads, edit budget) {
+    if guide is some(table) and repeats_later(@last_row(), @rows, table.renamings, edit budget) {
       return :dead_end
     }
   }
@@ -264,8 +264,8 @@ fn Draft.calls_made(self, goal: Goal) -> List<Call> {
   })
 }
 
-// Looks among the ends of this draft's passes for one that suggests the heads of the later parts.
-// Works out about this many rows at most.
+// Looks among the opening row and the ends of this draft's passes for one that suggests the heads
+// of the later parts. Works out about this many rows at most.
 pub fn Draft.suggest_heads(
   self,
   rows: Int,
@@ -279,7 +279,7 @@ pub fn Draft.suggest_heads(
   start = budget.left
   for _ in 0..@forks.size {
     fork = @forks[dice.below(@forks.size)]
-    if fork.at != 0 { continue }
+    if fork.at != 0 and fork.row_count > 1 { continue }
     most = rows - (start - budget.left)
     if goal.heads_from(@rows.key_at(fork.row_count - 1), fork.tally.affected, most, edit budget)
         is some(heads) {

@@ -168,12 +168,12 @@ pub fn repeats_later(
   false
 }
 
-// Suggests the head of each part but the first. Calls that lead to `row` and affect these items
+// Suggests the head of each part but the first. Calls that lead to `end` and affect these items
 // could be made again and again until they came home, and the heads are evenly spaced on the way.
 // Returns none if they can't be, or if that would take more than `most` rows.
 pub fn Goal.heads_from(
   self,
-  row: [Int],
+  end: [Int],
   affected: [Int],
   most: Int,
   edit budget: Budget,
@@ -182,6 +182,7 @@ pub fn Goal.heads_from(
   claim if fails { budget.left <= 0 }
 
   opening = @opening()
+  row = @head_after(end, edit budget)
   var visited = List<List<Int>>(), head = copy row
   while head != opening {
     decreases max(budget.left, 0)
@@ -191,9 +192,25 @@ pub fn Goal.heads_from(
     visited.push(replace(edit head, next))
   }
 
+  // The last part ends at home, so if another followed, this would be its head.
+  beyond = @head_after(opening, edit budget)
   times = visited.size + 1
-  if times % @parts != 0 { return none }
-  List.filled_by(@parts - 1, index => copy visited[(index + 1) * (times / @parts) - 1])
+  spacing = try @spacing(times, if beyond == opening { 0 } else { 1 + try visited.find(beyond) })
+  List.filled_by(@parts - 1, index => copy visited[(index + 1) * spacing % times - 1])
+}
+
+// The least step around a ring of this size that gets to `target` when each part has taken it, and
+// takes the parts to different places.
+fn Goal.spacing(self, size: Int, target: Int) -> Int? {
+  if @parts > size { return none }
+
+  // The first row of each join is on the ring too, as many steps behind as a head is ahead.
+  places = if @skipped.is_empty() { @parts } else { 2 * @parts - 1 }
+  for step in 1..size {
+    if step * @parts % size == target and size / step.gcd(size) >= places { return step }
+  }
+
+  none
 }
 
 // Some choice of moves gives a first part that meets the goal.

@@ -5,12 +5,14 @@ pub fn bells(count: Size) -> List<Char> { "1234567890ET"[..count].char_list() }
 pub fn spelled(row: [Char]) -> Text { row.map(bell => "{bell}").join("") }
 
 // Plain Bob on an even number of bells, with its usual bob and single at the last change.
-pub fn plain_bob(count: Size) -> Pattern<Char> {
+pub fn plain_bob(count: Size, start: Int = 0) -> Pattern<Char> {
   at = 2 * count - 1
-  Pattern.new(bells(count), "x1".repeat(count / 2) + ",2", [
+  calls = [
     Variation { name: "bob", at, changes: "14" },
     Variation { name: "single", at, changes: "1234" },
-  ])
+  ]
+
+  Pattern.new(bells(count), "x1".repeat(count / 2) + ",2", calls, start)
 }
 
 // Plain Bob on five bells, with only its bob.

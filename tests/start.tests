@@ -1,6 +1,6 @@
 // Runs that begin partway through the pattern.
 import weave { Call, Conditions, Pattern, Variation }
-import ./helpers { bells, cambridge_maximus, doubles, grandsire, spelled }
+import ./helpers { bells, cambridge_maximus, doubles, grandsire, plain_bob, spelled }
 
 const ample = 50_000_000
 
@@ -165,4 +165,20 @@ test "with no variations, compose finds parts just when some number of passes ma
       answer is :impossible
     }
   }
+}
+
+test "a peal in parts is guided home from a start" {
+  (pattern, parts) = each(
+    (plain_bob(8, start: 15), 3),
+    (plain_bob(10, start: 19), 2),
+    (cambridge_maximus(start: 2), 3),
+  )
+
+  wanted = Conditions<Char> { shortest: 5000, longest: 6000, parts }
+  :found(found) = pattern.compose(wanted, ample) else panic("nothing was found")
+  run = pattern.expand(:passes(parts * found.part_passes), found.calls)
+  expect run.rows == found.run.rows and run.verdict() is :accepted
+  expect 5000 <= run.length() <= 6000
+  expect found.calls.map(call => Call { ..call, pass: call.pass % found.part_passes })
+    == List.filled(parts, found.part_calls).flat_map(calls => copy calls)
 }
