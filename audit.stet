@@ -27,16 +27,16 @@ pub fn meets<Item: Key + Copy + Owned>(
 
 // Each pass and point that's listed is reached after that many changes.
 spec fn are_starts_of(starts: Map<(Int, Int), Int>, plan: Plan) -> Bool {
-  every (pass, at), count in starts { pass >= 0 and count == plan.changes_before(pass, at).size }
+  every (pass, at), count in starts {
+    plan.comes_to(pass, at) and count == plan.changes_before(pass, at).size
+  }
 }
 
-// Lists the beginning of each pass and each point that the plan comes to, up to the end of this
-// many passes.
+// Lists each point that the plan comes to, up to the end of this many passes.
 fn count_changes(plan: Plan, passes: Int) -> Map<(Int, Int), Int> fails CallError {
   claim if succeeds { are_starts_of(result, plan) }
 
-  var schedule = Schedule.new(plan), count = 0
-  var starts = Map.of_pairs([((0, 0), 0), ((0, schedule.at), 0)])
+  var schedule = Schedule.new(plan), count = 0, starts = Map.of_pairs([((0, schedule.at), 0)])
   while schedule.pass < passes {
     decreases (passes - schedule.pass, plan.changes.size - schedule.at)
     invariant schedule.plan == plan and count == schedule.count() and are_starts_of(starts, plan)
@@ -58,7 +58,7 @@ fn has_parts(
   claim if result and are_starts_of(starts, plan) { is_in_parts(plan, length, parts, passes) }
 
   total = parts * passes
-  last_pass = starts.get((total - 1, 0)) else return false
+  last_pass = starts.get((total - 1, if total == 1 { plan.start } else { 0 })) else return false
   end = starts.get((total, 0)) else return false
   passes > 0
     and last_pass < length <= end

@@ -13,7 +13,7 @@ import ./calls { Detour }
 import ./change { Change }
 import ./conditions {
   a_part_later, calls_before, carried, is_periodic, later_points_add_calls, leaves_alone,
-  makes_a_call, some_parts_later,
+  makes_a_call, some_parts_later, the_join_is_plain, the_parts_share_the_changes,
 }
 import ./distinct { is_distinct }
 import ./legs { Leg, are_legs_of, gives, is_between_variations, leg_taken, the_plan_takes_a_leg }

@@ -7,8 +7,8 @@ import ./calls { Call, CallError, Detour }
 import ./change { Change }
 import ./composer
 import ./conditions {
-  ConditionError, Conditions, calls_before, leaves_alone, some_parts_later,
-  the_parts_share_the_calls,
+  ConditionError, Conditions, calls_before, leaves_alone, the_parts_share_the_calls,
+  the_parts_share_the_changes,
 }
 import ./distinct { find_duplicate, is_distinct, is_repeat }
 import ./draft { Part }
@@ -17,7 +17,7 @@ import ./legs { Leg, can_be_found }
 import ./moves
 import ./notation { NotationError }
 import ./orders { count_orders, factorial }
-import ./plan { Plan, is_well_formed, keeps_to }
+import ./plan { Plan, each_pass_has_a_change, is_well_formed, keeps_to }
 import ./run { Run, is_round_trip }
 import ./schedule { Schedule }
 import ./search

@@ -2,7 +2,7 @@
 // code is proved only for the types that it's used with, so this also has it proved for Text.
 import ./change { Change }
 import ./conditions { carried }
-import ./plan { leads_to }
+import ./plan { leads_to, plain_changes_go_round }
 import ./weave { Call, ComposeResult, Conditions, Pattern, Run, SearchResult, Until, Variation }
 
 pub fn expand(
@@ -40,6 +40,27 @@ pub proof fn only_the_held_positions_stay(pattern: Pattern<Text>, until: Until, 
         }
       }
     }
+  }
+}
+
+// With no calls, a run goes round and round the pattern from its start, and never skips a change or
+// makes one twice. This doesn't rely on how a plan divides the changes into passes.
+pub proof fn a_plain_run_goes_round_from_the_start(pattern: Pattern<Text>, until: Until) {
+  spec plan = pattern.plan([])
+
+  claim if pattern.expand(until, []) returns run {
+    every number in 0..run.length() {
+      change = plan.changes[(plan.start + number) % plan.changes.size]
+      leads_to(run.rows[number], change, run.rows[number + 1])
+    }
+  }
+
+  prove every number: Int {
+    if number >= 0 and plan.change(number) is some(change) {
+      change == plan.changes[(plan.start + number) % plan.changes.size]
+    }
+  } by {
+    plain_changes_go_round(plan, number + 1, 0)
   }
 }
 

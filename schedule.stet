@@ -55,6 +55,23 @@ spec fn are_apart(entries: [Entry]) -> Bool {
   }
 }
 
+proof fn calls_that_are_apart_never_clash(entries: [Entry], plan: Plan) {
+  spec sorted = entries.map(entry => entry.call)
+
+  require are_apart(entries) and is_permutation(sorted, plan.calls)
+  require every entry in entries { plan.detour(entry.call) == entry.detour }
+
+  claim plan.has_no_clash()
+
+  prove every j in 0..sorted.size {
+    every i in 0..j {
+      not plan.clash(sorted[i], sorted[j]) and not plan.clash(sorted[j], sorted[i])
+    }
+  }
+
+  permutation_all_pairs(sorted, plan.calls, (one, other) => not plan.clash(one, other))
+}
+
 pub fn Schedule.new(plan: Plan) -> Schedule fails CallError {
   require plan.changes.size > 0 and plan.detours.all(detour => detour.to <= plan.changes.size)
   require find_duplicate(plan.detours.map(detour => detour.name)) is none
@@ -95,10 +112,22 @@ pub fn Schedule.new(plan: Plan) -> Schedule fails CallError {
     invariant are_apart(entries.first_items(index))
 
     if overlaps(entries[index - 1], entries[index]) {
+      prove is_of(entries[index - 1], plan) and is_of(entries[index], plan)
+      prove is_in_order(
+        entries[index - 1].call.pass,
+        entries[index - 1].detour.from,
+        entries[index].call.pass,
+        entries[index].detour.from,
+      )
+      prove plan.clash(entries[index - 1].call, entries[index].call)
       fail :overlap(entries[index - 1].call, entries[index].call)
     }
   }
 
+  prove are_apart(entries)
+
+  // Without this, the proof is a long search, which an importer would have to repeat.
+  proof calls_that_are_apart_never_clash(entries, plan)
   Schedule { plan, pass: 0, at: plan.start, entries, made: 0 }
 }
 

@@ -1,25 +1,28 @@
 // Why a goal, which is about one part of a run of numbers, can speak for a user's conditions.
 part of pattern
 
-// Each length of a part that the conditions and the number of orders allow is in this range.
+// Each length of a first part that the conditions and the number of orders allow is in this range.
 spec fn covers_each_length<Item: Key + Copy + Owned>(
   conditions: Conditions<Item>,
   width: Int,
+  start: Int,
   shortest: Int,
   longest: Int,
 ) -> Bool {
   parts = conditions.parts
   parts > 0
-    and (shortest - 1) * parts < max(conditions.shortest, 1)
-    and (longest + 1) * parts > min(conditions.longest, factorial(width))
+    and (shortest == 1 or (shortest - 1 + start) * parts < max(conditions.shortest, 1) + start)
+    and (longest + 1 + start) * parts > min(conditions.longest, factorial(width)) + start
 }
 
 spec fn stands_for<Item: Key + Copy + Owned>(
   goal: Goal,
   conditions: Conditions<Item>,
   items: [Item],
+  skipped: [Change],
 ) -> Bool {
-  covers_each_length(conditions, items.size, goal.shortest, goal.longest)
+  covers_each_length(conditions, items.size, skipped.size, goal.shortest, goal.longest)
+    and goal.skipped == skipped
     and goal.parts == conditions.parts
     and (goal.most_calls + 1) * goal.parts > (conditions.most_calls else Int.max_value())
     and goal.is_unaffected.size == items.size
@@ -48,7 +51,7 @@ proof fn no_run_fits_an_empty_range<Item: Key + Copy + Owned>(
   longest: Int,
 ) {
   require legs.are_legs_of(choices, pattern.changes, pattern.detours)
-  require covers_each_length(conditions, pattern.items.size, shortest, longest)
+  require covers_each_length(conditions, pattern.items.size, pattern.start, shortest, longest)
     and shortest > longest
   claim every called: List<Call> {
     every length: Int {
@@ -80,7 +83,7 @@ proof fn any_run_meets_the_goal<Item: Key + Copy + Owned>(
   require legs.are_legs_of(choices, pattern.changes, pattern.detours)
   require every here in choices { here.size > 0 and here[0].variation is none }
   require moves.are_moves_of(goal.moves, choices, pattern.changes)
-  require stands_for(goal, conditions, pattern.items)
+  require stands_for(goal, conditions, pattern.items, pattern.changes[..pattern.start])
   claim every called: List<Call> {
     every length: Int {
       every passes: Int {
@@ -118,10 +121,10 @@ proof fn a_part_is_in_range<Item: Key + Copy + Owned>(
   spec length = part_length(plan, rows.size - 1, conditions.parts, passes)
 
   require is_run_of(rows, plan, choices)
-    and covers_each_length(conditions, rows[0].size, shortest, longest)
+    and covers_each_length(conditions, rows[0].size, plan.start, shortest, longest)
 
   claim if conditions.are_met(plan, rows, passes) {
-    rows.size - 1 == conditions.parts * length
+    rows.size - 1 + plan.start == conditions.parts * (length + plan.start)
       and 0 < length < rows.size
       and shortest <= length <= longest
   }
@@ -129,7 +132,8 @@ proof fn a_part_is_in_range<Item: Key + Copy + Owned>(
   if not conditions.are_met(plan, rows, passes) { return }
   a_search_would_find(choices, plan, rows)
   legs.no_run_outlasts_the_orders(choices, plan.start, rows[0].size, rows.size - 1)
-  some_parts_later(plan, conditions.parts, passes, conditions.parts, 0, 0)
+  the_parts_share_the_changes(plan, conditions.parts, passes)
+  each_pass_has_a_change(plan, passes)
 }
 
 proof fn a_run_meets_the_goal<Item: Key + Copy + Owned>(
@@ -140,7 +144,8 @@ proof fn a_run_meets_the_goal<Item: Key + Copy + Owned>(
   rows: [List<Item>],
   passes: Int,
 ) {
-  require is_run_of(rows, plan, choices) and stands_for(goal, conditions, rows[0])
+  require is_run_of(rows, plan, choices)
+    and stands_for(goal, conditions, rows[0], plan.changes[..plan.start])
   require every here in choices { here.size > 0 and here[0].variation is none }
   require moves.are_moves_of(goal.moves, choices, plan.changes)
   require conditions.are_met(plan, rows, passes)

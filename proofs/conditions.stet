@@ -1,4 +1,5 @@
-// What follows when a plan repeats its calls: each part has the first one's changes and calls.
+// What follows when a plan repeats its calls: each part has the first one's changes and calls,
+// and a later one has the changes before the start too.
 part of conditions
 
 // The plan makes the same calls in each of these parts.
@@ -7,6 +8,7 @@ pub spec fn is_periodic(plan: Plan, parts: Int, passes: Int) -> Bool {
     and parts > 0
     and passes > 0
     and repeats_its_calls(plan.calls, passes, parts * passes)
+    and every call in plan.calls { not plan.is_too_early(call) }
 }
 
 pub spec fn makes_a_call(plan: Plan, pass: Int, at: Int) -> Bool {
@@ -71,13 +73,27 @@ proof fn a_pass_repeats(plan: Plan, parts: Int, passes: Int, pass: Int, at: Int)
   claim makes_a_call(plan, pass + passes, at) == makes_a_call(plan, pass, at)
 }
 
-// A part later, the plan has added the first part's changes and calls.
+// The second part begins with the pattern's own changes, since the first can have no call there.
+pub proof fn the_join_is_plain(plan: Plan, parts: Int, passes: Int, at: Int) {
+  require is_periodic(plan, parts, passes) and parts > 1 and 0 <= at <= plan.start
+  claim plan.changes_before(passes, at) == plan.changes_before(passes, 0) + plan.changes[..at]
+
+  if at > 0 {
+    the_join_is_plain(plan, parts, passes, at - 1)
+    a_pass_repeats(plan, parts, passes, 0, at - 1)
+  }
+}
+
+// A part later, the plan has added the changes and calls of the first part and its join.
 pub proof fn a_part_later(plan: Plan, parts: Int, passes: Int, pass: Int, at: Int) {
   require is_periodic(plan, parts, passes) and 0 <= pass and 0 <= at
   require pass + passes < parts * passes or (pass + passes == parts * passes and at == 0)
   decreases (pass, at)
-  claim plan.changes_before(pass + passes, at)
-    == plan.changes_before(passes, 0) + plan.changes_before(pass, at)
+  claim if plan.comes_to(pass, at) {
+    plan.changes_before(pass + passes, at)
+      == plan.changes_before(passes, plan.start) + plan.changes_before(pass, at)
+  }
+
   claim calls_before(plan, pass + passes, at)
     == calls_before(plan, passes, 0) + calls_before(plan, pass, at)
 
@@ -100,21 +116,36 @@ pub proof fn some_parts_later(
 ) {
   spec later = number * passes + pass
 
-  require is_periodic(plan, parts, passes) and 0 <= number and 0 <= pass < passes and 0 <= at
-  require number < parts or (number == parts and pass == 0 and at == 0)
+  require is_periodic(plan, parts, passes) and 0 <= number and 0 <= pass and 0 <= at
+  require later < parts * passes or (later == parts * passes and at == 0)
   decreases number
 
-  claim plan.changes_before(later, at).size
-    == number * plan.changes_before(passes, 0).size + plan.changes_before(pass, at).size
+  claim if plan.comes_to(pass, at) {
+    plan.changes_before(later, at).size
+      == number * plan.changes_before(passes, plan.start).size + plan.changes_before(pass, at).size
+  }
+
   claim calls_before(plan, later, at)
     == number * calls_before(plan, passes, 0) + calls_before(plan, pass, at)
   claim every detour in plan.detours {
-    if number < parts and plan.replaces(detour, pass, at) { plan.replaces(detour, later, at) }
+    if later < parts * passes and plan.replaces(detour, pass, at) {
+      plan.replaces(detour, later, at)
+    }
   }
 
   if number == 0 { return }
   some_parts_later(plan, parts, passes, number - 1, pass, at)
   a_part_later(plan, parts, passes, later - passes, at)
+}
+
+pub proof fn the_parts_share_the_changes(plan: Plan, parts: Int, passes: Int) {
+  require is_periodic(plan, parts, passes)
+  claim plan.changes_before(parts * passes, 0).size + plan.start
+    == parts * (plan.changes_before(passes, 0).size + plan.start)
+
+  if parts == 1 { return }
+  the_join_is_plain(plan, parts, passes, plan.start)
+  some_parts_later(plan, parts, passes, parts - 1, passes, 0)
 }
 
 pub proof fn the_parts_share_the_calls(plan: Plan, parts: Int, passes: Int) {

@@ -13,7 +13,7 @@ pub proof fn legs_give_every_plan(
   require is_well_formed(plan.changes, plan.detours)
     and are_legs_of(legs, plan.changes, plan.detours)
   require plan.has_no_clash() and keeps_to(rows, plan)
-  require 0 <= pass and 0 <= at < plan.changes.size and number < rows.size - 1
+  require plan.comes_to(pass, at) and 0 <= at < plan.changes.size and number < rows.size - 1
   require is_between_variations(plan, pass, at)
   decreases rows.size - number
 
@@ -53,6 +53,7 @@ pub proof fn the_plan_takes_a_leg(legs: [List<Leg>], plan: Plan, pass: Int, at: 
   require is_well_formed(plan.changes, plan.detours)
     and are_legs_of(legs, plan.changes, plan.detours)
   require plan.has_no_clash()
+    and plan.comes_to(pass, at)
     and 0 <= at < plan.changes.size
     and is_between_variations(plan, pass, at)
   claim leg_taken(legs, plan, pass, at) is some((leg, to))
@@ -90,7 +91,7 @@ proof fn called_variations_are_apart(plan: Plan, pass: Int, at: Int, one: Detour
 }
 
 proof fn plain_changes_stand(plan: Plan, pass: Int, from: Int, to: Int) {
-  require 0 <= from <= to <= plan.changes.size
+  require 0 <= from <= to <= plan.changes.size and plan.comes_to(pass, from)
   require every detour in plan.detours {
     every at in from..to { not plan.replaces(detour, pass, at) }
   }

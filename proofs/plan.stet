@@ -22,17 +22,19 @@ pub proof fn later_points_add_changes(
 }
 
 pub proof fn each_pass_has_a_change(plan: Plan, passes: Int) {
-  require plan.changes.size > 0 and passes >= 0
+  require passes >= 0
   claim plan.changes_before(passes, 0).size >= passes
 
   if passes > 0 {
     each_pass_has_a_change(plan, passes - 1)
-    later_points_add_changes(plan, passes - 1, 1, passes - 1, plan.changes.size)
+    first = if passes == 1 { plan.start } else { 0 }
+    later_points_add_changes(plan, passes - 1, 0, passes - 1, first)
+    later_points_add_changes(plan, passes - 1, first + 1, passes - 1, plan.changes.size)
   }
 }
 
 pub proof fn changes_are_numbered(plan: Plan, pass: Int, at: Int) {
-  require plan.changes.size > 0 and 0 <= pass and 0 <= at <= plan.changes.size
+  require 0 <= pass and 0 <= at <= plan.changes.size
   claim every number, change in plan.changes_before(pass, at) { plan.change(number) == change } by {
     each_pass_has_a_change(plan, number + 1)
     if pass <= number {
@@ -40,6 +42,26 @@ pub proof fn changes_are_numbered(plan: Plan, pass: Int, at: Int) {
     } else {
       later_points_add_changes(plan, number + 1, 0, pass, at)
     }
+  }
+}
+
+pub proof fn plain_changes_go_round(plan: Plan, pass: Int, at: Int) {
+  spec count = plan.changes.size
+
+  require plan.calls.is_empty() and plan.comes_to(pass, at) and 0 <= at <= count
+  decreases (pass, at)
+
+  claim plan.changes_before(pass, at).size == pass * count + at - plan.start
+  claim every number, change in plan.changes_before(pass, at) {
+    change == plan.changes[(plan.start + number) % count]
+  }
+
+  if pass == 0 and at == plan.start { return }
+  if at > 0 {
+    plain_changes_go_round(plan, pass, at - 1)
+    prove (pass * count + at - 1) % count == at - 1
+  } else {
+    plain_changes_go_round(plan, pass - 1, count)
   }
 }
 
