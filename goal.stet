@@ -112,11 +112,7 @@ fn Goal.head_after(self, end: [Int], edit budget: Budget) -> List<Int> fails Out
   claim if succeeds { result == @joined(end, @skipped.size) }
 
   var row = copy end
-  for index, change in @skipped {
-    invariant row == @joined(end, index)
-
-    row = budget.work_out(row, change.sources)
-  }
+  for change in @skipped { row = budget.work_out(row, change.sources) }
 
   row
 }

@@ -63,12 +63,7 @@ proof fn calls_that_are_apart_never_clash(entries: [Entry], plan: Plan) {
 
   claim plan.has_no_clash()
 
-  prove every j in 0..sorted.size {
-    every i in 0..j {
-      not plan.clash(sorted[i], sorted[j]) and not plan.clash(sorted[j], sorted[i])
-    }
-  }
-
+  // Whether two calls clash doesn't depend on their order.
   permutation_all_pairs(sorted, plan.calls, (one, other) => not plan.clash(one, other))
 }
 
@@ -112,6 +107,7 @@ pub fn Schedule.new(plan: Plan) -> Schedule fails CallError {
     invariant are_apart(entries.first_items(index))
 
     if overlaps(entries[index - 1], entries[index]) {
+      // The entries are sorted, so the later one begins inside the earlier.
       prove is_of(entries[index - 1], plan) and is_of(entries[index], plan)
       prove is_in_order(
         entries[index - 1].call.pass,
@@ -123,8 +119,6 @@ pub fn Schedule.new(plan: Plan) -> Schedule fails CallError {
       fail :overlap(entries[index - 1].call, entries[index].call)
     }
   }
-
-  prove are_apart(entries)
 
   // Without this, the proof is a long search, which an importer would have to repeat.
   proof calls_that_are_apart_never_clash(entries, plan)

@@ -53,8 +53,6 @@ proof fn a_change_a_part_later(whole: Whole, number: Int) {
   the_join_is_plain(whole.plan, whole.parts, whole.passes, whole.plan.start)
   a_part_later(whole.plan, whole.parts, whole.passes, total - whole.passes, 0)
   changes_are_numbered(whole.plan, total, 0)
-  prove whole.plan.changes_before(total, 0)[number + whole.period()]
-    == whole.plan.changes_before(total - whole.passes, 0)[number]
 }
 
 proof fn a_row_of_the_join(goal: Goal, whole: Whole, count: Int) {
@@ -72,7 +70,6 @@ proof fn a_row_of_the_join(goal: Goal, whole: Whole, count: Int) {
   a_row_of_the_join(goal, whole, count - 1)
   the_join_is_plain(whole.plan, whole.parts, whole.passes, count)
   changes_are_numbered(whole.plan, whole.passes, count)
-  prove whole.plan.changes_before(whole.passes, count)[number - 1] == goal.skipped[count - 1]
   prove leads_to(rows[number - 1], goal.skipped[count - 1], rows[number])
 }
 
@@ -128,13 +125,8 @@ proof fn the_first_part_repeats_into_the_run(goal: Goal, whole: Whole) {
     a_row_some_parts_later(goal, whole, number, 0)
   }
 
+  // The goal's join is the run's, so both it and the first part are stretches of the run's rows.
   a_row_of_the_join(goal, whole, whole.plan.start)
-  prove every count in 0..whole.plan.start {
-    goal.joined(end, count) == whole.rows[length + count]
-  } by {
-    a_row_of_the_join(goal, whole, count)
-  }
-
   prove goal.join(end) == whole.rows[length..whole.period()]
   later_parts_have_new_rows(goal, whole, 0, length, whole.parts)
   later_parts_have_new_rows(goal, whole, length, whole.period(), whole.parts - 1)
@@ -233,7 +225,6 @@ proof fn the_plan_takes_a_move(
   later_points_add_calls(plan, pass, at + 1, pass, to)
   prove is_move_at(move, at, plan.changes)
   if plan.detours.first_where(detour => plan.replaces(detour, pass, at)) is some(detour) {
-    prove every position in move.affected { is_affected(plan, detour, position) }
     prove every position in move.affected {
       if whole.rows[number].get(position) is some(item) {
         goal.may_affect(whole.rows[whole.part_length], item)

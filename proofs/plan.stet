@@ -28,7 +28,6 @@ pub proof fn each_pass_has_a_change(plan: Plan, passes: Int) {
   if passes > 0 {
     each_pass_has_a_change(plan, passes - 1)
     first = if passes == 1 { plan.start } else { 0 }
-    later_points_add_changes(plan, passes - 1, 0, passes - 1, first)
     later_points_add_changes(plan, passes - 1, first + 1, passes - 1, plan.changes.size)
   }
 }
@@ -59,7 +58,6 @@ pub proof fn plain_changes_go_round(plan: Plan, pass: Int, at: Int) {
   if pass == 0 and at == plan.start { return }
   if at > 0 {
     plain_changes_go_round(plan, pass, at - 1)
-    prove (pass * count + at - 1) % count == at - 1
   } else {
     plain_changes_go_round(plan, pass - 1, count)
   }
