@@ -37,6 +37,13 @@ fn main() {
     :impossible => Console.print("no calls meet those conditions")
     :out_of_budget => Console.print("try a larger budget")
   }
+
+  // Starting at the pattern's last change gives a length that its first can't.
+  late = Pattern.new([1, 2, 3, 4, 5], "5.1.5.1.5,125", [bob], start: 9)
+  Console.print("{late.expand(:passes(2)).length()} changes") // 11 changes, since pass 0 has one
+  if late.search(51, budget: 100_000) is :found(solution) {
+    for call in solution.calls { Console.print("{call}") } // bob on pass 2, 5
+  }
 }
 ```
 
@@ -48,7 +55,7 @@ A *row* is one ordering of the items, a *change* leads from one row to the next,
 
 | Call | What it does |
 |-|-|
-| `Pattern.new(items, changes, variations)` | Reads a pattern. The items can be of any type that can be a Map's key, and have to differ. The variations are optional. |
+| `Pattern.new(items, changes, variations, start)` | Reads a pattern. The items can be of any type that can be a Map's key, and have to differ. The variations and the [start](#starting-partway) are optional. |
 | `Variation { name, at, changes, replaces }` | Changes that can be called in place of the pattern's own, from its change `at`. They replace as many as they have, unless `replaces` is given. |
 | `pattern.expand(until, calls)` | Returns the run. `until` is `:changes(n)`, `:passes(n)`, or `:home_within(n)`, which stops at the first return or after n changes. The calls are optional. |
 | `pattern.search(length, budget)` | Returns `:found` with the `calls` and the `run`, `:impossible`, or `:out_of_budget`. A length above the number of orders of the items, such as 721 on six, is `:impossible` at once. |
@@ -63,6 +70,14 @@ A *row* is one ordering of the items, a *change* leads from one row to the next,
 
 The budget is the number of rows that a search may try, at roughly ten million a second on a dozen items or fewer. A million finds 5,040 changes of Plain Bob on eight or ten bells. Runs that use every order of seven or more items are usually beyond `search`. Its table takes up to about 128 MB. It also keeps the runs that it's trying, and a length has no limit, so check one that comes from outside: a length of 400 million with a budget of ten million takes over 1 GB on twelve items.
 
+## Starting partway
+
+A pattern's `start` is the change at which its runs begin, for `expand` and both searches. It counts from 0, like a variation's `at`, and is 0 by default. One below 0, or not below `pattern.length()`, is refused as `:misplaced_start`.
+
+The opening row is still your items in order. Pass 0 is the rest of the pattern from the start, and pass 1 begins with the pattern's first change, so each variation keeps its point. One whose point is before the start can't be called on pass 0, even if it would end after the start. That call is refused as never reached.
+
+Pass 0 counts as a pass in `parts` too. So the first part lacks the changes before the start, no part has a call among those changes, and the run ends at the end of a pass. Such runs are scarcer than those from 0, and harder to find. From a start of 2, Cambridge Maximus in three parts is found from 5,000 to 6,000, but runs out of 50 million from 5,000 to 5,300.
+
 ## Composing to order
 
 Only the range is required, and the conditions work in any combination. If you put them in a variable and name no item, give the items' type, as in `Conditions<Int> { … }`.
@@ -70,7 +85,7 @@ Only the range is required, and the conditions work in any combination. If you p
 | In `Conditions` | What it asks for |
 |-|-|
 | `shortest`, `longest` | A length in this range, both included. `longest` may be `Int.max_value()`. A range with no length from 1 to the number of orders is `:impossible` at once. |
-| `parts` | This many stretches of the same whole number of passes, each with the same calls on the same passes. It's 1 by default, and then the run may end anywhere. A last pass that's cut short counts as one. |
+| `parts` | This many stretches of the same whole number of passes, each with the same calls on the same passes. A [start](#starting-partway) makes the first one shorter. It's 1 by default, and then the run may end anywhere. A last pass that's cut short counts as one. |
 | `most_calls` | No more calls than this in the whole run, counting every part. By default there's no limit. |
 | `unaffected` | Items that every call leaves alone: its whole variation ends with each of them where the changes that it replaces would have left it. |
 
@@ -96,7 +111,7 @@ Patterns are in the ringers' place notation. Each change lists the positions tha
 **Rows**
 - Every row of a run has each of your items exactly once, and no item moves more than one place between rows.
 - `pattern.length()` is the number of changes that were read from your notation.
-- A run has just the changes of your pattern, pass after pass, with each variation that you called in its place. plan.stet says what that means.
+- A run has just the changes of your pattern, in order from its start and then pass after pass, with each variation that you called in its place. plan.stet says what that means. With no calls, it simply goes round and round the pattern from the start.
 - At each change, the positions that it holds stay still, and every other item trades places with a neighbor. Reading those positions from your notation is only tested.
 - A run ends where you asked: after n changes, after n passes, or for `:home_within`, at its first return or else at the limit.
 
@@ -106,8 +121,8 @@ Patterns are in the ringers' place notation. Each change lists the positions tha
 - A path gives the item's true position in every row. It never jumps, and two paths never collide.
 
 **Refusals**
-- `expand` ignores no call. It refuses only a count below 1, or a call that really is unknown, overlaps another or is never reached.
-- `Pattern.new` refuses only missing or repeated items, a repeated name, a variation that's out of place, or notation that its reader refuses. It names an item or a variation that really is at fault, or passes on the reader's own offset and reason.
+- `expand` ignores no call. It refuses only a count below 1, or a call that really is unknown, overlaps another or is never reached. It never accepts one that's before the start.
+- `Pattern.new` refuses only missing or repeated items, a repeated name, a variation or a start that's out of place, or notation that its reader refuses. It names an item, a variation or a start that really is at fault, or passes on the reader's own offset and reason.
 - Once a change's positions have been read, it's refused as unpaired only if no swaps of neighbors leave just those still.
 
 **Searching for one length**
@@ -132,7 +147,7 @@ The code is generic, and these proofs are checked for items of Text. To rely on 
 **Only tested:**
 - Reading the notation: which positions a text names, how blocks are mirrored, and which texts are refused, with their offsets. The tests try every symbol, and generated patterns on up to 40 items.
 - The sentences that refusals and verdicts print.
-- That `search` or `compose` finds anything, since the proofs would let them spend the whole budget on rows that lead nowhere. Each is compared with trying every set of calls on small patterns, and run on well-known methods.
+- That `search` or `compose` finds anything, since the proofs would let them spend the whole budget on rows that lead nowhere. Each is compared with trying every set of calls on small patterns, from any start, and run on well-known methods.
 - That `compose` spreads its budget over the range, and lists its calls in order.
 - That the table of `search` is charged no more than its work costs, beyond the bound of half above.
 - That a larger budget finds the same calls, and that each search's table keeps to its limit on memory. That limit is on an estimate of the table's size.

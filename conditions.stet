@@ -9,6 +9,7 @@ import ./run { is_round_trip }
 // Any length from `shortest` to `longest` will do, both included. Two or more `parts` each have the
 // same whole number of passes, with the same calls. `most_calls` counts those of every part, and
 // each of them has to leave the `unaffected` items where the changes that it replaces would have.
+// Pass 0 counts as a whole pass, though the pattern's start may make it shorter than the others.
 pub data Conditions<Item: Key + Copy + Owned> {
   shortest: Int,
   longest: Int,

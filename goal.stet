@@ -113,7 +113,6 @@ fn Goal.head_after(self, end: [Int], edit budget: Budget) -> List<Int> fails Out
 
   var row = copy end
   for change in @skipped { row = budget.work_out(row, change.sources) }
-
   row
 }
 

@@ -24,4 +24,7 @@ bob on pass 11
 120 changes
 4 passes in a part
 bob on pass 1
+11 changes
+bob on pass 2
+bob on pass 5
 END
