@@ -108,11 +108,16 @@ Patterns are in the ringers' place notation. Each change lists the positions tha
 
 ## What's proved
 
+All the proofs have these limits:
+- They take your pattern and variations as they were read. Reading the notation is only tested.
+- They're about the answers that you get, so they don't rule out a panic, or running out of memory. A budget limits the rows that a search works out, and not its time or memory.
+- They're checked for items of Text, though the code is generic. To rely on one for your own items, put a claim on your function that uses the package, and your release proves it again. If you make no claims, it has none of ours to prove.
+
 **Rows**
 - Every row of a run has each of your items exactly once, and no item moves more than one place between rows.
 - `pattern.length()` is the number of changes that were read from your notation.
 - A run has just the changes of your pattern, in order from its start and then pass after pass, with each variation that you called in its place. plan.stet says what that means. With no calls, it simply goes round and round the pattern from the start.
-- At each change, the positions that it holds stay still, and every other item trades places with a neighbor. Reading those positions from your notation is only tested.
+- At each change, the positions that it holds stay still, and every other item trades places with a neighbor.
 - A run ends where you asked: after n changes, after n passes, or for `:home_within`, at its first return or else at the limit.
 
 **Verdicts and paths**
@@ -121,34 +126,33 @@ Patterns are in the ringers' place notation. Each change lists the positions tha
 - A path gives the item's true position in every row. It never jumps, and two paths never collide.
 
 **Refusals**
-- `expand` ignores no call. It refuses only a count below 1, or a call that really is unknown, overlaps another or is never reached. It never accepts one that's before the start.
+- `expand` ignores no call. It refuses only a count below 1, or a call that really is unknown, overlaps another or is never reached. It never accepts a call on pass 0 whose point is before the start.
 - `Pattern.new` refuses only missing or repeated items, a repeated name, a variation or a start that's out of place, or notation that its reader refuses. It names an item, a variation or a start that really is at fault, or passes on the reader's own offset and reason.
 - Once a change's positions have been read, it's refused as unpaired only if no swaps of neighbors leave just those still.
 
-**Searching for one length**
-- A search always ends, and works out no more rows than its budget. If it finds a run, it also works out that run's rows once more. The proof counts the rows that are made by applying a change, and isn't a limit on time or memory.
-- It says `:impossible` only if no calls at all give an accepted run of that length.
-- A length above the number of orders (1 × 2 × … × the number of items) gets that answer on any budget, even 0 or less, and no row is worked out. The line above covers this too: it's proved that no accepted run is that long.
-- It says `:out_of_budget` only when what's left of your whole budget can't pay for its next step. A step is one row of a run that it's trying, or one piece of its table, which can cost many rows. Whatever its steps cost, it has by then really worked out at least half as many rows as the budget.
+**Both searches**
+- A search always ends, and works out no more rows than its budget, counting those of the table that guides it. If it finds a run, it also works out that run's rows once more.
 - The calls that it returns give the run that it returns.
+- A length above the number of orders (1 × 2 × … × the number of items) is `:impossible` on any budget, even 0 or less, and no row is worked out. So is a range with no length from 1 to that number.
+
+**Searching for one length**
+- A run that `search` finds has the length that you asked for.
+- It says `:impossible` only if no calls at all give an accepted run of that length. `stet prove` notes that its claims are "weak", and would hold if it always said `:impossible`. But an edit that says so wrongly does fail the proof.
+- It says `:out_of_budget` only when what's left of your budget can't pay for its next step, which is one row or a whole piece of its table. By then it has really worked out at least half as many rows as the budget.
 
 **Composing to order** (conditions.stet says what it means to meet the conditions)
-- `compose` says `:impossible` only if no calls at all give an accepted run that meets all your conditions.
-- A range with no length from 1 to the number of orders gets that answer on any budget, and no row is worked out.
-- It always ends, and works out no more rows than its budget. If it finds a run, it also works out that run's rows once more. The proof counts the rows that are made by rearranging another, which include those of its table and of the later parts, and isn't a limit on time or memory.
+- `compose` says `:impossible` only if no calls at all give an accepted run that meets all your conditions. Parts here always end at the end of a pass. So with a [start](#starting-partway), it can say `:impossible` though some run repeats its calls from the start round to the start.
 - It says `:out_of_budget` only after it has really worked out as many rows as the budget.
-- The calls that it returns give the run that it returns, and `part_calls` are those on the first `part_passes` passes.
-- It refuses just the four faults above, before it works out any row, and names one that your conditions really have.
+- `part_calls` are the calls on the first `part_passes` passes.
+- It refuses just the [four faults](#composing-to-order) in conditions, before it works out any row, and names one that yours really have.
 
-The code is generic, and these proofs are checked for items of Text. To rely on one for your own items, put a claim on your function that calls the package, and your release proves it again. If you make no claims, it has none of ours to prove. The proofs are about calls that return, so they don't rule out a panic, or running out of memory on a very long run. The prover says that the search's claims would also hold if it always answered `:impossible`, but such an edit does fail the proof.
-
-**Checked on every call:** a run that `search` or `compose` finds is accepted, and one that `compose` finds meets every condition, in parts of `part_passes` passes. They would panic before they returned one that doesn't. It's proved that no such run gets past the check.
+**Checked every time:** a run that `search` or `compose` finds is accepted, and one that `compose` finds meets every condition, in parts of `part_passes` passes. They would panic before they returned one that doesn't. It's proved that no such run gets past the check.
 
 **Only tested:**
 - Reading the notation: which positions a text names, how blocks are mirrored, and which texts are refused, with their offsets. The tests try every symbol, and generated patterns on up to 40 items.
 - The sentences that refusals and verdicts print.
-- That `search` or `compose` finds anything, since the proofs would let them spend the whole budget on rows that lead nowhere. Each is compared with trying every set of calls on small patterns, from any start, and run on well-known methods.
+- That `search` or `compose` finds anything, since the proofs would let them spend the whole budget on rows that lead nowhere. So `:out_of_budget` says nothing about whether a run exists. Each is compared with trying every set of calls on small patterns, from any start, and run on well-known methods.
 - That `compose` spreads its budget over the range, and lists its calls in order.
-- That the table of `search` is charged no more than its work costs, beyond the bound of half above.
+- That `search` charges your budget no more for its table than the work costs. Only the half above is proved.
 - That a larger budget finds the same calls, and that each search's table keeps to its limit on memory. That limit is on an estimate of the table's size.
 - That a program which imports the package can be released. The scripts in test/ try the example above and eight kinds of item. slow/rely-with-any-items.sh tries relying on the proofs for five kinds.
