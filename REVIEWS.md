@@ -5,8 +5,8 @@
 
 ### What I tried
 - About 150,000 random `search` and `compose` questions on 1 to 9 items, with any start, overlapping variations of other lengths, parts, most calls and unaffected items. Some 130,000 were small enough to compare with a brute-force model of my own, and all agreed in answer, calls and rows. None panicked. Only about 70 of those compared were runs found in parts from a start.
-- 66 known runs of Plain Bob, Cambridge, Grandsire and Stedman, made with `expand`, from three starts each. Both searches found a run of each length, `compose` with the known parts and number of calls too. The one miss was `compose` running out of 50 million on exactly 1,920 of Cambridge Maximus in one part. Budgets from 1,000 to the largest Int never changed the calls.
-- About 900 peal and quarter peal questions, changing the start, the parts or the range. A wider range can need more budget than a narrow one inside it, but the worst that I saw took 2 seconds against 0.5.
+- 66 known runs of Plain Bob, Cambridge, Grandsire and Stedman, made with `expand` from various starts. Both searches found a run of each length, `compose` with the known parts and number of calls too. The one miss was `compose` running out of 50 million on exactly 1,920 of Cambridge Maximus in one part. Budgets from 1,000 to the largest Int never changed the calls.
+- About 1,000 peal and quarter peal questions, changing the start, the parts or the range. A wider range can need more budget than a narrow one inside it. Cambridge Maximus from 47 in five parts is found from 5,000 to 6,000 on 20 million, but runs out of 50 million from 1 to 6,000 (200 million finds it, in 2 seconds) and from 1 to the largest Int.
 - Some 40 odd or broken notations, the extreme Ints for starts, points, passes, ranges, parts and budgets, up to 4,000 items, a release with ten more kinds of item, and README's figures for budgets and for the searches' memory.
 
 ### For the owner to decide
