@@ -141,7 +141,7 @@ All the proofs have these limits:
 - It says `:out_of_budget` only when what's left of your budget can't pay for its next step, which is one row or a whole piece of its table. By then it has really worked out at least half as many rows as the budget.
 
 **Composing to order** (conditions.stet says what it means to meet the conditions)
-- `compose` says `:impossible` only if no calls at all give an accepted run that meets all your conditions. Parts here always end at the end of a pass. So with a [start](#starting-partway), it can say `:impossible` though some run repeats its calls from the start round to the start.
+- `compose` says `:impossible` only if no calls at all give an accepted run that meets all your conditions. With two or more parts, each has to end at the end of a pass. So with a [start](#starting-partway), it can say `:impossible` though some run repeats its calls from the start round to the start.
 - It says `:out_of_budget` only after it has really worked out as many rows as the budget.
 - `part_calls` are the calls on the first `part_passes` passes.
 - It refuses just the [four faults](#composing-to-order) in conditions, before it works out any row, and names one that yours really have.
