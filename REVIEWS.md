@@ -15,3 +15,24 @@ README.md or NOTES.md names each of these, so none is counted as a bug.
 2. **By the same rule, the ticket's own snap start gets nothing in parts, and isn't told so.** Cambridge Major with its bob and single and a start of 2, from 1 to the largest Int, runs out of 50 million in each of 2 to 7 parts. By my reckoning no such run exists: the parts would have to multiply up to the two skipped changes, which cycle six bells, and any that do repeat a row. README's example would tell this user to try a larger budget.
 3. **A run in parts from a start can take over a minute.** README's case, Cambridge Maximus from 2 in three parts from 5,000 to 5,300, does have a run, of 5,182. A budget of a billion finds it in 74 seconds. From a start of 0 the same question takes 0.1.
 4. **Memory grows with the budget when the length is open.** Cambridge Maximus from 2 in two parts, from 5,000 to the largest Int, took 2.8 GB to run out of 50 million. Many items multiply that: 4,000 items with `x.1`, and at point 1 both `14` and `1.x.1` replacing one change, took 2.2 GB and 12 seconds to compose exactly 40,001 on a budget of only 100,000, and ran out. Should a search have a limit on memory?
+
+## 2027-01-07, at 13c65ac (where the review above didn't look)
+**One bug, of speed only.** I saw no wrong answer and no panic. Everything was tried from separate programs that import the package.
+
+### Bug: `compose` takes minutes on many items, if a variation affects most of them
+- **Input:** a chase of 1,000 lights with `x.1`, and a variation `12` at 1. Compose from 2,001 to 4,000 with at most 1 call, on a budget of 50 million.
+- **Right answer:** `:impossible`, in seconds. With that variation at 0, where it affects only two lights, the same question takes 15 seconds.
+- **What it did:** it said `:impossible` after 130 seconds.
+- **The rows don't account for the time.** With the variation at 1, `search` for 3,000 runs out of 5 million in 15 seconds. `compose` from 3,000 to 3,000 with at most 3 calls takes 151 seconds to run out of the same budget. The gap grows with the items: for a length of three times their number and no limit on calls, `compose` takes 3 times as long as `search` on 250 items, and 10 times on 1,000 or 2,000.
+
+### For the owner to decide
+README.md says that `:out_of_budget` tells nothing about whether a run exists, so neither is counted as a bug. But in both, its example's advice to try a larger budget only costs minutes.
+1. **Declaring a single loses an everyday peal.** Take Cambridge Major from 5,000 to 5,300 in one part, with 7 and 8 unaffected. With only the bob, `compose` finds 5,152 changes on a budget of 5 million, in under a second. With the ticket's bob and single it runs out of 2 billion, after two minutes, though the same 32 bobs still give an accepted run. An open range, or at most 40, 50 or 60 calls, runs out of 50 million too. Five other surprise methods on eight were found either way. Should `compose` also try with fewer of the variations?
+2. **`compose` can't rule out a length that `search` rules out at once.** For Cambridge Maximus with only the bob, `search` calls 1,296 `:impossible` on 10 million, in 0.2 seconds. `compose` from 1,296 to 1,296 runs out of 2 billion, after 147 seconds. The quarter peal range of 1,250 to 1,350 runs out of 50 million, though `search` calls each of its lengths impossible. Should `compose` be as good at saying no?
+
+### What I tried
+- The ticket's promise that a start of 0 changes nothing. 12,000 random questions, on 18 real methods and on made-up ones, got the same answers and calls as at c858063, before starts, and were no slower in total. The 3,589 for `search` also matched 844a57f, before `compose`.
+- 60,000 random uses of `expand` on 1 to 41 items, against a model of my own: notation written in mixed styles with mirrored blocks, any start, all three endings, odd names, and calls that are unsorted, doubled, overlapping or never reached. All agreed in rows, verdicts, repeats, the first item's path and the sentences of refusals.
+- Patterns that write out every order of 7, 8 or 9 items (up to 362,880 changes), with up to 300 variations, from the first change and from the middle. None took 2 seconds.
+- 312 peal and quarter peal questions on 13 methods of 7 to 12 bells, with and without singles, parts and unaffected bells. 49 ran out of 10 million. Of those, 31 were peals on seven bells, and I followed up only some of the rest.
+- The package inside a JavaScript and a WebAssembly library, where 1,505 questions got the native build's answers and calls. Also in an importer's own tests, under `stet run`, in a constant and from eight tasks, with items that differ only in their high bits or their length, and README's figure for a run's memory.
