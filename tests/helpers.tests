@@ -20,6 +20,16 @@ pub fn doubles(start: Int = 0) -> Pattern<Char> {
   Pattern.new(bells(5), "5.1.5.1.5,125", [Variation { name: "bob", at: 9, changes: "145" }], start)
 }
 
+// Plain Bob on seven bells, with its bob and its single.
+pub fn triples(start: Int = 0) -> Pattern<Char> {
+  calls = [
+    Variation { name: "bob", at: 13, changes: "147" },
+    Variation { name: "single", at: 13, changes: "12347" },
+  ]
+
+  Pattern.new(bells(7), "7.1.7.1.7.1.7,127", calls, start)
+}
+
 // Cambridge on eight bells, with only its bob.
 pub fn cambridge_major() -> Pattern<Char> {
   Pattern.new(bells(8), "x38x14x1258x36x14x58x16x78,12", [

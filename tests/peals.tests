@@ -1,6 +1,6 @@
 // Composing to order, on methods that are far too large to try in full.
-import weave { Call, Composition, Conditions, Pattern, Variation }
-import ./helpers { bells, cambridge_maximus, plain_bob }
+import weave { Call, Composition, Conditions, Pattern }
+import ./helpers { bells, cambridge_maximus, plain_bob, triples }
 
 const ample = 50_000_000
 
@@ -50,13 +50,8 @@ test "Plain Bob Major has a five-part peal with the tenors unaffected" {
 }
 
 test "Plain Bob Triples has a peal of every order, in three, five or six parts" {
-  triples = Pattern.new(bells(7), "7.1.7.1.7.1.7,127", [
-    Variation { name: "bob", at: 13, changes: "147" },
-    Variation { name: "single", at: 13, changes: "12347" },
-  ])
-
   (parts, passes) = each((3, 120), (5, 72), (6, 60))
-  expect composed(triples, Conditions { shortest: 5040, longest: 5040, parts }).part_passes
+  expect composed(triples(), Conditions { shortest: 5040, longest: 5040, parts }).part_passes
     == passes
 }
 

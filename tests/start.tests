@@ -1,6 +1,6 @@
 // Runs that begin partway through the pattern.
-import weave { Call, Conditions, Pattern, Variation }
-import ./helpers { bells, cambridge_maximus, doubles, grandsire, plain_bob, spelled }
+import weave { Call, Composition, Conditions, Pattern, Variation }
+import ./helpers { bells, cambridge_maximus, doubles, grandsire, plain_bob, spelled, triples }
 
 const ample = 50_000_000
 
@@ -181,4 +181,63 @@ test "a peal in parts is guided home from a start" {
   expect 5000 <= run.length() <= 6000
   expect found.calls.map(call => Call { ..call, pass: call.pass % found.part_passes })
     == List.filled(parts, found.part_calls).flat_map(calls => copy calls)
+}
+
+fn composed(pattern: Pattern<Char>, conditions: Conditions<Char>) -> Composition<Char> {
+  :found(found) = pattern.compose(conditions, ample) else panic("nothing was found")
+  found
+}
+
+test "stretches of 21 and 30 changes aren't identical parts" {
+  wanted = Conditions<Char> { shortest: 41, longest: 59, parts: 2 }
+  expect doubles(start: 9).compose(wanted, ample) is :impossible
+  expect doubles(start: 9).compose(Conditions { ..wanted, longest: 41 }, 0) is :impossible
+}
+
+test "a part goes from the start round to the start, a whole number of times" {
+  plain = Conditions<Char> { shortest: 1, longest: 120, most_calls: 0 }
+  (parts, passes) = each((2, 2), (4, 1))
+  found = composed(doubles(start: 9), Conditions { ..plain, parts })
+  expect found.run.length() == 40 and found.part_passes == passes
+  expect doubles(start: 9).compose(Conditions { ..plain, parts: each(3, 5, 8) }, ample)
+    is :impossible
+}
+
+test "every order of five bells comes in three parts from a start" {
+  (start, bell, passes) = each((2, '4', [3, 7, 11]), (9, '5', [0, 4, 8]))
+  wanted = Conditions { shortest: 120, longest: 120, parts: 3, unaffected: [bell] }
+  found = composed(doubles(start), wanted)
+  expect found.calls == bobs(passes)
+  expect found.part_passes == 4 and found.part_calls == bobs(passes[..1])
+}
+
+test "the first part's last call may be on the pass that it shares with the second" {
+  bob = Variation { name: "bob", at: 0, changes: "145" }
+  pattern = Pattern.new(bells(5), "125.5.1.5.1.5.1.5.1.5", [bob], start: 1)
+  found = composed(pattern, Conditions { shortest: 120, longest: 120, parts: 3, unaffected: ['5'] })
+  expect found.calls == bobs([4, 8, 12])
+  expect found.part_passes == 4 and found.part_calls == bobs([4])
+}
+
+test "a variation may cross the start's point inside a part, but not at its end" {
+  bob = Variation { name: "bob", at: 8, changes: "3.1" }
+  pattern = Pattern.new(bells(5), "3,1.5.1.5.1", [bob], start: 9)
+  expect pattern.expand(:changes(60), bobs([2, 4, 6])).verdict() is :accepted
+  found = composed(pattern, Conditions { shortest: 31, longest: 120, parts: 3 })
+  expect found.run.length() == 60 and found.calls == bobs([1, 3, 5])
+  expect found.part_passes == 2 and found.part_calls == bobs([1])
+
+  expect pattern.expand(:changes(30), bobs([1, 2, 3])).verdict() is :accepted
+  expect pattern.compose(Conditions { shortest: 30, longest: 30, parts: 3 }, ample) is :impossible
+}
+
+test "everyday peals come in parts from a snap start" {
+  _ = composed(triples(start: 2), Conditions { shortest: 5040, longest: 5040, parts: 6 })
+  _ = composed(cambridge_maximus(start: 2), Conditions { shortest: 5000, longest: 5300, parts: 3 })
+}
+
+test "Cambridge Major comes in two to seven parts from a snap start" {
+  wanted = Conditions<Char> { shortest: 1, longest: Int.max_value(), parts: each(2..=7) }
+  found = composed(cambridge_with_singles(start: 2), wanted)
+  expect found.run.length() == wanted.parts * found.part_passes * 32
 }
