@@ -29,6 +29,11 @@ pub fn Pattern.compose(self, conditions: Conditions<Item>, budget: Int) -> Compo
       and found.part_calls == found.calls.filter(call => call.pass < found.part_passes)
   }
 
+  // Whatever the start, someone who has learned one part has learned them all.
+  claim if succeeds and result is :found(found) {
+    has_equal_parts(@plan(found.calls), found.run.length(), conditions.parts)
+  }
+
   // It says that there's no such run only if no calls at all would give one.
   claim if succeeds and result is :impossible {
     every called: List<Call> {

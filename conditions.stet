@@ -75,6 +75,14 @@ internal spec fn Conditions.are_met(self, plan: Plan, rows: [List<Item>], passes
     and every call in plan.calls { leaves_alone(@unaffected, plan, rows, call) }
 }
 
+// The run divides into stretches of one length, and each has the changes of the one before it. This
+// doesn't rely on how a plan numbers its passes.
+pub spec fn has_equal_parts(plan: Plan, length: Int, parts: Int) -> Bool {
+  parts > 0 and length % parts == 0 and every number in 0..length - length / parts {
+    plan.change(number + length / parts) == plan.change(number)
+  }
+}
+
 // The run ends in the last pass of its last part. Only a run of one part may cut that pass short.
 pub spec fn is_in_parts(plan: Plan, length: Int, parts: Int, passes: Int) -> Bool {
   total = parts * passes

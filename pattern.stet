@@ -7,7 +7,7 @@ import ./calls { Call, CallError, Detour }
 import ./change { Change }
 import ./composer
 import ./conditions {
-  ConditionError, Conditions, calls_before, leaves_alone, the_parts_share_the_calls,
+  ConditionError, Conditions, calls_before, has_equal_parts, leaves_alone, the_parts_share_the_calls,
   the_parts_share_the_changes,
 }
 import ./distinct { find_duplicate, is_distinct, is_repeat }

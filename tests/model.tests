@@ -114,17 +114,23 @@ test "a search finds a run just when the model does, and the same calls on any b
   }
 }
 
+// A call, and the number of changes that came before it.
+data Made { call: Call, changes: Int }
+
 // A run so far, which is at this point of this pass, and the items that its calls have affected.
+// `rounds` has the pass for each number of changes after which it was at the start again, and not
+// inside a variation.
 data Touch {
   rows: List<List<Int>>,
   pass: Int = 0,
   at: Int,
-  calls: List<Call> = [],
+  made: List<Made> = [],
   affected: List<Int> = [],
+  rounds: Map<Int, Int> = Map(),
 }
 
-// An accepted run. It's `whole` if it ends at the end of its last pass.
-data Finished { length: Int, passes: Int, is_whole: Bool, calls: List<Call>, affected: List<Int> }
+// An accepted run, and how many passes it began.
+data Finished { length: Int, passes: Int, touch: Touch }
 
 const longest_modeled = 12
 
@@ -148,50 +154,58 @@ fn finish_by(drawn: Drawn, take touch: Touch, way: Way, edit runs: List<Finished
   var more = touch
   start = copy more.rows[more.rows.size - 1]
   if way.name is some(name) {
-    more.calls.push(Call { pass: more.pass, name })
+    more.made.push(Made { call: Call { pass: more.pass, name }, changes: more.rows.size - 1 })
     (called, plain) = (after(start, way.changes), after(start, drawn.plain[way.from..way.to]))
     more.affected += drawn.items.filter(item => called.find(item) != plain.find(item))
+  }
+
+  passes = more.pass + 1
+  more.at = way.to % drawn.plain.size
+  if more.at == 0 { more.pass += 1 }
+  if more.at == drawn.start {
+    more.rounds[more.rows.size - 1 + way.changes.size] = more.pass
   }
 
   for count in 1..=way.changes.size {
     row = after(start, way.changes[..count])
     if row == drawn.items {
-      runs.push(Finished {
-        length: more.rows.size,
-        passes: more.pass + 1,
-        is_whole: count == way.changes.size and way.to == drawn.plain.size,
-        calls: more.calls,
-        affected: more.affected,
-      })
+      runs.push(Finished { length: more.rows.size, passes, touch: more })
     }
 
     if more.rows.has(row) or more.rows.size == longest_modeled { return }
     more.rows.push(row)
   }
 
-  more.at = way.to % drawn.plain.size
-  if more.at == 0 { more.pass += 1 }
   finish(drawn, more, edit runs)
 }
 
-// The calls of one of so many equal stretches, counted from its own start.
-fn Finished.part(self, number: Int, parts: Int) -> List<Call> {
-  passes = @passes / parts
-  @calls
-    .filter(call => call.pass / passes == number)
-    .map(call => Call { pass: call.pass % passes, name: call.name })
+// The calls that are made during one of so many equal stretches.
+fn Finished.part(self, number: Int, parts: Int) -> List<Made> {
+  @touch.made.filter(made => made.changes / (@length / parts) == number)
+}
+
+// The passes in a part, or none if the run isn't in this many parts.
+fn Finished.part_passes(self, parts: Int) -> Int? {
+  if parts == 1 { return @passes }
+  if @length % parts != 0 { return none }
+  changes = @length / parts
+  passes = try @touch.rounds.get(changes)
+  first = @part(0, parts).map(made => (made.call.name, made.changes))
+  for number in 1..parts {
+    later = @part(number, parts).map(made => (made.call.name, made.changes % changes))
+    if later != first or @touch.rounds.get((number + 1) * changes) != (number + 1) * passes {
+      return none
+    }
+  }
+
+  passes
 }
 
 fn Finished.meets(self, conditions: Conditions<Int>) -> Bool {
-  parts = conditions.parts
-  if parts > 1 and not (@is_whole and @passes % parts == 0) { return false }
-  for number in 1..parts {
-    if @part(number, parts) != @part(0, parts) { return false }
-  }
-
-  conditions.shortest <= @length <= conditions.longest
-    and not (conditions.most_calls is some(most) and @calls.size > most)
-    and not conditions.unaffected.any(item => @affected.has(item))
+  @part_passes(conditions.parts) is not none
+    and conditions.shortest <= @length <= conditions.longest
+    and not (conditions.most_calls is some(most) and @touch.made.size > most)
+    and not conditions.unaffected.any(item => @touch.affected.has(item))
 }
 
 fn draw_conditions(edit dice: random.Rng, items: [Int]) -> Conditions<Int> {
@@ -222,10 +236,10 @@ test "compose finds one of the model's runs if it has any, and the same one on a
 
     :found(found) = answer else panic("compose missed a run")
     expect wanted.any(run => {
-      run.calls == found.calls
+      run.touch.made.map(made => made.call) == found.calls
         and run.length == found.run.length()
-        and run.passes == conditions.parts * found.part_passes
-        and run.part(0, conditions.parts) == found.part_calls
+        and run.part_passes(conditions.parts) == found.part_passes
+        and run.part(0, conditions.parts).map(made => made.call) == found.part_calls
     })
 
     expect drawn.pattern.expand(:changes(found.run.length()), found.calls).rows == found.run.rows
