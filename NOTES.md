@@ -1,8 +1,5 @@
 # Notes
 
-## Open questions
-- What are identical parts when the start isn't 0? The ticket doesn't say. I kept their definition, the same number of passes with the same calls, and counted the short pass 0 as a pass, as the ticket does. So the first part lacks the changes before the start, and the run ends at the end of a pass. From a start of 9, Plain Bob Doubles has 51 changes in two parts, but its plain course of 40 can't be had in parts, since it ends partway through a pass. If a part should instead go from the start to the start, that needs a new rule.
-
 ## Rules that must always hold
 1. Every row contains each item exactly once.
 2. No item moves more than one place between rows.
@@ -18,6 +15,7 @@
 12. `compose` tells me that it's impossible only if no calls meet all my conditions. If my range has no length from 1 to the number of orders, it says so at once, whatever my budget.
 13. `compose` keeps to one budget for the whole question, and says that it ran out only if it really did.
 14. A run has just my pattern's changes, in order from its start, with each variation that I called in its place.
+15. Whatever the start, two or more parts all have the same changes and calls.
 
 ## Other rules
 - A run's length counts its changes. A run of length 120 has 121 rows, since the opening row is there at both ends.
@@ -36,8 +34,5 @@
 - Either kind of search always gives the same answer to the same question, and a larger budget finds the same calls. They needn't be the fewest.
 - A budget of 0 or less lets a search try nothing.
 - `compose` may give any length in the range, and not always the shortest that would do.
-- With two or more parts, a run ends at the end of a pass. With one it may end anywhere, and a last pass that's cut short counts as one.
-- With two or more parts, no part has a call before the start on its first pass, since the first part can't.
 - A call leaves an item alone if its whole variation ends with the item where the changes that it replaces would have left it, even if the run ends sooner. Naming an item twice is the same as once.
 - `compose` refuses faulty conditions before it looks at the range or the budget. It names an unknown item by its index in my list, since an item needn't be printable.
-- If no length in the range, with the start added to it, divides into parts that are longer than the start, `compose` calls that impossible at once too.

@@ -76,7 +76,7 @@ A pattern's `start` is the change at which its runs begin, for `expand` and both
 
 The opening row is still your items in order. Pass 0 is the rest of the pattern from the start, and pass 1 begins with the pattern's first change, so each variation keeps its point. One whose point is before the start can't be called on pass 0, even if it would end after the start. That call is refused as never reached.
 
-Pass 0 counts as a pass in `parts` too. So the first part lacks the changes before the start, no part has a call among those changes, and the run ends at the end of a pass. Such runs are scarcer than those from 0, and harder to find. From a start of 2, Cambridge Maximus in three parts is found from 5,000 to 6,000, but runs out of 50 million from 5,000 to 5,300.
+With two or more `parts`, each begins at the start, goes round the pattern `part_passes` times, and ends at the start. No variation runs across the end of a part, though one may cross the start's point inside a part. Calls keep their usual numbers, so the last of `part_calls` may be on the pass that the first part shares with the second. Each later part makes them again, `part_passes` passes later.
 
 ## Composing to order
 
@@ -85,7 +85,7 @@ Only the range is required, and the conditions work in any combination. If you p
 | In `Conditions` | What it asks for |
 |-|-|
 | `shortest`, `longest` | A length in this range, both included. `longest` may be `Int.max_value()`. A range with no length from 1 to the number of orders is `:impossible` at once. |
-| `parts` | This many stretches of the same whole number of passes, each with the same calls on the same passes. A [start](#starting-partway) makes the first one shorter. It's 1 by default, and then the run may end anywhere. A last pass that's cut short counts as one. |
+| `parts` | This many stretches with the same changes and calls, each going round the pattern a whole number of times from its [start](#starting-partway). If no length in the range divides by it, that's `:impossible` at once. It's 1 by default, and then the run may end anywhere, and a first or last pass that's cut short counts as one. |
 | `most_calls` | No more calls than this in the whole run, counting every part. By default there's no limit. |
 | `unaffected` | Items that every call leaves alone: its whole variation ends with each of them where the changes that it replaces would have left it. |
 
@@ -141,12 +141,12 @@ All the proofs have these limits:
 - It says `:out_of_budget` only when what's left of your budget can't pay for its next step, which is one row or a whole piece of its table. By then it has really worked out at least half as many rows as the budget.
 
 **Composing to order** (conditions.stet says what it means to meet the conditions)
-- `compose` says `:impossible` only if no calls at all give an accepted run that meets all your conditions. With two or more parts, each has to end at the end of a pass. So with a [start](#starting-partway), it can say `:impossible` though some run repeats its calls from the start round to the start.
+- `compose` says `:impossible` only if no calls at all give an accepted run that meets all your conditions.
 - It says `:out_of_budget` only after it has really worked out as many rows as the budget.
-- `part_calls` are the calls on the first `part_passes` passes.
+- `part_calls` are the calls that are made on the first `part_passes` times round from the start.
 - It refuses just the [four faults](#composing-to-order) in conditions, before it works out any row, and names one that yours really have.
 
-**Checked every time:** a run that `search` or `compose` finds is accepted, and one that `compose` finds meets every condition, in parts of `part_passes` passes. They would panic before they returned one that doesn't. It's proved that no such run gets past the check.
+**Checked every time:** a run that `search` or `compose` finds is accepted, and one that `compose` finds meets every condition, in parts of `part_passes` passes with the same calls. They would panic before they returned one that doesn't. It's proved that no such run gets past the check, and that the parts of one that passes it have the same changes, whatever the start.
 
 **Only tested:**
 - Reading the notation: which positions a text names, how blocks are mirrored, and which texts are refused, with their offsets. The tests try every symbol, and generated patterns on up to 40 items.

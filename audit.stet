@@ -1,7 +1,9 @@
 // Checks a finished run against its conditions. What the search finds isn't proved, so this decides
 // whether it's returned.
-import ./calls { Call, CallError }
-import ./conditions { Conditions, is_in_parts, leaves_alone, repeats_its_calls }
+import ./calls { Call, CallError, Detour }
+import ./conditions {
+  Conditions, is_in_parts, keeps_calls_within_parts, leaves_alone, repeats_its_calls,
+}
 import ./moves { carry }
 import ./plan { Plan }
 import ./run { Run }
@@ -20,7 +22,7 @@ pub fn meets<Item: Key + Copy + Owned>(
   if not (conditions.shortest <= run.length() <= conditions.longest) { return false }
   if conditions.most_calls is some(most) and plan.calls.size > most { return false }
 
-  starts = count_changes(plan, conditions.parts * passes) catch _ { return false }
+  starts = count_changes(plan, conditions.parts * passes + 1) catch _ { return false }
   has_parts(plan, starts, run.length(), conditions.parts, passes)
     and plan.calls.all(call => spares(conditions.unaffected, plan, starts, run, call))
 }
@@ -58,23 +60,60 @@ fn has_parts(
   claim if result and are_starts_of(starts, plan) { is_in_parts(plan, length, parts, passes) }
 
   total = parts * passes
+  if passes <= 0 or not has_same_calls(plan, passes, total) { return false }
+  if parts > 1 {
+    return starts.get((total, plan.start)) == length and has_clean_ends(plan, passes)
+  }
+
   last_pass = starts.get((total - 1, if total == 1 { plan.start } else { 0 })) else return false
   end = starts.get((total, 0)) else return false
-  passes > 0
-    and last_pass < length <= end
-    and (parts == 1 or length == end)
-    and has_same_calls(plan.calls, passes, total)
+  last_pass < length <= end
 }
 
-fn has_same_calls(calls: [Call], passes: Int, total: Int) -> Bool {
-  claim if result { repeats_its_calls(calls, passes, total) }
+fn has_same_calls(plan: Plan, passes: Int, total: Int) -> Bool {
+  claim if result { repeats_its_calls(plan, passes, total) }
 
-  made = Set.of(calls)
-  calls.all(call => {
-    0 <= call.pass < total
-      and (call.pass < passes or made.has(Call { ..call, pass: call.pass - passes }))
-      and (call.pass + passes >= total or made.has(Call { ..call, pass: call.pass + passes }))
+  made = Set.of(plan.calls)
+  plan.calls.all(call => {
+    lap_of(plan, call) is some(lap)
+      and 0 <= lap < total
+      and (lap < passes or made.has(Call { ..call, pass: call.pass - passes }))
+      and (lap + passes >= total or made.has(Call { ..call, pass: call.pass + passes }))
   })
+}
+
+fn has_clean_ends(plan: Plan, passes: Int) -> Bool {
+  require passes > 0
+  claim if result { keeps_calls_within_parts(plan, passes) }
+
+  not plan.calls.any(call => {
+    call.pass % passes == 0
+      and detour_of(plan, call) is some(detour)
+      and detour.from < plan.start < detour.to
+  })
+}
+
+// The calls that are made on the first so many laps.
+pub fn first_calls(plan: Plan, laps: Int) -> List<Call> {
+  claim result == plan.calls_within(laps)
+
+  var first = List<Call>()
+  for call in plan.calls {
+    if lap_of(plan, call) is some(lap) and lap < laps { first.push(call) }
+  }
+
+  first
+}
+
+// How many times the run goes from the start round to the start before this call.
+fn lap_of(plan: Plan, call: Call) -> Int? {
+  claim result == plan.lap(call)
+
+  detour_of(plan, call).map(detour => call.pass - if detour.from < plan.start { 1 } else { 0 })
+}
+
+fn detour_of(plan: Plan, call: Call) -> read Detour? {
+  plan.detours.first_where(known => known.name == call.name)
 }
 
 fn spares<Item: Key + Copy + Owned>(
@@ -86,7 +125,7 @@ fn spares<Item: Key + Copy + Owned>(
 ) -> Bool {
   claim if result and are_starts_of(starts, plan) { leaves_alone(items, plan, run.rows, call) }
 
-  detour = plan.detours.first_where(known => known.name == call.name) else return false
+  detour = detour_of(plan, call) else return false
   row = run.rows.get(starts.get((call.pass, detour.from)) else return false) else return false
   replaced = plan.changes[detour.from..detour.to]
   for position, item in row {

@@ -34,3 +34,21 @@ test "the audit fails a run that isn't accepted" {
   (length, passes) = each((30, 3), (80, 8))
   expect not passes_audit(Conditions { shortest: 1, longest: 120 }, [], length, passes)
 }
+
+// Audits Grandsire Doubles in three parts, from a start that's inside its bob.
+fn passes_from_a_start(bobs: [Int], passes: Int) -> Bool {
+  calls = bobs.map(pass => Call { pass, name: "bob" })
+  bob = Variation { name: "bob", at: 8, changes: "3.1" }
+  run = Pattern.new([1, 2, 3, 4, 5], "3,1.5.1.5.1", [bob], 9).expand(:changes(60), calls)
+  expect run.verdict() is :accepted
+  changes = notation.parse("3,1.5.1.5.1", 5)
+  detours = [Detour { name: "bob", from: 8, to: 10, changes: notation.parse("3.1", 5) }]
+  wanted = Conditions<Int> { shortest: 1, longest: 120, parts: 3 }
+  meets(wanted, Plan { changes, start: 9, detours, calls }, run, passes)
+}
+
+test "the audit fails a run whose variations cross the ends of its parts" {
+  expect passes_from_a_start([1, 3, 5], 2)
+  expect not passes_from_a_start([1, 3, 5], each(1, 3))
+  expect not passes_from_a_start([2, 4, 6], 2)
+}

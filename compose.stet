@@ -2,7 +2,8 @@
 part of pattern
 
 // All the calls, in order, and the run that they give. A ringer only writes down `part_calls`,
-// which are those of the first part, and `part_passes`. A last pass that's cut short counts as one.
+// which are those made during the first part, and `part_passes`, its times round the pattern. In a
+// run of one part, a first or last pass that's cut short counts as one.
 pub data Composition<Item: Key + Copy + Owned> {
   calls: List<Call>,
   run: Run<Item>,
@@ -26,7 +27,7 @@ pub fn Pattern.compose(self, conditions: Conditions<Item>, budget: Int) -> Compo
     @expand(:changes(found.run.length()), found.calls) returns run
       and run.rows == found.run.rows
       and conditions.are_met(@plan(found.calls), found.run.rows, found.part_passes)
-      and found.part_calls == found.calls.filter(call => call.pass < found.part_passes)
+      and found.part_calls == @plan(found.calls).calls_within(found.part_passes)
   }
 
   // Whatever the start, someone who has learned one part has learned them all.
@@ -67,15 +68,17 @@ pub fn Pattern.compose(self, conditions: Conditions<Item>, budget: Int) -> Compo
     result is :impossible and rearranged never called
   }
 
+  // Nor does a range in which no length divides by the number of parts.
+  claim if succeeds
+      and conditions.longest / conditions.parts * conditions.parts < conditions.shortest {
+    result is :impossible and rearranged never called
+  }
+
   conditions.check(@items)
   parts = conditions.parts
-  (shortest, longest) = first_part_range(
-    max(conditions.shortest, 1),
-    min(conditions.longest, count_orders(@items.size) else Int.max_value()),
-    parts,
-    @start,
-  )
-  choices = legs.from_each_point(@changes, @detours)
+  shortest = max(conditions.shortest, 1).ceil_div(parts)
+  longest = min(conditions.longest, count_orders(@items.size) else Int.max_value()) / parts
+  choices = legs.from_each_point(@changes, @detours, if parts == 1 { 0 } else { @start })
   if shortest > longest {
     proof no_run_fits_an_empty_range(self, conditions, choices, shortest, longest)
     return :impossible
@@ -85,7 +88,7 @@ pub fn Pattern.compose(self, conditions: Conditions<Item>, budget: Int) -> Compo
   is_unaffected = @items.map(item => conditions.unaffected.has(item))
   goal = Goal {
     moves: all_moves,
-    skipped: @changes[..@start],
+    start: @start,
     parts,
     shortest,
     longest,
@@ -102,14 +105,6 @@ pub fn Pattern.compose(self, conditions: Conditions<Item>, budget: Int) -> Compo
   }
 }
 
-// The least and the most changes that the first part can have, in a run whose length is in this
-// range. Each later part has `start` more.
-fn first_part_range(shortest: Int, longest: Int, parts: Int, start: Size) -> (Int, Int) {
-  least = (i128(shortest) + start + parts - 1) / parts - start
-  most = (i128(longest) + start) / parts - start
-  (max(Int(least), 1), Int(most))
-}
-
 // Repeats the first part, and checks the whole run.
 fn Pattern.write_out(self, part: Part, conditions: Conditions<Item>) -> Composition<Item> {
   var called = List<Call>()
@@ -119,7 +114,7 @@ fn Pattern.write_out(self, part: Part, conditions: Conditions<Item>) -> Composit
     }
   }
 
-  length = conditions.parts * (@start + part.length) - @start
+  length = conditions.parts * part.length
   run = @expand(:changes(length), called) catch _ { panic("the search made an invalid call") }
 
   plan = Plan { changes: @changes, start: @start, detours: @detours, calls: called }
@@ -127,6 +122,7 @@ fn Pattern.write_out(self, part: Part, conditions: Conditions<Item>) -> Composit
     panic("the search found a run that doesn't meet its conditions")
   }
 
-  part_calls = called.filter(call => call.pass < part.passes)
+  proof parts_are_equal(plan, run.length(), conditions.parts, part.passes)
+  part_calls = audit.first_calls(plan, part.passes)
   Composition { calls: called, run, part_calls, part_passes: part.passes }
 }

@@ -33,7 +33,7 @@ pub fn find_part(goal: Goal, rows: Int) -> Outcome fails OutOfBudget {
 
     // This is why the thorough draft's `:impossible` can be believed.
     invariant every part: List<List<Int>> {
-      if goal.wants(part) and goal.can_give(part, 0, goal.start(), 0) {
+      if goal.wants(part) and goal.can_give(part, 0, goal.start, 0) {
         thorough.has_yet_to_try(part, goal)
       }
     }

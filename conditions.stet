@@ -3,13 +3,13 @@ part proofs/conditions
 
 import ./calls { Call }
 import ./change { Change }
-import ./plan { Plan, is_well_formed }
+import ./plan { Plan, changes_are_numbered, is_well_formed }
 import ./run { is_round_trip }
 
-// Any length from `shortest` to `longest` will do, both included. Two or more `parts` each have the
-// same whole number of passes, with the same calls. `most_calls` counts those of every part, and
-// each of them has to leave the `unaffected` items where the changes that it replaces would have.
-// Pass 0 counts as a whole pass, though the pattern's start may make it shorter than the others.
+// Any length from `shortest` to `longest` will do, both included. Two or more `parts` each go from
+// the pattern's start round to its start, the same number of times and with the same calls.
+// `most_calls` counts those of every part, and each of them has to leave the `unaffected` items
+// where the changes that it replaces would have.
 pub data Conditions<Item: Key + Copy + Owned> {
   shortest: Int,
   longest: Int,
@@ -83,21 +83,35 @@ pub spec fn has_equal_parts(plan: Plan, length: Int, parts: Int) -> Bool {
   }
 }
 
-// The run ends in the last pass of its last part. Only a run of one part may cut that pass short.
+// A run of one part ends anywhere in its last pass. Each of two or more parts ends at the start.
 pub spec fn is_in_parts(plan: Plan, length: Int, parts: Int, passes: Int) -> Bool {
   total = parts * passes
   passes > 0
-    and plan.changes_before(total - 1, 0).size < length <= plan.changes_before(total, 0).size
-    and (parts == 1 or length == plan.changes_before(total, 0).size)
-    and repeats_its_calls(plan.calls, passes, total)
+    and repeats_its_calls(plan, passes, total)
+    and if parts == 1 {
+      plan.changes_before(total - 1, 0).size < length <= plan.changes_before(total, 0).size
+    } else {
+      length == plan.changes_before(total, plan.start).size
+        and keeps_calls_within_parts(plan, passes)
+    }
 }
 
 // Each call is also made a part earlier and a part later, where the run has such a part.
-pub spec fn repeats_its_calls(calls: [Call], passes: Int, total: Int) -> Bool {
-  every call in calls {
-    0 <= call.pass < total
-      and (call.pass < passes or is_called(calls, call.name, call.pass - passes))
-      and (call.pass + passes >= total or is_called(calls, call.name, call.pass + passes))
+pub spec fn repeats_its_calls(plan: Plan, passes: Int, total: Int) -> Bool {
+  every call in plan.calls {
+    plan.lap(call) is some(lap)
+      and 0 <= lap < total
+      and (lap < passes or is_called(plan.calls, call.name, call.pass - passes))
+      and (lap + passes >= total or is_called(plan.calls, call.name, call.pass + passes))
+  }
+}
+
+// No variation runs across the end of a part.
+pub spec fn keeps_calls_within_parts(plan: Plan, passes: Int) -> Bool {
+  every call in plan.calls {
+    if plan.detour(call) is some(detour) and detour.from < plan.start < detour.to {
+      passes > 0 and call.pass % passes != 0
+    }
   }
 }
 

@@ -32,13 +32,13 @@ data Tally { calls: Int, affected: List<Int> }
 
 pub fn Draft.new(goal: Goal, take rng: random.Rng?) -> Draft {
   claim every part: List<List<Int>> {
-    if goal.wants(part) and goal.can_give(part, 0, goal.start(), 0) {
+    if goal.wants(part) and goal.can_give(part, 0, goal.start, 0) {
       result.has_yet_to_try(part, goal)
     }
   }
 
   var draft = Draft { rows: Set.of([goal.opening()]), forks: [], dice: rng.map(Dice.new) }
-  draft.add_fork(0, goal.start(), Tally { calls: 0, affected: [] }, goal)
+  draft.add_fork(0, goal.start, Tally { calls: 0, affected: [] }, goal)
   draft
 }
 
@@ -115,6 +115,7 @@ pub fn Draft.advance(
     fork.tried += 1
     move = goal.moves[fork.at][fork.latest_choice(goal)]
     pass = fork.pass
+    next_pass = if move.leg.next == 0 { pass + 1 } else { pass }
     var tally = copy fork.tally
     @back_up(fork.row_count)
     if not tally.add(move, @last_row(), goal) { continue }
@@ -122,11 +123,13 @@ pub fn Draft.advance(
       :open => {
         at = move.leg.next
         if guide is some(table) and @is_off_course(at, tally, goal, table) { continue }
-        @add_fork(if at == 0 { pass + 1 } else { pass }, at, tally, goal)
+        @add_fork(next_pass, at, tally, goal)
       }
       :dead_end => {}
-      :home =>
-        return :found(Part { calls: @calls_made(goal), passes: pass + 1, length: @rows.size })
+      :home => {
+        passes = if goal.parts == 1 { pass + 1 } else { next_pass }
+        return :found(Part { calls: @calls_made(goal), passes, length: @rows.size })
+      }
     }
   }
 
@@ -228,13 +231,13 @@ fn Draft.follow(
     }
 
     row = budget.work_out(@last_row(), change.sources)
-    ends_a_pass = index == leg.changes.size - 1 and leg.next == 0
-    if @rows.size >= goal.shortest and (goal.parts == 1 or ends_a_pass) {
+    is_at_start = index == leg.changes.size - 1 and leg.next == goal.start
+    if @rows.size >= goal.shortest and (goal.parts == 1 or is_at_start) {
       if goal.is_met_by(@rows, row, tally.affected, edit budget) { return :home }
     }
 
     if @rows.size >= goal.longest or not @rows.put(row) { return :dead_end }
-    if guide is some(table) and repeats_later(@last_row(), @rows, table.renamings, edit budget) {
+    if guide is some(table) and repeats_later(@last_row(), @rows, table.later_heads, edit budget) {
       return :dead_end
     }
   }
@@ -264,8 +267,8 @@ fn Draft.calls_made(self, goal: Goal) -> List<Call> {
   })
 }
 
-// Looks among the opening row and the ends of this draft's passes for one that suggests the heads
-// of the later parts. Works out about this many rows at most.
+// Looks among this draft's rows at the pattern's start for one that suggests the heads of the later
+// parts. Works out about this many rows at most.
 pub fn Draft.suggest_heads(
   self,
   rows: Int,
@@ -279,7 +282,7 @@ pub fn Draft.suggest_heads(
   start = budget.left
   for _ in 0..@forks.size {
     fork = @forks[dice.below(@forks.size)]
-    if fork.at != 0 and fork.row_count > 1 { continue }
+    if fork.at != goal.start { continue }
     most = rows - (start - budget.left)
     if goal.heads_from(@rows.key_at(fork.row_count - 1), fork.tally.affected, most, edit budget)
         is some(heads) {

@@ -27,10 +27,9 @@ data Waiting { distance: Int, index: Size }
 
 // A distance is a number of changes, plus `call_weight` for each call. That weight is the changes
 // that a part has for each of its calls, so where calls are scarce, the table favors saving them.
-// The `renamings` take a row of one part to its match in any other, earlier or later.
 pub type Guide {
   goal: read Goal,
-  pub readonly renamings: List<List<Int>>,
+  pub readonly later_heads: List<List<Int>>,
   is_spared: List<Bool>,
   call_weight: Int,
   tracks: Tracks,
@@ -51,31 +50,19 @@ pub fn Guide.new(goal: Goal, take later_heads: List<List<Int>>, edit budget: Bud
   })
 
   call_weight = goal.shortest / max(goal.most_calls, 1)
-  tracks = Tracks.new(goal.moves, goal.start(), is_spared.size)
-  renamings = Set.of(later_heads + later_heads.map(inverse)).keys()
-  var guide = Guide { goal, renamings, is_spared, call_weight, tracks }
+  tracks = Tracks.new(goal.moves, goal.start, is_spared.size)
+  var guide = Guide { goal, later_heads, is_spared, call_weight, tracks }
   for at, choices in goal.moves {
     if not guide.tracks.reach(at) { continue }
     for move in choices { guide.add_step(at, move, edit budget) }
   }
 
-  if goal.skipped.is_empty() {
-    // The first part may end on any head from which the parts would visit all the others.
-    for number in 1..goal.parts {
-      if number.gcd(goal.parts) == 1 { guide.add(0, copy later_heads[number - 1], 0) }
-    }
-  } else if later_heads.last() is some(last) {
-    // The first part has to end on the row that the last one turns into the opening row.
-    guide.add(0, inverse(last), 0)
+  // The first part may end on any head from which the parts would visit all the others.
+  for number in 1..goal.parts {
+    if number.gcd(goal.parts) == 1 { guide.add(goal.start, copy guide.later_heads[number - 1], 0) }
   }
 
   guide
-}
-
-fn inverse(row: [Int]) -> List<Int> {
-  var positions = List.filled(row.size, 0)
-  for position, item in row { positions[item] = position }
-  positions
 }
 
 // A run in one part can end anywhere, so this also adds the rows from which the move comes home.

@@ -37,7 +37,7 @@ fn reachable(moves: [List<Move>]) -> Set<Spot> {
 fn goal_of(moves: [List<Move>], is_unaffected: [Bool]) -> Goal {
   Goal {
     moves,
-    skipped: [],
+    start: 0,
     parts: 1,
     shortest: 1,
     longest: 24,

@@ -14,10 +14,16 @@ import ./run { is_round_trip }
 // the point of the pattern that it leads to, which is 0 if it ends the pass.
 pub data Leg { changes: [Change], next: Int, variation: Str? } where changes.size > 0
 
-// Lists the legs that can start at each point of the pattern, with the plain one first.
-pub fn from_each_point(changes: [Change], detours: [Detour]) -> List<List<Leg>> {
+// Lists the legs that can start at each point of the pattern, with the plain one first. No plain
+// leg goes past `part_end`, so that a part can end there.
+pub fn from_each_point(
+  changes: [Change],
+  detours: [Detour],
+  part_end: Size = 0,
+) -> List<List<Leg>> {
   claim if is_well_formed(changes, detours) { are_legs_of(result, changes, detours) }
   claim every choices in result { choices.size > 0 and choices[0].variation is none }
+  claim stop_at(result, part_end)
 
   var legs = List.filled_by(changes.size, _ => List<Leg>())
   for detour in detours {
@@ -27,6 +33,7 @@ pub fn from_each_point(changes: [Change], detours: [Detour]) -> List<List<Leg>> 
 
   var stop = changes.size
   for at in reverse 0..changes.size {
+    invariant not (at <= part_end < stop)
     invariant every detour in detours {
       detour.from < legs.size
         and not (at <= detour.from < stop)
@@ -39,7 +46,7 @@ pub fn from_each_point(changes: [Change], detours: [Detour]) -> List<List<Leg>> 
       variation: none,
     })
 
-    if legs[at].size > 1 { stop = at }
+    if legs[at].size > 1 or at == part_end { stop = at }
   }
 
   legs
@@ -55,6 +62,13 @@ pub spec fn are_legs_of(legs: [List<Leg>], changes: [Change], detours: [Detour])
       detour.from < legs.size
         and any leg in legs[detour.from] { is_leg_of(leg, detour, changes.size) }
     }
+}
+
+// No plain leg goes past this point.
+pub spec fn stop_at(legs: [List<Leg>], point: Int) -> Bool {
+  every at, choices in legs {
+    choices.size > 0 and not (at < point < at + choices[0].changes.size)
+  }
 }
 
 spec fn is_plain_leg(leg: Leg, at: Int, changes: [Change], detours: [Detour]) -> Bool {

@@ -7,8 +7,8 @@ import ./calls { Call, CallError, Detour }
 import ./change { Change }
 import ./composer
 import ./conditions {
-  ConditionError, Conditions, calls_before, has_equal_parts, leaves_alone, the_parts_share_the_calls,
-  the_parts_share_the_changes,
+  ConditionError, Conditions, calls_before, has_equal_parts, leaves_alone, parts_are_equal,
+  the_parts_share_the_calls, the_parts_share_the_changes,
 }
 import ./distinct { find_duplicate, is_distinct, is_repeat }
 import ./draft { Part }

@@ -70,6 +70,17 @@ pub spec fn Plan.distance_to(self, call: Call) -> Int? {
   @changes_before(call.pass, detour.from).size
 }
 
+// How many times a run goes from the start round to the start before this call.
+pub spec fn Plan.lap(self, call: Call) -> Int? {
+  detour = try @detour(call)
+  if detour.from < @start { call.pass - 1 } else { call.pass }
+}
+
+// The calls that are made on the first so many laps.
+pub spec fn Plan.calls_within(self, laps: Int) -> [Call] {
+  @calls.filter(call => @lap(call) is some(lap) and lap < laps)
+}
+
 // The call's variation is known, but would begin before any run does.
 pub spec fn Plan.is_too_early(self, call: Call) -> Bool {
   @detour(call) is some(detour) and not @comes_to(call.pass, detour.from)

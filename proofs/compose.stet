@@ -1,28 +1,25 @@
 // Why a goal, which is about one part of a run of numbers, can speak for a user's conditions.
 part of pattern
 
-// Each length of a first part that the conditions and the number of orders allow is in this range.
+// Each length of a part that the conditions and the number of orders allow is in this range.
 spec fn covers_each_length<Item: Key + Copy + Owned>(
   conditions: Conditions<Item>,
   width: Int,
-  start: Int,
   shortest: Int,
   longest: Int,
 ) -> Bool {
   parts = conditions.parts
   parts > 0
-    and (shortest == 1 or (shortest - 1 + start) * parts < max(conditions.shortest, 1) + start)
-    and (longest + 1 + start) * parts > min(conditions.longest, factorial(width)) + start
+    and (shortest - 1) * parts < max(conditions.shortest, 1)
+    and (longest + 1) * parts > min(conditions.longest, factorial(width))
 }
 
 spec fn stands_for<Item: Key + Copy + Owned>(
   goal: Goal,
   conditions: Conditions<Item>,
   items: [Item],
-  skipped: [Change],
 ) -> Bool {
-  covers_each_length(conditions, items.size, skipped.size, goal.shortest, goal.longest)
-    and goal.skipped == skipped
+  covers_each_length(conditions, items.size, goal.shortest, goal.longest)
     and goal.parts == conditions.parts
     and (goal.most_calls + 1) * goal.parts > (conditions.most_calls else Int.max_value())
     and goal.is_unaffected.size == items.size
@@ -51,7 +48,7 @@ proof fn no_run_fits_an_empty_range<Item: Key + Copy + Owned>(
   longest: Int,
 ) {
   require legs.are_legs_of(choices, pattern.changes, pattern.detours)
-  require covers_each_length(conditions, pattern.items.size, pattern.start, shortest, longest)
+  require covers_each_length(conditions, pattern.items.size, shortest, longest)
     and shortest > longest
   claim every called: List<Call> {
     every length: Int {
@@ -83,7 +80,8 @@ proof fn any_run_meets_the_goal<Item: Key + Copy + Owned>(
   require legs.are_legs_of(choices, pattern.changes, pattern.detours)
   require every here in choices { here.size > 0 and here[0].variation is none }
   require moves.are_moves_of(goal.moves, choices, pattern.changes)
-  require stands_for(goal, conditions, pattern.items, pattern.changes[..pattern.start])
+  require stands_for(goal, conditions, pattern.items)
+  require goal.start == pattern.start and (goal.parts == 1 or legs.stop_at(choices, goal.start))
   claim every called: List<Call> {
     every length: Int {
       every passes: Int {
@@ -106,7 +104,7 @@ proof fn any_run_meets_the_goal<Item: Key + Copy + Owned>(
 }
 
 spec fn part_length(plan: Plan, length: Int, parts: Int, passes: Int) -> Int {
-  if parts == 1 { length } else { plan.changes_before(passes, 0).size }
+  if parts == 1 { length } else { plan.changes_before(passes, plan.start).size }
 }
 
 proof fn a_part_is_in_range<Item: Key + Copy + Owned>(
@@ -121,10 +119,10 @@ proof fn a_part_is_in_range<Item: Key + Copy + Owned>(
   spec length = part_length(plan, rows.size - 1, conditions.parts, passes)
 
   require is_run_of(rows, plan, choices)
-    and covers_each_length(conditions, rows[0].size, plan.start, shortest, longest)
+    and covers_each_length(conditions, rows[0].size, shortest, longest)
 
   claim if conditions.are_met(plan, rows, passes) {
-    rows.size - 1 + plan.start == conditions.parts * (length + plan.start)
+    rows.size - 1 == conditions.parts * length
       and 0 < length < rows.size
       and shortest <= length <= longest
   }
@@ -133,7 +131,6 @@ proof fn a_part_is_in_range<Item: Key + Copy + Owned>(
   a_search_would_find(choices, plan, rows)
   legs.no_run_outlasts_the_orders(choices, plan.start, rows[0].size, rows.size - 1)
   the_parts_share_the_changes(plan, conditions.parts, passes)
-  each_pass_has_a_change(plan, passes)
 }
 
 proof fn a_run_meets_the_goal<Item: Key + Copy + Owned>(
@@ -144,8 +141,8 @@ proof fn a_run_meets_the_goal<Item: Key + Copy + Owned>(
   rows: [List<Item>],
   passes: Int,
 ) {
-  require is_run_of(rows, plan, choices)
-    and stands_for(goal, conditions, rows[0], plan.changes[..plan.start])
+  require is_run_of(rows, plan, choices) and stands_for(goal, conditions, rows[0])
+  require goal.start == plan.start and (goal.parts == 1 or legs.stop_at(choices, goal.start))
   require every here in choices { here.size > 0 and here[0].variation is none }
   require moves.are_moves_of(goal.moves, choices, plan.changes)
   require conditions.are_met(plan, rows, passes)
@@ -159,7 +156,7 @@ proof fn a_run_meets_the_goal<Item: Key + Copy + Owned>(
   a_part_is_in_range(conditions, choices, plan, rows, passes, goal.shortest, goal.longest)
   the_parts_share_the_calls(plan, goal.parts, passes)
   prove whole.is_in_parts()
-  prove calls_before(plan, passes, 0) <= goal.most_calls
+  prove calls_before(plan, passes, plan.start) <= goal.most_calls
   prove every call in plan.calls { leaves_alone(unaffected, plan, run, call) } by {
     prove leaves_alone(conditions.unaffected, plan, rows, call)
   }

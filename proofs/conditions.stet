@@ -1,5 +1,4 @@
-// What follows when a plan repeats its calls: each part has the first one's changes and calls,
-// and a later one has the changes before the start too.
+// What follows when a plan repeats its calls: each part has the first one's changes and calls.
 part of conditions
 
 // The plan makes the same calls in each of these parts.
@@ -7,8 +6,13 @@ pub spec fn is_periodic(plan: Plan, parts: Int, passes: Int) -> Bool {
   is_well_formed(plan.changes, plan.detours)
     and parts > 0
     and passes > 0
-    and repeats_its_calls(plan.calls, passes, parts * passes)
-    and every call in plan.calls { not plan.is_too_early(call) }
+    and repeats_its_calls(plan, passes, parts * passes)
+    and (parts == 1 or keeps_calls_within_parts(plan, passes))
+}
+
+// A run comes to this point of this pass before it has gone round to the start so many times.
+pub spec fn is_within_laps(plan: Plan, pass: Int, at: Int, laps: Int) -> Bool {
+  at >= 0 and plan.comes_to(pass, at) and (pass < laps or (pass == laps and at < plan.start))
 }
 
 pub spec fn makes_a_call(plan: Plan, pass: Int, at: Int) -> Bool {
@@ -20,6 +24,7 @@ pub spec fn calls_before(plan: Plan, pass: Int, at: Int) -> Int {
   decreases (max(pass, 0), max(at, 0))
   claim result >= 0
 
+  if pass == 0 and at <= plan.start { return 0 }
   if at > 0 {
     return calls_before(plan, pass, at - 1) + if makes_a_call(plan, pass, at - 1) { 1 } else { 0 }
   }
@@ -64,7 +69,8 @@ proof fn each_call_is_listed(plan: Plan, pass: Int, at: Int) {
 }
 
 proof fn a_pass_repeats(plan: Plan, parts: Int, passes: Int, pass: Int, at: Int) {
-  require is_periodic(plan, parts, passes) and 0 <= pass and pass + passes < parts * passes
+  require is_periodic(plan, parts, passes)
+    and is_within_laps(plan, pass, at, parts * passes - passes)
   claim every detour in plan.detours {
     plan.replaces(detour, pass + passes, at) == plan.replaces(detour, pass, at)
   }
@@ -73,34 +79,24 @@ proof fn a_pass_repeats(plan: Plan, parts: Int, passes: Int, pass: Int, at: Int)
   claim makes_a_call(plan, pass + passes, at) == makes_a_call(plan, pass, at)
 }
 
-// The second part begins with the pattern's own changes, since the first can have no call there.
-pub proof fn the_join_is_plain(plan: Plan, parts: Int, passes: Int, at: Int) {
-  require is_periodic(plan, parts, passes) and parts > 1 and 0 <= at <= plan.start
-  claim plan.changes_before(passes, at) == plan.changes_before(passes, 0) + plan.changes[..at]
+// A part later, the plan has added the first part's changes and calls.
+proof fn a_part_later(plan: Plan, parts: Int, passes: Int, pass: Int, at: Int) {
+  spec laps = parts * passes - passes
 
-  if at > 0 {
-    the_join_is_plain(plan, parts, passes, at - 1)
-    a_pass_repeats(plan, parts, passes, 0, at - 1)
-  }
-}
-
-// A part later, the plan has added the changes and calls of the first part and its join.
-pub proof fn a_part_later(plan: Plan, parts: Int, passes: Int, pass: Int, at: Int) {
-  require is_periodic(plan, parts, passes) and 0 <= pass and 0 <= at
-  require pass + passes < parts * passes or (pass + passes == parts * passes and at == 0)
+  require is_periodic(plan, parts, passes)
+  require is_within_laps(plan, pass, at, laps) or (pass == laps and at == plan.start)
   decreases (pass, at)
-  claim if plan.comes_to(pass, at) {
-    plan.changes_before(pass + passes, at)
-      == plan.changes_before(passes, plan.start) + plan.changes_before(pass, at)
-  }
 
+  claim plan.changes_before(pass + passes, at)
+    == plan.changes_before(passes, plan.start) + plan.changes_before(pass, at)
   claim calls_before(plan, pass + passes, at)
-    == calls_before(plan, passes, 0) + calls_before(plan, pass, at)
+    == calls_before(plan, passes, plan.start) + calls_before(plan, pass, at)
 
+  if pass == 0 and at == plan.start { return }
   if at > 0 {
     a_part_later(plan, parts, passes, pass, at - 1)
     a_pass_repeats(plan, parts, passes, pass, at - 1)
-  } else if pass > 0 {
+  } else {
     a_part_later(plan, parts, passes, pass - 1, plan.changes.size)
   }
 }
@@ -116,19 +112,16 @@ pub proof fn some_parts_later(
 ) {
   spec later = number * passes + pass
 
-  require is_periodic(plan, parts, passes) and 0 <= number and 0 <= pass and 0 <= at
-  require later < parts * passes or (later == parts * passes and at == 0)
+  require is_periodic(plan, parts, passes) and 0 <= number and 0 <= at and plan.comes_to(pass, at)
+  require later < parts * passes or (later == parts * passes and at <= plan.start)
   decreases number
 
-  claim if plan.comes_to(pass, at) {
-    plan.changes_before(later, at).size
-      == number * plan.changes_before(passes, plan.start).size + plan.changes_before(pass, at).size
-  }
-
+  claim plan.changes_before(later, at).size
+    == number * plan.changes_before(passes, plan.start).size + plan.changes_before(pass, at).size
   claim calls_before(plan, later, at)
-    == number * calls_before(plan, passes, 0) + calls_before(plan, pass, at)
+    == number * calls_before(plan, passes, plan.start) + calls_before(plan, pass, at)
   claim every detour in plan.detours {
-    if later < parts * passes and plan.replaces(detour, pass, at) {
+    if is_within_laps(plan, later, at, parts * passes) and plan.replaces(detour, pass, at) {
       plan.replaces(detour, later, at)
     }
   }
@@ -139,19 +132,37 @@ pub proof fn some_parts_later(
 }
 
 pub proof fn the_parts_share_the_changes(plan: Plan, parts: Int, passes: Int) {
-  require is_periodic(plan, parts, passes)
-  claim plan.changes_before(parts * passes, 0).size + plan.start
-    == parts * (plan.changes_before(passes, 0).size + plan.start)
+  spec length = plan.changes_before(passes, plan.start).size
 
-  if parts == 1 { return }
-  the_join_is_plain(plan, parts, passes, plan.start)
-  some_parts_later(plan, parts, passes, parts - 1, passes, 0)
+  require is_periodic(plan, parts, passes)
+
+  claim plan.changes_before(parts * passes, plan.start).size == parts * length
+  claim every number in 0..parts * length - length {
+    plan.change(number + length) == plan.change(number)
+  }
+
+  some_parts_later(plan, parts, passes, parts, 0, plan.start)
+  a_part_later(plan, parts, passes, parts * passes - passes, plan.start)
+  changes_are_numbered(plan, parts * passes, plan.start)
+  changes_are_numbered(plan, parts * passes - passes, plan.start)
+}
+
+pub proof fn parts_are_equal(plan: Plan, length: Int, parts: Int, passes: Int) {
+  require is_well_formed(plan.changes, plan.detours)
+  claim if parts > 0 and is_in_parts(plan, length, parts, passes) {
+    has_equal_parts(plan, length, parts)
+  }
+
+  if parts > 1 and is_in_parts(plan, length, parts, passes) {
+    the_parts_share_the_changes(plan, parts, passes)
+    prove length / parts == plan.changes_before(passes, plan.start).size
+  }
 }
 
 pub proof fn the_parts_share_the_calls(plan: Plan, parts: Int, passes: Int) {
   require is_periodic(plan, parts, passes)
-  claim parts * calls_before(plan, passes, 0) <= plan.calls.size
+  claim parts * calls_before(plan, passes, plan.start) <= plan.calls.size
 
-  some_parts_later(plan, parts, passes, parts, 0, 0)
-  each_call_is_listed(plan, parts * passes, 0)
+  some_parts_later(plan, parts, passes, parts, 0, plan.start)
+  each_call_is_listed(plan, parts * passes, plan.start)
 }

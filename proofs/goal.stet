@@ -1,16 +1,19 @@
 // Why a goal leaves nothing out: if any calls meet the conditions, their first part meets the goal.
 part of goal
 
-// A plan's run of numbers, in parts of this many passes, of which the first has this many changes.
+// A plan's run of numbers, in parts of this many passes and changes.
 pub spec data Whole { plan: Plan, rows: [List<Int>], parts: Int, passes: Int, part_length: Int }
 
 pub spec fn Whole.is_in_parts(self) -> Bool {
-  in_full = @plan.changes_before(@passes, 0).size
   is_periodic(@plan, @parts, @passes)
     and keeps_to(@rows, @plan)
     and 0 < @part_length < @rows.size
-    and @rows.size + @plan.start == @parts * @period() + 1
-    and (@part_length == in_full or (@parts == 1 and @part_length < in_full))
+    and @rows.size == @parts * @part_length + 1
+    and (if @parts == 1 {
+      @part_length <= @plan.changes_before(@passes, 0).size
+    } else {
+      @part_length == @plan.changes_before(@passes, @plan.start).size
+    })
     and @rows[0] == range_list(0, @rows[0].size)
     and every row in @rows {
       row.size == @rows[0].size and every item in row { 0 <= item < row.size }
@@ -19,17 +22,9 @@ pub spec fn Whole.is_in_parts(self) -> Bool {
 
 spec fn Whole.first_part(self) -> [List<Int>] { @rows.first_items(max(@part_length + 1, 0)) }
 
-// The number of changes from one part's head to the next.
-spec fn Whole.period(self) -> Int { @part_length + @plan.start }
-
-// The goal has the run's parts, and skips the changes that its plan does.
-spec fn Goal.divides(self, whole: Whole) -> Bool {
-  @parts == whole.parts and @skipped == whole.plan.changes[..whole.plan.start]
-}
-
 proof fn a_row_a_part_later(whole: Whole, number: Int) {
   spec rows = whole.rows
-  spec length = whole.period()
+  spec length = whole.part_length
 
   require whole.is_in_parts() and 0 <= number and number + length < rows.size
   decreases number
@@ -45,91 +40,44 @@ proof fn a_row_a_part_later(whole: Whole, number: Int) {
 }
 
 proof fn a_change_a_part_later(whole: Whole, number: Int) {
-  require whole.is_in_parts() and 0 <= number and number + whole.period() < whole.rows.size - 1
-  claim whole.plan.change(number + whole.period()) == whole.plan.change(number)
+  require whole.is_in_parts() and 0 <= number and number + whole.part_length < whole.rows.size - 1
+  claim whole.plan.change(number + whole.part_length) == whole.plan.change(number)
 
-  total = whole.parts * whole.passes
   the_parts_share_the_changes(whole.plan, whole.parts, whole.passes)
-  the_join_is_plain(whole.plan, whole.parts, whole.passes, whole.plan.start)
-  a_part_later(whole.plan, whole.parts, whole.passes, total - whole.passes, 0)
-  changes_are_numbered(whole.plan, total, 0)
 }
 
-proof fn a_row_of_the_join(goal: Goal, whole: Whole, count: Int) {
+proof fn a_row_some_parts_later(whole: Whole, parts: Int, number: Int) {
   spec rows = whole.rows
-  spec number = whole.part_length + count
+  spec later = parts * whole.part_length + number
 
-  require whole.is_in_parts() and goal.divides(whole) and whole.parts > 1
-  require 0 <= count <= whole.plan.start
-  decreases count
-
-  claim number < rows.size - 1 and rows[number] == goal.joined(rows[whole.part_length], count)
-
-  prove whole.period() < rows.size - 1
-  if count == 0 { return }
-  a_row_of_the_join(goal, whole, count - 1)
-  the_join_is_plain(whole.plan, whole.parts, whole.passes, count)
-  changes_are_numbered(whole.plan, whole.passes, count)
-  prove leads_to(rows[number - 1], goal.skipped[count - 1], rows[number])
-}
-
-proof fn a_row_some_parts_later(goal: Goal, whole: Whole, parts: Int, number: Int) {
-  spec rows = whole.rows
-  spec later = parts * whole.period() + number
-
-  require whole.is_in_parts() and goal.divides(whole)
-  require 1 <= parts < whole.parts and number >= 0 and later < rows.size
+  require whole.is_in_parts() and parts >= 1 and number >= 0 and later < rows.size
   decreases parts
 
-  claim goal.head_of(parts, rows[whole.part_length]).size == rows[0].size
-  claim rows[later] == looked_up(goal.head_of(parts, rows[whole.part_length]), rows[number])
-  claim if number == 0 { rows[later] == goal.head_of(parts, rows[whole.part_length]) }
+  claim head_of(parts, rows[whole.part_length]).size == rows[0].size
+  claim rows[later] == looked_up(head_of(parts, rows[whole.part_length]), rows[number])
+  claim if number == 0 { rows[later] == head_of(parts, rows[whole.part_length]) }
 
-  a_row_of_the_join(goal, whole, whole.plan.start)
-  a_row_a_part_later(whole, later - whole.period())
-  if parts > 1 { a_row_some_parts_later(goal, whole, parts - 1, number) }
-}
-
-// Before the run's end, no row of a later part is one from before the second part's head.
-proof fn later_parts_have_new_rows(goal: Goal, whole: Whole, from: Int, to: Int, parts: Int) {
-  spec rows = whole.rows
-
-  require whole.is_in_parts() and is_round_trip(rows) and goal.divides(whole)
-  require 0 <= from <= to <= whole.period() < rows.size and 1 <= parts <= whole.parts
-  require (parts - 1) * whole.period() + to < rows.size
-
-  claim goal.never_become(rows[from..to], rows[..whole.period()], parts, rows[whole.part_length])
-
-  prove every number in 1..parts {
-    every index in from..to {
-      not rows[..whole.period()].has(
-        looked_up(goal.head_of(number, rows[whole.part_length]), rows[index])
-      )
-    }
-  } by {
-    a_row_some_parts_later(goal, whole, number, index)
-  }
+  a_row_a_part_later(whole, later - whole.part_length)
+  if parts > 1 { a_row_some_parts_later(whole, parts - 1, number) }
 }
 
 proof fn the_first_part_repeats_into_the_run(goal: Goal, whole: Whole) {
   spec length = whole.part_length
 
-  require whole.is_in_parts() and is_round_trip(whole.rows) and goal.divides(whole)
+  require whole.is_in_parts() and is_round_trip(whole.rows) and goal.parts == whole.parts
 
   claim goal.repeats_into_a_run(whole.rows[..length], whole.rows[length])
 
-  if whole.parts == 1 { return }
   end = whole.rows[length]
-  a_row_some_parts_later(goal, whole, whole.parts - 1, length)
-  prove every number in 1..whole.parts { goal.head_of(number, end) != whole.rows[0] } by {
-    a_row_some_parts_later(goal, whole, number, 0)
-  }
+  a_row_some_parts_later(whole, whole.parts, 0)
 
-  // The goal's join is the run's, so both it and the first part are stretches of the run's rows.
-  a_row_of_the_join(goal, whole, whole.plan.start)
-  prove goal.join(end) == whole.rows[length..whole.period()]
-  later_parts_have_new_rows(goal, whole, 0, length, whole.parts)
-  later_parts_have_new_rows(goal, whole, length, whole.period(), whole.parts - 1)
+  prove every number in 1..whole.parts {
+    every index in 0..length {
+      not whole.rows[..length].has(looked_up(head_of(number, end), whole.rows[index]))
+    }
+  } by {
+    a_row_some_parts_later(whole, number, index)
+  }
 }
 
 // The goal has the plan's moves, and asks no more of a part's calls than the plan's keep to.
@@ -138,8 +86,10 @@ pub spec fn Goal.suits(self, whole: Whole, legs: [List<Leg>], unaffected: [Int])
     and (every choices in legs { choices.size > 0 and choices[0].variation is none })
     and are_moves_of(@moves, legs, whole.plan.changes)
     and whole.plan.has_no_clash()
-    and @divides(whole)
-    and calls_before(whole.plan, whole.passes, 0) <= @most_calls
+    and @parts == whole.parts
+    and @start == whole.plan.start
+    and (@parts == 1 or stop_at(legs, @start))
+    and calls_before(whole.plan, whole.passes, @start) <= @most_calls
     and (every item, is_named in @is_unaffected {
       if is_named { unaffected.has(item) }
     })
@@ -176,7 +126,8 @@ proof fn a_call_spares_in_every_part(
   spec start = whole.plan.changes_before(pass, detour.from).size
 
   require whole.is_in_parts() and goal.suits(whole, legs, unaffected)
-  require 0 <= pass < whole.passes and start < whole.part_length and whole.plan.detours.has(detour)
+  require is_within_laps(whole.plan, pass, detour.from, whole.passes)
+  require start < whole.part_length and whole.plan.detours.has(detour)
   require whole.plan.replaces(detour, pass, detour.from)
     and is_affected(whole.plan, detour, position)
 
@@ -186,14 +137,13 @@ proof fn a_call_spares_in_every_part(
 
   item = whole.rows[start].get(position) else return
   prove every number in 1..whole.parts {
-    if goal.head_of(number, whole.rows[whole.part_length]).get(item) is some(other) {
+    if head_of(number, whole.rows[whole.part_length]).get(item) is some(other) {
       not unaffected.has(other)
     }
   } by {
-    the_join_is_plain(whole.plan, whole.parts, whole.passes, whole.plan.start)
     some_parts_later(whole.plan, whole.parts, whole.passes, number, pass, detour.from)
     a_call_spares(whole, unaffected, number * whole.passes + pass, detour, position)
-    a_row_some_parts_later(goal, whole, number, start)
+    a_row_some_parts_later(whole, number, start)
   }
 }
 
@@ -212,10 +162,9 @@ proof fn the_plan_takes_a_move(
   spec number = plan.changes_before(pass, at).size
 
   require whole.is_in_parts() and goal.suits(whole, legs, unaffected)
-  require 0 <= pass < whole.passes and 0 <= at < plan.changes.size and number < whole.part_length
-  require plan.comes_to(pass, at)
-    and is_between_variations(plan, pass, at)
-    and goal.moves[at].has(move)
+  require is_within_laps(plan, pass, at, whole.passes)
+  require at < plan.changes.size and number < whole.part_length
+  require is_between_variations(plan, pass, at) and goal.moves[at].has(move)
   require leg_taken(legs, plan, pass, at) == (move.leg, to)
 
   claim goal.allows(whole.first_part(), number, move)
@@ -225,6 +174,7 @@ proof fn the_plan_takes_a_move(
   later_points_add_calls(plan, pass, at + 1, pass, to)
   prove is_move_at(move, at, plan.changes)
   if plan.detours.first_where(detour => plan.replaces(detour, pass, at)) is some(detour) {
+    prove every position in move.affected { is_affected(plan, detour, position) }
     prove every position in move.affected {
       if whole.rows[number].get(position) is some(item) {
         goal.may_affect(whole.rows[whole.part_length], item)
@@ -254,20 +204,20 @@ proof fn moves_give_every_plan(
 
   claim goal.can_give(whole.first_part(), number, at, calls)
 
-  if pass >= whole.passes { later_points_add_changes(plan, whole.passes, 0, pass, at) }
+  a_leg_stays_in_its_part(goal, whole, legs, unaffected, pass, at)
   the_plan_takes_a_leg(legs, plan, pass, at)
   (leg, to) = leg_taken(legs, plan, pass, at) else return
   index = legs[at].find(leg) else return
   move = goal.moves[at][index]
   the_plan_takes_a_move(goal, whole, legs, unaffected, pass, at, move, to)
-  later_points_add_calls(plan, pass, to, whole.passes, 0)
+  later_points_add_calls(plan, pass, to, whole.passes, plan.start)
   changes_are_numbered(plan, pass, to)
   prove gives(leg.changes, whole.first_part(), number)
 
   made = calls + if leg.variation is none { 0 } else { 1 }
   if number + leg.changes.size >= whole.part_length {
-    later_points_add_changes(plan, pass, to, whole.passes, 0)
-    a_part_ends_with_its_last_pass(plan, pass, to, whole.passes)
+    later_points_add_changes(plan, pass, to, whole.passes, plan.start)
+    a_part_ends_at_the_start(plan, pass, to, whole.passes)
   } else if to < plan.changes.size {
     moves_give_every_plan(goal, whole, legs, unaffected, pass, to, made)
   } else {
@@ -275,17 +225,48 @@ proof fn moves_give_every_plan(
   }
 }
 
-// Wherever a move can start, the plan has another change to come.
-proof fn a_part_ends_with_its_last_pass(plan: Plan, pass: Int, at: Int, passes: Int) {
+// A leg that begins in the first part doesn't go past its last lap.
+proof fn a_leg_stays_in_its_part(
+  goal: Goal,
+  whole: Whole,
+  legs: [List<Leg>],
+  unaffected: [Int],
+  pass: Int,
+  at: Int,
+) {
+  spec plan = whole.plan
+
+  require whole.is_in_parts() and goal.suits(whole, legs, unaffected)
   require plan.comes_to(pass, at)
-    and pass < passes
-    and 0 <= at
+    and 0 <= at < plan.changes.size
     and is_between_variations(plan, pass, at)
-  claim if at < plan.changes.size {
-    plan.changes_before(pass, at).size < plan.changes_before(passes, 0).size
+  require plan.changes_before(pass, at).size < whole.part_length
+
+  claim is_within_laps(plan, pass, at, whole.passes)
+  claim if leg_taken(legs, plan, pass, at) is some((_, to)) {
+    pass < whole.passes or to <= plan.start
   }
 
-  if at < plan.changes.size { later_points_add_changes(plan, pass, at + 1, passes, 0) }
+  end = if whole.parts == 1 { 0 } else { plan.start }
+  if pass > whole.passes or (pass == whole.passes and at >= end) {
+    later_points_add_changes(plan, whole.passes, end, pass, at)
+  }
+}
+
+// Wherever else a move can end, the part has another change to come.
+proof fn a_part_ends_at_the_start(plan: Plan, pass: Int, to: Int, passes: Int) {
+  require is_within_laps(plan, pass, to - 1, passes) and to <= plan.changes.size
+  require is_between_variations(plan, pass, to)
+  claim if to % plan.changes.size != plan.start {
+    plan.changes_before(pass, to).size < plan.changes_before(passes, plan.start).size
+  }
+
+  if to % plan.changes.size == plan.start { return }
+  if to < plan.changes.size {
+    later_points_add_changes(plan, pass, to + 1, passes, plan.start)
+  } else {
+    later_points_add_changes(plan, pass + 1, 1, passes, plan.start)
+  }
 }
 
 pub proof fn the_first_part_meets_the_goal(
@@ -304,6 +285,6 @@ pub proof fn the_first_part_meets_the_goal(
 
   part = whole.first_part()
   the_first_part_repeats_into_the_run(goal, whole)
-  moves_give_every_plan(goal, whole, legs, unaffected, 0, whole.plan.start, 0)
+  moves_give_every_plan(goal, whole, legs, unaffected, 0, goal.start, 0)
   prove part[..whole.part_length] == whole.rows[..whole.part_length]
 }

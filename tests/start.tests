@@ -90,24 +90,10 @@ test "a peal of Cambridge is composed from a snap start" {
     is :found(_)
 }
 
-test "parts have the same passes and calls, though the first lacks the changes before the start" {
-  wanted = Conditions<Char> { shortest: each(41, 51), longest: each(51, 59), parts: 2 }
-  :found(found) = doubles(start: 9).compose(wanted, ample) else panic("nothing was found")
-  expect found.run.length() == 51 and found.part_passes == 3
-  expect (found.calls, found.part_calls) == (bobs([0, 3]), bobs([0]))
-    or (found.calls, found.part_calls) == (bobs([2, 5]), bobs([2]))
-  expect doubles(start: 9).expand(:passes(6), found.calls).rows == found.run.rows
-}
-
-test "a run in parts still has to end at the end of a pass" {
-  plain = Conditions<Char> { shortest: 1, longest: 120, parts: each(2, 4, 5), most_calls: 0 }
-  expect doubles(start: 9).compose(plain, ample) is :impossible
-}
-
 test "a range with no length that the parts can have is impossible on any budget" {
   (shortest, longest, parts) = each(
-    (50, 50, 2),
-    (1, 10, 2),
+    (51, 51, 2),
+    (1, 10, 11),
     (121, Int.max_value(), 1),
     (Int.min_value(), Int.min_value(), 1),
     (Int.min_value(), Int.max_value(), Int.max_value()),
@@ -118,48 +104,23 @@ test "a range with no length that the parts can have is impossible on any budget
 
 test "a start doesn't overflow the largest lengths" {
   pattern = Pattern.new(List.filled_by(1000, item => item), "x.1", start: 1)
-  huge = Conditions<Int> {
-    shortest: each(10_000, Int.max_value()),
-    longest: Int.max_value(),
-    parts: each(1, 2),
-  }
-
+  largest = Int.max_value()
+  (shortest, parts) = each((10_000, 1), (10_000, 2), (largest, 1), (largest - 1, 2), (largest, 7))
+  huge = Conditions<Int> { shortest, longest: largest, parts }
   expect pattern.compose(huge, budget: 1000) is :out_of_budget
-}
-
-// A join is the rows of a later part that come before the start. Generated patterns seldom have a
-// run that comes home in parts and is spoiled by just one kind of repeat in a join.
-test "a run in parts isn't found if one of its joins repeats a row" {
-  (count, changes, start, parts) = each(
-    (5, "1.145.3.1", 2, 3),                // A join has a row of the part before it,
-    (6, "36.3456.34.1456.34.1456", 2, 3),  // or of an earlier part,
-    (3, "123.1", 1, 2),                    // or of a later one,
-    (4, "14.1234.34.14.34", 3, 2),         // or has one row twice,
-    (6, "34.36.1456.14.1456.3456", 4, 3),  // or shares one with another join.
-  )
-
-  pattern = Pattern.new(bells(count), changes, start: start)
-  run = pattern.expand(:passes(parts))
-  expect run.comes_home() and run.verdict() is :repeated(_)
-  wanted = Conditions<Char> { shortest: 1, longest: run.length(), parts }
-  expect pattern.compose(wanted, ample) is :impossible
-}
-
-test "a run of three parts can begin partway through the pattern" {
-  wanted = Conditions<Char> { shortest: 1, longest: 120, parts: 3 }
-  expect Pattern.new(bells(5), "123.1.3", start: 1).compose(wanted, ample) is :found(found)
-    and found.run.length() == 8
-    and found.part_passes == 1
+  expect pattern.compose(Conditions { ..huge, shortest: largest, parts: 2 }, 0) is :impossible
 }
 
 // This tries every pattern of five changes on four items.
-test "with no variations, compose finds parts just when some number of passes makes them" {
+test "with no variations, compose finds parts just when some number of laps makes them" {
   (start, parts) = (each(1..5), each(2..=4))
   for number in 0..1024 {
     changes = List.filled_by(5, at => ["x", "14", "12", "34"][(number >> (2 * at)) % 4]).join(".")
     pattern = Pattern.new(bells(4), changes, start: start)
     answer = pattern.compose(Conditions { shortest: 1, longest: 24, parts }, ample)
-    expect if [1, 2].any(passes => pattern.expand(:passes(parts * passes)).verdict() is :accepted) {
+    expect if [1, 2].any(
+      laps => pattern.expand(:changes(parts * laps * 5)).verdict() is :accepted
+    ) {
       answer is :found(_)
     } else {
       answer is :impossible
@@ -176,7 +137,7 @@ test "a peal in parts is guided home from a start" {
 
   wanted = Conditions<Char> { shortest: 5000, longest: 6000, parts }
   :found(found) = pattern.compose(wanted, ample) else panic("nothing was found")
-  run = pattern.expand(:passes(parts * found.part_passes), found.calls)
+  run = pattern.expand(:changes(parts * found.part_passes * pattern.length()), found.calls)
   expect run.rows == found.run.rows and run.verdict() is :accepted
   expect 5000 <= run.length() <= 6000
   expect found.calls.map(call => Call { ..call, pass: call.pass % found.part_passes })
@@ -227,8 +188,8 @@ test "a variation may cross the start's point inside a part, but not at its end"
   expect found.run.length() == 60 and found.calls == bobs([1, 3, 5])
   expect found.part_passes == 2 and found.part_calls == bobs([1])
 
-  expect pattern.expand(:changes(30), bobs([1, 2, 3])).verdict() is :accepted
-  expect pattern.compose(Conditions { shortest: 30, longest: 30, parts: 3 }, ample) is :impossible
+  expect pattern.expand(:changes(20), bobs([1, 2])).verdict() is :accepted
+  expect pattern.compose(Conditions { shortest: 20, longest: 20, parts: 2 }, ample) is :impossible
 }
 
 test "everyday peals come in parts from a snap start" {
