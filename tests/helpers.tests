@@ -30,21 +30,20 @@ pub fn triples(start: Int = 0) -> Pattern<Char> {
   Pattern.new(bells(7), "7.1.7.1.7.1.7,127", calls, start)
 }
 
-// Cambridge on eight bells, with only its bob.
-pub fn cambridge_major() -> Pattern<Char> {
-  Pattern.new(bells(8), "x38x14x1258x36x14x58x16x78,12", [
-    Variation { name: "bob", at: 31, changes: "14" },
-  ])
+// Those of the usual calls that are named, in that order, at this point.
+fn usual_calls(names: [Str], at: Int) -> List<Variation> {
+  names.map(name => Variation { name, at, changes: if name == "bob" { "14" } else { "1234" } })
 }
 
-// Cambridge on twelve bells, with its bob and its single.
-pub fn cambridge_maximus(start: Int = 0) -> Pattern<Char> {
-  calls = [
-    Variation { name: "bob", at: 47, changes: "14" },
-    Variation { name: "single", at: 47, changes: "1234" },
-  ]
+// Cambridge on eight bells, by default with only its bob.
+pub fn cambridge_major(calls: [Str] = ["bob"]) -> Pattern<Char> {
+  Pattern.new(bells(8), "x38x14x1258x36x14x58x16x78,12", usual_calls(calls, 31))
+}
 
-  Pattern.new(bells(12), "x3Tx14x125Tx36x147Tx58x169Tx70x18x9Tx10xET,12", calls, start)
+// Cambridge on twelve bells, by default with its bob and its single.
+pub fn cambridge_maximus(start: Int = 0, calls: [Str] = ["bob", "single"]) -> Pattern<Char> {
+  changes = "x3Tx14x125Tx36x147Tx58x169Tx70x18x9Tx10xET,12"
+  Pattern.new(bells(12), changes, usual_calls(calls, 47), start)
 }
 
 // Grandsire on an odd number of bells, whose calls replace the last two changes.

@@ -1,6 +1,6 @@
 // Composing to order, on methods that are far too large to try in full.
 import weave { Call, Composition, Conditions, Pattern }
-import ./helpers { bells, cambridge_maximus, plain_bob, triples }
+import ./helpers { cambridge_major, cambridge_maximus, plain_bob, triples }
 
 const ample = 50_000_000
 
@@ -59,6 +59,15 @@ test "Cambridge Maximus has a peal, though not of the shortest length" {
   _ = composed(cambridge_maximus(), Conditions {
     shortest: 5000,
     longest: each(5100, Int.max_value()),
+  })
+}
+
+test "a peal of Cambridge Major that needs only bobs is found with the single declared too" {
+  calls = each("bob", "bob single", "single bob").words().list()
+  _ = composed(cambridge_major(calls), Conditions {
+    shortest: 5000,
+    longest: 5300,
+    unaffected: ['7', '8'],
   })
 }
 
