@@ -1,0 +1,65 @@
+// What a question may cost, compared with an easier one. The methods are too large to try in full.
+import random
+import weave { ConditionError, Conditions, Pattern, Variation }
+import ./helpers { bells }
+
+table Method        | width: Size | changes: Str                    | at: Int | bob: Str | single: Str {
+  plain_bob_minor   | 6           | "x16x16x16,12"                  | 11      | "14"     | "1234"
+  plain_bob_major   | 8           | "x18x18x18x18,12"               | 15      | "14"     | "1234"
+  grandsire_triples | 7           | "3,1.7.1.7.1.7.1"               | 12      | "3.1"    | "3.123"
+  grandsire_caters  | 9           | "3,1.9.1.9.1.9.1.9.1"           | 16      | "3.1"    | "3.123"
+  cambridge_minor   | 6           | "x36x14x12x36x14x56,12"         | 23      | "14"     | "1234"
+  cambridge_major   | 8           | "x38x14x1258x36x14x58x16x78,12" | 31      | "14"     | "1234"
+}
+
+fn Method.pattern(self, calls: [Str], start: Int) -> Pattern<Char> {
+  variations = calls.map(name => Variation {
+    name,
+    at: @at,
+    changes: if name == "bob" { @bob } else { @single },
+  })
+
+  Pattern.new(bells(@width), @changes, variations, start)
+}
+
+fn draw_method(edit dice: random.Rng) -> (Method, Int) {
+  method = Method.all[dice.below(Method.all.size)]
+  (method, if dice.below(2) == 0 { 0 } else { dice.below(method.at + 1) })
+}
+
+const most_tried = 1 << 15
+
+// The least budget that's enough, or none if that's above the most that these tests try.
+fn least_budget(is_enough: fn(Int) -> Bool fails ConditionError) -> Int? {
+  if not is_enough(most_tried) { return none }
+  var too_small = -1, enough = most_tried
+  while enough - too_small > 1 {
+    middle = (too_small + enough) / 2
+    if is_enough(middle) { enough = middle } else { too_small = middle }
+  }
+
+  enough
+}
+
+test "what's composed with one of two variations is composed with both, on ten times the budget" (
+  seed: u64,
+) {
+  var dice = random.new(seed)
+  (method, start) = draw_method(edit dice)
+  shortest = 1 + dice.below(600)
+  wanted = Conditions {
+    shortest,
+    longest: [shortest + 40, shortest + 200, Int.max_value()][dice.below(3)],
+    parts: [1, 1, 2, 3][dice.below(4)],
+    most_calls: if dice.below(3) == 0 { dice.below(20) } else { none },
+    unaffected: bells(method.width).last_items(dice.below(3)),
+  }
+
+  alone = method.pattern([each("bob", "single")], start)
+  cost = least_budget(budget => alone.compose(wanted, budget) is :found(_)) else return
+  for calls in [["bob", "single"], ["single", "bob"]] {
+    both = method.pattern(calls, start)
+    :found(found) = both.compose(wanted, 10 * cost) else panic("a second variation lost the run")
+    expect both.compose(wanted, Int.max_value()) is :found(later) and later.calls == found.calls
+  }
+}
