@@ -4,60 +4,154 @@
 // will try everything takes turns with fresh ones, which choose at random, follow a guide and are
 // soon abandoned. Only the thorough draft can show that there's no such part.
 import random
-import ./budget { Budget, OutOfBudget, rearranged }
+import ./budget { Budget, OutOfBudget, is_exact, rearranged }
 import ./draft { Draft, Outcome }
 import ./goal { Goal }
 import ./guide { Guide }
 
-// A turn is long enough to reach the end of the run and then try some other endings.
-const lengths_per_turn = 4
+// A stage is long enough to reach the end of the run and then try some other endings.
+const lengths_per_stage = 4
 
 // Fresh drafts go at least this far beyond the shortest length, where the range allows it.
 const least_spread = 256
 
+// A turn has three stages: the thorough draft goes on, the guide grows, and a fresh draft is tried.
+type Stage = thorough | guide | fresh(Draft)
+
+// The search can be paused at any move. It's on the turn of this `number`, whose fresh draft keeps
+// to the `narrowed` goal, and its stage has `left` rows to go.
+pub type Composer {
+  pub readonly goal: read Goal,
+  thorough: Draft,
+  guide: Guide? = none,
+  dice: random.Rng,
+  number: Int = 1,
+  narrowed: Goal,
+  stage: Stage = :thorough,
+  left: Int,
+}
+
+pub fn Composer.new(goal: Goal) -> Composer {
+  require 0 < goal.shortest <= goal.longest and goal.parts > 0
+  claim result.goal == goal and result.has_missed_nothing()
+
+  var dice = random.new(0)
+  narrowed = Goal { ..goal, longest: pick_longest(goal, 1, edit dice) }
+  Composer { goal, thorough: Draft.new(goal, none), dice, narrowed, left: stage_rows(narrowed) }
+}
+
+// This is why the thorough draft's `:impossible` can be believed.
+pub spec fn Composer.has_missed_nothing(self) -> Bool {
+  every part: List<List<Int>> {
+    if @goal.wants(part) and @goal.can_give(part, 0, @goal.start, 0) {
+      @thorough.has_yet_to_try(part, @goal)
+    }
+  }
+}
+
+// Goes on for about this many rows. Returns none if that doesn't settle the search. Where it pauses
+// makes no difference to what it tries.
+pub fn Composer.advance(edit self, rows: Int, edit budget: Budget) -> Outcome? fails OutOfBudget {
+  claim is_exact(old budget, budget) and @goal == old @goal
+  claim if fails { budget.left <= 0 }
+  claim if succeeds and result is none { old budget.left - budget.left >= rows }
+
+  // It only gives up if no choice of moves would do.
+  claim if succeeds and (old self).has_missed_nothing() {
+    match result {
+      none => @has_missed_nothing()
+      some(:impossible) => not @goal.can_be_met()
+      some(:found(_)) => true
+    }
+  }
+
+  start = budget.left
+  while start - budget.left < rows {
+    decreases (max(budget.left, 0), @stage.stages_to_thorough())
+    invariant @goal == old @goal and if (old self).has_missed_nothing() { @has_missed_nothing() }
+
+    before = budget.left
+    allowed = min(@left, rows - (start - before))
+    if @work_on_stage(allowed, edit budget) is some(outcome) { return outcome }
+    spent = before - budget.left
+    @left -= spent
+    if @left <= 0 or spent < allowed { @begin_next_stage(edit budget) }
+  }
+
+  none
+}
+
+spec fn Stage.stages_to_thorough(self) -> Int {
+  match self {
+    :thorough => 0
+    :guide => 2
+    :fresh(_) => 1
+  }
+}
+
+// Works out fewer rows than this only if the stage has nothing more to do.
+fn Composer.work_on_stage(edit self, rows: Int, edit budget: Budget) -> Outcome? fails OutOfBudget {
+  require rows > 0
+
+  match edit @stage {
+    :thorough => return @thorough.advance(rows, @goal, none, edit budget)
+    :guide => if edit @guide is some(table) { table.grow(rows, edit budget) }
+    :fresh(draft) => if draft.advance(rows, @narrowed, @guide, edit budget) is some(:found(part)) {
+      return :found(part)
+    }
+  }
+
+  none
+}
+
+fn Composer.begin_next_stage(edit self, edit budget: Budget) fails OutOfBudget {
+  match @stage {
+    :thorough => {
+      if @guide is none and @goal.parts == 1 { @guide = Guide.new(@goal, [], edit budget) }
+      @stage = :guide
+    }
+    :guide => @stage = :fresh(Draft.new(@narrowed, random.new(@dice.next())))
+    :fresh(draft) => {
+      if @guide is none {
+        if draft.suggest_heads(stage_rows(@narrowed), @goal, edit @dice, edit budget)
+            is some(heads) {
+          @guide = Guide.new(@goal, heads, edit budget)
+        }
+      } else if @goal.parts > 1 and is_square(@number) {
+        // No run may have these heads, so others get a go. Each lasts longer, to grow a larger
+        // table.
+        @guide = none
+      }
+
+      @number += 1
+      @narrowed.longest = pick_longest(@goal, @number, edit @dice)
+      @stage = :thorough
+    }
+  }
+
+  @left = stage_rows(@narrowed)
+}
+
+fn stage_rows(goal: Goal) -> Int {
+  goal.longest.saturating_mul(goal.parts).saturating_mul(lengths_per_stage)
+}
+
 // Works out at most `rows` rows. The turns don't depend on that, so a larger budget only goes on
 // from where a smaller one stopped.
 pub fn find_part(goal: Goal, rows: Int) -> Outcome fails OutOfBudget {
-  require 0 < goal.shortest <= goal.longest and goal.parts > 0
   claim if succeeds { rearranged.calls.size <= max(rows, 0) }
   claim if fails { rearranged.calls.size == max(rows, 0) }
 
   // It only gives up if no choice of moves would do.
   claim if succeeds and result is :impossible { not goal.can_be_met() }
 
-  var budget = Budget(rows), dice = random.new(0), number = 0
-  var thorough = Draft.new(goal, none), guide: Guide? = none
+  var budget = Budget(rows), composer = Composer(goal)
   loop {
     decreases max(budget.left, 0)
     invariant rearranged.calls.size == rows - budget.left and budget.left >= min(rows, 0)
+    invariant composer.goal == goal and composer.has_missed_nothing()
 
-    // This is why the thorough draft's `:impossible` can be believed.
-    invariant every part: List<List<Int>> {
-      if goal.wants(part) and goal.can_give(part, 0, goal.start, 0) {
-        thorough.has_yet_to_try(part, goal)
-      }
-    }
-
-    number += 1
-    narrowed = Goal { ..goal, longest: pick_longest(goal, number, edit dice) }
-    turn = narrowed.longest.saturating_mul(goal.parts).saturating_mul(lengths_per_turn)
-    if thorough.advance(turn, goal, none, edit budget) is some(outcome) { return outcome }
-
-    if guide is none and goal.parts == 1 { guide = Guide.new(goal, [], edit budget) }
-    if edit guide is some(table) { table.grow(turn, edit budget) }
-    var fresh = Draft.new(narrowed, random.new(dice.next()))
-    if fresh.advance(turn, narrowed, guide, edit budget) is some(:found(part)) {
-      return :found(part)
-    }
-
-    if guide is none {
-      if fresh.suggest_heads(turn, goal, edit dice, edit budget) is some(heads) {
-        guide = Guide.new(goal, heads, edit budget)
-      }
-    } else if goal.parts > 1 and is_square(number) {
-      // No run may have these heads, so others get a go. Each lasts longer, to grow a larger table.
-      guide = none
-    }
+    if composer.advance(goal.shortest, edit budget) is some(outcome) { return outcome }
   }
 }
 
