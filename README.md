@@ -93,6 +93,8 @@ Only the range is required, and the conditions work in any combination. If you p
 
 The budget is in rows here too, and is for the whole range. It gets through five to ten million a second on a dozen items or fewer. Three million find 5,040 changes of Plain Bob Triples in six parts, or 5,000 to 5,100 of Cambridge Maximus. Its table takes up to about 128 MB. Like `search`, it keeps the runs that it's trying, so give a `longest` that you'd really take: with no such limit, a fruitless budget of 50 million took 2.9 GB on twelve items.
 
+If you declare exactly two variations, `compose` also tries each of them alone. So what it finds with one, it finds with both, in either order, on no more than about ten times the budget. Two is the limit: with three or more it only tries them all together, so declaring a third can lose a run.
+
 ## Notation
 
 Patterns are in the ringers' place notation. Each change lists the positions that stay still, and the others swap in pairs.

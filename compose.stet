@@ -78,7 +78,8 @@ pub fn Pattern.compose(self, conditions: Conditions<Item>, budget: Int) -> Compo
   parts = conditions.parts
   shortest = max(conditions.shortest, 1).ceil_div(parts)
   longest = min(conditions.longest, count_orders(@items.size) else Int.max_value()) / parts
-  choices = legs.from_each_point(@changes, @detours, if parts == 1 { 0 } else { @start })
+  part_end = if parts == 1 { 0 } else { @start }
+  choices = legs.from_each_point(@changes, @detours, part_end)
   if shortest > longest {
     proof no_run_fits_an_empty_range(self, conditions, choices, shortest, longest)
     return :impossible
@@ -96,13 +97,23 @@ pub fn Pattern.compose(self, conditions: Conditions<Item>, budget: Int) -> Compo
     is_unaffected,
   }
 
-  match composer.find_part(goal, budget) catch _ { return :out_of_budget } {
+  lone_legs = @legs_with_one_variation(part_end)
+  lone_moves = lone_legs.map(fewer => moves.from_legs(fewer, @changes, @items.size))
+  lesser = lone_moves.map(fewer => Goal { ..goal, moves: fewer })
+  match attempts.find_part(goal, lesser, budget) catch _ { return :out_of_budget } {
     :impossible => {
       proof any_run_meets_the_goal(self, conditions, choices, goal)
       :impossible
     }
     :found(part) => :found(@write_out(part, conditions))
   }
+}
+
+// If there are just two variations, returns the legs that the pattern would have with each alone.
+// With more, there would be too many attempts to give each a useful share of the budget.
+fn Pattern.legs_with_one_variation(self, part_end: Size) -> List<List<List<Leg>>> {
+  if @detours.size != 2 { return [] }
+  List.filled_by(2, index => legs.from_each_point(@changes, @detours[index..index + 1], part_end))
 }
 
 // Repeats the first part, and checks the whole run.

@@ -4,7 +4,7 @@
 // will try everything takes turns with fresh ones, which choose at random, follow a guide and are
 // soon abandoned. Only the thorough draft can show that there's no such part.
 import random
-import ./budget { Budget, OutOfBudget, is_exact, rearranged }
+import ./budget { Budget, OutOfBudget, is_exact }
 import ./draft { Draft, Outcome }
 import ./goal { Goal }
 import ./guide { Guide }
@@ -52,6 +52,7 @@ pub spec fn Composer.has_missed_nothing(self) -> Bool {
 // Goes on for about this many rows. Returns none if that doesn't settle the search. Where it pauses
 // makes no difference to what it tries.
 pub fn Composer.advance(edit self, rows: Int, edit budget: Budget) -> Outcome? fails OutOfBudget {
+  require rows > 0
   claim is_exact(old budget, budget) and @goal == old @goal
   claim if fails { budget.left <= 0 }
   claim if succeeds and result is none { old budget.left - budget.left >= rows }
@@ -134,25 +135,6 @@ fn Composer.begin_next_stage(edit self, edit budget: Budget) fails OutOfBudget {
 
 fn stage_rows(goal: Goal) -> Int {
   goal.longest.saturating_mul(goal.parts).saturating_mul(lengths_per_stage)
-}
-
-// Works out at most `rows` rows. The turns don't depend on that, so a larger budget only goes on
-// from where a smaller one stopped.
-pub fn find_part(goal: Goal, rows: Int) -> Outcome fails OutOfBudget {
-  claim if succeeds { rearranged.calls.size <= max(rows, 0) }
-  claim if fails { rearranged.calls.size == max(rows, 0) }
-
-  // It only gives up if no choice of moves would do.
-  claim if succeeds and result is :impossible { not goal.can_be_met() }
-
-  var budget = Budget(rows), composer = Composer(goal)
-  loop {
-    decreases max(budget.left, 0)
-    invariant rearranged.calls.size == rows - budget.left and budget.left >= min(rows, 0)
-    invariant composer.goal == goal and composer.has_missed_nothing()
-
-    if composer.advance(goal.shortest, edit budget) is some(outcome) { return outcome }
-  }
 }
 
 // A guide only helps near a draft's longest length, so each turn has its own. Every second turn may

@@ -1,11 +1,11 @@
 // Some items, the changes that they repeat, and the variations that can be called on the way.
 part compose, proofs/compose, proofs/pattern
 
+import ./attempts
 import ./audit
 import ./budget { Budget, rearranged }
 import ./calls { Call, CallError, Detour }
 import ./change { Change }
-import ./composer
 import ./conditions {
   ConditionError, Conditions, calls_before, has_equal_parts, leaves_alone, parts_are_equal,
   the_parts_share_the_calls, the_parts_share_the_changes,
