@@ -71,6 +71,16 @@ test "a peal of Cambridge Major that needs only bobs is found with the single de
   })
 }
 
+test "Cambridge Maximus has no run of 1,296 with only the bob" {
+  wanted = Conditions<Char> { shortest: 1296, longest: 1296 }
+  expect cambridge_maximus(calls: ["bob"]).compose(wanted, ample) is :impossible
+}
+
+test "Cambridge Maximus has a run of just 1,920" {
+  set_time_limit(120s)
+  _ = composed(cambridge_maximus(), Conditions { shortest: 1920, longest: 1920 }, 100_000_000)
+}
+
 test "a long run in one part is guided home from the first turn" {
   long = Conditions<Char> { shortest: 100_000, longest: Int.max_value() }
   _ = composed(cambridge_maximus(), long, 3_000_000)
