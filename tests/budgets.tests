@@ -47,7 +47,7 @@ test "what's composed with one of two variations is composed with both, on ten t
   var dice = random.new(seed)
   (method, start) = draw_method(edit dice)
   shortest = 1 + dice.below(600)
-  wanted = Conditions {
+  ranged = Conditions {
     shortest,
     longest: [shortest + 40, shortest + 200, Int.max_value()][dice.below(3)],
     parts: [1, 1, 2, 3][dice.below(4)],
@@ -56,10 +56,32 @@ test "what's composed with one of two variations is composed with both, on ten t
   }
 
   alone = method.pattern([each("bob", "single")], start)
+  length = shortest.round_up(alone.length())
+  wanted = each(ranged, Conditions<Char> { shortest: length, longest: length })
   cost = least_budget(budget => alone.compose(wanted, budget) is :found(_)) else return
   for calls in [["bob", "single"], ["single", "bob"]] {
     both = method.pattern(calls, start)
     :found(found) = both.compose(wanted, 10 * cost) else panic("a second variation lost the run")
     expect both.compose(wanted, Int.max_value()) is :found(later) and later.calls == found.calls
   }
+}
+
+test "compose settles any length that search does, on five times the budget" (seed: u64) {
+  var dice = random.new(seed)
+  (method, start) = draw_method(edit dice)
+  pattern = method.pattern(each("bob", "single", "bob single").words().list(), start)
+
+  // Most runs end with a whole lap, or a change short of one.
+  length = (1 + dice.below(40)) * pattern.length() - dice.below(3) / 2
+  cost = least_budget(budget => pattern.search(length, budget) is not :out_of_budget) else return
+  wanted = Conditions<Char> { shortest: length, longest: length }
+  answer = pattern.compose(wanted, 5 * cost)
+  if pattern.search(length, cost) is :impossible {
+    expect answer is :impossible
+    return
+  }
+
+  :found(found) = answer else panic("compose missed a run that search found")
+  expect found.part_passes == (start + length).ceil_div(pattern.length())
+  expect pattern.compose(wanted, Int.max_value()) is :found(later) and later.calls == found.calls
 }
