@@ -46,6 +46,8 @@ pub type Endings {
   }
 
 pub fn Endings.new(legs: [List<Leg>], start: Size, opening: [Int], length: Int) -> Endings {
+  from legs
+
   Endings {
     legs,
     length,

@@ -4,15 +4,15 @@
 // will try everything takes turns with fresh ones, which choose at random and are soon abandoned.
 // Between their turns, the table of endings that guides them both grows.
 import random
-import ./budget { Budget, OutOfBudget }
+import ./budget { Budget, OutOfBudget, paid_for_each_row }
 import ./change { Change }
 import ./endings { Endings }
 import ./legs { Leg, can_be_found, can_give, is_wanted, no_run_outlasts_the_orders }
 import ./orders { count_orders, factorial }
 import ./walk { Answer, Walk }
 
-// A turn is long enough to reach the end of the run and then try some other endings.
-const lengths_per_turn = 4
+// A stage is long enough to reach the end of the run and then try some other endings.
+const lengths_per_stage = 4
 
 // Works out at most `rows` rows. The turns don't depend on that, so a larger budget only goes on
 // from where a smaller one stopped.
@@ -37,31 +37,146 @@ pub fn find_calls(legs: [List<Leg>], start: Size, width: Size, length: Int, rows
     return :impossible
   }
 
-  // Which items a pattern has makes no difference to a search, so it uses numbers.
-  opening = List.filled_by(width, item => item)
-  prove opening == range_list(0, width)
-  turn = length.checked_mul(lengths_per_turn) else Int.max_value()
-  var budget = Budget(rows), seed: u64 = 0
-  var thorough = Walk.new(legs, start, opening, length, none)
-  var endings = Endings(legs, start, opening, length)
+  question = Question { legs, start, width, length }
+  var budget = Budget(rows), search = Search(question)
   loop {
     decreases max(budget.left, 0)
-    invariant Change.apply.calls.size <= rows - budget.left
-    invariant 2 * Change.apply.calls.size >= rows - budget.left + endings.allowance
-    invariant endings.allowance >= 0
-    invariant budget.left >= min(rows, 0)
-    invariant thorough.is_for(legs, opening, length) and endings.is_for(legs, opening, length)
-    invariant every run: List<List<Int>> {
-      if is_wanted(run, opening, length) and can_give(legs, run, 0, start) {
-        thorough.has_yet_to_try(run)
-      }
+    invariant Change.apply.calls.size <= rows - budget.left and budget.left >= min(rows, 0)
+    invariant 2 * Change.apply.calls.size >= rows - budget.left + search.owed_to_table()
+    invariant search.question == question and search.is_sound()
+
+    if search.advance(Int.max_value(), edit budget) is some(answer) { return answer }
+  }
+}
+
+// Which items a pattern has makes no difference to a search, so it uses the numbers below `width`.
+pub data Question { legs: [List<Leg>], start: Size, width: Size, length: Int }
+
+fn Question.opening(self) -> List<Int> {
+  claim result == range_list(0, @width)
+
+  List.filled_by(@width, item => item)
+}
+
+fn Question.new_walk(self, take dice: random.Rng?) -> Walk {
+  Walk.new(@legs, @start, @opening(), @length, dice)
+}
+
+pub spec fn Question.has_an_answer(self) -> Bool { can_be_found(@legs, @start, @width, @length) }
+
+// The walk was made for this question, and hasn't passed over any run that would answer it.
+spec fn Question.is_covered_by(self, walk: Walk) -> Bool {
+  opening = range_list(0, @width)
+  walk.is_for(@legs, opening, @length) and every run: List<List<Int>> {
+    if is_wanted(run, opening, @length) and can_give(@legs, run, 0, @start) {
+      walk.has_yet_to_try(run)
+    }
+  }
+}
+
+// A turn has three stages: the thorough walk goes on, the table grows, and a fresh walk is tried.
+type Stage = thorough | table | fresh(Walk)
+
+// The search can be paused at any leg. Its stage has `left` of its `stage_rows` to go.
+pub type Search {
+  pub readonly question: Question,
+  thorough: Walk,
+  endings: Endings,
+  seed: u64 = 0,
+  stage: Stage = :thorough,
+  stage_rows: Int,
+  left: Int,
+}
+
+pub fn Search.new(take question: Question) -> Search {
+  require question.length > 0
+  claim result.question == question and result.is_sound() and result.owed_to_table() == 0
+
+  thorough = question.new_walk(none)
+  endings = Endings(question.legs, question.start, question.opening(), question.length)
+  stage_rows = question.length.saturating_mul(lengths_per_stage)
+  Search { question, thorough, endings, stage_rows, left: stage_rows }
+}
+
+// This is why a walk's `:impossible` can be believed.
+pub spec fn Search.is_sound(self) -> Bool {
+  0 <= @left <= @stage_rows
+    and @endings.allowance >= 0
+    and @endings.is_for(@question.legs, range_list(0, @question.width), @question.length)
+    and @question.is_covered_by(@thorough)
+    and if @stage is :fresh(walk) { @question.is_covered_by(walk) }
+}
+
+// The table may spend a row for each that the thorough walk has, and has yet to spend this many.
+spec fn Search.owed_to_table(self) -> Int {
+  @endings.allowance + match @stage {
+    :thorough => @stage_rows - @left
+    :table => @left
+    :fresh(_) => 0
+  }
+}
+
+// Goes on for about this many rows. Returns none if that doesn't settle the search. Where it pauses
+// makes no difference to what it tries.
+pub fn Search.advance(edit self, rows: Int, edit budget: Budget) -> Answer? fails OutOfBudget {
+  spec was_sound = (old self).is_sound()
+  spec was_owed = (old self).owed_to_table()
+
+  claim paid_for_each_row(old budget, budget) and budget.left <= old budget.left
+  claim @question == old @question
+  claim if succeeds and result is none { old budget.left - budget.left >= rows }
+  claim if was_sound and succeeds and result is none {
+    @is_sound()
+      and 2 * Change.apply.calls.size + was_owed >= old budget.left - budget.left + @owed_to_table()
+  }
+
+  claim if was_sound and fails { 2 * Change.apply.calls.size + was_owed >= old budget.left }
+  claim if was_sound and succeeds and result is some(:impossible) { not @question.has_an_answer() }
+
+  start = budget.left
+  while start - budget.left < rows {
+    decreases (max(budget.left, 0), if @stage is :thorough { 1 } else { 0 }, max(@left, 0))
+    invariant paid_for_each_row(old budget, budget) and budget.left <= start
+    invariant @question == old @question
+    invariant if was_sound {
+      @is_sound()
+        and 2 * Change.apply.calls.size + was_owed >= start - budget.left + @owed_to_table()
     }
 
-    if thorough.advance(turn, endings, edit budget) is some(answer) { return answer }
-    endings.grow(turn, edit budget)
-
-    var fresh = Walk.new(legs, start, opening, length, random.new(seed))
-    if fresh.advance(turn, endings, edit budget) is some(answer) { return answer }
-    seed += 1
+    if @left == 0 { @begin_next_stage() }
+    allowed = min(@left, rows - (start - budget.left))
+    if @work_on_stage(allowed, edit budget) is some(answer) { return answer }
   }
+
+  none
+}
+
+fn Search.work_on_stage(edit self, rows: Int, edit budget: Budget) -> Answer? fails OutOfBudget {
+  require rows > 0
+
+  if @stage is :table {
+    // The table saves up what it doesn't spend.
+    @endings.grow(rows, edit budget)
+    @left -= rows
+    return none
+  }
+
+  before = budget.left
+  edit walk = if edit @stage is :fresh(fresh) { fresh } else { @thorough }
+  answer = walk.advance(rows, @endings, edit budget)
+  @left = max(@left - (before - budget.left), 0)
+  answer
+}
+
+fn Search.begin_next_stage(edit self) {
+  match @stage {
+    :thorough => @stage = :table
+    :table => @stage = :fresh(@question.new_walk(random.new(@seed)))
+    :fresh(_) => {
+      @seed += 1
+      @stage = :thorough
+    }
+  }
+
+  @left = @stage_rows
 }

@@ -33,6 +33,7 @@ pub fn Walk.new(
   length: Int,
   take dice: random.Rng?,
 ) -> Walk {
+  from legs
   require length > 0
   claim result.is_for(legs, opening, length)
   claim every run: List<List<Int>> {
