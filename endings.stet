@@ -3,7 +3,7 @@
 // With many items, a walk has almost no chance of ending on the opening row by luck. It has a far
 // better one of meeting some row in this table. Repeats are ignored here, so the table can have
 // rows that won't work, but it never leaves out one that would.
-import ./budget { Budget, OutOfBudget, paid_for_each_row }
+import ./budget { Budget, OutOfBudget, paid_for_each_row, spent_only_on_rows }
 import ./change { Change }
 import ./legs { Leg, can_give, can_give_by, gives }
 
@@ -20,12 +20,27 @@ fn Stop.after(self, leg: Leg) -> Stop {
   Stop { changes: @changes + leg.changes.size, at: leg.next }
 }
 
+// A table can pay ahead for each piece of its work, including finding its stops, so that it never
+// begins one that it can't finish. Or it can pay for just its rows, as it works each one out, so
+// that it only runs out of a budget that has all gone on rows. It grows the same either way.
+pub type Billing = by_piece | by_row
+
+// What a function may do to a budget while it works out some rows.
+spec fn Billing.allows(self, before: Budget, after: Budget) -> Bool {
+  match self {
+    :by_piece => after.left == before.left
+    :by_row =>
+      spent_only_on_rows(before, after) and min(before.left, 0) <= after.left <= before.left
+  }
+}
+
 // The work has two stages. The first finds the stops at which a run could start a leg, and has
 // looked beyond the first `explored` of `stops`. The second takes them from the end of `waiting`,
 // latest first, and adds them to the table.
 pub type Endings {
   legs: [List<Leg>],
   length: Int,
+  pub readonly billing: Billing,
   home: Set<List<Int>>,
   stops: Set<Stop>,
   explored: Size = 0,
@@ -45,12 +60,19 @@ pub type Endings {
     }
   }
 
-pub fn Endings.new(legs: [List<Leg>], start: Size, opening: [Int], length: Int) -> Endings {
+pub fn Endings.new(
+  legs: [List<Leg>],
+  start: Size,
+  opening: [Int],
+  length: Int,
+  billing: Billing = :by_piece,
+) -> Endings {
   from legs
 
   Endings {
     legs,
     length,
+    billing,
     home: Set.of([copy opening]),
     stops: Set.of([Stop { changes: 0, at: start }]),
   }
@@ -69,10 +91,14 @@ pub fn Endings.rules_out(self, stop: Stop, row: [Int]) -> Bool {
 // for the next call.
 pub fn Endings.grow(edit self, rows: Int, edit budget: Budget) fails OutOfBudget {
   claim paid_for_each_row(old budget, budget)
-  claim budget.left <= old budget.left
-  claim old budget.left - budget.left == old @allowance + rows - @allowance
+  claim budget.left <= old budget.left and @billing == old @billing
   claim @allowance >= min(old @allowance + rows, 0)
-  claim if fails { budget.left < @allowance }
+  claim if @billing is :by_piece {
+    old budget.left - budget.left == old @allowance + rows - @allowance
+      and if fails { budget.left < @allowance }
+  } else {
+    spent_only_on_rows(old budget, budget) and if fails { budget.left <= 0 }
+  }
 
   @allowance += rows
   while @explored < @stops.size {
@@ -87,10 +113,11 @@ pub fn Endings.grow(edit self, rows: Int, edit budget: Budget) fails OutOfBudget
   bytes_per_row = bytes_per_entry + @home.key_at(0).size * bytes_per_item
   while @waiting.last() is some(stop) {
     decreases @waiting.size
+    invariant budget.left <= old budget.left
 
     row_count = @legs[stop.at].sum(leg => @targets(stop, leg).size)
     if not @pay(@cost(stop), row_count * bytes_per_row, edit budget) { return }
-    @table[stop] = @rows_leading_home(stop)
+    @table[stop] = @rows_leading_home(stop, edit budget)
     _ = @waiting.pop()
   }
 }
@@ -98,7 +125,7 @@ pub fn Endings.grow(edit self, rows: Int, edit budget: Budget) fails OutOfBudget
 // Returns false, and pays nothing, if the allowance or the room is too small.
 fn Endings.pay(edit self, rows: Size, bytes: Int, edit budget: Budget) -> Bool fails OutOfBudget {
   if rows > @allowance or bytes > @room { return false }
-  budget.spend(rows)
+  if @billing is :by_piece { budget.spend(rows) }
   @allowance -= rows
   @room -= bytes
   true
@@ -140,10 +167,14 @@ spec fn Endings.leg_cost(self, stop: Stop, leg: Leg) -> Int {
   targets.size * leg.changes.size
 }
 
-fn Endings.rows_leading_home(self, stop: Stop) -> Set<List<Int>> {
+fn Endings.rows_leading_home(self, stop: Stop, edit budget: Budget) -> Set<List<Int>>
+    fails OutOfBudget {
+  claim @billing.allows(old budget, budget)
+  claim if fails { @billing is :by_row and budget.left <= 0 }
   claim Change.apply.calls.size <= @legs[stop.at].sum(leg => @leg_cost(stop, leg))
   claim every run: List<List<Int>> {
-    if @is_finished(run)
+    if succeeds
+        and @is_finished(run)
         and 0 <= stop.changes < @length
         and can_give(@legs, run, stop.changes, stop.at) {
       result.has(run[stop.changes])
@@ -165,7 +196,7 @@ fn Endings.rows_leading_home(self, stop: Stop) -> Set<List<Int>> {
 
     targets = @targets(stop, leg)
     changes = @changes_used(stop, leg)
-    add_rows_before(targets, changes, edit rows)
+    add_rows_before(targets, changes, edit rows, @billing, edit budget)
     prove every run: List<List<Int>> {
       if @is_finished(run)
           and 0 <= stop.changes < @length
@@ -182,12 +213,20 @@ fn Endings.rows_leading_home(self, stop: Stop) -> Set<List<Int>> {
 }
 
 // Adds each row from which these changes lead to one of the targets.
-fn add_rows_before(targets: Set<List<Int>>, changes: [Change], edit rows: Set<List<Int>>) {
+fn add_rows_before(
+  targets: Set<List<Int>>,
+  changes: [Change],
+  edit rows: Set<List<Int>>,
+  billing: Billing,
+  edit budget: Budget,
+) fails OutOfBudget {
+  claim billing.allows(old budget, budget)
+  claim if fails { billing is :by_row and budget.left <= 0 }
   claim Change.apply.calls.size <= targets.size * changes.size
   claim every row in old rows { rows.has(row) }
   claim every run: List<List<Int>> {
     every start in 0..run.size - changes.size {
-      if gives(changes, run, start) and targets.has(run[start + changes.size]) {
+      if succeeds and gives(changes, run, start) and targets.has(run[start + changes.size]) {
         rows.has(run[start])
       }
     }
@@ -204,15 +243,20 @@ fn add_rows_before(targets: Set<List<Int>>, changes: [Change], edit rows: Set<Li
       }
     }
 
-    rows.put(row_before(targets.key_at(number), changes))
+    rows.put(row_before(targets.key_at(number), changes, billing, edit budget))
   }
 }
 
-fn row_before(target: [Int], changes: [Change]) -> List<Int> {
+fn row_before(target: [Int], changes: [Change], billing: Billing, edit budget: Budget) -> List<Int>
+    fails OutOfBudget {
+  claim billing.allows(old budget, budget)
+  claim if fails { billing is :by_row and budget.left <= 0 }
   claim Change.apply.calls.size <= changes.size
   claim every run: List<List<Int>> {
     every start in 0..run.size - changes.size {
-      if gives(changes, run, start) and target == run[start + changes.size] { result == run[start] }
+      if succeeds and gives(changes, run, start) and target == run[start + changes.size] {
+        result == run[start]
+      }
     }
   }
 
@@ -227,6 +271,7 @@ fn row_before(target: [Int], changes: [Change]) -> List<Int> {
       }
     }
 
+    if billing is :by_row { budget.spend(1) }
     row = change.apply(row)
   }
 

@@ -88,10 +88,26 @@ test "the table pays for each row, and stops when the budget can't" {
   }
 }
 
+test "billed by the row, the table finds its stops for nothing, and uses up all of a budget" {
+  changes = notation.parse("x14", 4)
+  legs = all_legs.from_each_point(changes, [])
+  rows = each(0..=9)
+  var endings = Endings(legs, 0, [0, 1, 2, 3], 8, :by_row), budget = Budget(rows)
+  if rows < 8 {
+    expect endings.grow(1000, edit budget) fails OutOfBudget {}
+    expect endings.table.size == rows / 2 and budget.left == 0
+  } else {
+    endings.grow(1000, edit budget)
+    expect endings.table.size == 4 and budget.left == rows - 8
+  }
+}
+
 test "an allowance that's too small for the next stop is saved" {
   changes = notation.parse("x14", 4)
   legs = all_legs.from_each_point(changes, [])
-  var endings = Endings(legs, 0, [0, 1, 2, 3], 8), budget = Budget(1000)
-  for _ in 0..12 { endings.grow(1, edit budget) }
+  var endings = Endings(legs, 0, [0, 1, 2, 3], 8, each(Billing.all)), budget = Budget(1000)
+  for _ in 0..11 { endings.grow(1, edit budget) }
+  expect endings.table.size == 3
+  endings.grow(1, edit budget)
   expect endings.table.size == 4
 }

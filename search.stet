@@ -4,9 +4,9 @@
 // will try everything takes turns with fresh ones, which choose at random and are soon abandoned.
 // Between their turns, the table of endings that guides them both grows.
 import random
-import ./budget { Budget, OutOfBudget, paid_for_each_row }
+import ./budget { Budget, OutOfBudget, paid_for_each_row, spent_only_on_rows }
 import ./change { Change }
-import ./endings { Endings }
+import ./endings { Billing, Endings }
 import ./legs { Leg, can_be_found, can_give, is_wanted, no_run_outlasts_the_orders }
 import ./orders { count_orders, factorial }
 import ./walk { Answer, Walk }
@@ -38,12 +38,12 @@ pub fn find_calls(legs: [List<Leg>], start: Size, width: Size, length: Int, rows
   }
 
   question = Question { legs, start, width, length }
-  var budget = Budget(rows), search = Search(question)
+  var budget = Budget(rows), search = Search(question, :by_piece)
   loop {
     decreases max(budget.left, 0)
     invariant Change.apply.calls.size <= rows - budget.left and budget.left >= min(rows, 0)
     invariant 2 * Change.apply.calls.size >= rows - budget.left + search.owed_to_table()
-    invariant search.question == question and search.is_sound()
+    invariant search.question == question and search.is_billed(:by_piece) and search.is_sound()
 
     if search.advance(Int.max_value(), edit budget) is some(answer) { return answer }
   }
@@ -88,15 +88,18 @@ pub type Search {
   left: Int,
 }
 
-pub fn Search.new(take question: Question) -> Search {
+pub fn Search.new(take question: Question, billing: Billing) -> Search {
   require question.length > 0
-  claim result.question == question and result.is_sound() and result.owed_to_table() == 0
+  claim result.question == question and result.is_billed(billing)
+  claim result.is_sound() and result.owed_to_table() == 0
 
   thorough = question.new_walk(none)
-  endings = Endings(question.legs, question.start, question.opening(), question.length)
+  endings = Endings(question.legs, question.start, question.opening(), question.length, billing)
   stage_rows = question.length.saturating_mul(lengths_per_stage)
   Search { question, thorough, endings, stage_rows, left: stage_rows }
 }
+
+pub spec fn Search.is_billed(self, billing: Billing) -> Bool { @endings.billing == billing }
 
 // This is why a walk's `:impossible` can be believed.
 pub spec fn Search.is_sound(self) -> Bool {
@@ -123,24 +126,30 @@ pub fn Search.advance(edit self, rows: Int, edit budget: Budget) -> Answer? fail
   spec was_owed = (old self).owed_to_table()
 
   claim paid_for_each_row(old budget, budget) and budget.left <= old budget.left
-  claim @question == old @question
+  claim @question == old @question and @endings.billing == old @endings.billing
   claim if succeeds and result is none { old budget.left - budget.left >= rows }
-  claim if was_sound and succeeds and result is none {
-    @is_sound()
-      and 2 * Change.apply.calls.size + was_owed >= old budget.left - budget.left + @owed_to_table()
+  claim if @is_billed(:by_row) {
+    spent_only_on_rows(old budget, budget) and if fails { budget.left <= 0 }
   }
 
-  claim if was_sound and fails { 2 * Change.apply.calls.size + was_owed >= old budget.left }
+  // Half of what it spends goes on rows, even if it pays for other work too.
+  claim if was_sound and @is_billed(:by_piece) {
+    2 * Change.apply.calls.size + was_owed
+      >= old budget.left - if fails { 0 } else { budget.left - @owed_to_table() }
+  }
+
+  claim if was_sound and succeeds and result is none { @is_sound() }
   claim if was_sound and succeeds and result is some(:impossible) { not @question.has_an_answer() }
 
   start = budget.left
   while start - budget.left < rows {
     decreases (max(budget.left, 0), if @stage is :thorough { 1 } else { 0 }, max(@left, 0))
     invariant paid_for_each_row(old budget, budget) and budget.left <= start
-    invariant @question == old @question
-    invariant if was_sound {
-      @is_sound()
-        and 2 * Change.apply.calls.size + was_owed >= start - budget.left + @owed_to_table()
+    invariant @question == old @question and @endings.billing == old @endings.billing
+    invariant if was_sound { @is_sound() }
+    invariant if @is_billed(:by_row) { spent_only_on_rows(old budget, budget) }
+    invariant if was_sound and @is_billed(:by_piece) {
+      2 * Change.apply.calls.size + was_owed >= start - budget.left + @owed_to_table()
     }
 
     if @left == 0 { @begin_next_stage() }
