@@ -95,6 +95,8 @@ The budget is in rows here too, and is for the whole range. It gets through five
 
 If you declare exactly two variations, `compose` also tries each of them alone. So what it finds with one, it finds with both, in either order, on no more than about ten times the budget. Two is the limit: with three or more it only tries them all together, so declaring a third can lose a run.
 
+Given one length and no other condition, `compose` also runs `search`'s method. So it settles whatever `search` does, either way, on no more than about five times the budget. A range or any other condition can cost far more, even if `search` soon settles each of its lengths.
+
 ## Notation
 
 Patterns are in the ringers' place notation. Each change lists the positions that stay still, and the others swap in pairs.

@@ -3,10 +3,15 @@
 // A second variation can bury a run that the first alone would soon give. So besides the full
 // attempt, there may be some with fewer variations. Each tries just what it would if it were the
 // only one, so its share of the budget says how much more its answer can cost.
+//
+// A composer can't rule out as much as the search for one length, nor aim as well. So where that
+// search can answer the question, it gets half of each attempt's share.
 import ./budget { Budget, OutOfBudget, rearranged }
+import ./change { Change }
 import ./composer { Composer }
-import ./draft { Outcome }
 import ./goal { Goal }
+import ./outcome { Outcome }
+import ./search { Search }
 
 // The full attempt gets this many rows for each one that another gets. With two others, that's two
 // thirds of the budget, and a sixth for each of them.
@@ -16,22 +21,27 @@ const full_share = 4
 // even on a small budget, and seldom swaps one attempt's tables for another's on a large one.
 const slice_divisor = 16
 
-type Attempt { composer: Composer, spent: Int = 0 }
+// Of the rows that it has `spent`, its search has had `searched`.
+type Attempt { composer: Composer, search: Search?, spent: Int = 0, searched: Int = 0 }
+  claim if @search is some(search) { search.is_billed(:by_row) }
+
+// How many rows a function worked out, in either of the two ways.
+pub spec fn rows_worked_out() -> Int { rearranged.calls.size + Change.apply.calls.size }
 
 // Works out at most `rows` rows. The order of the work doesn't depend on that, so a larger budget
 // only goes on from where a smaller one stopped. The `lesser` goals have some of the goal's moves.
 pub fn find_part(goal: Goal, lesser: [Goal], rows: Int) -> Outcome fails OutOfBudget {
-  claim if succeeds { rearranged.calls.size <= max(rows, 0) }
-  claim if fails { rearranged.calls.size == max(rows, 0) }
+  claim if succeeds { rows_worked_out() <= max(rows, 0) }
+  claim if fails { rows_worked_out() == max(rows, 0) }
 
   // It only gives up if no choice of moves would do.
-  claim if succeeds and result is :impossible { not goal.can_be_met() }
+  claim if succeeds and result is :impossible { goal.is_ruled_out() }
 
   var budget = Budget(rows), full = Attempt(goal), others = lesser.map(other => Attempt(other))
   loop {
     decreases (max(budget.left, 0), others.size)
-    invariant rearranged.calls.size == rows - budget.left and budget.left >= min(rows, 0)
-    invariant full.composer.goal == goal and full.composer.has_missed_nothing()
+    invariant rows_worked_out() == rows - budget.left and budget.left >= min(rows, 0)
+    invariant full.is_for(goal)
 
     if others.find_where(other => other.spent < full.spent / full_share) is some(index) {
       match others[index].go_on(edit budget) {
@@ -46,13 +56,47 @@ pub fn find_part(goal: Goal, lesser: [Goal], rows: Int) -> Outcome fails OutOfBu
   }
 }
 
-fn Attempt.new(goal: Goal) -> Attempt { Attempt { composer: Composer(goal) } }
+fn Attempt.new(goal: Goal) -> Attempt {
+  claim result.is_for(goal)
+
+  Attempt {
+    composer: Composer(goal),
+    search: goal.plain_question().map(question => Search(question, :by_row)),
+  }
+}
+
+// The attempt was made for this goal, and hasn't passed over any part that would meet it.
+spec fn Attempt.is_for(self, goal: Goal) -> Bool {
+  @composer.goal == goal
+    and @composer.has_missed_nothing()
+    and if @search is some(search) {
+      search.question == goal.plain_question() and search.is_sound()
+    }
+}
 
 // Works out at least a run's worth of rows. Returns none if that doesn't settle the attempt.
 fn Attempt.go_on(edit self, edit budget: Budget) -> Outcome? fails OutOfBudget {
+  claim rows_worked_out() == old budget.left - budget.left
+    and budget.left >= min(old budget.left, 0)
+  claim if fails { budget.left <= 0 }
+  claim if succeeds and result is none { budget.left < old budget.left }
+  claim if succeeds and (old self).is_for(old @composer.goal) {
+    match result {
+      none => @is_for(old @composer.goal)
+      some(:impossible) => (old @composer.goal).is_ruled_out()
+      some(:found(_)) => true
+    }
+  }
+
   rows = max(@composer.goal.shortest * @composer.goal.parts, @spent / slice_divisor)
   before = budget.left
-  outcome = @composer.advance(rows, edit budget)
+  if edit @search is some(search) and @searched < @spent / 2 {
+    if search.advance(rows, edit budget) is some(outcome) { return outcome }
+    @searched += before - budget.left
+  } else if @composer.advance(rows, edit budget) is some(outcome) {
+    return outcome
+  }
+
   @spent += before - budget.left
-  outcome
+  none
 }

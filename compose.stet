@@ -52,26 +52,27 @@ pub fn Pattern.compose(self, conditions: Conditions<Item>, budget: Int) -> Compo
   claim fails == conditions.are_faulty(@items)
   claim if fails error { conditions.have_fault(error, @items) }
 
-  // It works out no more rows than its budget, and runs out only once it has worked out that many.
-  claim if succeeds { rearranged.calls.size <= max(budget, 0) }
-  claim if succeeds and result is :out_of_budget { rearranged.calls.size >= budget }
+  // The only rows beyond its budget are those of the run that's returned.
+  claim if succeeds {
+    rows_worked_out()
+      <= max(budget, 0) + if result is :found(found) { found.run.length() } else { 0 }
+  }
 
-  // The only other rows are those of the run that's returned.
-  claim Change.apply.calls.size
-    == if succeeds and result is :found(found) { found.run.length() } else { 0 }
+  // It runs out only once it has worked out as many rows as the budget.
+  claim if succeeds and result is :out_of_budget { rows_worked_out() >= budget }
   claim terminates
 
   // A refusal takes no budget, and nor does a range in which no run can be.
-  claim if fails { rearranged never called }
+  claim if fails { rows_worked_out() == 0 }
   claim if succeeds
       and max(conditions.shortest, 1) > min(conditions.longest, factorial(@items.size)) {
-    result is :impossible and rearranged never called
+    result is :impossible and rows_worked_out() == 0
   }
 
   // Nor does a range in which no length divides by the number of parts.
   claim if succeeds
       and conditions.longest / conditions.parts * conditions.parts < conditions.shortest {
-    result is :impossible and rearranged never called
+    result is :impossible and rows_worked_out() == 0
   }
 
   conditions.check(@items)
@@ -88,6 +89,7 @@ pub fn Pattern.compose(self, conditions: Conditions<Item>, budget: Int) -> Compo
   all_moves = moves.from_legs(choices, @changes, @items.size)
   is_unaffected = @items.map(item => conditions.unaffected.has(item))
   goal = Goal {
+    legs: choices,
     moves: all_moves,
     start: @start,
     parts,
@@ -99,7 +101,12 @@ pub fn Pattern.compose(self, conditions: Conditions<Item>, budget: Int) -> Compo
 
   lone_legs = @legs_with_one_variation(part_end)
   lone_moves = lone_legs.map(fewer => moves.from_legs(fewer, @changes, @items.size))
-  lesser = lone_moves.map(fewer => Goal { ..goal, moves: fewer })
+  lesser = List.filled_by(lone_legs.size, index => Goal {
+    ..goal,
+    legs: lone_legs[index],
+    moves: lone_moves[index],
+  })
+
   match attempts.find_part(goal, lesser, budget) catch _ { return :out_of_budget } {
     :impossible => {
       proof any_run_meets_the_goal(self, conditions, choices, goal)

@@ -5,9 +5,10 @@
 // soon abandoned. Only the thorough draft can show that there's no such part.
 import random
 import ./budget { Budget, OutOfBudget, is_exact }
-import ./draft { Draft, Outcome }
+import ./draft { Draft }
 import ./goal { Goal }
 import ./guide { Guide }
+import ./outcome { Outcome }
 
 // A stage is long enough to reach the end of the run and then try some other endings.
 const lengths_per_stage = 4

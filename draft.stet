@@ -6,10 +6,7 @@ import ./calls { Call }
 import ./goal { Goal, repeats_later }
 import ./guide { Guide }
 import ./moves { Move }
-
-pub data Part { calls: List<Call>, passes: Int, length: Int }
-
-pub type Outcome = found(Part) | impossible
+import ./outcome { Outcome, Part }
 
 // A Set keeps its order, so `rows` is both the part so far and the test for a repeat. A draft
 // without dice tries the plain move first at every fork.

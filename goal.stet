@@ -20,10 +20,12 @@ import ./plan {
   Plan, changes_are_numbered, is_well_formed, keeps_to, later_points_add_changes, leads_to,
 }
 import ./run { is_round_trip }
+import ./search { Question }
 
 // The lengths and the calls are those of one part, which begins at the pattern's point `start`. If
 // there are two or more, it ends there too.
 pub data Goal {
+  legs: [List<Leg>],
   moves: [List<Move>],
   start: Size,
   parts: Int,
@@ -34,6 +36,15 @@ pub data Goal {
 }
 
 pub fn Goal.opening(self) -> List<Int> { List.filled_by(@is_unaffected.size, item => item) }
+
+// If the goal is for one length and nothing else, returns the same question for a Search.
+pub fn Goal.plain_question(self) -> Question? {
+  if @parts > 1 or @shortest < @longest { return none }
+
+  // A run can't have more calls than changes.
+  if @most_calls < @longest or @is_unaffected.has(true) { return none }
+  Question { legs: @legs, start: @start, width: @is_unaffected.size, length: @longest }
+}
 
 // Whether a part with this head leaves the unaffected items alone, if the first part affects these.
 pub fn Goal.spares(self, head: [Int], affected: [Int]) -> Bool {
@@ -145,6 +156,11 @@ pub fn Goal.heads_from(
 // Some choice of moves gives a first part that meets the goal.
 pub spec fn Goal.can_be_met(self) -> Bool {
   any part: List<List<Int>> { @wants(part) and @can_give(part, 0, @start, 0) }
+}
+
+// No moves meet the goal, or no legs answer its plain question.
+pub spec fn Goal.is_ruled_out(self) -> Bool {
+  not @can_be_met() or (@plain_question() is some(question) and not question.has_an_answer())
 }
 
 // The rows of a first part, with the one that it ends on, that a search would be right to find.

@@ -34,8 +34,9 @@ fn reachable(moves: [List<Move>]) -> Set<Spot> {
   spots
 }
 
-fn goal_of(moves: [List<Move>], is_unaffected: [Bool]) -> Goal {
+fn goal_of(choices: [List<legs.Leg>], moves: [List<Move>], is_unaffected: [Bool]) -> Goal {
   Goal {
+    legs: choices,
     moves,
     start: 0,
     parts: 1,
@@ -56,7 +57,7 @@ test "with no limit on calls, a guide only stops a draft that can't come home in
   choices = legs.from_each_point(changes, detours)
   moves = all_moves.from_legs(choices, changes, 4)
   is_unaffected = List.filled(4, false)
-  goal = goal_of(moves, is_unaffected)
+  goal = goal_of(choices, moves, is_unaffected)
   var budget = Budget(1_000_000), guide = Guide.new(goal, [], edit budget)
   rows = each(0, 10, 50, 100_000)
   guide.grow(rows, edit budget)
@@ -86,7 +87,7 @@ test "a guide counts its table against its 128 MB" {
   choices = legs.from_each_point(changes, detours)
   moves = all_moves.from_legs(choices, changes, width)
   is_unaffected = List.filled(width, false)
-  goal = goal_of(moves, is_unaffected)
+  goal = goal_of(choices, moves, is_unaffected)
   var budget = Budget(1_000_000), guide = Guide.new(goal, [], edit budget)
   size = 128 + 8 * width
   expect guide.room <= (128 << 20) - size * guide.distances.size

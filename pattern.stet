@@ -1,9 +1,9 @@
 // Some items, the changes that they repeat, and the variations that can be called on the way.
 part compose, proofs/compose, proofs/pattern
 
-import ./attempts
+import ./attempts { rows_worked_out }
 import ./audit
-import ./budget { Budget, rearranged }
+import ./budget { Budget }
 import ./calls { Call, CallError, Detour }
 import ./change { Change }
 import ./conditions {
@@ -11,12 +11,12 @@ import ./conditions {
   the_parts_share_the_calls, the_parts_share_the_changes,
 }
 import ./distinct { find_duplicate, is_distinct, is_repeat }
-import ./draft { Part }
 import ./goal { Goal, Whole, the_first_part_meets_the_goal }
 import ./legs { Leg, can_be_found }
 import ./moves
 import ./notation { NotationError }
 import ./orders { count_orders, factorial }
+import ./outcome { Part }
 import ./plan { Plan, each_pass_has_a_change, is_well_formed, keeps_to }
 import ./run { Run, is_round_trip }
 import ./schedule { Schedule }
@@ -315,9 +315,12 @@ pub fn Pattern.search(self, length: Int, budget: Int) -> SearchResult<Item> {
     }
     :found(found) => {
       // What the search finds isn't proved, so it's put to the same test as any other run.
-      run = @expand(:changes(length), found) catch _ { panic("the search made an invalid call") }
+      run = @expand(:changes(length), found.calls) catch _ {
+        panic("the search made an invalid call")
+      }
+
       if run.verdict() is not :accepted { panic("the search found a run that isn't accepted") }
-      :found(Solution { calls: found, run })
+      :found(Solution { calls: found.calls, run })
     }
   }
 }

@@ -9,14 +9,15 @@ import ./change { Change }
 import ./endings { Billing, Endings }
 import ./legs { Leg, can_be_found, can_give, is_wanted, no_run_outlasts_the_orders }
 import ./orders { count_orders, factorial }
-import ./walk { Answer, Walk }
+import ./outcome { Outcome }
+import ./walk { Walk }
 
 // A stage is long enough to reach the end of the run and then try some other endings.
 const lengths_per_stage = 4
 
 // Works out at most `rows` rows. The turns don't depend on that, so a larger budget only goes on
 // from where a smaller one stopped.
-pub fn find_calls(legs: [List<Leg>], start: Size, width: Size, length: Int, rows: Int) -> Answer
+pub fn find_calls(legs: [List<Leg>], start: Size, width: Size, length: Int, rows: Int) -> Outcome
     fails OutOfBudget {
   // This holds whether it finds an answer or runs out.
   claim if succeeds or fails { Change.apply.calls.size <= max(rows, 0) }
@@ -121,10 +122,11 @@ spec fn Search.owed_to_table(self) -> Int {
 
 // Goes on for about this many rows. Returns none if that doesn't settle the search. Where it pauses
 // makes no difference to what it tries.
-pub fn Search.advance(edit self, rows: Int, edit budget: Budget) -> Answer? fails OutOfBudget {
+pub fn Search.advance(edit self, rows: Int, edit budget: Budget) -> Outcome? fails OutOfBudget {
   spec was_sound = (old self).is_sound()
   spec was_owed = (old self).owed_to_table()
 
+  require rows > 0
   claim paid_for_each_row(old budget, budget) and budget.left <= old budget.left
   claim @question == old @question and @endings.billing == old @endings.billing
   claim if succeeds and result is none { old budget.left - budget.left >= rows }
@@ -160,7 +162,7 @@ pub fn Search.advance(edit self, rows: Int, edit budget: Budget) -> Answer? fail
   none
 }
 
-fn Search.work_on_stage(edit self, rows: Int, edit budget: Budget) -> Answer? fails OutOfBudget {
+fn Search.work_on_stage(edit self, rows: Int, edit budget: Budget) -> Outcome? fails OutOfBudget {
   require rows > 0
 
   if @stage is :table {

@@ -4,8 +4,7 @@ import ./budget { Budget, OutOfBudget, paid_for_each_row, spent_only_on_rows }
 import ./calls { Call }
 import ./endings { Endings, Stop }
 import ./legs { Leg, can_give, can_give_by, is_wanted }
-
-pub type Answer = found(List<Call>) | impossible
+import ./outcome { Outcome, Part }
 
 // A Set keeps its order, so `rows` is both the run so far and the test for a repeat. A walk without
 // dice tries the plain leg first at every fork.
@@ -76,7 +75,7 @@ spec fn Walk.wants(self, run: [List<Int>], endings: Endings) -> Bool {
 }
 
 // Walks on for about this many rows. Returns none if that doesn't settle the search.
-pub fn Walk.advance(edit self, rows: Int, endings: Endings, edit budget: Budget) -> Answer?
+pub fn Walk.advance(edit self, rows: Int, endings: Endings, edit budget: Budget) -> Outcome?
     fails OutOfBudget {
   claim paid_for_each_row(old budget, budget) and spent_only_on_rows(old budget, budget)
   claim if fails { budget.left <= 0 }
@@ -115,12 +114,12 @@ pub fn Walk.advance(edit self, rows: Int, endings: Endings, edit budget: Budget)
 
     fork.tried += 1
     leg = fork.latest_leg(@legs)
-    next_pass = if leg.next == 0 { fork.pass + 1 } else { fork.pass }
+    pass = fork.pass
     @back_up(fork.row_count)
     match @follow(leg, endings, edit budget) {
-      :open => @add_fork(next_pass, leg.next)
+      :open => @add_fork(if leg.next == 0 { pass + 1 } else { pass }, leg.next)
       :dead_end => {}
-      :home => return :found(@calls_made())
+      :home => return :found(Part { calls: @calls_made(), passes: pass + 1, length: @length })
     }
   }
 

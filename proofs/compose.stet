@@ -81,13 +81,14 @@ proof fn any_run_meets_the_goal<Item: Key + Copy + Owned>(
   require every here in choices { here.size > 0 and here[0].variation is none }
   require moves.are_moves_of(goal.moves, choices, pattern.changes)
   require stands_for(goal, conditions, pattern.items)
+  require goal.legs == choices
   require goal.start == pattern.start and (goal.parts == 1 or legs.stop_at(choices, goal.start))
   claim every called: List<Call> {
     every length: Int {
       every passes: Int {
         if pattern.expand(:changes(length), called) returns run
             and conditions.are_met(pattern.plan(called), run.rows, passes) {
-          goal.can_be_met()
+          not goal.is_ruled_out()
         }
       }
     }
@@ -142,16 +143,18 @@ proof fn a_run_meets_the_goal<Item: Key + Copy + Owned>(
   passes: Int,
 ) {
   require is_run_of(rows, plan, choices) and stands_for(goal, conditions, rows[0])
+  require goal.legs == choices
   require goal.start == plan.start and (goal.parts == 1 or legs.stop_at(choices, goal.start))
   require every here in choices { here.size > 0 and here[0].variation is none }
   require moves.are_moves_of(goal.moves, choices, plan.changes)
   require conditions.are_met(plan, rows, passes)
-  claim goal.can_be_met()
+  claim not goal.is_ruled_out()
 
   run = numbered(rows)
   unaffected = range_list(0, rows[0].size).filter(index => goal.is_unaffected.get(index) == true)
   length = part_length(plan, rows.size - 1, goal.parts, passes)
   whole = Whole { plan, rows: run, parts: goal.parts, passes, part_length: length }
+  a_search_would_find(choices, plan, rows)
   numbering_keeps_the_run(plan, rows)
   a_part_is_in_range(conditions, choices, plan, rows, passes, goal.shortest, goal.longest)
   the_parts_share_the_calls(plan, goal.parts, passes)
