@@ -1,0 +1,64 @@
+#!/bin/sh
+# Composing on many items takes the time of its rows, however many items a call affects. Each check
+# compares two CPU times from one process, so it doesn't depend on the machine's speed or load.
+set -eu
+
+package=$PWD
+project=$(mktemp -d)
+trap 'rm -rf "$project"' EXIT
+cd "$project"
+
+stet new . tool empty >/dev/null
+stet add "$package" local/weave >/dev/null
+cat >src/main.stet <<'END'
+import unix
+import local/weave { ConditionError, Conditions, Pattern, Variation }
+
+fn lights(count: Size, changes: Str, at: Int, variation: Str) -> Pattern<Int> {
+  items = List<Int>.filled_by(count, item => item)
+  Pattern.new(items, changes, [Variation { name: "v", at, changes: variation }])
+}
+
+fn nanoseconds(work: fn() fails ConditionError) -> Int {
+  before = unix.Process.read_clock(:thread)
+  work()
+  unix.Process.read_clock(:thread) - before
+}
+
+// The two take turns, and the best time of each counts, since noise only ever adds to a time.
+fn compare(
+  name: Str,
+  most_times: Int,
+  easy: fn() fails ConditionError,
+  hard: fn() fails ConditionError,
+) -> Bool {
+  var easy_time = Int.max_value(), hard_time = Int.max_value()
+  for _ in 0..3 {
+    easy_time = min(easy_time, nanoseconds(easy))
+    hard_time = min(hard_time, nanoseconds(hard))
+  }
+
+  is_fast = hard_time <= most_times * easy_time
+  ratio = (F64(hard_time) / F64(easy_time)).to_fixed(1)
+  Console.print("{if is_fast { "ok" } else { "TOO SLOW" }}: {name}: {ratio} times as long")
+  is_fast
+}
+
+fn rule_out(chase: Pattern<Int>) {
+  wanted = Conditions<Int> { shortest: 1001, longest: 2000, most_calls: 1 }
+  if chase.compose(wanted, 50_000_000) is not :impossible { panic("it should be impossible") }
+}
+
+// At 0 the variation affects two lights, and at 1 nearly all of them.
+fn is_fast_wherever_the_variation_is() -> Bool {
+  (few, most) = (lights(500, "x.1", 0, "12"), lights(500, "x.1", 1, "12"))
+  compare("the variation at 1", 2, () => rule_out(few), () => rule_out(most))
+}
+
+fn main() -> u8 {
+  if is_fast_wherever_the_variation_is() { 0 } else { 1 }
+}
+END
+
+stet build
+tmp/main
