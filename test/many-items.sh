@@ -55,8 +55,62 @@ fn is_fast_wherever_the_variation_is() -> Bool {
   compare("the variation at 1", 2, () => rule_out(few), () => rule_out(most))
 }
 
+// The yardstick is a search that spends the same budget on rows of the same width.
+fn is_as_fast_as_its_rows(
+  name: Str,
+  pattern: Pattern<Int>,
+  wanted: Conditions<Int>,
+  budget: Int,
+) -> Bool {
+  width = pattern.items.size
+  chase = lights(width, "x.1", 1, "12")
+  compare(
+    name,
+    4,
+    () => if chase.search(3 * width, budget) is not :out_of_budget { panic("it should run out") },
+    () => { _ = pattern.compose(wanted, budget) },
+  )
+}
+
+// Tries each kind of condition, with calls that affect a few lights, half of them or nearly all.
+fn is_fast_with_any_conditions() -> Bool {
+  ranged = Conditions<Int> { shortest: 2001, longest: 3000 }
+  kinds = [
+    ("a range", ranged),
+    ("one length", Conditions { ..ranged, shortest: ranged.longest }),
+    ("few calls", Conditions { ..ranged, most_calls: 3 }),
+    ("parts", Conditions { ..ranged, parts: 3 }),
+    ("an unaffected light", Conditions { ..ranged, parts: 3, unaffected: [0] }),
+  ]
+
+  var is_fast = true
+  for variation in ["123(1000)", "12(501)", "12"] {
+    pattern = lights(1000, "x.1", 1, variation)
+    for (kind, wanted) in kinds {
+      name = "{variation} with {kind}"
+      if not is_as_fast_as_its_rows(name, pattern, wanted, 40_000) { is_fast = false }
+    }
+  }
+
+  is_fast
+}
+
+// This run needs a call on every pass, and each is checked for leaving half of the lights alone.
+fn checks_many_calls_quickly() -> Bool {
+  pattern = lights(2000, "x.x", 1, "1(1000)")
+  wanted = Conditions { shortest: 2000, longest: 2000, unaffected: pattern.items[1000..] }
+  if pattern.compose(wanted, 5000) is not :found(_) { panic("it should be found") }
+  is_as_fast_as_its_rows("many unaffected lights", pattern, wanted, 5000)
+}
+
 fn main() -> u8 {
-  if is_fast_wherever_the_variation_is() { 0 } else { 1 }
+  checks = [
+    is_fast_wherever_the_variation_is(),
+    is_fast_with_any_conditions(),
+    checks_many_calls_quickly(),
+  ]
+
+  if checks.has(false) { 1 } else { 0 }
 }
 END
 
