@@ -23,8 +23,9 @@ pub fn meets<Item: Key + Copy + Owned>(
   if conditions.most_calls is some(most) and plan.calls.size > most { return false }
 
   starts = count_changes(plan, conditions.parts * passes + 1) catch _ { return false }
+  unaffected = Set.of(conditions.unaffected)
   has_parts(plan, starts, run.length(), conditions.parts, passes)
-    and plan.calls.all(call => spares(conditions.unaffected, plan, starts, run, call))
+    and plan.calls.all(call => spares(unaffected, plan, starts, run, call))
 }
 
 // Each pass and point that's listed is reached after that many changes.
@@ -117,19 +118,21 @@ fn detour_of(plan: Plan, call: Call) -> read Detour? {
 }
 
 fn spares<Item: Key + Copy + Owned>(
-  items: [Item],
+  items: Set<Item>,
   plan: Plan,
   starts: Map<(Int, Int), Int>,
   run: Run<Item>,
   call: Call,
 ) -> Bool {
-  claim if result and are_starts_of(starts, plan) { leaves_alone(items, plan, run.rows, call) }
+  claim if result and are_starts_of(starts, plan) {
+    leaves_alone(items.keys(), plan, run.rows, call)
+  }
 
   detour = detour_of(plan, call) else return false
   row = run.rows.get(starts.get((call.pass, detour.from)) else return false) else return false
   replaced = plan.changes[detour.from..detour.to]
   for position, item in row {
-    if items.has(item) and carry(detour.changes, position) != carry(replaced, position) {
+    if carry(detour.changes, position) != carry(replaced, position) and items.has(item) {
       return false
     }
   }

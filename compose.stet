@@ -87,7 +87,8 @@ pub fn Pattern.compose(self, conditions: Conditions<Item>, budget: Int) -> Compo
   }
 
   all_moves = moves.from_legs(choices, @changes, @items.size)
-  is_unaffected = @items.map(item => conditions.unaffected.has(item))
+  unaffected = Set.of(conditions.unaffected)
+  is_unaffected = @items.map(item => unaffected.has(item))
   goal = Goal {
     legs: choices,
     moves: all_moves,

@@ -44,7 +44,8 @@ internal fn Conditions.check(self, items: [Item]) fails ConditionError {
   if @shortest > @longest { fail :backward_range(@shortest, @longest) }
   if @parts < 1 { fail :too_few_parts(@parts) }
   if @most_calls is some(most) and most < 0 { fail :negative_calls(most) }
-  if @unaffected.find_where(item => not items.has(item)) is some(index) {
+  known = Set.of(items)
+  if @unaffected.find_where(item => not known.has(item)) is some(index) {
     fail :unknown_item(index)
   }
 }

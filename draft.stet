@@ -177,12 +177,19 @@ fn Tally.add(edit self, move: Move, row: [Int], goal: Goal) -> Bool {
   }
 
   @calls += move.call_count()
+  if @calls > goal.most_calls { return false }
+  if move.affected.is_empty() { return true }
+
+  // A call may affect most of the items, so searching the list for each would be far too slow.
+  var is_listed = List.filled(row.size, false)
+  for item in @affected { is_listed[item] = true }
   for position in move.affected {
-    if goal.is_unaffected[row[position]] { return false }
-    @affected.push_unique(row[position])
+    item = row[position]
+    if goal.is_unaffected[item] { return false }
+    if not is_listed[item] { @affected.push(item) }
   }
 
-  @calls <= goal.most_calls
+  true
 }
 
 spec fn Fork.untried(self, goal: Goal) -> Int {
