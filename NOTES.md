@@ -13,7 +13,7 @@
 10. A search says that it ran out of budget only if it really did: what's left can't pay for its next step.
 11. A run that `compose` gives me is accepted, and meets every condition that I set: its range of lengths, its identical parts, its most calls and its unaffected items.
 12. `compose` tells me that it's impossible only if no calls meet all my conditions. If my range has no length from 1 to the number of orders, it says so at once, whatever my budget.
-13. `compose` keeps to one budget for the whole question, and says that it ran out only if it really did.
+13. `compose` keeps to one budget for the whole question, and says that it ran out only if it really did. A larger budget finds the same calls.
 14. A run has just my pattern's changes, in order from its start, with each variation that I called in its place.
 15. Whatever the start, two or more parts all have the same changes and calls.
 

@@ -91,11 +91,13 @@ Only the range is required, and the conditions work in any combination. If you p
 
 `compose` refuses a shortest above the longest, fewer than 1 part, a most calls below 0, and an unaffected item that the pattern doesn't have. If several runs would do, it gives any one, which needn't be the shortest or have the fewest calls. It's always the same one, on any budget that's large enough.
 
-The budget is in rows here too, and is for the whole range. It gets through five to ten million a second on a dozen items or fewer. Three million find 5,040 changes of Plain Bob Triples in six parts, or 5,000 to 5,100 of Cambridge Maximus. Its table takes up to about 128 MB. Like `search`, it keeps the runs that it's trying, so give a `longest` that you'd really take: with no such limit, a fruitless budget of 50 million took 2.9 GB on twelve items.
+The budget is in rows here too, and is for the whole range. It gets through five to twenty million a second on a dozen items or fewer. Three million find 5,040 changes of Plain Bob Triples in six parts, or 5,000 to 5,100 of Cambridge Maximus.
 
 If you declare exactly two variations, `compose` also tries each of them alone. So what it finds with one, it finds with both, in either order, on no more than about ten times the budget. Two is the limit: with three or more it only tries them all together, so declaring a third can lose a run.
 
 Given one length and no other condition, `compose` also runs `search`'s method. So it settles whatever `search` does, either way, on no more than about five times the budget. A range or any other condition can cost far more, even if `search` soon settles each of its lengths.
+
+Each of its tables takes up to about 128 MB. It has one, or three with two variations, and twice as many for one length with no other condition, so up to about 770 MB in all. Like `search`, it also keeps the runs that it's trying, and nothing limits that memory, so give a `longest` that you'd really take. With no such limit, a fruitless budget of 50 million on twelve items took 2.5 GB from a `shortest` of 5,000, and 5 GB from one of 100 million.
 
 ## Notation
 
@@ -135,9 +137,9 @@ All the proofs have these limits:
 - Once a change's positions have been read, it's refused as unpaired only if no swaps of neighbors leave just those still.
 
 **Both searches**
-- A search always ends, and works out no more rows than its budget, counting those of the table that guides it. If it finds a run, it also works out that run's rows once more.
+- A search always ends, and works out no more rows than its budget, counting those of the tables that guide it. If it finds a run, it also works out that run's rows once more.
 - The calls that it returns give the run that it returns.
-- A length above the number of orders (1 × 2 × … × the number of items) is `:impossible` on any budget, even 0 or less, and no row is worked out. So is a range with no length from 1 to that number.
+- A length above the number of orders (1 × 2 × … × the number of items) is `:impossible` on any budget, even 0 or less, and no row is worked out. So is a range with no length from 1 to that number, or none that divides by the number of parts.
 
 **Searching for one length**
 - A run that `search` finds has the length that you asked for.
@@ -157,6 +159,7 @@ All the proofs have these limits:
 - The sentences that refusals and verdicts print.
 - That `search` or `compose` finds anything, since the proofs would let them spend the whole budget on rows that lead nowhere. So `:out_of_budget` says nothing about whether a run exists. Each is compared with trying every set of calls on small patterns, from any start, and run on well-known methods.
 - That `compose` spreads its budget over the range, and lists its calls in order.
+- The ten times and the five times above, on questions drawn from six methods, and that `compose` takes about as long for a row as `search` does, on 1,000 items or more.
 - That `search` charges your budget no more for its table than the work costs. Only the half above is proved.
-- That a larger budget finds the same calls, and that each search's table keeps to its limit on memory. That limit is on an estimate of the table's size.
+- That a larger budget finds the same calls, and that each table keeps to its limit on memory. That limit is on an estimate of the table's size.
 - That a program which imports the package can be released. The scripts in test/ try the example above and eight kinds of item. slow/rely-with-any-items.sh tries relying on the proofs for five kinds.

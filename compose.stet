@@ -20,6 +20,10 @@ pub type ComposeResult<Item: Key + Copy + Owned> =
 // Looks for calls that give an accepted run and meet the conditions. The budget is the number of
 // rows that it may try for the whole question, so the same question always gets the same answer. A
 // range with no length from 1 to the number of orders is impossible, and takes no budget.
+//
+// What it finds with one of two variations, it finds with both on about ten times the budget, but
+// that doesn't hold for three or more. Given one length and no other condition, it settles what
+// `search` does on about five times the budget. A range or other conditions can cost more.
 pub fn Pattern.compose(self, conditions: Conditions<Item>, budget: Int) -> ComposeResult<Item>
     fails ConditionError {
   // The calls that it returns give the run that it returns, which meets every condition.
