@@ -41,6 +41,8 @@ pub fn find_part(goal: Goal, lesser: [Goal], rows: Int) -> Outcome fails OutOfBu
   loop {
     decreases (max(budget.left, 0), others.size)
     invariant rows_worked_out() == rows - budget.left and budget.left >= min(rows, 0)
+
+    // This is why the full attempt's `:impossible` can be believed.
     invariant full.is_for(goal)
 
     if others.find_where(other => other.spent < full.spent / full_share) is some(index) {

@@ -42,9 +42,7 @@ pub fn find_calls(legs: [List<Leg>], start: Size, width: Size, length: Int, rows
   var budget = Budget(rows), search = Search(question, :by_piece)
   loop {
     decreases max(budget.left, 0)
-    invariant Change.apply.calls.size <= rows - budget.left and budget.left >= min(rows, 0)
     invariant 2 * Change.apply.calls.size >= rows - budget.left + search.owed_to_table()
-    invariant search.question == question and search.is_billed(:by_piece) and search.is_sound()
 
     if search.advance(Int.max_value(), edit budget) is some(answer) { return answer }
   }
@@ -147,12 +145,8 @@ pub fn Search.advance(edit self, rows: Int, edit budget: Budget) -> Outcome? fai
   while start - budget.left < rows {
     decreases (max(budget.left, 0), if @stage is :thorough { 1 } else { 0 }, max(@left, 0))
     invariant paid_for_each_row(old budget, budget) and budget.left <= start
-    invariant @question == old @question and @endings.billing == old @endings.billing
     invariant if was_sound { @is_sound() }
     invariant if @is_billed(:by_row) { spent_only_on_rows(old budget, budget) }
-    invariant if was_sound and @is_billed(:by_piece) {
-      2 * Change.apply.calls.size + was_owed >= start - budget.left + @owed_to_table()
-    }
 
     if @left == 0 { @begin_next_stage() }
     allowed = min(@left, rows - (start - budget.left))

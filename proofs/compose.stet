@@ -160,9 +160,7 @@ proof fn a_run_meets_the_goal<Item: Key + Copy + Owned>(
   the_parts_share_the_calls(plan, goal.parts, passes)
   prove whole.is_in_parts()
   prove calls_before(plan, passes, plan.start) <= goal.most_calls
-  prove every call in plan.calls { leaves_alone(unaffected, plan, run, call) } by {
-    prove leaves_alone(conditions.unaffected, plan, rows, call)
-  }
+  prove every call in plan.calls { leaves_alone(unaffected, plan, run, call) }
 
   prove goal.suits(whole, choices, unaffected)
   the_first_part_meets_the_goal(goal, whole, choices, unaffected)

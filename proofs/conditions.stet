@@ -144,7 +144,6 @@ pub proof fn the_parts_share_the_changes(plan: Plan, parts: Int, passes: Int) {
   some_parts_later(plan, parts, passes, parts, 0, plan.start)
   a_part_later(plan, parts, passes, parts * passes - passes, plan.start)
   changes_are_numbered(plan, parts * passes, plan.start)
-  changes_are_numbered(plan, parts * passes - passes, plan.start)
 }
 
 pub proof fn parts_are_equal(plan: Plan, length: Int, parts: Int, passes: Int) {
@@ -155,7 +154,6 @@ pub proof fn parts_are_equal(plan: Plan, length: Int, parts: Int, passes: Int) {
 
   if parts > 1 and is_in_parts(plan, length, parts, passes) {
     the_parts_share_the_changes(plan, parts, passes)
-    prove length / parts == plan.changes_before(passes, plan.start).size
   }
 }
 

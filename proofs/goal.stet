@@ -174,7 +174,6 @@ proof fn the_plan_takes_a_move(
   later_points_add_calls(plan, pass, at + 1, pass, to)
   prove is_move_at(move, at, plan.changes)
   if plan.detours.first_where(detour => plan.replaces(detour, pass, at)) is some(detour) {
-    prove every position in move.affected { is_affected(plan, detour, position) }
     prove every position in move.affected {
       if whole.rows[number].get(position) is some(item) {
         goal.may_affect(whole.rows[whole.part_length], item)
