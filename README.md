@@ -56,8 +56,8 @@ A *row* is one ordering of the items, a *change* leads from one row to the next,
 | Call | What it does |
 |-|-|
 | `Pattern.new(items, changes, variations, start)` | Reads a pattern. The items can be of any type that can be a Map's key, and have to differ. The variations and the [start](#starting-partway) are optional. |
-| `Variation { name, at, changes, replaces }` | Changes that can be called in place of the pattern's own, from its change `at`. They replace as many as they have, unless `replaces` is given. |
-| `pattern.expand(until, calls)` | Returns the run. `until` is `:changes(n)`, `:passes(n)`, or `:home_within(n)`, which stops at the first return or after n changes. The calls are optional. |
+| `Variation { name, at, changes, replaces }` | Changes that can be called in place of the pattern's own, from its change `at`. They replace as many as they have, unless `replaces` is given. Each variation has a name of its own and lies within one pass, so for the same changes at two points, declare two. |
+| `pattern.expand(until, calls)` | Returns the run. `until` is `:changes(n)`, `:passes(n)`, or `:home_within(n)`, which stops at the first return or after n changes. The calls are optional, and may be in any order. |
 | `pattern.search(length, budget)` | Returns `:found` with the `calls` and the `run`, `:impossible`, or `:out_of_budget`. A length above the number of orders of the items, such as 721 on six, is `:impossible` at once. |
 | `pattern.compose(conditions, budget)` | Gives the same three answers, for any run that meets the [conditions](#composing-to-order). `:found` also has `part_calls` and `part_passes`, which are the first part's calls and the number of passes in a part. |
 | `run.rows`, `run.length()` | The rows, from the opening one to the last, and the number of changes. |
@@ -66,15 +66,15 @@ A *row* is one ordering of the items, a *change* leads from one row to the next,
 | `run.comes_home()` | Whether the last row is the opening row. |
 | `run.verdict()` | `:accepted`, `:repeated(repeat)`, or `:not_home(last_row_number)`. |
 
-`Pattern.new` fails with a `PatternError`, `expand` with an `ExpandError` and `compose` with a `ConditionError`, and all print as a sentence. A run keeps all its rows in memory: 3.6 million rows of ten Chars take about 300 MB.
+`Pattern.new` fails with a `PatternError`, `expand` with an `ExpandError` and `compose` with a `ConditionError`, and all print as a sentence. A run keeps all its rows in memory, and its length has no limit: 3.6 million rows of ten Chars take about 300 MB.
 
-The budget is the number of rows that a search may try, at roughly ten million a second on a dozen items or fewer. A million finds 5,040 changes of Plain Bob on eight or ten bells. Runs that use every order of seven or more items are usually beyond `search`. Its table takes up to about 128 MB. It also keeps the runs that it's trying, and a length has no limit, so check one that comes from outside: a length of 400 million with a budget of ten million takes over 1 GB on twelve items.
+The budget is the number of rows that a search may try, at roughly ten million a second on a dozen items or fewer. A million finds 5,040 changes of Plain Bob on eight or ten bells. Runs that use every order of seven or more items are usually beyond `search`. The calls that it finds needn't be the fewest. Its table takes up to about 128 MB. It also keeps the runs that it's trying, and a length has no limit, so check one that comes from outside: a length of 400 million with a budget of ten million takes over 1 GB on twelve items.
 
 ## Starting partway
 
 A pattern's `start` is the change at which its runs begin, for `expand` and both searches. It counts from 0, like a variation's `at`, and is 0 by default. One below 0, or not below `pattern.length()`, is refused as `:misplaced_start`.
 
-The opening row is still your items in order. Pass 0 is the rest of the pattern from the start, and pass 1 begins with the pattern's first change, so each variation keeps its point. One whose point is before the start can't be called on pass 0, even if it would end after the start. That call is refused as never reached.
+The opening row is still your items in order. Pass 0 is the rest of the pattern from the start, and counts as a pass. Pass 1 begins with the pattern's first change, so each variation keeps its point. One whose point is before the start can't be called on pass 0, even if it would end after the start. That call is refused as never reached.
 
 With two or more `parts`, each begins at the start, goes round the pattern `part_passes` times, and ends at the start. No variation runs across the end of a part, though one may cross the start's point inside a part. Calls keep their usual numbers, so the last of `part_calls` may be on the pass that the first part shares with the second. Each later part makes them again, `part_passes` passes later.
 
