@@ -1,29 +1,19 @@
 // What a question may cost, compared with an easier one. The methods are too large to try in full.
 import random
-import weave { ConditionError, Conditions, Pattern, Variation }
-import ./helpers { bells }
+import weave { ConditionError, Conditions }
+import ./helpers { Method, bells, pattern_of }
 
-table Method        | width: Size | changes: Str                    | at: Int | bob: Str | single: Str {
-  plain_bob_minor   | 6           | "x16x16x16,12"                  | 11      | "14"     | "1234"
-  plain_bob_major   | 8           | "x18x18x18x18,12"               | 15      | "14"     | "1234"
-  grandsire_triples | 7           | "3,1.7.1.7.1.7.1"               | 12      | "3.1"    | "3.123"
-  grandsire_caters  | 9           | "3,1.9.1.9.1.9.1.9.1"           | 16      | "3.1"    | "3.123"
-  cambridge_minor   | 6           | "x36x14x12x36x14x56,12"         | 23      | "14"     | "1234"
-  cambridge_major   | 8           | "x38x14x1258x36x14x58x16x78,12" | 31      | "14"     | "1234"
-}
-
-fn Method.pattern(self, calls: [Str], start: Int) -> Pattern<Char> {
-  variations = calls.map(name => Variation {
-    name,
-    at: @at,
-    changes: if name == "bob" { @bob } else { @single },
-  })
-
-  Pattern.new(bells(@width), @changes, variations, start)
-}
+const methods: List<Method> = [
+  :plain_bob_minor,
+  :plain_bob_major,
+  :grandsire_triples,
+  :grandsire_caters,
+  :cambridge_minor,
+  :cambridge_major,
+]
 
 fn draw_method(edit dice: random.Rng) -> (Method, Int) {
-  method = Method.all[dice.below(Method.all.size)]
+  method = methods[dice.below(methods.size)]
   (method, if dice.below(2) == 0 { 0 } else { dice.below(method.at + 1) })
 }
 
@@ -55,12 +45,12 @@ test "what's composed with one of two variations is composed with both, on ten t
     unaffected: bells(method.width).last_items(dice.below(3)),
   }
 
-  alone = method.pattern([each("bob", "single")], start)
+  alone = pattern_of(method, each("bob", "single"), start)
   length = shortest.round_up(alone.length())
   wanted = each(ranged, Conditions<Char> { shortest: length, longest: length })
   cost = least_budget(budget => alone.compose(wanted, budget) is :found(_)) else return
-  for calls in [["bob", "single"], ["single", "bob"]] {
-    both = method.pattern(calls, start)
+  for names in ["bob single", "single bob"] {
+    both = pattern_of(method, names, start)
     :found(found) = both.compose(wanted, 10 * cost) else panic("a second variation lost the run")
     expect both.compose(wanted, Int.max_value()) is :found(later) and later.calls == found.calls
   }
@@ -69,7 +59,7 @@ test "what's composed with one of two variations is composed with both, on ten t
 test "compose settles any length that search does, on five times the budget" (seed: u64) {
   var dice = random.new(seed)
   (method, start) = draw_method(edit dice)
-  pattern = method.pattern(each("bob", "single", "bob single").words().list(), start)
+  pattern = pattern_of(method, each("bob", "single", "bob single"), start)
 
   // Most runs end with a whole lap, or a change short of one.
   length = (1 + dice.below(40)) * pattern.length() - dice.below(3) / 2

@@ -1,17 +1,10 @@
 // Composing to order, on patterns that are small enough to try in full.
-import weave { Call, Composition, Conditions, Pattern, Variation }
-import ./helpers { bells, cambridge_major, doubles }
-
-const ample = 50_000_000
-
-fn found(pattern: Pattern<Char>, conditions: Conditions<Char>) -> Composition<Char> {
-  :found(composition) = pattern.compose(conditions, ample) else panic("nothing was found")
-  composition
-}
+import weave { Call, Conditions, Pattern, Variation }
+import ./helpers { ample, bells, bobs, composed, doubles, pattern_of }
 
 test "any length in the range will do, and both of its ends are included" {
   (shortest, longest) = each((101, Int.max_value()), (101, 120), (120, 120))
-  composition = found(doubles(), Conditions { shortest, longest })
+  composition = composed(doubles(), Conditions { shortest, longest })
   expect composition.run.length() == 120 and composition.part_passes == 12
   expect composition.part_calls == composition.calls
   expect doubles().expand(:passes(12), composition.calls).rows == composition.run.rows
@@ -19,7 +12,7 @@ test "any length in the range will do, and both of its ends are included" {
 }
 
 test "a last pass that's cut short counts as one" {
-  composition = found(Pattern.new(bells(3), "3.1.3.1"), Conditions { shortest: 1, longest: 6 })
+  composition = composed(Pattern.new(bells(3), "3.1.3.1"), Conditions { shortest: 1, longest: 6 })
   expect composition.run.length() == 6 and composition.part_passes == 2
 }
 
@@ -41,9 +34,9 @@ test "the plain course takes a budget of just its own rows" {
 
 test "a run has no more calls than the most, which may be 0" {
   extent = Conditions<Char> { shortest: 101, longest: 120, most_calls: 3 }
-  expect found(doubles(), extent).calls.size == 3
+  expect composed(doubles(), extent).calls.size == 3
   expect doubles().compose(Conditions { ..extent, most_calls: 2 }, ample) is :impossible
-  expect found(doubles(), Conditions { shortest: 1, longest: 120, most_calls: 0 }).run.length()
+  expect composed(doubles(), Conditions { shortest: 1, longest: 120, most_calls: 0 }).run.length()
     == 40
 }
 
@@ -51,16 +44,14 @@ test "an item is unaffected if the whole variation ends with it in place" {
   pattern =
     Pattern.new(bells(4), "x.14", [Variation { name: "v", at: 1, changes: "x.12", replaces: 1 }])
   two = Conditions { shortest: 2, longest: 2, unaffected: each("3", "33").char_list() }
-  composition = found(pattern, two)
+  composition = composed(pattern, two)
   expect composition.calls == [Call { pass: 0, name: "v" }] and composition.part_passes == 1
   expect pattern.compose(Conditions { ..two, unaffected: [each('1', '2', '4')] }, ample)
     is :impossible
 }
 
-fn passes(calls: [Call]) -> List<Int> { calls.map(call => call.pass) }
-
 test "every order of five bells comes in three parts, with any one working bell unaffected" {
-  (bell, bobs) = each(('5', [3, 7, 11]), ('2', [1, 5, 9]))
+  (bell, passes) = each(('5', [3, 7, 11]), ('2', [1, 5, 9]))
   wanted = Conditions {
     shortest: 101,
     longest: Int.max_value(),
@@ -69,10 +60,10 @@ test "every order of five bells comes in three parts, with any one working bell 
     unaffected: [bell],
   }
 
-  composition = found(doubles(), wanted)
-  expect composition.run.length() == 120 and passes(composition.calls) == bobs
+  composition = composed(doubles(), wanted)
+  expect composition.run.length() == 120 and composition.calls == bobs(passes)
   expect composition.part_passes == 4
-  expect composition.part_calls == [Call { pass: bobs[0], name: "bob" }]
+  expect composition.part_calls == bobs(passes[..1])
 
   expect doubles().compose(Conditions { ..wanted, most_calls: 2 }, ample) is :impossible
   expect doubles().compose(Conditions { ..wanted, parts: 2 }, ample) is :impossible
@@ -82,7 +73,7 @@ test "every order of five bells comes in three parts, with any one working bell 
 test "a part may have no calls, but has a whole number of passes" {
   plain = Conditions<Char> { shortest: 1, longest: 120, most_calls: 0 }
   (parts, part_passes) = each((1, 4), (2, 2), (4, 1))
-  composition = found(doubles(), Conditions { ..plain, parts })
+  composition = composed(doubles(), Conditions { ..plain, parts })
   expect composition.run.length() == 40 and composition.part_passes == part_passes
   expect composition.calls.is_empty() and composition.part_calls.is_empty()
   expect doubles().compose(Conditions { ..plain, parts: each(3, 8, Int.max_value()) }, ample)
@@ -96,25 +87,27 @@ test "a run in parts can't end partway through a pass" {
 
 test "the calls of the later parts have to leave an item alone too" {
   short = Conditions<Char> { shortest: 1, longest: 39, parts: 2 }
-  composition = found(doubles(), short)
-  expect composition.run.length() == 20 and passes(composition.calls) == [0, 1]
+  composition = composed(doubles(), short)
+  expect composition.run.length() == 20 and composition.calls == bobs([0, 1])
   expect doubles().compose(Conditions { ..short, unaffected: ['4'] }, ample) is :impossible
 }
 
 test "Cambridge Major has a five-part peal with the tenors unaffected, but only of 5,600" {
   peal = Conditions { shortest: 5000, longest: 6000, parts: 5, unaffected: ['7', '8'] }
-  composition = found(cambridge_major(), peal)
+  composition = composed(pattern_of(:cambridge_major, "bob"), peal)
   expect composition.run.length() == 5600 and composition.part_passes == 35
   expect composition.part_calls.size == 7 and composition.calls.size == 35
 
   // The five such runs begin at different courses of this one.
-  bobs = passes(composition.part_calls)
   expect [0, 7, 14, 21, 28].any(shift => {
-    [6, 13, 16, 23, 24, 31, 34].map(pass => (pass + shift) % 35).sorted() == bobs
+    passes = [6, 13, 16, 23, 24, 31, 34].map(pass => (pass + shift) % 35)
+    composition.part_calls == bobs(passes.sorted())
   })
 
-  expect cambridge_major().compose(Conditions { ..peal, longest: 5599 }, ample) is :impossible
-  expect cambridge_major().compose(Conditions { ..peal, most_calls: 34 }, ample) is :impossible
+  expect pattern_of(:cambridge_major, "bob").compose(Conditions { ..peal, longest: 5599 }, ample)
+    is :impossible
+  expect pattern_of(:cambridge_major, "bob").compose(Conditions { ..peal, most_calls: 34 }, ample)
+    is :impossible
 }
 
 fn refusal(conditions: Conditions<Char>, budget: Int) -> Text {

@@ -3,6 +3,7 @@
 // length of a pass.
 import random
 import weave { Call, Conditions, Pattern, Variation }
+import ./helpers { numbers }
 
 // The item at each of these positions swaps with the next one.
 data Swaps { positions: List<Int>, written: Text }
@@ -42,7 +43,7 @@ fn draw_changes(edit dice: random.Rng, width: Int, most: Int) -> List<Swaps> {
 fn written(changes: [Swaps]) -> Text { changes.map(change => change.written).join(".") }
 
 fn draw_pattern(edit dice: random.Rng, may_start_late: Bool) -> Drawn {
-  items = List.filled_by(1 + dice.below(5), item => item)
+  items = numbers(1 + dice.below(5))
   plain = draw_changes(edit dice, items.size, 6)
   var ways = List.filled_by(plain.size, at => Way { from: at, to: at + 1, changes: [plain[at]] })
   var variations = List<Variation>()

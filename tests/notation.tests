@@ -1,21 +1,23 @@
 // Rule 3, from the text that a user writes to the rows that they get. The prover's claims begin
 // where the notation has been read, so these tests are all that check the reading.
 import weave { Pattern }
+import ./helpers { numbers }
 
-fn numbers(count: Size) -> List<Int> { List.filled_by(count, index => index + 1) }
+// The positions of a row, counted from 1 as in the notation.
+fn places_up_to(last: Size) -> List<Int> { List.filled_by(last, index => index + 1) }
 
 // The positions, counted from 1, whose items stay where they are at each change of one pass.
 fn unmoved(notation: Str, width: Size) -> List<List<Int>> {
   rows = Pattern.new(numbers(width), notation).expand(:passes(1)).rows
   List.filled_by(rows.size - 1, number => {
-    numbers(width).filter(place => rows[number][place - 1] == rows[number + 1][place - 1])
+    places_up_to(width).filter(place => rows[number][place - 1] == rows[number + 1][place - 1])
   })
 }
 
 // The ringers' symbols, worked out and not copied: the digits, Eleven and Twelve, and then the rest
 // of the alphabet but for I, O and X.
 fn alphabet() -> List<Char> {
-  var symbols = numbers(10).map(place => Char(u8('0') + u8(place % 10))) + ['E', 'T']
+  var symbols = places_up_to(10).map(place => Char(u8('0') + u8(place % 10))) + ['E', 'T']
   for letter in u8('A')..=u8('Z') {
     if not "ETIOX".has(letter) { symbols.push(Char(letter)) }
   }

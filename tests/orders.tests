@@ -1,28 +1,27 @@
 // Lengths on either side of the number of orders.
 import weave { Pattern, Repeat }
-import ./helpers { plain_bob }
-
-fn numbers(count: Size) -> List<Int> { List.filled_by(count, item => item) }
+import ./helpers { bobs, calls_on, numbers, pattern_of }
 
 test "a length above the number of orders is impossible, whatever the budget" {
   length = each(721, 1260, 5040)
-  expect plain_bob(6).search(length, budget: each(20_000_000, 1, 0, -1)) is :impossible
+  expect pattern_of(:plain_bob_minor).search(length, budget: each(20_000_000, 1, 0, -1))
+    is :impossible
 }
 
 test "a run that's longer than the number of orders is still made, and rejected" {
-  run = plain_bob(6).expand(:changes(1260))
+  run = pattern_of(:plain_bob_minor).expand(:changes(1260))
   expect run.length() == 1260
   expect run.verdict() == :repeated(Repeat { first: 0, again: 60 })
 }
 
 test "a length equal to the number of orders is searched" {
-  expect plain_bob(6).search(720, budget: 0) is :out_of_budget
+  expect pattern_of(:plain_bob_minor).search(720, budget: 0) is :out_of_budget
 
-  :found(solution) = plain_bob(6).search(720, budget: 1_000_000) else panic("nothing was found")
-  bobs = solution.calls.filter(call => call.name == "bob").map(call => call.pass)
-  singles = solution.calls.filter(call => call.name == "single").map(call => call.pass)
-  expect bobs == [4, 9, 19, 24, 28, 33, 58]
-  expect singles == [14, 36, 40, 41, 46, 49, 54, 55, 56, 59]
+  :found(solution) =
+    pattern_of(:plain_bob_minor).search(720, budget: 1_000_000) else panic("nothing was found")
+  with_bobs = bobs([4, 9, 19, 24, 28, 33, 58])
+  with_singles = calls_on("single", [14, 36, 40, 41, 46, 49, 54, 55, 56, 59])
+  expect solution.calls == (with_bobs + with_singles).sorted_by(call => call.pass)
 }
 
 test "one item has one order, and two have two" {
@@ -33,7 +32,8 @@ test "one item has one order, and two have two" {
 }
 
 test "twelve bells have no run above 479,001,600" {
-  expect plain_bob(12).search(each(479_001_601, Int.max_value()), budget: 1000) is :impossible
+  expect pattern_of(:plain_bob_maximus).search(each(479_001_601, Int.max_value()), budget: 1000)
+    is :impossible
 }
 
 test "twenty items are the most whose orders fit in an Int" {

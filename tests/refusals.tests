@@ -1,6 +1,6 @@
 // Each kind of refusal, caused for real and read as a user would read it.
 import weave { Call, Pattern, Until, Variation }
-import ./helpers { bells, plain_bob }
+import ./helpers { bells, pattern_of }
 
 fn pattern_refusal(
   items: [Char],
@@ -13,7 +13,7 @@ fn pattern_refusal(
 }
 
 fn run_refusal(until: Until, calls: [Call]) -> Text {
-  _ = plain_bob(4).expand(until, calls) catch error { return "{error}" }
+  _ = pattern_of(:plain_bob_minimus).expand(until, calls) catch error { return "{error}" }
   "not refused"
 }
 

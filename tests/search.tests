@@ -1,58 +1,64 @@
 import weave { Call, Pattern, Variation }
-import ./helpers { bells, grandsire, plain_bob }
+import ./helpers { bells, pattern_of }
 
 test "the search finds every order of five and of six bells" {
-  (pattern, length) = each((grandsire(5), 120), (plain_bob(6), 720))
+  (pattern, length) =
+    each((pattern_of(:grandsire_doubles), 120), (pattern_of(:plain_bob_minor), 720))
   :found(solution) = pattern.search(length, budget: 1_000_000) else panic("nothing was found")
   expect Set.of(solution.run.rows).size == length
   expect pattern.expand(:home_within(1000), solution.calls).rows == solution.run.rows
 }
 
 test "the search recovers from a bad start" {
-  (pattern, length) = each((plain_bob(8), 1264), (plain_bob(8), 5040), (grandsire(9), 1259))
+  (pattern, length) = each(
+    (pattern_of(:plain_bob_major), 1264),
+    (pattern_of(:plain_bob_major), 5040),
+    (pattern_of(:grandsire_caters), 1259),
+  )
   expect pattern.search(length, budget: 1_000_000) is :found(_)
 }
 
 test "the search finds its way home among the many orders of ten and twelve bells" {
-  expect plain_bob(10).search(5040, budget: 1_000_000) is :found(_)
-  expect plain_bob(12).search(1320, budget: 100_000) is :found(_)
+  expect pattern_of(:plain_bob_royal).search(5040, budget: 1_000_000) is :found(_)
+  expect pattern_of(:plain_bob_maximus).search(1320, budget: 100_000) is :found(_)
 }
 
 test "a larger budget finds the same calls" {
-  :found(first) = plain_bob(8).search(1264, budget: 1_000_000) else panic("nothing was found")
-  expect plain_bob(8).search(1264, budget: Int.max_value()) is :found(again)
+  :found(first) =
+    pattern_of(:plain_bob_major).search(1264, budget: 1_000_000) else panic("nothing was found")
+  expect pattern_of(:plain_bob_major).search(1264, budget: Int.max_value()) is :found(again)
     and again.calls == first.calls
 }
 
 test "no calls are made if the pattern alone will do" {
-  expect plain_bob(6).search(60, budget: 1000) is :found(solution) and solution.calls.is_empty()
+  expect pattern_of(:plain_bob_minor).search(60, budget: 1000) is :found(solution)
+    and solution.calls.is_empty()
 }
 
 // Ringers have long known that this needs singles.
 test "bobs alone can't give every order of Grandsire Doubles" {
-  bob = Variation { name: "bob", at: 8, changes: "3.1" }
-  pattern = Pattern.new(bells(5), "3,1.5.1.5.1", [bob])
+  pattern = pattern_of(:grandsire_doubles, "bob")
   expect pattern.search(120, budget: 100_000) is :impossible
   expect pattern.search(60, budget: 100_000) is :found(_)
 }
 
 test "a run can't be shorter than one change" {
-  expect plain_bob(4).search(each(0, -1, Int.min_value()), budget: 1000) is :impossible
+  expect pattern_of(:plain_bob_minimus).search(each(0, -1, Int.min_value()), budget: 1000)
+    is :impossible
 }
 
 test "a budget that's too small for the run is never enough" {
-  expect plain_bob(6).search(60, budget: each(Int.min_value(), -1, 0, 1, 59)) is :out_of_budget
-  expect plain_bob(6).search(60, budget: 60) is :found(_)
+  expect pattern_of(:plain_bob_minor).search(60, budget: each(Int.min_value(), -1, 0, 1, 59))
+    is :out_of_budget
+  expect pattern_of(:plain_bob_minor).search(60, budget: 60) is :found(_)
 }
 
 test "a search uses a budget of millions, if it needs one" {
-  bob = Variation { name: "bob", at: 23, changes: "14" }
-  cambridge = Pattern.new(bells(6), "x36x14x12x36x14x56,12", [bob])
-  expect cambridge.search(696, budget: 100_000_000) is :impossible
+  expect pattern_of(:cambridge_minor, "bob").search(696, budget: 100_000_000) is :impossible
 }
 
 test "a huge length costs no more than the budget" {
-  expect plain_bob(12).search(479_001_600, budget: 1000) is :out_of_budget
+  expect pattern_of(:plain_bob_maximus).search(479_001_600, budget: 1000) is :out_of_budget
 }
 
 type Pick = Int where 0 <= it < 60
@@ -91,8 +97,9 @@ fn is_over(pattern: Pattern<Char>, length: Int, calls: [Call], pass: Int) -> Boo
 
 test "the search agrees with trying every set of calls, on Grandsire Doubles" {
   length = each(1..=121)
-  answer = grandsire(5).search(length, budget: Int.max_value())
-  expect if can_finish(grandsire(5), ["bob", "single"], length, [], 0) {
+  pattern = pattern_of(:grandsire_doubles)
+  answer = pattern.search(length, budget: Int.max_value())
+  expect if can_finish(pattern, ["bob", "single"], length, [], 0) {
     answer is :found(_)
   } else {
     answer is :impossible

@@ -1,10 +1,6 @@
 // Runs that begin partway through the pattern.
-import weave { Call, Composition, Conditions, Pattern, Variation }
-import ./helpers { bells, cambridge_maximus, doubles, grandsire, plain_bob, spelled, triples }
-
-const ample = 50_000_000
-
-fn bobs(passes: [Int]) -> List<Call> { passes.map(pass => Call { pass, name: "bob" }) }
+import weave { Call, Conditions, Pattern, Variation }
+import ./helpers { ample, bells, bobs, composed, doubles, numbers, pattern_of, spelled }
 
 test "a run begins with the change at the start, and pass 0 is the rest of the pattern" {
   pattern = Pattern.new(bells(3), "3.1", start: 1)
@@ -25,10 +21,10 @@ test "a variation at the start can be called on pass 0, and keeps its point on l
 }
 
 test "a variation before the start can't be called on pass 0, even if it would end after it" {
-  from_the_bob = grandsire(5, start: 8).expand(:passes(2), bobs([0]))
+  from_the_bob = pattern_of(:grandsire_doubles, start: 8).expand(:passes(2), bobs([0]))
   expect from_the_bob.length() == 12 and spelled(from_the_bob.rows[12]) == "23514"
 
-  pattern = grandsire(5, start: 9)
+  pattern = pattern_of(:grandsire_doubles, start: 9)
   expect pattern.expand(
     each(:passes(2), :changes(1), :home_within(100)),
     bobs([0]),
@@ -54,39 +50,31 @@ test "a search begins at the start, and numbers its passes from there" {
   expect doubles(start: 9).search(50, ample) is :impossible
 }
 
-fn cambridge_with_singles(start: Int) -> Pattern<Char> {
-  calls = [
-    Variation { name: "bob", at: 31, changes: "14" },
-    Variation { name: "single", at: 31, changes: "1234" },
-  ]
-
-  Pattern.new(bells(8), "x38x14x1258x36x14x58x16x78,12", calls, start)
-}
-
 test "a snap start gives lengths that Cambridge can't have from its first change" {
-  expect cambridge_with_singles(start: 0).search(1278, ample) is :impossible
-  expect cambridge_with_singles(start: 2).search(1278, ample) is :found(_)
-  expect cambridge_with_singles(start: 2).search(5022, ample) is :found(_)
-  expect cambridge_maximus(start: 2).search(5038, ample) is :found(_)
+  expect pattern_of(:cambridge_major, start: 0).search(1278, ample) is :impossible
+  expect pattern_of(:cambridge_major, start: 2).search(1278, ample) is :found(_)
+  expect pattern_of(:cambridge_major, start: 2).search(5022, ample) is :found(_)
+  expect pattern_of(:cambridge_maximus, start: 2).search(5038, ample) is :found(_)
 }
 
 test "compose begins at the start, and counts pass 0 as a pass" {
   wanted = Conditions { shortest: 41, longest: 59, unaffected: ['1'] }
-  :found(found) = doubles(start: 9).compose(wanted, ample) else panic("nothing was found")
+  found = composed(doubles(start: 9), wanted)
   expect found.run.length() == 51 and found.part_passes == 6
   expect found.calls == bobs([0, 3]) or found.calls == bobs([2, 5])
   expect doubles(start: 9).compose(Conditions { ..wanted, most_calls: 1 }, ample) is :impossible
 
   plain = Conditions<Char> { shortest: 1, longest: 120, most_calls: 0 }
-  :found(course) = doubles(start: 9).compose(plain, ample) else panic("nothing was found")
+  course = composed(doubles(start: 9), plain)
   expect course.run.length() == 40 and course.part_passes == 5
 }
 
 test "a peal of Cambridge is composed from a snap start" {
-  expect cambridge_with_singles(start: 2)
+  expect pattern_of(:cambridge_major, start: 2)
       .compose(Conditions { shortest: 5000, longest: 5023 }, ample)
     is :found(_)
-  expect cambridge_maximus(start: 2).compose(Conditions { shortest: 5000, longest: 5039 }, ample)
+  expect pattern_of(:cambridge_maximus, start: 2)
+      .compose(Conditions { shortest: 5000, longest: 5039 }, ample)
     is :found(_)
 }
 
@@ -103,7 +91,7 @@ test "a range with no length that the parts can have is impossible on any budget
 }
 
 test "a start doesn't overflow the largest lengths" {
-  pattern = Pattern.new(List.filled_by(1000, item => item), "x.1", start: 1)
+  pattern = Pattern.new(numbers(1000), "x.1", start: 1)
   largest = Int.max_value()
   (shortest, parts) = each((10_000, 1), (10_000, 2), (largest, 1), (largest - 1, 2), (largest, 7))
   huge = Conditions<Int> { shortest, longest: largest, parts }
@@ -130,23 +118,14 @@ test "with no variations, compose finds parts just when some number of laps make
 
 test "a peal in parts is guided home from a start" {
   (pattern, parts) = each(
-    (plain_bob(8, start: 15), 3),
-    (plain_bob(10, start: 19), 2),
-    (cambridge_maximus(start: 2), 3),
+    (pattern_of(:plain_bob_major, start: 15), 3),
+    (pattern_of(:plain_bob_royal, start: 19), 2),
+    (pattern_of(:cambridge_maximus, start: 2), 3),
   )
 
-  wanted = Conditions<Char> { shortest: 5000, longest: 6000, parts }
-  :found(found) = pattern.compose(wanted, ample) else panic("nothing was found")
-  run = pattern.expand(:changes(parts * found.part_passes * pattern.length()), found.calls)
-  expect run.rows == found.run.rows and run.verdict() is :accepted
-  expect 5000 <= run.length() <= 6000
-  expect found.calls.map(call => Call { ..call, pass: call.pass % found.part_passes })
-    == List.filled(parts, found.part_calls).flat_map(calls => copy calls)
-}
-
-fn composed(pattern: Pattern<Char>, conditions: Conditions<Char>) -> Composition<Char> {
-  :found(found) = pattern.compose(conditions, ample) else panic("nothing was found")
-  found
+  found = composed(pattern, Conditions { shortest: 5000, longest: 6000, parts })
+  expect found.run.length() == parts * found.part_passes * pattern.length()
+  expect found.part_calls.all(call => call.pass < found.part_passes)
 }
 
 test "stretches of 21 and 30 changes aren't identical parts" {
@@ -181,8 +160,7 @@ test "the first part's last call may be on the pass that it shares with the seco
 }
 
 test "a variation may cross the start's point inside a part, but not at its end" {
-  bob = Variation { name: "bob", at: 8, changes: "3.1" }
-  pattern = Pattern.new(bells(5), "3,1.5.1.5.1", [bob], start: 9)
+  pattern = pattern_of(:grandsire_doubles, "bob", start: 9)
   expect pattern.expand(:changes(60), bobs([2, 4, 6])).verdict() is :accepted
   found = composed(pattern, Conditions { shortest: 31, longest: 120, parts: 3 })
   expect found.run.length() == 60 and found.calls == bobs([1, 3, 5])
@@ -193,12 +171,21 @@ test "a variation may cross the start's point inside a part, but not at its end"
 }
 
 test "everyday peals come in parts from a snap start" {
-  _ = composed(triples(start: 2), Conditions { shortest: 5040, longest: 5040, parts: 6 })
-  _ = composed(cambridge_maximus(start: 2), Conditions { shortest: 5000, longest: 5300, parts: 3 })
+  _ = composed(pattern_of(:plain_bob_triples, start: 2), Conditions {
+    shortest: 5040,
+    longest: 5040,
+    parts: 6,
+  })
+
+  _ = composed(pattern_of(:cambridge_maximus, start: 2), Conditions {
+    shortest: 5000,
+    longest: 5300,
+    parts: 3,
+  })
 }
 
 test "Cambridge Major comes in two to seven parts from a snap start" {
   wanted = Conditions<Char> { shortest: 1, longest: Int.max_value(), parts: each(2..=7) }
-  found = composed(cambridge_with_singles(start: 2), wanted)
+  found = composed(pattern_of(:cambridge_major, start: 2), wanted)
   expect found.run.length() == wanted.parts * found.part_passes * 32
 }

@@ -1,19 +1,18 @@
 import weave { Call, Pattern, Variation }
-import ./helpers { bells, grandsire, plain_bob, spelled }
+import ./helpers { bells, bobs, doubles, pattern_of, spelled }
 
 fn call(pass: Int, name: Str) -> Call { Call { pass, name } }
 
 test "three bobs ring all 120 orders of Plain Bob Doubles" {
-  bob = Variation { name: "bob", at: 9, changes: "145" }
-  pattern = Pattern.new(bells(5), "5.1.5.1.5,125", [bob])
-  run = pattern.expand(:home_within(1000), [call(11, "bob"), call(3, "bob"), call(7, "bob")])
+  run = doubles().expand(:home_within(1000), bobs([11, 3, 7]))
   expect run.length() == 120 and run.verdict() == :accepted
   expect spelled(run.rows[40]) == "14235"
 }
 
 test "a variation can replace several changes" {
-  expect spelled(grandsire(5).expand(:passes(1), [call(0, "bob")]).rows[10]) == "14523"
-  expect spelled(grandsire(5).expand(:passes(1), [call(0, "single")]).rows[10]) == "15423"
+  pattern = pattern_of(:grandsire_doubles)
+  expect spelled(pattern.expand(:passes(1), [call(0, "bob")]).rows[10]) == "14523"
+  expect spelled(pattern.expand(:passes(1), [call(0, "single")]).rows[10]) == "15423"
 }
 
 // The pattern is x.14.12.34, and these overlap in some pairs and not in others.
@@ -94,7 +93,7 @@ test "calls that replace the same change are refused" {
 }
 
 test "a call that's never made isn't ignored" {
-  pattern = plain_bob(6)
+  pattern = pattern_of(:plain_bob_minor)
   late = call(each(-1, 2, Int.max_value()), "bob")
   expect pattern.expand(:passes(2), [call(0, "bob"), late]) fails :bad_call(:not_reached(late))
   expect pattern.expand(:changes(11), [call(0, "bob")]) fails :bad_call(:not_reached(_))
