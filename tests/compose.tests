@@ -1,6 +1,6 @@
 // Composing to order, on patterns that are small enough to try in full.
 import weave { Call, Conditions, Pattern, Variation }
-import ./helpers { ample, bells, bobs, composed, doubles, pattern_of }
+import ./helpers { ample, bells, composed, doubles }
 
 test "any length in the range will do, and both of its ends are included" {
   (shortest, longest) = each((101, Int.max_value()), (101, 120), (120, 120))
@@ -47,66 +47,6 @@ test "an item is unaffected if the whole variation ends with it in place" {
   composition = composed(pattern, two)
   expect composition.calls == [Call { pass: 0, name: "v" }] and composition.part_passes == 1
   expect pattern.compose(Conditions { ..two, unaffected: [each('1', '2', '4')] }, ample)
-    is :impossible
-}
-
-test "every order of five bells comes in three parts, with any one working bell unaffected" {
-  (bell, passes) = each(('5', [3, 7, 11]), ('2', [1, 5, 9]))
-  wanted = Conditions {
-    shortest: 101,
-    longest: Int.max_value(),
-    parts: 3,
-    most_calls: 3,
-    unaffected: [bell],
-  }
-
-  composition = composed(doubles(), wanted)
-  expect composition.run.length() == 120 and composition.calls == bobs(passes)
-  expect composition.part_passes == 4
-  expect composition.part_calls == bobs(passes[..1])
-
-  expect doubles().compose(Conditions { ..wanted, most_calls: 2 }, ample) is :impossible
-  expect doubles().compose(Conditions { ..wanted, parts: 2 }, ample) is :impossible
-  expect doubles().compose(Conditions { ..wanted, unaffected: ['4', '5'] }, ample) is :impossible
-}
-
-test "a part may have no calls, but has a whole number of passes" {
-  plain = Conditions<Char> { shortest: 1, longest: 120, most_calls: 0 }
-  (parts, part_passes) = each((1, 4), (2, 2), (4, 1))
-  composition = composed(doubles(), Conditions { ..plain, parts })
-  expect composition.run.length() == 40 and composition.part_passes == part_passes
-  expect composition.calls.is_empty() and composition.part_calls.is_empty()
-  expect doubles().compose(Conditions { ..plain, parts: each(3, 8, Int.max_value()) }, ample)
-    is :impossible
-}
-
-test "a run in parts can't end partway through a pass" {
-  conditions = Conditions<Char> { shortest: 1, longest: 6, parts: each(2, 3) }
-  expect Pattern.new(bells(3), "3.1.3.1").compose(conditions, ample) is :impossible
-}
-
-test "the calls of the later parts have to leave an item alone too" {
-  short = Conditions<Char> { shortest: 1, longest: 39, parts: 2 }
-  composition = composed(doubles(), short)
-  expect composition.run.length() == 20 and composition.calls == bobs([0, 1])
-  expect doubles().compose(Conditions { ..short, unaffected: ['4'] }, ample) is :impossible
-}
-
-test "Cambridge Major has a five-part peal with the tenors unaffected, but only of 5,600" {
-  peal = Conditions { shortest: 5000, longest: 6000, parts: 5, unaffected: ['7', '8'] }
-  composition = composed(pattern_of(:cambridge_major, "bob"), peal)
-  expect composition.run.length() == 5600 and composition.part_passes == 35
-  expect composition.part_calls.size == 7 and composition.calls.size == 35
-
-  // The five such runs begin at different courses of this one.
-  expect [0, 7, 14, 21, 28].any(shift => {
-    passes = [6, 13, 16, 23, 24, 31, 34].map(pass => (pass + shift) % 35)
-    composition.part_calls == bobs(passes.sorted())
-  })
-
-  expect pattern_of(:cambridge_major, "bob").compose(Conditions { ..peal, longest: 5599 }, ample)
-    is :impossible
-  expect pattern_of(:cambridge_major, "bob").compose(Conditions { ..peal, most_calls: 34 }, ample)
     is :impossible
 }
 

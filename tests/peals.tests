@@ -56,6 +56,32 @@ test "Plain Bob Triples has a peal of every order, in three, five or six parts" 
   }).part_passes == passes
 }
 
+test "a peal in parts is guided home from a start" {
+  (pattern, parts) = each(
+    (pattern_of(:plain_bob_major, start: 15), 3),
+    (pattern_of(:plain_bob_royal, start: 19), 2),
+    (pattern_of(:cambridge_maximus, start: 2), 3),
+  )
+
+  found = composed(pattern, Conditions { shortest: 5000, longest: 6000, parts })
+  expect found.run.length() == parts * found.part_passes * pattern.length()
+  expect found.part_calls.all(call => call.pass < found.part_passes)
+}
+
+test "everyday peals come in parts from a snap start" {
+  _ = composed(pattern_of(:plain_bob_triples, start: 2), Conditions {
+    shortest: 5040,
+    longest: 5040,
+    parts: 6,
+  })
+
+  _ = composed(pattern_of(:cambridge_maximus, start: 2), Conditions {
+    shortest: 5000,
+    longest: 5300,
+    parts: 3,
+  })
+}
+
 test "Cambridge Maximus has a peal, though not of the shortest length" {
   _ = fully_checked(pattern_of(:cambridge_maximus), Conditions {
     shortest: 5000,

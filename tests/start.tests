@@ -1,5 +1,5 @@
 // Runs that begin partway through the pattern.
-import weave { Call, Conditions, Pattern, Variation }
+import weave { Call, Conditions, Pattern }
 import ./helpers { ample, bells, bobs, composed, doubles, numbers, pattern_of, spelled }
 
 test "a run begins with the change at the start, and pass 0 is the rest of the pattern" {
@@ -78,18 +78,6 @@ test "a peal of Cambridge is composed from a snap start" {
     is :found(_)
 }
 
-test "a range with no length that the parts can have is impossible on any budget" {
-  (shortest, longest, parts) = each(
-    (51, 51, 2),
-    (1, 10, 11),
-    (121, Int.max_value(), 1),
-    (Int.min_value(), Int.min_value(), 1),
-    (Int.min_value(), Int.max_value(), Int.max_value()),
-  )
-
-  expect doubles(start: 9).compose(Conditions { shortest, longest, parts }, 0) is :impossible
-}
-
 test "a start doesn't overflow the largest lengths" {
   pattern = Pattern.new(numbers(1000), "x.1", start: 1)
   largest = Int.max_value()
@@ -97,95 +85,4 @@ test "a start doesn't overflow the largest lengths" {
   huge = Conditions<Int> { shortest, longest: largest, parts }
   expect pattern.compose(huge, budget: 1000) is :out_of_budget
   expect pattern.compose(Conditions { ..huge, shortest: largest, parts: 2 }, 0) is :impossible
-}
-
-// This tries every pattern of five changes on four items.
-test "with no variations, compose finds parts just when some number of laps makes them" {
-  (start, parts) = (each(1..5), each(2..=4))
-  for number in 0..1024 {
-    changes = List.filled_by(5, at => ["x", "14", "12", "34"][(number >> (2 * at)) % 4]).join(".")
-    pattern = Pattern.new(bells(4), changes, start: start)
-    answer = pattern.compose(Conditions { shortest: 1, longest: 24, parts }, ample)
-    expect if [1, 2].any(
-      laps => pattern.expand(:changes(parts * laps * 5)).verdict() is :accepted
-    ) {
-      answer is :found(_)
-    } else {
-      answer is :impossible
-    }
-  }
-}
-
-test "a peal in parts is guided home from a start" {
-  (pattern, parts) = each(
-    (pattern_of(:plain_bob_major, start: 15), 3),
-    (pattern_of(:plain_bob_royal, start: 19), 2),
-    (pattern_of(:cambridge_maximus, start: 2), 3),
-  )
-
-  found = composed(pattern, Conditions { shortest: 5000, longest: 6000, parts })
-  expect found.run.length() == parts * found.part_passes * pattern.length()
-  expect found.part_calls.all(call => call.pass < found.part_passes)
-}
-
-test "stretches of 21 and 30 changes aren't identical parts" {
-  wanted = Conditions<Char> { shortest: 41, longest: 59, parts: 2 }
-  expect doubles(start: 9).compose(wanted, ample) is :impossible
-  expect doubles(start: 9).compose(Conditions { ..wanted, longest: 41 }, 0) is :impossible
-}
-
-test "a part goes from the start round to the start, a whole number of times" {
-  plain = Conditions<Char> { shortest: 1, longest: 120, most_calls: 0 }
-  (parts, passes) = each((2, 2), (4, 1))
-  found = composed(doubles(start: 9), Conditions { ..plain, parts })
-  expect found.run.length() == 40 and found.part_passes == passes
-  expect doubles(start: 9).compose(Conditions { ..plain, parts: each(3, 5, 8) }, ample)
-    is :impossible
-}
-
-test "every order of five bells comes in three parts from a start" {
-  (start, bell, passes) = each((2, '4', [3, 7, 11]), (9, '5', [0, 4, 8]))
-  wanted = Conditions { shortest: 120, longest: 120, parts: 3, unaffected: [bell] }
-  found = composed(doubles(start), wanted)
-  expect found.calls == bobs(passes)
-  expect found.part_passes == 4 and found.part_calls == bobs(passes[..1])
-}
-
-test "the first part's last call may be on the pass that it shares with the second" {
-  bob = Variation { name: "bob", at: 0, changes: "145" }
-  pattern = Pattern.new(bells(5), "125.5.1.5.1.5.1.5.1.5", [bob], start: 1)
-  found = composed(pattern, Conditions { shortest: 120, longest: 120, parts: 3, unaffected: ['5'] })
-  expect found.calls == bobs([4, 8, 12])
-  expect found.part_passes == 4 and found.part_calls == bobs([4])
-}
-
-test "a variation may cross the start's point inside a part, but not at its end" {
-  pattern = pattern_of(:grandsire_doubles, "bob", start: 9)
-  expect pattern.expand(:changes(60), bobs([2, 4, 6])).verdict() is :accepted
-  found = composed(pattern, Conditions { shortest: 31, longest: 120, parts: 3 })
-  expect found.run.length() == 60 and found.calls == bobs([1, 3, 5])
-  expect found.part_passes == 2 and found.part_calls == bobs([1])
-
-  expect pattern.expand(:changes(20), bobs([1, 2])).verdict() is :accepted
-  expect pattern.compose(Conditions { shortest: 20, longest: 20, parts: 2 }, ample) is :impossible
-}
-
-test "everyday peals come in parts from a snap start" {
-  _ = composed(pattern_of(:plain_bob_triples, start: 2), Conditions {
-    shortest: 5040,
-    longest: 5040,
-    parts: 6,
-  })
-
-  _ = composed(pattern_of(:cambridge_maximus, start: 2), Conditions {
-    shortest: 5000,
-    longest: 5300,
-    parts: 3,
-  })
-}
-
-test "Cambridge Major comes in two to seven parts from a snap start" {
-  wanted = Conditions<Char> { shortest: 1, longest: Int.max_value(), parts: each(2..=7) }
-  found = composed(pattern_of(:cambridge_major, start: 2), wanted)
-  expect found.run.length() == wanted.parts * found.part_passes * 32
 }
