@@ -1,6 +1,6 @@
 // Composing to order, on patterns that are small enough to try in full.
 import weave { Call, Conditions, Pattern, Variation }
-import ./helpers { ample, bells, composed, doubles }
+import ./helpers { ample, bells, bobs, calls_on, composed, doubles, in_order, pattern_of }
 
 test "any length in the range will do, and both of its ends are included" {
   (shortest, longest) = each((101, Int.max_value()), (101, 120), (120, 120))
@@ -40,6 +40,22 @@ test "a run has no more calls than the most, which may be 0" {
     == 40
 }
 
+test "one length keeps to a most number of calls too" {
+  extent = Conditions<Char> { shortest: 120, longest: 120 }
+  expect doubles().compose(Conditions { ..extent, most_calls: 2 }, ample) is :impossible
+
+  grandsire = pattern_of(:grandsire_doubles)
+  _ = composed(grandsire, Conditions { ..extent, most_calls: 6 })
+  expect grandsire.compose(Conditions { ..extent, most_calls: 5 }, ample) is :impossible
+}
+
+test "a run that needs both variations is found, though each alone is impossible" {
+  extent = Conditions<Char> { shortest: 120, longest: 120 }
+  expect pattern_of(:grandsire_doubles, each("bob", "single")).compose(extent, ample) is :impossible
+  expect composed(pattern_of(:grandsire_doubles), extent).calls
+    == in_order(bobs([1, 3, 7, 9]) + calls_on("single", [5, 11]))
+}
+
 test "an item is unaffected if the whole variation ends with it in place" {
   pattern =
     Pattern.new(bells(4), "x.14", [Variation { name: "v", at: 1, changes: "x.12", replaces: 1 }])
@@ -66,4 +82,22 @@ test "faulty conditions are refused on any budget" {
     == "the most calls has to be 0 or more, and not -1"
   expect refusal(Conditions { shortest: 1, longest: 120, unaffected: ['5', '6'] }, budget)
     == "the pattern doesn't have the unaffected item at index 1"
+}
+
+test "of several faults, the range is named, then the parts, the most calls and the first item" {
+  var wanted = Conditions {
+    shortest: 120,
+    longest: 60,
+    parts: 0,
+    most_calls: -1,
+    unaffected: ['6'],
+  }
+
+  expect doubles().compose(wanted, ample) fails :backward_range(120, 60)
+  wanted = Conditions { ..wanted, shortest: 60, longest: 120 }
+  expect doubles().compose(wanted, ample) fails :too_few_parts(0)
+  wanted.parts = 1
+  expect doubles().compose(wanted, ample) fails :negative_calls(-1)
+  wanted = Conditions { ..wanted, most_calls: 1, unaffected: ['5', '7', '6'] }
+  expect doubles().compose(wanted, ample) fails :unknown_item(1)
 }

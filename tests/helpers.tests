@@ -15,6 +15,8 @@ pub fn calls_on(name: Str, passes: [Int]) -> List<Call> { passes.map(pass => Cal
 
 pub fn bobs(passes: [Int]) -> List<Call> { calls_on("bob", passes) }
 
+pub fn in_order(calls: [Call]) -> List<Call> { calls.sorted_by(call => call.pass) }
+
 // A method's bob and its single both begin at the change `at`, and end the pass.
 pub table Method    | width: Size | changes: Str                                    | at: Int | bob: Str | single: Str {
   plain_bob_minimus | 4           | "x14x14,12"                                     | 7       | "14"     | "1234"

@@ -1,6 +1,6 @@
 // Lengths on either side of the number of orders.
 import weave { Pattern, Repeat }
-import ./helpers { bobs, calls_on, numbers, pattern_of }
+import ./helpers { bobs, calls_on, in_order, numbers, pattern_of }
 
 test "a length above the number of orders is impossible, whatever the budget" {
   length = each(721, 1260, 5040)
@@ -21,7 +21,7 @@ test "a length equal to the number of orders is searched" {
     pattern_of(:plain_bob_minor).search(720, budget: 1_000_000) else panic("nothing was found")
   with_bobs = bobs([4, 9, 19, 24, 28, 33, 58])
   with_singles = calls_on("single", [14, 36, 40, 41, 46, 49, 54, 55, 56, 59])
-  expect solution.calls == (with_bobs + with_singles).sorted_by(call => call.pass)
+  expect solution.calls == in_order(with_bobs + with_singles)
 }
 
 test "one item has one order, and two have two" {

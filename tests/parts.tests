@@ -1,7 +1,7 @@
 // Composing in identical parts, from any start. The peals that take a guide to find are in
 // peals.tests.
 import weave { Conditions, Pattern, Variation }
-import ./helpers { ample, bells, bobs, composed, doubles, pattern_of }
+import ./helpers { Method, ample, bells, bobs, calls_on, composed, doubles, pattern_of }
 
 test "every order of five bells comes in three parts, with any one working bell unaffected" {
   (bell, passes) = each(('5', [3, 7, 11]), ('2', [1, 5, 9]))
@@ -97,6 +97,17 @@ test "a variation may cross the start's point inside a part, but not at its end"
 
   expect pattern.expand(:changes(20), bobs([1, 2])).verdict() is :accepted
   expect pattern.compose(Conditions { shortest: 20, longest: 20, parts: 2 }, ample) is :impossible
+}
+
+test "a part's passes may be shortened by a variation" {
+  shortcut = Variation { name: "shortcut", at: 2, changes: "14", replaces: 10 }
+  pattern = Pattern.new(bells(6), Method.plain_bob_minor.changes, [shortcut], start: 1)
+  (parts, part_passes) = each((2, 3), (3, 2), (6, 1))
+  wanted = Conditions<Char> { shortest: 1, longest: 59, parts }
+  found = composed(pattern, wanted)
+  expect found.run.length() == 18 and found.part_passes == part_passes
+  expect found.calls == calls_on("shortcut", [0, 1, 2, 3, 4, 5])
+  expect pattern.compose(Conditions { ..wanted, parts: 4 }, ample) is :impossible
 }
 
 // This tries every pattern of five changes on four items.

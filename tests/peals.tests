@@ -117,6 +117,12 @@ test "a long run in one part is guided home from the first turn" {
   _ = fully_checked(pattern_of(:cambridge_maximus), long, 3_000_000)
 }
 
+test "a run in one part is guided home from a start" {
+  quarter = Conditions<Char> { shortest: 1250, longest: 1350 }
+  found = composed(pattern_of(:cambridge_maximus, start: 24), quarter, 2_000_000)
+  expect found.run.length() == 1296 and found.part_passes == 28 and found.calls.size == 14
+}
+
 test "a larger budget composes the same calls" {
   quarter = Conditions<Char> { shortest: 1250, longest: 1350 }
   expect fully_checked(pattern_of(:plain_bob_major), quarter, 1_000_000).calls
