@@ -1,6 +1,5 @@
-import ./calls { Detour }
-import ./legs as all_legs
-import ./notation
+import ./samples
+import ./tests/helpers { numbers }
 
 // Plays forward from this row in every way, with no thought for repeats.
 fn can_come_home(legs: [List<Leg>], at: Int, row: [Int], remaining: Int) -> Bool {
@@ -12,24 +11,9 @@ fn can_come_home(legs: [List<Leg>], at: Int, row: [Int], remaining: Int) -> Bool
   })
 }
 
-fn every_row() -> List<List<Int>> {
-  var rows = List<List<Int>>(), row: List<Int> = [0, 1, 2, 3]
-  for change in notation.parse("x14x14x14x12".repeat(3), 4) {
-    row = change.apply(row)
-    rows.push(row)
-  }
-
-  rows
-}
-
 test "the table rules out just the rows that can't come home, however far it has grown" {
-  changes = notation.parse("x14x12", 4)
-  detours = [
-    Detour { name: "short", from: 1, to: 4, changes: notation.parse("34", 4) },
-    Detour { name: "long", from: 2, to: 3, changes: notation.parse("12.34", 4) },
-  ]
-
-  legs = all_legs.from_each_point(changes, detours)
+  sample = samples.uneven()
+  legs = sample.legs()
   length = each(1..=11)
   var endings = Endings(legs, each(0..4), [0, 1, 2, 3], length), budget = Budget(1_000_000)
   allowance = each(0, 40, 200, 1_000_000)
@@ -38,7 +22,7 @@ test "the table rules out just the rows that can't come home, however far it has
   if allowance == 1_000_000 { expect endings.table.size == endings.stops.size }
 
   for stop in endings.stops {
-    for row in every_row() {
+    for row in samples.every_row_of_four() {
       is_hopeless = not can_come_home(legs, stop.at, row, length - stop.changes)
       expect endings.rules_out(stop, row) == (endings.table.has(stop) and is_hopeless)
     }
@@ -46,8 +30,8 @@ test "the table rules out just the rows that can't come home, however far it has
 }
 
 test "a table with no room left rules nothing more out" {
-  changes = notation.parse("x14", 4)
-  legs = all_legs.from_each_point(changes, [])
+  sample = samples.plain_hunt()
+  legs = sample.legs()
   var endings = Endings(legs, 0, [0, 1, 2, 3], 8), budget = Budget(1000)
   endings.room = 4 * bytes_per_entry + (bytes_per_entry + 4 * bytes_per_item)
   endings.grow(1000, edit budget)
@@ -57,11 +41,9 @@ test "a table with no room left rules nothing more out" {
 // The sizes are written out, so that changing the table's own can't change this too.
 test "the table counts all that it holds against its 128 MB" {
   width = each(4, 6, 40)
-  bob = Detour { name: "bob", from: 1, to: 2, changes: notation.parse("12", width) }
-  changes = notation.parse("x1", width)
-  detours = [bob]
-  legs = all_legs.from_each_point(changes, detours)
-  var endings = Endings(legs, 0, List.filled_by(width, item => item), 12), budget = Budget(100_000)
+  sample = samples.hunt_with_a_bob(width)
+  legs = sample.legs()
+  var endings = Endings(legs, 0, numbers(width), 12), budget = Budget(100_000)
   expect endings.room == 128 << 20
 
   room = each(500, 5000, 1_000_000)
@@ -75,8 +57,8 @@ test "the table counts all that it holds against its 128 MB" {
 
 // Eight changes of x14 have four stops. Finding each costs a row, and working back to it costs two.
 test "the table pays for each row, and stops when the budget can't" {
-  changes = notation.parse("x14", 4)
-  legs = all_legs.from_each_point(changes, [])
+  sample = samples.plain_hunt()
+  legs = sample.legs()
   rows = each(0..=13)
   var endings = Endings(legs, 0, [0, 1, 2, 3], 8), budget = Budget(rows)
   if rows < 12 {
@@ -89,8 +71,8 @@ test "the table pays for each row, and stops when the budget can't" {
 }
 
 test "billed by the row, the table finds its stops for nothing, and uses up all of a budget" {
-  changes = notation.parse("x14", 4)
-  legs = all_legs.from_each_point(changes, [])
+  sample = samples.plain_hunt()
+  legs = sample.legs()
   rows = each(0..=9)
   var endings = Endings(legs, 0, [0, 1, 2, 3], 8, :by_row), budget = Budget(rows)
   if rows < 8 {
@@ -103,8 +85,8 @@ test "billed by the row, the table finds its stops for nothing, and uses up all 
 }
 
 test "an allowance that's too small for the next stop is saved" {
-  changes = notation.parse("x14", 4)
-  legs = all_legs.from_each_point(changes, [])
+  sample = samples.plain_hunt()
+  legs = sample.legs()
   var endings = Endings(legs, 0, [0, 1, 2, 3], 8, each(Billing.all)), budget = Budget(1000)
   for _ in 0..11 { endings.grow(1, edit budget) }
   expect endings.table.size == 3

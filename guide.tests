@@ -1,7 +1,5 @@
-import ./calls { Detour }
 import ./legs
-import ./moves as all_moves
-import ./notation
+import ./samples
 
 // Plays forward from this row in every way, with no thought for repeats.
 fn can_come_home(moves: [List<Move>], at: Int, row: [Int], changes: Int) -> Bool {
@@ -48,14 +46,9 @@ fn goal_of(choices: [List<legs.Leg>], moves: [List<Move>], is_unaffected: [Bool]
 }
 
 test "with no limit on calls, a guide only stops a draft that can't come home in time" {
-  changes = notation.parse("x14x12", 4)
-  detours = [
-    Detour { name: "short", from: 1, to: 4, changes: notation.parse("34", 4) },
-    Detour { name: "long", from: 2, to: 3, changes: notation.parse("12.34", 4) },
-  ]
-
-  choices = legs.from_each_point(changes, detours)
-  moves = all_moves.from_legs(choices, changes, 4)
+  sample = samples.uneven()
+  choices = sample.legs()
+  moves = sample.moves(choices)
   is_unaffected = List.filled(4, false)
   goal = goal_of(choices, moves, is_unaffected)
   var budget = Budget(1_000_000), guide = Guide.new(goal, [], edit budget)
@@ -63,9 +56,7 @@ test "with no limit on calls, a guide only stops a draft that can't come home in
   guide.grow(rows, edit budget)
 
   spots = reachable(moves)
-  var row: List<Int> = [0, 1, 2, 3]
-  for change in notation.parse("x14x14x14x12".repeat(3), 4) {
-    row = change.apply(row)
+  for row in samples.every_row_of_four() {
     for at in 0..4 {
       for left in 1..8 {
         is_hopeless = not can_come_home(moves, at, row, left)
@@ -82,10 +73,9 @@ test "with no limit on calls, a guide only stops a draft that can't come home in
 // The sizes are written out, so that changing the guide's own can't change this too.
 test "a guide counts its table against its 128 MB" {
   width = each(6, 40)
-  changes = notation.parse("x1", width)
-  detours = [Detour { name: "bob", from: 1, to: 2, changes: notation.parse("12", width) }]
-  choices = legs.from_each_point(changes, detours)
-  moves = all_moves.from_legs(choices, changes, width)
+  sample = samples.hunt_with_a_bob(width)
+  choices = sample.legs()
+  moves = sample.moves(choices)
   is_unaffected = List.filled(width, false)
   goal = goal_of(choices, moves, is_unaffected)
   var budget = Budget(1_000_000), guide = Guide.new(goal, [], edit budget)

@@ -1,18 +1,8 @@
-import ./calls { Detour }
-import ./legs as all_legs
-import ./notation
-
-// Plain Bob on six bells, with its bob and its single.
-fn plain_bob_detours() -> List<Detour> {
-  [("bob", "14"), ("single", "1234")].map(((name, changes)) => {
-    Detour { name, from: 11, to: 12, changes: notation.parse(changes, 6) }
-  })
-}
+import ./samples
 
 test "the thorough walk, the table and the fresh walks all spend from one budget" {
-  changes = notation.parse("x16x16x16,12", 6)
-  detours = plain_bob_detours()
-  legs = all_legs.from_each_point(changes, detours)
+  sample = samples.of_method(:plain_bob_minor, "bob single")
+  legs = sample.legs()
   opening: List<Int> = [0, 1, 2, 3, 4, 5]
   var won_by_a_fresh_walk = 0
   for length in 12..=720 by 12 {

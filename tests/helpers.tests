@@ -34,14 +34,14 @@ pub table Method    | width: Size | changes: Str                                
   cambridge_maximus | 12          | "x3Tx14x125Tx36x147Tx58x169Tx70x18x9Tx10xET,12" | 47      | "14"     | "1234"
 }
 
+pub fn Method.variation(self, name: Str) -> Str {
+  if name == "bob" { @bob } else { @single }
+}
+
 // The method, with the variations that these words name, declared in that order.
 pub fn pattern_of(method: Method, names: Str = "bob single", start: Int = 0) -> Pattern<Char> {
-  variations = names.words().map(name => Variation {
-    name,
-    at: method.at,
-    changes: if name == "bob" { method.bob } else { method.single },
-  })
-
+  variations =
+    names.words().map(name => Variation { name, at: method.at, changes: method.variation(name) })
   Pattern.new(bells(method.width), method.changes, variations, start)
 }
 
