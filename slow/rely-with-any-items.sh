@@ -2,15 +2,8 @@
 # A program can rely on our claims about runs and searches, whatever its items are. From an empty
 # cache this takes two minutes of CPU, so the gate doesn't run it. Run it from the package's folder
 # after you change a proof.
-set -eu
+. test/common/new-project.sh
 
-package=$PWD
-project=$(mktemp -d)
-trap 'rm -rf "$project"' EXIT
-cd "$project"
-
-stet new . tool empty >/dev/null
-stet add "$package" local/weave >/dev/null
 cat >src/main.stet <<'END'
 import local/weave { Call, ComposeResult, Conditions, Pattern, Run, SearchResult }
 

@@ -1,15 +1,8 @@
 #!/bin/sh
 # A program that imports the package can be released, whatever its items are. If it makes no claims
 # of its own, it's asked to prove none of ours, since its author couldn't mend one that failed.
-set -eu
+. test/common/new-project.sh
 
-package=$PWD
-project=$(mktemp -d)
-trap 'rm -rf "$project"' EXIT
-cd "$project"
-
-stet new . tool empty >/dev/null
-stet add "$package" local/weave >/dev/null
 cat >src/main.stet <<'END'
 import local/weave { Conditions, Pattern, Variation }
 

@@ -1,15 +1,8 @@
 #!/bin/sh
 # Composing on many items takes the time of its rows, however many items a call affects. Each check
 # compares two CPU times from one process, so it doesn't depend on the machine's speed or load.
-set -eu
+. test/common/new-project.sh
 
-package=$PWD
-project=$(mktemp -d)
-trap 'rm -rf "$project"' EXIT
-cd "$project"
-
-stet new . tool empty >/dev/null
-stet add "$package" local/weave >/dev/null
 cat >src/main.stet <<'END'
 import unix
 import local/weave { ConditionError, Conditions, Pattern, Variation }

@@ -1,14 +1,7 @@
 #!/bin/sh
 # Does what README.md tells a user to do: adds the package to a new project, and ships the example.
-set -eu
+. test/common/new-project.sh
 
-package=$PWD
-project=$(mktemp -d)
-trap 'rm -rf "$project"' EXIT
-cd "$project"
-
-stet new . tool empty >/dev/null
-stet add "$package" local/weave >/dev/null
 sed -n '/^```stet$/,/^```$/{/^```/!p;}' "$package/README.md" >src/main.stet
 stet release
 

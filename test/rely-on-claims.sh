@@ -1,15 +1,8 @@
 #!/bin/sh
 # A program can rely on our claims for its own items. Its release then proves them again, for those
 # items and without our proofs/found/.
-set -eu
+. test/common/new-project.sh
 
-package=$PWD
-project=$(mktemp -d)
-trap 'rm -rf "$project"' EXIT
-cd "$project"
-
-stet new . tool empty >/dev/null
-stet add "$package" local/weave >/dev/null
 cat >src/main.stet <<'END'
 import local/weave { Pattern, Run }
 
