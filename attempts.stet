@@ -6,8 +6,8 @@
 //
 // A composer can't rule out as much as the search for one length, nor aim as well. So where that
 // search can answer the question, it gets half of each attempt's share.
-import ./budget { Budget, OutOfBudget, rearranged }
-import ./change { Change }
+import ./budget { Budget, OutOfBudget, paid_by_the_row }
+import ./change { rows_worked_out }
 import ./composer { Composer }
 import ./goal { Goal }
 import ./outcome { Outcome }
@@ -23,10 +23,6 @@ const slice_divisor = 16
 
 // Of the rows that it has `spent`, its search has had `searched`.
 type Attempt { composer: Composer, search: Search?, spent: Int = 0, searched: Int = 0 }
-  claim if @search is some(search) { search.is_billed(:by_row) }
-
-// How many rows a function worked out, in either of the two ways.
-pub spec fn rows_worked_out() -> Int { rearranged.calls.size + Change.apply.calls.size }
 
 // Works out at most `rows` rows. The order of the work doesn't depend on that, so a larger budget
 // only goes on from where a smaller one stopped. The `lesser` goals have some of the goal's moves.
@@ -63,7 +59,7 @@ fn Attempt.new(goal: Goal) -> Attempt {
 
   Attempt {
     composer: Composer(goal),
-    search: goal.plain_question().map(question => Search(question, :by_row)),
+    search: goal.plain_question().map(question => Search(question)),
   }
 }
 
@@ -78,8 +74,7 @@ spec fn Attempt.is_for(self, goal: Goal) -> Bool {
 
 // Works out at least a run's worth of rows. Returns none if that doesn't settle the attempt.
 fn Attempt.go_on(edit self, edit budget: Budget) -> Outcome? fails OutOfBudget {
-  claim rows_worked_out() == old budget.left - budget.left
-    and budget.left >= min(old budget.left, 0)
+  claim paid_by_the_row(old budget, budget)
   claim if fails { budget.left <= 0 }
   claim if succeeds and result is none { budget.left < old budget.left }
   claim if succeeds and (old self).is_for(old @composer.goal) {

@@ -52,5 +52,19 @@ pub fn Change.apply<Item: Copy + Owned>(self, row: [Item]) -> List<Item> {
   claim result.size == row.size
   claim every position, source in @sources { identical(result[position], row[source]) }
 
-  @sources.map(source => row[source])
+  rearranged(row, @sources)
 }
+
+// Makes a row, in which each position gets the item that `row` has at its source. The rows of runs
+// and of searches are all made here, so that claims can count them.
+pub fn rearranged<Item: Copy + Owned>(row: [Item], sources: [Int]) -> List<Item> {
+  sources.map(source => row[source])
+}
+
+// What `rearranged` returns, for claims.
+pub spec fn looked_up(row: [Int], sources: [Int]) -> [Int] {
+  sources.map(source => row.get(source) else 0)
+}
+
+// How many rows a function really made, whatever it says that it spent.
+pub spec fn rows_worked_out() -> Int { rearranged.calls.size }

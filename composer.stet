@@ -4,7 +4,7 @@
 // will try everything takes turns with fresh ones, which choose at random, follow a guide and are
 // soon abandoned. Only the thorough draft can show that there's no such part.
 import random
-import ./budget { Budget, OutOfBudget, is_exact }
+import ./budget { Budget, OutOfBudget, paid_by_the_row }
 import ./draft { Draft }
 import ./goal { Goal }
 import ./guide { Guide }
@@ -54,7 +54,7 @@ pub spec fn Composer.has_missed_nothing(self) -> Bool {
 // makes no difference to what it tries.
 pub fn Composer.advance(edit self, rows: Int, edit budget: Budget) -> Outcome? fails OutOfBudget {
   require rows > 0
-  claim is_exact(old budget, budget) and @goal == old @goal
+  claim paid_by_the_row(old budget, budget) and @goal == old @goal
   claim if fails { budget.left <= 0 }
   claim if succeeds and result is none { old budget.left - budget.left >= rows }
 

@@ -1,7 +1,7 @@
 // The first part of a composition in the making: a depth-first walk through every way to call the
 // variations, which can be paused and resumed. Unlike a Walk, it has no one length to reach.
 import random
-import ./budget { Budget, OutOfBudget, is_exact }
+import ./budget { Budget, OutOfBudget, paid_by_the_row }
 import ./calls { Call }
 import ./goal { Goal, repeats_later }
 import ./guide { Guide }
@@ -79,7 +79,7 @@ pub fn Draft.advance(
   guide: read Guide?,
   edit budget: Budget,
 ) -> Outcome? fails OutOfBudget {
-  claim is_exact(old budget, budget)
+  claim paid_by_the_row(old budget, budget)
   claim if fails { budget.left <= 0 }
   claim if succeeds and result is none { old budget.left - budget.left >= rows }
 
@@ -208,7 +208,7 @@ fn Draft.follow(
 ) -> Progress fails OutOfBudget {
   spec calls_before = tally.calls - if move.leg.variation is none { 0 } else { 1 }
 
-  claim is_exact(old budget, budget)
+  claim paid_by_the_row(old budget, budget)
   claim if fails { budget.left <= 0 } else { budget.left < old budget.left }
   claim @forks == old @forks and (old @rows).keys().is_prefix_of(@rows.keys())
   claim every part: List<List<Int>> {
@@ -280,7 +280,7 @@ pub fn Draft.suggest_heads(
   edit dice: random.Rng,
   edit budget: Budget,
 ) -> List<List<Int>>? fails OutOfBudget {
-  claim is_exact(old budget, budget)
+  claim paid_by_the_row(old budget, budget)
   claim if fails { budget.left <= 0 }
 
   start = budget.left

@@ -3,8 +3,8 @@
 // With many items, a walk has almost no chance of ending on the opening row by luck. It has a far
 // better one of meeting some row in this table. Repeats are ignored here, so the table can have
 // rows that won't work, but it never leaves out one that would.
-import ./budget { Budget, OutOfBudget, paid_for_each_row, spent_only_on_rows }
-import ./change { Change }
+import ./budget { Budget, OutOfBudget, paid_by_the_row }
+import ./change { Change, rows_worked_out }
 import ./legs { Leg, can_give, can_give_by, gives }
 
 // The table stops growing at about this many bytes, so that a large budget doesn't fill memory. The
@@ -20,27 +20,12 @@ fn Stop.after(self, leg: Leg) -> Stop {
   Stop { changes: @changes + leg.changes.size, at: leg.next }
 }
 
-// A table can pay ahead for each piece of its work, including finding its stops, so that it never
-// begins one that it can't finish. Or it can pay for just its rows, as it works each one out, so
-// that it only runs out of a budget that has all gone on rows. It grows the same either way.
-pub type Billing = by_piece | by_row
-
-// What a function may do to a budget while it works out some rows.
-spec fn Billing.allows(self, before: Budget, after: Budget) -> Bool {
-  match self {
-    :by_piece => after.left == before.left
-    :by_row =>
-      spent_only_on_rows(before, after) and min(before.left, 0) <= after.left <= before.left
-  }
-}
-
 // The work has two stages. The first finds the stops at which a run could start a leg, and has
 // looked beyond the first `explored` of `stops`. The second takes them from the end of `waiting`,
 // latest first, and adds them to the table.
 pub type Endings {
   legs: [List<Leg>],
   length: Int,
-  pub readonly billing: Billing,
   home: Set<List<Int>>,
   stops: Set<Stop>,
   explored: Size = 0,
@@ -60,19 +45,12 @@ pub type Endings {
     }
   }
 
-pub fn Endings.new(
-  legs: [List<Leg>],
-  start: Size,
-  opening: [Int],
-  length: Int,
-  billing: Billing = :by_piece,
-) -> Endings {
+pub fn Endings.new(legs: [List<Leg>], start: Size, opening: [Int], length: Int) -> Endings {
   from legs
 
   Endings {
     legs,
     length,
-    billing,
     home: Set.of([copy opening]),
     stops: Set.of([Stop { changes: 0, at: start }]),
   }
@@ -87,48 +65,68 @@ pub fn Endings.rules_out(self, stop: Stop, row: [Int]) -> Bool {
   @table.get(stop) is some(rows) and not rows.has(row)
 }
 
-// Spends up to this many rows. A stop is added whole or not at all, so what isn't spent is saved
-// for the next call.
+// A piece of the work is looking beyond one stop, or adding one to the table. It's done whole or
+// not at all. Its cost is the rows that it works out, or if it only looks, one for each leg.
+data Piece { stop: Stop, cost: Size, bytes: Int }
+
+// Does work that costs up to this many rows, and saves the rest of that allowance for the next
+// call. The budget pays only for the rows that are worked out.
 pub fn Endings.grow(edit self, rows: Int, edit budget: Budget) fails OutOfBudget {
-  claim paid_for_each_row(old budget, budget)
-  claim budget.left <= old budget.left and @billing == old @billing
+  claim paid_by_the_row(old budget, budget)
+  claim if fails { budget.left <= 0 }
   claim @allowance >= min(old @allowance + rows, 0)
-  claim if @billing is :by_piece {
-    old budget.left - budget.left == old @allowance + rows - @allowance
-      and if fails { budget.left < @allowance }
-  } else {
-    spent_only_on_rows(old budget, budget) and if fails { budget.left <= 0 }
-  }
 
   @allowance += rows
-  while @explored < @stops.size {
-    decreases (max(@allowance, 0), @stops.size - @explored)
+  while @next_piece() is some(piece) {
+    decreases (max(@allowance, 0), @stops.size - @explored, @waiting.size)
 
-    stop = @stops.key_at(@explored)
-    leg_count = @legs[stop.at].size
-    if not @pay(leg_count, leg_count * bytes_per_entry, edit budget) { return }
-    @explore(stop)
-  }
-
-  bytes_per_row = bytes_per_entry + @home.key_at(0).size * bytes_per_item
-  while @waiting.last() is some(stop) {
-    decreases @waiting.size
-    invariant budget.left <= old budget.left
-
-    row_count = @legs[stop.at].sum(leg => @targets(stop, leg).size)
-    if not @pay(@cost(stop), row_count * bytes_per_row, edit budget) { return }
-    @table[stop] = @rows_leading_home(stop, edit budget)
-    _ = @waiting.pop()
+    @work_on(piece, edit budget)
   }
 }
 
-// Returns false, and pays nothing, if the allowance or the room is too small.
-fn Endings.pay(edit self, rows: Size, bytes: Int, edit budget: Budget) -> Bool fails OutOfBudget {
-  if rows > @allowance or bytes > @room { return false }
-  if @billing is :by_piece { budget.spend(rows) }
-  @allowance -= rows
-  @room -= bytes
-  true
+// Grows just as `grow` does, but pays each piece's whole cost first. So it never begins one that it
+// can't finish, and it can run out with some of the budget left.
+pub fn Endings.grow_paying_ahead(edit self, rows: Int, edit budget: Budget) fails OutOfBudget {
+  claim rows_worked_out() <= old budget.left - budget.left
+    and budget.left >= min(old budget.left, 0)
+  claim old budget.left - budget.left == old @allowance + rows - @allowance
+  claim if fails { budget.left < @allowance }
+  claim @allowance >= min(old @allowance + rows, 0)
+
+  @allowance += rows
+  while @next_piece() is some(piece) {
+    decreases (max(@allowance, 0), @stops.size - @explored, @waiting.size)
+
+    var paid = budget.set_aside(piece.cost)
+    @work_on(piece, edit paid)
+  }
+}
+
+// Returns none if the table is complete, or its allowance or its room is too small for more.
+fn Endings.next_piece(self) -> Piece? {
+  piece = if @explored < @stops.size {
+    stop = @stops.key_at(@explored)
+    leg_count = @legs[stop.at].size
+    Piece { stop, cost: leg_count, bytes: leg_count * bytes_per_entry }
+  } else {
+    stop = try @waiting.last()
+    row_count = @legs[stop.at].sum(leg => @targets(stop, leg).size)
+    bytes_per_row = bytes_per_entry + @home.key_at(0).size * bytes_per_item
+    Piece { stop, cost: @cost(stop), bytes: row_count * bytes_per_row }
+  }
+
+  if piece.cost <= @allowance and piece.bytes <= @room { piece } else { none }
+}
+
+fn Endings.work_on(edit self, piece: Piece, edit budget: Budget) fails OutOfBudget {
+  @allowance -= piece.cost
+  @room -= piece.bytes
+  if @explored < @stops.size {
+    @explore(piece.stop)
+  } else {
+    @table[piece.stop] = @rows_leading_home(piece.stop, edit budget)
+    _ = @waiting.pop()
+  }
 }
 
 fn Endings.explore(edit self, stop: Stop) {
@@ -169,9 +167,10 @@ spec fn Endings.leg_cost(self, stop: Stop, leg: Leg) -> Int {
 
 fn Endings.rows_leading_home(self, stop: Stop, edit budget: Budget) -> Set<List<Int>>
     fails OutOfBudget {
-  claim @billing.allows(old budget, budget)
-  claim if fails { @billing is :by_row and budget.left <= 0 }
-  claim Change.apply.calls.size <= @legs[stop.at].sum(leg => @leg_cost(stop, leg))
+  spec cost = @legs[stop.at].sum(leg => @leg_cost(stop, leg))
+
+  claim paid_by_the_row(old budget, budget) and rows_worked_out() <= cost
+  claim if fails { budget.left <= 0 and old budget.left < cost }
   claim every run: List<List<Int>> {
     if succeeds
         and @is_finished(run)
@@ -183,7 +182,7 @@ fn Endings.rows_leading_home(self, stop: Stop, edit budget: Budget) -> Set<List<
 
   var rows = Set<List<Int>>()
   for index, leg in @legs[stop.at] {
-    invariant Change.apply.calls.size <= @legs[stop.at][..index].sum(done => @leg_cost(stop, done))
+    invariant rows_worked_out() <= @legs[stop.at][..index].sum(done => @leg_cost(stop, done))
     invariant every run: List<List<Int>> {
       every done in 0..index {
         if @is_finished(run)
@@ -196,7 +195,7 @@ fn Endings.rows_leading_home(self, stop: Stop, edit budget: Budget) -> Set<List<
 
     targets = @targets(stop, leg)
     changes = @changes_used(stop, leg)
-    add_rows_before(targets, changes, edit rows, @billing, edit budget)
+    add_rows_before(targets, changes, edit rows, edit budget)
     prove every run: List<List<Int>> {
       if @is_finished(run)
           and 0 <= stop.changes < @length
@@ -217,12 +216,13 @@ fn add_rows_before(
   targets: Set<List<Int>>,
   changes: [Change],
   edit rows: Set<List<Int>>,
-  billing: Billing,
   edit budget: Budget,
 ) fails OutOfBudget {
-  claim billing.allows(old budget, budget)
-  claim if fails { billing is :by_row and budget.left <= 0 }
-  claim Change.apply.calls.size <= targets.size * changes.size
+  claim paid_by_the_row(old budget, budget) and rows_worked_out() <= targets.size * changes.size
+  claim if fails {
+    budget.left <= 0 and old budget.left < targets.size * changes.size
+  }
+
   claim every row in old rows { rows.has(row) }
   claim every run: List<List<Int>> {
     every start in 0..run.size - changes.size {
@@ -233,7 +233,7 @@ fn add_rows_before(
   }
 
   for number in 0..targets.size {
-    invariant Change.apply.calls.size <= number * changes.size
+    invariant rows_worked_out() <= number * changes.size
     invariant every row in old rows { rows.has(row) }
     invariant every run: List<List<Int>> {
       every start in 0..run.size - changes.size {
@@ -243,15 +243,14 @@ fn add_rows_before(
       }
     }
 
-    rows.put(row_before(targets.key_at(number), changes, billing, edit budget))
+    rows.put(row_before(targets.key_at(number), changes, edit budget))
   }
 }
 
-fn row_before(target: [Int], changes: [Change], billing: Billing, edit budget: Budget) -> List<Int>
+fn row_before(target: [Int], changes: [Change], edit budget: Budget) -> List<Int>
     fails OutOfBudget {
-  claim billing.allows(old budget, budget)
-  claim if fails { billing is :by_row and budget.left <= 0 }
-  claim Change.apply.calls.size <= changes.size
+  claim paid_by_the_row(old budget, budget) and rows_worked_out() <= changes.size
+  claim if fails { budget.left <= 0 and old budget.left < changes.size }
   claim every run: List<List<Int>> {
     every start in 0..run.size - changes.size {
       if succeeds and gives(changes, run, start) and target == run[start + changes.size] {
@@ -262,7 +261,7 @@ fn row_before(target: [Int], changes: [Change], billing: Billing, edit budget: B
 
   var row = copy target
   for index, change in reverse changes {
-    invariant Change.apply.calls.size <= changes.size - index
+    invariant rows_worked_out() <= changes.size - index
     invariant every run: List<List<Int>> {
       every start in 0..run.size - changes.size {
         if gives(changes, run, start) and target == run[start + changes.size] {
@@ -271,8 +270,7 @@ fn row_before(target: [Int], changes: [Change], billing: Billing, edit budget: B
       }
     }
 
-    if billing is :by_row { budget.spend(1) }
-    row = change.apply(row)
+    row = budget.work_out(row, change.sources)
   }
 
   row

@@ -5,8 +5,9 @@
 // a row of the first, with each item replaced by the one that's in its place in that part's head.
 part proofs/goal
 
-import ./budget { Budget, OutOfBudget, is_exact, looked_up }
+import ./budget { Budget, OutOfBudget, paid_by_the_row }
 import ./calls { Detour }
+import ./change { looked_up }
 import ./conditions {
   calls_before, carried, is_periodic, is_within_laps, later_points_add_calls, leaves_alone,
   makes_a_call, some_parts_later, the_parts_share_the_changes,
@@ -60,7 +61,7 @@ pub fn Goal.is_met_by(
   affected: [Int],
   edit budget: Budget,
 ) -> Bool fails OutOfBudget {
-  claim is_exact(old budget, budget)
+  claim paid_by_the_row(old budget, budget)
   claim if fails { budget.left <= 0 }
   claim if succeeds and @repeats_into_a_run(rows.keys(), end) and @may_affect_all(end, affected) {
     result
@@ -81,7 +82,7 @@ pub fn Goal.is_met_by(
 // part is the first one to come home.
 fn Goal.later_heads(self, opening: [Int], end: [Int], edit budget: Budget) -> List<List<Int>>?
     fails OutOfBudget {
-  claim is_exact(old budget, budget)
+  claim paid_by_the_row(old budget, budget)
   claim if fails { budget.left <= 0 }
   claim if succeeds and @comes_home_last(opening, end) {
     result is some(heads)
@@ -112,7 +113,7 @@ pub fn repeats_later(
   heads: [List<Int>],
   edit budget: Budget,
 ) -> Bool fails OutOfBudget {
-  claim is_exact(old budget, budget)
+  claim paid_by_the_row(old budget, budget)
   claim if fails { budget.left <= 0 }
   claim if succeeds and result {
     any head in heads { rows.has(looked_up(head, row)) }
@@ -135,7 +136,7 @@ pub fn Goal.heads_from(
   most: Int,
   edit budget: Budget,
 ) -> List<List<Int>>? fails OutOfBudget {
-  claim is_exact(old budget, budget)
+  claim paid_by_the_row(old budget, budget)
   claim if fails { budget.left <= 0 }
 
   opening = @opening()

@@ -6,7 +6,7 @@
 // learns at once if a row would repeat in a later part.
 //
 // A guide may rule out drafts that would work, so the thorough draft never has one.
-import ./budget { Budget, OutOfBudget, is_exact }
+import ./budget { Budget, OutOfBudget, paid_by_the_row }
 import ./goal { Goal }
 import ./moves { Move }
 import ./tracks { Tracks }
@@ -42,7 +42,7 @@ pub type Guide {
 // It's given the head of each part but the first.
 pub fn Guide.new(goal: Goal, take later_heads: List<List<Int>>, edit budget: Budget) -> Guide
     fails OutOfBudget {
-  claim is_exact(old budget, budget)
+  claim paid_by_the_row(old budget, budget)
   claim if fails { budget.left <= 0 }
 
   is_spared = goal.opening().map(item => {
@@ -68,7 +68,7 @@ pub fn Guide.new(goal: Goal, take later_heads: List<List<Int>>, edit budget: Bud
 // A run in one part can end anywhere, so this also adds the rows from which the move comes home.
 fn Guide.add_step(edit self, at: Int, move: Move, edit budget: Budget) fails OutOfBudget {
   from move
-  claim is_exact(old budget, budget)
+  claim paid_by_the_row(old budget, budget)
   claim if fails { budget.left <= 0 }
 
   var backward = @goal.opening()
@@ -102,7 +102,7 @@ fn is_nearer(one: Waiting, other: Waiting) -> Bool { one.distance < other.distan
 
 // Works out about this many more rows, unless the table is complete or full.
 pub fn Guide.grow(edit self, rows: Int, edit budget: Budget) fails OutOfBudget {
-  claim is_exact(old budget, budget)
+  claim paid_by_the_row(old budget, budget)
   claim if fails { budget.left <= 0 }
 
   start = budget.left

@@ -1,11 +1,11 @@
 // Some items, the changes that they repeat, and the variations that can be called on the way.
 part compose, proofs/compose, proofs/pattern
 
-import ./attempts { rows_worked_out }
+import ./attempts
 import ./audit
 import ./budget { Budget }
 import ./calls { Call, CallError, Detour }
-import ./change { Change }
+import ./change { Change, rows_worked_out }
 import ./conditions {
   ConditionError, Conditions, calls_before, has_equal_parts, leaves_alone, parts_are_equal,
   the_parts_share_the_calls, the_parts_share_the_changes,
@@ -216,7 +216,7 @@ pub fn Pattern.expand(self, until: Until, called: [Call] = []) -> Run<Item> fail
       })
   }
 
-  claim if succeeds { Change.apply.calls.size == result.length() }
+  claim if succeeds { rows_worked_out() == result.length() }
 
   if until.count() < 1 { fail :too_short }
   var schedule = Schedule.new(Plan {
@@ -286,7 +286,7 @@ pub fn Pattern.search(self, length: Int, budget: Int) -> SearchResult<Item> {
   }
 
   // It says so at once if the items have too few orders, whatever the budget.
-  claim if length > factorial(@items.size) { result is :impossible and Change.apply never called }
+  claim if length > factorial(@items.size) { result is :impossible and rows_worked_out() == 0 }
 
   // It's given the whole budget, and runs out only when that can't pay for a step.
   claim before Budget.new(rows) { rows == budget }
@@ -294,13 +294,13 @@ pub fn Pattern.search(self, length: Int, budget: Int) -> SearchResult<Item> {
 
   // Whatever it says that its steps cost, it never gives up before it has really worked out half as
   // many rows as the budget.
-  claim if result is :out_of_budget { 2 * Change.apply.calls.size >= budget }
+  claim if result is :out_of_budget { 2 * rows_worked_out() >= budget }
 
   claim terminates
 
   // The only rows beyond the budget are those of the run that's returned.
   claim if succeeds {
-    Change.apply.calls.size <= max(budget, 0) + if result is :found(_) { length } else { 0 }
+    rows_worked_out() <= max(budget, 0) + if result is :found(_) { length } else { 0 }
   }
 
   choices = legs.from_each_point(@changes, @detours)

@@ -4,9 +4,9 @@
 // will try everything takes turns with fresh ones, which choose at random and are soon abandoned.
 // Between their turns, the table of endings that guides them both grows.
 import random
-import ./budget { Budget, OutOfBudget, paid_for_each_row, spent_only_on_rows }
-import ./change { Change }
-import ./endings { Billing, Endings }
+import ./budget { Budget, OutOfBudget, paid_by_the_row }
+import ./change { rows_worked_out }
+import ./endings { Endings }
 import ./legs { Leg, can_be_found, can_give, is_wanted, no_run_outlasts_the_orders }
 import ./orders { count_orders, factorial }
 import ./outcome { Outcome }
@@ -17,19 +17,22 @@ const lengths_per_stage = 4
 
 // Works out at most `rows` rows. The turns don't depend on that, so a larger budget only goes on
 // from where a smaller one stopped.
+//
+// Only here does the table pay ahead. `compose` promises to spend its budget on rows alone, so it
+// takes the same turns by `Search.advance`.
 pub fn find_calls(legs: [List<Leg>], start: Size, width: Size, length: Int, rows: Int) -> Outcome
     fails OutOfBudget {
   // This holds whether it finds an answer or runs out.
-  claim if succeeds or fails { Change.apply.calls.size <= max(rows, 0) }
+  claim if succeeds or fails { rows_worked_out() <= max(rows, 0) }
 
   // The table is never allowed more than the thorough walk has spent, and walks pay only for rows.
-  claim if fails { 2 * Change.apply.calls.size >= rows }
+  claim if fails { 2 * rows_worked_out() >= rows }
 
   // It only gives up if no choice of legs would do.
   claim if succeeds and result is :impossible { not can_be_found(legs, start, width, length) }
 
   claim if length > factorial(width) {
-    succeeds and result is :impossible and Change.apply never called
+    succeeds and result is :impossible and rows_worked_out() == 0
   }
 
   if length < 1 { return :impossible }
@@ -39,12 +42,21 @@ pub fn find_calls(legs: [List<Leg>], start: Size, width: Size, length: Int, rows
   }
 
   question = Question { legs, start, width, length }
-  var budget = Budget(rows), search = Search(question, :by_piece)
+  var budget = Budget(rows), search = Search(question)
   loop {
-    decreases max(budget.left, 0)
-    invariant 2 * Change.apply.calls.size >= rows - budget.left + search.owed_to_table()
+    decreases (max(budget.left, 0), if search.stage is :table { 1 } else { 0 })
+    invariant search.question == question and search.is_sound()
+    invariant search.left == search.stage_rows > 0
+    invariant rows_worked_out() <= rows - budget.left and budget.left >= min(rows, 0)
+    invariant 2 * rows_worked_out() >= rows - budget.left + search.owed_to_table()
 
-    if search.advance(Int.max_value(), edit budget) is some(answer) { return answer }
+    if search.stage is :table {
+      search.endings.grow_paying_ahead(search.left, edit budget)
+    } else if search.work_on_stage(search.left, edit budget) is some(answer) {
+      return answer
+    }
+
+    search.begin_next_stage()
   }
 }
 
@@ -87,18 +99,16 @@ pub type Search {
   left: Int,
 }
 
-pub fn Search.new(take question: Question, billing: Billing) -> Search {
+pub fn Search.new(take question: Question) -> Search {
   require question.length > 0
-  claim result.question == question and result.is_billed(billing)
-  claim result.is_sound() and result.owed_to_table() == 0
+  claim result.question == question
+  claim result.is_sound() and result.owed_to_table() == 0 and result.left == result.stage_rows > 0
 
   thorough = question.new_walk(none)
-  endings = Endings(question.legs, question.start, question.opening(), question.length, billing)
+  endings = Endings(question.legs, question.start, question.opening(), question.length)
   stage_rows = question.length.saturating_mul(lengths_per_stage)
   Search { question, thorough, endings, stage_rows, left: stage_rows }
 }
-
-pub spec fn Search.is_billed(self, billing: Billing) -> Bool { @endings.billing == billing }
 
 // This is why a walk's `:impossible` can be believed.
 pub spec fn Search.is_sound(self) -> Bool {
@@ -109,44 +119,27 @@ pub spec fn Search.is_sound(self) -> Bool {
     and if @stage is :fresh(walk) { @question.is_covered_by(walk) }
 }
 
-// The table may spend a row for each that the thorough walk has, and has yet to spend this many.
+// Between stages, what the table may still spend for the thorough walk's rows.
 spec fn Search.owed_to_table(self) -> Int {
-  @endings.allowance + match @stage {
-    :thorough => @stage_rows - @left
-    :table => @left
-    :fresh(_) => 0
-  }
+  @endings.allowance + if @stage is :table { @left } else { 0 }
 }
 
 // Goes on for about this many rows. Returns none if that doesn't settle the search. Where it pauses
 // makes no difference to what it tries.
 pub fn Search.advance(edit self, rows: Int, edit budget: Budget) -> Outcome? fails OutOfBudget {
   spec was_sound = (old self).is_sound()
-  spec was_owed = (old self).owed_to_table()
 
   require rows > 0
-  claim paid_for_each_row(old budget, budget) and budget.left <= old budget.left
-  claim @question == old @question and @endings.billing == old @endings.billing
+  claim paid_by_the_row(old budget, budget) and @question == old @question
+  claim if fails { budget.left <= 0 }
   claim if succeeds and result is none { old budget.left - budget.left >= rows }
-  claim if @is_billed(:by_row) {
-    spent_only_on_rows(old budget, budget) and if fails { budget.left <= 0 }
-  }
-
-  // Half of what it spends goes on rows, even if it pays for other work too.
-  claim if was_sound and @is_billed(:by_piece) {
-    2 * Change.apply.calls.size + was_owed
-      >= old budget.left - if fails { 0 } else { budget.left - @owed_to_table() }
-  }
-
   claim if was_sound and succeeds and result is none { @is_sound() }
   claim if was_sound and succeeds and result is some(:impossible) { not @question.has_an_answer() }
 
   start = budget.left
   while start - budget.left < rows {
     decreases (max(budget.left, 0), if @stage is :thorough { 1 } else { 0 }, max(@left, 0))
-    invariant paid_for_each_row(old budget, budget) and budget.left <= start
     invariant if was_sound { @is_sound() }
-    invariant if @is_billed(:by_row) { spent_only_on_rows(old budget, budget) }
 
     if @left == 0 { @begin_next_stage() }
     allowed = min(@left, rows - (start - budget.left))

@@ -11,7 +11,7 @@ test "the thorough walk, the table and the fresh walks all spend from one budget
     var budget = Budget(1_000_000), endings = Endings(legs, 0, opening, length)
     var thorough = Walk.new(legs, 0, opening, length, none)
     if thorough.advance(turn, endings, edit budget) is not none { continue }
-    endings.grow(turn, edit budget)
+    endings.grow_paying_ahead(turn, edit budget)
     var fresh = Walk.new(legs, 0, opening, length, random.new(0))
     answer = fresh.advance(turn, endings, edit budget) else continue
     won_by_a_fresh_walk += 1

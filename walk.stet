@@ -1,6 +1,6 @@
 // A depth-first walk through every way to call the variations, which can be paused and resumed.
 import random
-import ./budget { Budget, OutOfBudget, paid_for_each_row, spent_only_on_rows }
+import ./budget { Budget, OutOfBudget, paid_by_the_row }
 import ./calls { Call }
 import ./endings { Endings, Stop }
 import ./legs { Leg, can_give, can_give_by, is_wanted }
@@ -77,13 +77,12 @@ spec fn Walk.wants(self, run: [List<Int>], endings: Endings) -> Bool {
 // Walks on for about this many rows. Returns none if that doesn't settle the search.
 pub fn Walk.advance(edit self, rows: Int, endings: Endings, edit budget: Budget) -> Outcome?
     fails OutOfBudget {
-  claim paid_for_each_row(old budget, budget) and spent_only_on_rows(old budget, budget)
+  claim paid_by_the_row(old budget, budget)
   claim if fails { budget.left <= 0 }
   claim @legs == old @legs
     and @length == old @length
     and @rows.keys().first() == (old @rows).keys().first()
 
-  claim min(old budget.left, 0) <= budget.left <= old budget.left
   claim if succeeds and result is none { old budget.left - budget.left >= rows }
 
   // It never passes over a run that it should find.
@@ -97,8 +96,6 @@ pub fn Walk.advance(edit self, rows: Int, endings: Endings, edit budget: Budget)
   while start - budget.left < rows {
     decreases (max(budget.left, 0), @forks.size)
 
-    // Stated here and by `follow`, so that the claim on these bounds is quick to prove.
-    invariant min(start, 0) <= budget.left <= start
     invariant @legs == old @legs
       and @length == old @length
       and @rows.keys().first() == (old @rows).keys().first()
@@ -149,10 +146,9 @@ type Progress = open | dead_end | home
 
 fn Walk.follow(edit self, leg: Leg, endings: Endings, edit budget: Budget) -> Progress
     fails OutOfBudget {
-  claim paid_for_each_row(old budget, budget) and spent_only_on_rows(old budget, budget)
+  claim paid_by_the_row(old budget, budget)
   claim if fails { budget.left <= 0 }
   claim @legs == old @legs and @length == old @length and @forks == old @forks
-  claim min(old budget.left, 0) <= budget.left <= old budget.left
   claim if succeeds { budget.left < old budget.left }
   claim (old @rows).keys().is_prefix_of(@rows.keys())
   claim every run: List<List<Int>> {
@@ -179,8 +175,7 @@ fn Walk.follow(edit self, leg: Leg, endings: Endings, edit budget: Budget) -> Pr
       }
     }
 
-    budget.spend(1)
-    row = change.apply(@last_row())
+    row = budget.work_out(@last_row(), change.sources)
     if @rows.size == @length {
       return if row == @rows.key_at(0) { :home } else { :dead_end }
     }
