@@ -80,52 +80,46 @@ pub fn Pattern.compose(self, conditions: Conditions<Item>, budget: Int) -> Compo
   }
 
   conditions.check(@items)
-  parts = conditions.parts
-  shortest = max(conditions.shortest, 1).ceil_div(parts)
-  longest = min(conditions.longest, count_orders(@items.size) else Int.max_value()) / parts
-  part_end = if parts == 1 { 0 } else { @start }
-  choices = legs.from_each_point(@changes, @detours, part_end)
-  if shortest > longest {
-    proof no_run_fits_an_empty_range(self, conditions, choices, shortest, longest)
+  goal = @goal_for(conditions)
+  if goal.shortest > goal.longest {
+    proof no_run_fits_an_empty_range(self, conditions, goal)
     return :impossible
   }
 
-  all_moves = moves.from_legs(choices, @changes, @items.size)
-  unaffected = Set.of(conditions.unaffected)
-  is_unaffected = @items.map(item => unaffected.has(item))
-  goal = Goal {
-    legs: choices,
-    moves: all_moves,
-    start: @start,
-    parts,
-    shortest,
-    longest,
-    most_calls: (conditions.most_calls else Int.max_value()) / parts,
-    is_unaffected,
-  }
-
-  lone_legs = @legs_with_one_variation(part_end)
-  lone_moves = lone_legs.map(fewer => moves.from_legs(fewer, @changes, @items.size))
-  lesser = List.filled_by(lone_legs.size, index => Goal {
-    ..goal,
-    legs: lone_legs[index],
-    moves: lone_moves[index],
-  })
-
-  match attempts.find_part(goal, lesser, budget) catch _ { return :out_of_budget } {
+  full = @repertoire(@detours, goal)
+  lone = @lone_repertoires(goal)
+  match attempts.find_part(goal, full, lone, budget) catch _ { return :out_of_budget } {
     :impossible => {
-      proof any_run_meets_the_goal(self, conditions, choices, goal)
+      proof any_run_meets_the_goal(self, conditions, full, goal)
       :impossible
     }
     :found(part) => :found(@write_out(part, conditions))
   }
 }
 
-// If there are just two variations, returns the legs that the pattern would have with each alone.
-// With more, there would be too many attempts to give each a useful share of the budget.
-fn Pattern.legs_with_one_variation(self, part_end: Size) -> List<List<List<Leg>>> {
+// What the conditions ask of one part. Its range is empty if no run could have a length in theirs.
+fn Pattern.goal_for(self, conditions: Conditions<Item>) -> Goal {
+  parts = conditions.parts
+  unaffected = Set.of(conditions.unaffected)
+  Goal {
+    start: @start,
+    parts,
+    shortest: max(conditions.shortest, 1).ceil_div(parts),
+    longest: min(conditions.longest, count_orders(@items.size) else Int.max_value()) / parts,
+    most_calls: (conditions.most_calls else Int.max_value()) / parts,
+    is_unaffected: @items.map(item => unaffected.has(item)),
+  }
+}
+
+fn Pattern.repertoire(self, detours: [Detour], goal: Goal) -> Repertoire {
+  Repertoire(@changes, detours, @items.size, part_end: if goal.parts == 1 { 0 } else { @start })
+}
+
+// If there are just two variations, returns the pattern's repertoire with each alone. With more,
+// there would be too many attempts to give each a useful share of the budget.
+fn Pattern.lone_repertoires(self, goal: Goal) -> List<Repertoire> {
   if @detours.size != 2 { return [] }
-  List.filled_by(2, index => legs.from_each_point(@changes, @detours[index..index + 1], part_end))
+  [@repertoire(@detours[..1], goal), @repertoire(@detours[1..], goal)]
 }
 
 // Repeats the first part, and checks the whole run.

@@ -8,6 +8,7 @@ import ./budget { Budget, OutOfBudget, paid_by_the_row }
 import ./draft { Draft }
 import ./goal { Goal }
 import ./guide { Guide }
+import ./moves { Move }
 import ./outcome { Outcome }
 
 // A stage is long enough to reach the end of the run and then try some other endings.
@@ -23,6 +24,7 @@ type Stage = thorough | guide | fresh(Draft)
 // to the `narrowed` goal, and its stage has `left` rows to go.
 pub type Composer {
   pub readonly goal: read Goal,
+  pub readonly moves: [List<Move>],
   thorough: Draft,
   guide: Guide? = none,
   dice: random.Rng,
@@ -32,19 +34,26 @@ pub type Composer {
   left: Int,
 }
 
-pub fn Composer.new(goal: Goal) -> Composer {
+pub fn Composer.new(goal: Goal, moves: [List<Move>]) -> Composer {
   require 0 < goal.shortest <= goal.longest and goal.parts > 0
-  claim result.goal == goal and result.has_missed_nothing()
+  claim result.goal == goal and result.moves == moves and result.has_missed_nothing()
 
   var dice = random.new(0)
   narrowed = Goal { ..goal, longest: pick_longest(goal, 1, edit dice) }
-  Composer { goal, thorough: Draft.new(goal, none), dice, narrowed, left: stage_rows(narrowed) }
+  Composer {
+    goal,
+    moves,
+    thorough: Draft.new(goal, moves, none),
+    dice,
+    narrowed,
+    left: stage_rows(narrowed),
+  }
 }
 
 // This is why the thorough draft's `:impossible` can be believed.
 pub spec fn Composer.has_missed_nothing(self) -> Bool {
   every part: List<List<Int>> {
-    if @goal.wants(part) and @goal.can_give(part, 0, @goal.start, 0) {
+    if @goal.wants(part) and @goal.can_give(@moves, part, 0, @goal.start, 0) {
       @thorough.has_yet_to_try(part, @goal)
     }
   }
@@ -54,7 +63,7 @@ pub spec fn Composer.has_missed_nothing(self) -> Bool {
 // makes no difference to what it tries.
 pub fn Composer.advance(edit self, rows: Int, edit budget: Budget) -> Outcome? fails OutOfBudget {
   require rows > 0
-  claim paid_by_the_row(old budget, budget) and @goal == old @goal
+  claim paid_by_the_row(old budget, budget) and @goal == old @goal and @moves == old @moves
   claim if fails { budget.left <= 0 }
   claim if succeeds and result is none { old budget.left - budget.left >= rows }
 
@@ -62,7 +71,7 @@ pub fn Composer.advance(edit self, rows: Int, edit budget: Budget) -> Outcome? f
   claim if succeeds and (old self).has_missed_nothing() {
     match result {
       none => @has_missed_nothing()
-      some(:impossible) => not @goal.can_be_met()
+      some(:impossible) => not @goal.can_be_met(@moves)
       some(:found(_)) => true
     }
   }
@@ -70,7 +79,9 @@ pub fn Composer.advance(edit self, rows: Int, edit budget: Budget) -> Outcome? f
   start = budget.left
   while start - budget.left < rows {
     decreases (max(budget.left, 0), @stage.stages_to_thorough())
-    invariant @goal == old @goal and if (old self).has_missed_nothing() { @has_missed_nothing() }
+    invariant @goal == old @goal
+      and @moves == old @moves
+      and if (old self).has_missed_nothing() { @has_missed_nothing() }
 
     before = budget.left
     allowed = min(@left, rows - (start - before))
@@ -109,15 +120,15 @@ fn Composer.work_on_stage(edit self, rows: Int, edit budget: Budget) -> Outcome?
 fn Composer.begin_next_stage(edit self, edit budget: Budget) fails OutOfBudget {
   match @stage {
     :thorough => {
-      if @guide is none and @goal.parts == 1 { @guide = Guide.new(@goal, [], edit budget) }
+      if @guide is none and @goal.parts == 1 { @guide = Guide.new(@goal, @moves, [], edit budget) }
       @stage = :guide
     }
-    :guide => @stage = :fresh(Draft.new(@narrowed, random.new(@dice.next())))
+    :guide => @stage = :fresh(Draft.new(@narrowed, @moves, random.new(@dice.next())))
     :fresh(draft) => {
       if @guide is none {
         if draft.suggest_heads(stage_rows(@narrowed), @goal, edit @dice, edit budget)
             is some(heads) {
-          @guide = Guide.new(@goal, heads, edit budget)
+          @guide = Guide.new(@goal, @moves, heads, edit budget)
         }
       } else if @goal.parts > 1 and is_square(@number) {
         // No run may have these heads, so others get a go. Each lasts longer, to grow a larger

@@ -10,7 +10,12 @@ import ./outcome { Outcome, Part }
 
 // A Set keeps its order, so `rows` is both the part so far and the test for a repeat. A draft
 // without dice tries the plain move first at every fork.
-pub type Draft { rows: Set<List<Int>>, forks: List<Fork>, dice: Dice? }
+pub type Draft {
+  pub readonly moves: [List<Move>],
+  rows: Set<List<Int>>,
+  forks: List<Fork>,
+  dice: Dice?,
+}
   claim @rows.size > 0
   claim every depth, fork in @forks {
     0 < fork.row_count <= @rows.size
@@ -27,14 +32,16 @@ data Fork { pass: Int, at: Int, row_count: Size, tally: Tally, first: Int, tried
 // How many calls have been made, and the items that they've affected.
 data Tally { calls: Int, affected: List<Int> }
 
-pub fn Draft.new(goal: Goal, take rng: random.Rng?) -> Draft {
+pub fn Draft.new(goal: Goal, moves: [List<Move>], take rng: random.Rng?) -> Draft {
+  from moves
+  claim result.moves == moves
   claim every part: List<List<Int>> {
-    if goal.wants(part) and goal.can_give(part, 0, goal.start, 0) {
+    if goal.wants(part) and goal.can_give(moves, part, 0, goal.start, 0) {
       result.has_yet_to_try(part, goal)
     }
   }
 
-  var draft = Draft { rows: Set.of([goal.opening()]), forks: [], dice: rng.map(Dice.new) }
+  var draft = Draft { moves, rows: Set.of([goal.opening()]), forks: [], dice: rng.map(Dice.new) }
   draft.add_fork(0, goal.start, Tally { calls: 0, affected: [] }, goal)
   draft
 }
@@ -48,19 +55,25 @@ fn Dice.new(rng: random.Rng) -> Dice {
 
 // The part leaves the draft at some fork, by a move that hasn't been tried there.
 pub spec fn Draft.has_yet_to_try(self, part: [List<Int>], goal: Goal) -> Bool {
-  any fork in @forks { fork.has_yet_to_try(part, goal, @rows.keys()) }
+  any fork in @forks { fork.has_yet_to_try(part, goal, @moves, @rows.keys()) }
 }
 
-spec fn Fork.has_yet_to_try(self, part: [List<Int>], goal: Goal, rows: [List<Int>]) -> Bool {
-  0 <= @at < goal.moves.size
+spec fn Fork.has_yet_to_try(
+  self,
+  part: [List<Int>],
+  goal: Goal,
+  moves: [List<Move>],
+  rows: [List<Int>],
+) -> Bool {
+  0 <= @at < moves.size
     and 0 < @row_count <= rows.size
     and @row_count <= part.size
     and (every number in 0..@row_count { rows[number] == part[number] })
     and goal.may_affect_all(part[part.size - 1], @tally.affected)
-    and 0 <= @first < goal.moves[@at].size
-    and any index, move in goal.moves[@at] {
-      turn = if index >= @first { index - @first } else { index - @first + goal.moves[@at].size }
-      turn >= @tried and goal.can_give_by(part, @row_count - 1, @tally.calls, move)
+    and 0 <= @first < moves[@at].size
+    and any index, move in moves[@at] {
+      turn = if index >= @first { index - @first } else { index - @first + moves[@at].size }
+      turn >= @tried and goal.can_give_by(moves, part, @row_count - 1, @tally.calls, move)
     }
 }
 
@@ -95,7 +108,7 @@ pub fn Draft.advance(
     decreases (
       max(budget.left, 0),
       @forks.size,
-      if @forks.last() is some(last) { last.untried(goal) } else { 0 },
+      if @forks.last() is some(last) { last.untried(@moves) } else { 0 },
     )
     invariant every part: List<List<Int>> {
       if guide is none and goal.wants(part) and (old self).has_yet_to_try(part, goal) {
@@ -104,13 +117,13 @@ pub fn Draft.advance(
     }
 
     edit fork = @forks.last() else return :impossible
-    if fork.tried >= goal.moves[fork.at].size {
+    if fork.tried >= @moves[fork.at].size {
       _ = @forks.pop()
       continue
     }
 
     fork.tried += 1
-    move = goal.moves[fork.at][fork.latest_choice(goal)]
+    move = @moves[fork.at][fork.latest_choice(@moves)]
     pass = fork.pass
     next_pass = if move.leg.next == 0 { pass + 1 } else { pass }
     var tally = copy fork.tally
@@ -125,7 +138,7 @@ pub fn Draft.advance(
       :dead_end => {}
       :home => {
         passes = if goal.parts == 1 { pass + 1 } else { next_pass }
-        return :found(Part { calls: @calls_made(goal), passes, length: @rows.size })
+        return :found(Part { calls: @calls_made(), passes, length: @rows.size })
       }
     }
   }
@@ -148,20 +161,20 @@ fn Draft.add_fork(edit self, pass: Int, at: Int, take tally: Tally, goal: Goal) 
   claim every part: List<List<Int>> {
     if (old self).has_yet_to_try(part, goal)
         or ((old self).leads_into(part, tally, goal)
-          and goal.can_give(part, @rows.size - 1, at, tally.calls)) {
+          and goal.can_give(@moves, part, @rows.size - 1, at, tally.calls)) {
       @has_yet_to_try(part, goal)
     }
   }
 
   var first = 0
   if edit @dice is some(dice) and dice.rng.below(dice.odds) == 0 {
-    first = dice.rng.below(goal.moves[at].size)
+    first = dice.rng.below(@moves[at].size)
   }
 
   @forks.push(Fork { pass, at, row_count: @rows.size, tally, first })
 }
 
-fn Fork.latest_choice(self, goal: Goal) -> Int { (@first + @tried - 1) % goal.moves[@at].size }
+fn Fork.latest_choice(self, moves: [List<Move>]) -> Int { (@first + @tried - 1) % moves[@at].size }
 
 // Counts a move from this row. Returns false if the goal doesn't allow it.
 fn Tally.add(edit self, move: Move, row: [Int], goal: Goal) -> Bool {
@@ -169,7 +182,8 @@ fn Tally.add(edit self, move: Move, row: [Int], goal: Goal) -> Bool {
   claim every part: List<List<Int>> {
     every number, known in part {
       if known == row
-          and goal.can_give_by(part, number, old @calls, move)
+          and old @calls + move.call_count() <= goal.most_calls
+          and goal.allows(part, number, move)
           and goal.may_affect_all(part[part.size - 1], old @affected) {
         result and goal.may_affect_all(part[part.size - 1], @affected)
       }
@@ -192,8 +206,8 @@ fn Tally.add(edit self, move: Move, row: [Int], goal: Goal) -> Bool {
   true
 }
 
-spec fn Fork.untried(self, goal: Goal) -> Int {
-  max((goal.moves.get(@at)?.size else 0) - @tried, 0)
+spec fn Fork.untried(self, moves: [List<Move>]) -> Int {
+  max((moves.get(@at)?.size else 0) - @tried, 0)
 }
 
 type Progress = open | dead_end | home
@@ -215,11 +229,11 @@ fn Draft.follow(
     if succeeds
         and guide is none
         and (old self).leads_into(part, tally, goal)
-        and goal.can_give_by(part, old @rows.size - 1, calls_before, move) {
+        and goal.can_give_by(@moves, part, old @rows.size - 1, calls_before, move) {
       result == :home
         or (result == :open
           and @leads_into(part, tally, goal)
-          and goal.can_give(part, @rows.size - 1, move.leg.next, tally.calls))
+          and goal.can_give(@moves, part, @rows.size - 1, move.leg.next, tally.calls))
     }
   }
 
@@ -229,7 +243,7 @@ fn Draft.follow(
     invariant @rows.size == old @rows.size + index and (old @rows).keys().is_prefix_of(@rows.keys())
     invariant every part: List<List<Int>> {
       if (old self).leads_into(part, tally, goal)
-          and goal.can_give_by(part, old @rows.size - 1, calls_before, move) {
+          and goal.can_give_by(@moves, part, old @rows.size - 1, calls_before, move) {
         @rows.keys().is_prefix_of(part) and @rows.size < part.size
       }
     }
@@ -264,10 +278,10 @@ fn Draft.back_up(edit self, row_count: Size) {
   }
 }
 
-fn Draft.calls_made(self, goal: Goal) -> List<Call> {
+fn Draft.calls_made(self) -> List<Call> {
   @forks.filter_map(fork => Call {
     pass: fork.pass,
-    name: try goal.moves[fork.at][fork.latest_choice(goal)].leg.variation,
+    name: try @moves[fork.at][fork.latest_choice(@moves)].leg.variation,
   })
 }
 

@@ -13,10 +13,8 @@ import ./conditions {
   makes_a_call, some_parts_later, the_parts_share_the_changes,
 }
 import ./distinct { is_distinct }
-import ./legs {
-  Leg, are_legs_of, gives, is_between_variations, leg_taken, stop_at, the_plan_takes_a_leg,
-}
-import ./moves { Move, are_moves_of, is_move_at }
+import ./legs { Leg, gives, is_between_variations, leg_taken, stop_at, the_plan_takes_a_leg }
+import ./moves { Move, Repertoire, is_move_at }
 import ./plan {
   Plan, changes_are_numbered, is_well_formed, keeps_to, later_points_add_changes, leads_to,
 }
@@ -26,25 +24,23 @@ import ./search { Question }
 // The lengths and the calls are those of one part, which begins at the pattern's point `start`. If
 // there are two or more, it ends there too.
 pub data Goal {
-  legs: [List<Leg>],
-  moves: [List<Move>],
   start: Size,
   parts: Int,
   shortest: Int,
   longest: Int,
   most_calls: Int,
-  is_unaffected: [Bool],
+  is_unaffected: List<Bool>,
 }
 
 pub fn Goal.opening(self) -> List<Int> { List.filled_by(@is_unaffected.size, item => item) }
 
 // If the goal is for one length and nothing else, returns the same question for a Search.
-pub fn Goal.plain_question(self) -> Question? {
+pub fn Goal.plain_question(self, legs: [List<Leg>]) -> Question? {
   if @parts > 1 or @shortest < @longest { return none }
 
   // A run can't have more calls than changes.
   if @most_calls < @longest or @is_unaffected.has(true) { return none }
-  Question { legs: @legs, start: @start, width: @is_unaffected.size, length: @longest }
+  Question { legs, start: @start, width: @is_unaffected.size, length: @longest }
 }
 
 // Whether a part with this head leaves the unaffected items alone, if the first part affects these.
@@ -155,13 +151,14 @@ pub fn Goal.heads_from(
 }
 
 // Some choice of moves gives a first part that meets the goal.
-pub spec fn Goal.can_be_met(self) -> Bool {
-  any part: List<List<Int>> { @wants(part) and @can_give(part, 0, @start, 0) }
+pub spec fn Goal.can_be_met(self, moves: [List<Move>]) -> Bool {
+  any part: List<List<Int>> { @wants(part) and @can_give(moves, part, 0, @start, 0) }
 }
 
 // No moves meet the goal, or no legs answer its plain question.
-pub spec fn Goal.is_ruled_out(self) -> Bool {
-  not @can_be_met() or (@plain_question() is some(question) and not question.has_an_answer())
+pub spec fn Goal.is_ruled_out(self, repertoire: Repertoire) -> Bool {
+  not @can_be_met(repertoire.moves)
+    or (@plain_question(repertoire.legs) is some(question) and not question.has_an_answer())
 }
 
 // The rows of a first part, with the one that it ends on, that a search would be right to find.
@@ -204,12 +201,26 @@ pub spec fn Goal.may_affect_all(self, end: [Int], items: [Int]) -> Bool {
 
 // Some choice of moves gives the rest of the part, from the row of this number and this point of
 // the pattern, after this many calls.
-pub spec fn Goal.can_give(self, part: [List<Int>], number: Int, at: Int, calls: Int) -> Bool {
-  0 <= at < @moves.size and any move in @moves[at] { @can_give_by(part, number, calls, move) }
+pub spec fn Goal.can_give(
+  self,
+  moves: [List<Move>],
+  part: [List<Int>],
+  number: Int,
+  at: Int,
+  calls: Int,
+) -> Bool {
+  0 <= at < moves.size and any move in moves[at] { @can_give_by(moves, part, number, calls, move) }
 }
 
 // The same, if the first of those moves is this one.
-pub spec fn Goal.can_give_by(self, part: [List<Int>], number: Int, calls: Int, move: Move) -> Bool {
+pub spec fn Goal.can_give_by(
+  self,
+  moves: [List<Move>],
+  part: [List<Int>],
+  number: Int,
+  calls: Int,
+  move: Move,
+) -> Bool {
   decreases part.size - number
 
   if move.leg.changes.size == 0 or not gives(move.leg.changes, part, number) { return false }
@@ -220,8 +231,8 @@ pub spec fn Goal.can_give_by(self, part: [List<Int>], number: Int, calls: Int, m
     return @parts == 1 or (end == part.size - 1 and move.leg.next == @start)
   }
 
-  0 <= move.leg.next < @moves.size
-    and any next in @moves[move.leg.next] { @can_give_by(part, end, made, next) }
+  0 <= move.leg.next < moves.size
+    and any next in moves[move.leg.next] { @can_give_by(moves, part, end, made, next) }
 }
 
 // The move leaves the unaffected items alone in every part, if it's made from this row of the

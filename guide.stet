@@ -40,8 +40,12 @@ pub type Guide {
 }
 
 // It's given the head of each part but the first.
-pub fn Guide.new(goal: Goal, take later_heads: List<List<Int>>, edit budget: Budget) -> Guide
-    fails OutOfBudget {
+pub fn Guide.new(
+  goal: Goal,
+  moves: [List<Move>],
+  take later_heads: List<List<Int>>,
+  edit budget: Budget,
+) -> Guide fails OutOfBudget {
   claim paid_by_the_row(old budget, budget)
   claim if fails { budget.left <= 0 }
 
@@ -50,9 +54,9 @@ pub fn Guide.new(goal: Goal, take later_heads: List<List<Int>>, edit budget: Bud
   })
 
   call_weight = goal.shortest / max(goal.most_calls, 1)
-  tracks = Tracks.new(goal.moves, goal.start, is_spared.size)
+  tracks = Tracks.new(moves, goal.start, is_spared.size)
   var guide = Guide { goal, later_heads, is_spared, call_weight, tracks }
-  for at, choices in goal.moves {
+  for at, choices in moves {
     if not guide.tracks.reach(at) { continue }
     for move in choices { guide.add_step(at, move, edit budget) }
   }

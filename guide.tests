@@ -1,4 +1,3 @@
-import ./legs
 import ./samples
 
 // Plays forward from this row in every way, with no thought for repeats.
@@ -32,26 +31,22 @@ fn reachable(moves: [List<Move>]) -> Set<Spot> {
   spots
 }
 
-fn goal_of(choices: [List<legs.Leg>], moves: [List<Move>], is_unaffected: [Bool]) -> Goal {
+fn any_run_of(width: Size) -> Goal {
   Goal {
-    legs: choices,
-    moves,
     start: 0,
     parts: 1,
     shortest: 1,
     longest: 24,
     most_calls: Int.max_value(),
-    is_unaffected,
+    is_unaffected: List.filled(width, false),
   }
 }
 
 test "with no limit on calls, a guide only stops a draft that can't come home in time" {
   sample = samples.uneven()
-  choices = sample.legs()
-  moves = sample.moves(choices)
-  is_unaffected = List.filled(4, false)
-  goal = goal_of(choices, moves, is_unaffected)
-  var budget = Budget(1_000_000), guide = Guide.new(goal, [], edit budget)
+  moves = sample.repertoire().moves
+  goal = any_run_of(4)
+  var budget = Budget(1_000_000), guide = Guide.new(goal, moves, [], edit budget)
   rows = each(0, 10, 50, 100_000)
   guide.grow(rows, edit budget)
 
@@ -74,11 +69,9 @@ test "with no limit on calls, a guide only stops a draft that can't come home in
 test "a guide counts its table against its 128 MB" {
   width = each(6, 40)
   sample = samples.hunt_with_a_bob(width)
-  choices = sample.legs()
-  moves = sample.moves(choices)
-  is_unaffected = List.filled(width, false)
-  goal = goal_of(choices, moves, is_unaffected)
-  var budget = Budget(1_000_000), guide = Guide.new(goal, [], edit budget)
+  moves = sample.repertoire().moves
+  goal = any_run_of(width)
+  var budget = Budget(1_000_000), guide = Guide.new(goal, moves, [], edit budget)
   size = 128 + 8 * width
   expect guide.room <= (128 << 20) - size * guide.distances.size
 

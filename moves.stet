@@ -1,7 +1,9 @@
 // The legs of a pattern, with the positions that each one affects.
+import ./calls { Detour }
 import ./change { Change }
 import ./conditions { carried }
-import ./legs { Leg }
+import ./legs { Leg, are_legs_of, from_each_point, stop_at }
+import ./plan { is_well_formed }
 
 // An item that starts the leg in one of the `affected` positions doesn't end it where the pattern's
 // own changes would have left it.
@@ -11,16 +13,40 @@ pub fn Move.call_count(self) -> Int {
   if @leg.variation is none { 0 } else { 1 }
 }
 
-// Lists the moves that can start at each point of the pattern, with the plain one first.
-pub fn from_legs(legs: [List<Leg>], changes: [Change], width: Size) -> List<List<Move>> {
-  claim are_moves_of(result, legs, changes)
+// What a run can do at each point of a pattern, given some of its variations. The legs are kept
+// bare as well as in their moves, since that's how the search for one length takes them. It has no
+// use for what they affect, so `Pattern.search` doesn't spend time working that out.
+pub data Repertoire { legs: List<List<Leg>>, moves: List<List<Move>> }
 
-  List.filled_by(legs.size, at => {
-    legs[at].map(leg => Move { leg, affected: affected_by(leg, at, changes, width) })
-  })
+// No plain leg goes past `part_end`, so that a part can end there.
+pub fn Repertoire.new(
+  changes: [Change],
+  detours: [Detour],
+  width: Size,
+  part_end: Size,
+) -> Repertoire {
+  claim if is_well_formed(changes, detours) { result.is_of(changes, detours) }
+  claim stop_at(result.legs, part_end)
+
+  all_legs = from_each_point(changes, detours, part_end)
+  var moves = List<List<Move>>()
+  for at, choices in all_legs {
+    invariant are_moves_of(moves, all_legs[..at], changes)
+
+    moves.push(choices.map(leg => Move { leg, affected: affected_by(leg, at, changes, width) }))
+  }
+
+  Repertoire { legs: all_legs, moves }
 }
 
-pub spec fn are_moves_of(moves: [List<Move>], legs: [List<Leg>], changes: [Change]) -> Bool {
+// Each point has its plain leg first, each variation has a leg, and each leg has its move.
+pub spec fn Repertoire.is_of(self, changes: [Change], detours: [Detour]) -> Bool {
+  are_legs_of(@legs, changes, detours)
+    and (every choices in @legs { choices.size > 0 and choices[0].variation is none })
+    and are_moves_of(@moves, @legs, changes)
+}
+
+spec fn are_moves_of(moves: [List<Move>], legs: [List<Leg>], changes: [Change]) -> Bool {
   moves.size == legs.size and every at, choices in moves {
     choices.size == legs[at].size and every index, move in choices {
       move.leg == legs[at][index] and is_move_at(move, at, changes)

@@ -13,7 +13,7 @@ import ./conditions {
 import ./distinct { find_duplicate, is_distinct, is_repeat }
 import ./goal { Goal, Whole, the_first_part_meets_the_goal }
 import ./legs { Leg, can_be_found }
-import ./moves
+import ./moves { Repertoire }
 import ./notation { NotationError }
 import ./orders { count_orders, factorial }
 import ./outcome { Part }

@@ -2,12 +2,12 @@
 import ./calls { Call, Detour }
 import ./change { Change }
 import ./legs { Leg }
-import ./moves { Move }
+import ./moves { Repertoire }
 import ./notation
 import ./plan { Plan }
 import ./tests/helpers { Method }
 
-// Legs, moves and plans all borrow their changes, so a sample has to outlive them.
+// Legs, repertoires and plans all borrow their changes, so a sample has to outlive them.
 pub data Sample { width: Size, changes: List<Change>, detours: List<Detour> }
 
 // Each variation is its name, the points that it goes from and to, and its changes.
@@ -21,9 +21,7 @@ fn Sample.new(width: Size, changes: Str, variations: [(Str, Int, Int, Str)]) -> 
 
 pub fn Sample.legs(self) -> List<List<Leg>> { legs.from_each_point(@changes, @detours) }
 
-pub fn Sample.moves(self, choices: [List<Leg>]) -> List<List<Move>> {
-  moves.from_legs(choices, @changes, @width)
-}
+pub fn Sample.repertoire(self) -> Repertoire { Repertoire(@changes, @detours, @width, part_end: 0) }
 
 pub fn Sample.plan(self, start: Size, calls: [Call]) -> Plan {
   Plan { changes: @changes, start, detours: @detours, calls }

@@ -43,13 +43,9 @@ spec fn is_run_of<Item: Exact>(rows: [List<Item>], plan: Plan, choices: [List<Le
 proof fn no_run_fits_an_empty_range<Item: Key + Copy + Owned>(
   pattern: Pattern<Item>,
   conditions: Conditions<Item>,
-  choices: [List<Leg>],
-  shortest: Int,
-  longest: Int,
+  goal: Goal,
 ) {
-  require legs.are_legs_of(choices, pattern.changes, pattern.detours)
-  require covers_each_length(conditions, pattern.items.size, shortest, longest)
-    and shortest > longest
+  require stands_for(goal, conditions, pattern.items) and goal.shortest > goal.longest
   claim every called: List<Call> {
     every length: Int {
       every passes: Int {
@@ -61,12 +57,12 @@ proof fn no_run_fits_an_empty_range<Item: Key + Copy + Owned>(
   } by {
     a_part_is_in_range(
       conditions,
-      choices,
+      legs.from_each_point(pattern.changes, pattern.detours),
       pattern.plan(called),
       pattern.expand(:changes(length), called).rows,
       passes,
-      shortest,
-      longest,
+      goal.shortest,
+      goal.longest,
     )
   }
 }
@@ -74,28 +70,26 @@ proof fn no_run_fits_an_empty_range<Item: Key + Copy + Owned>(
 proof fn any_run_meets_the_goal<Item: Key + Copy + Owned>(
   pattern: Pattern<Item>,
   conditions: Conditions<Item>,
-  choices: [List<Leg>],
+  repertoire: Repertoire,
   goal: Goal,
 ) {
-  require legs.are_legs_of(choices, pattern.changes, pattern.detours)
-  require every here in choices { here.size > 0 and here[0].variation is none }
-  require moves.are_moves_of(goal.moves, choices, pattern.changes)
+  require repertoire.is_of(pattern.changes, pattern.detours)
   require stands_for(goal, conditions, pattern.items)
-  require goal.legs == choices
-  require goal.start == pattern.start and (goal.parts == 1 or legs.stop_at(choices, goal.start))
+  require goal.start == pattern.start
+    and (goal.parts == 1 or legs.stop_at(repertoire.legs, goal.start))
   claim every called: List<Call> {
     every length: Int {
       every passes: Int {
         if pattern.expand(:changes(length), called) returns run
             and conditions.are_met(pattern.plan(called), run.rows, passes) {
-          not goal.is_ruled_out()
+          not goal.is_ruled_out(repertoire)
         }
       }
     }
   } by {
     a_run_meets_the_goal(
       conditions,
-      choices,
+      repertoire,
       goal,
       pattern.plan(called),
       pattern.expand(:changes(length), called).rows,
@@ -136,34 +130,33 @@ proof fn a_part_is_in_range<Item: Key + Copy + Owned>(
 
 proof fn a_run_meets_the_goal<Item: Key + Copy + Owned>(
   conditions: Conditions<Item>,
-  choices: [List<Leg>],
+  repertoire: Repertoire,
   goal: Goal,
   plan: Plan,
   rows: [List<Item>],
   passes: Int,
 ) {
-  require is_run_of(rows, plan, choices) and stands_for(goal, conditions, rows[0])
-  require goal.legs == choices
-  require goal.start == plan.start and (goal.parts == 1 or legs.stop_at(choices, goal.start))
-  require every here in choices { here.size > 0 and here[0].variation is none }
-  require moves.are_moves_of(goal.moves, choices, plan.changes)
+  require is_run_of(rows, plan, repertoire.legs) and stands_for(goal, conditions, rows[0])
+  require goal.start == plan.start
+    and (goal.parts == 1 or legs.stop_at(repertoire.legs, goal.start))
+  require repertoire.is_of(plan.changes, plan.detours)
   require conditions.are_met(plan, rows, passes)
-  claim not goal.is_ruled_out()
+  claim not goal.is_ruled_out(repertoire)
 
   run = numbered(rows)
   unaffected = range_list(0, rows[0].size).filter(index => goal.is_unaffected.get(index) == true)
   length = part_length(plan, rows.size - 1, goal.parts, passes)
   whole = Whole { plan, rows: run, parts: goal.parts, passes, part_length: length }
-  a_search_would_find(choices, plan, rows)
+  a_search_would_find(repertoire.legs, plan, rows)
   numbering_keeps_the_run(plan, rows)
-  a_part_is_in_range(conditions, choices, plan, rows, passes, goal.shortest, goal.longest)
+  a_part_is_in_range(conditions, repertoire.legs, plan, rows, passes, goal.shortest, goal.longest)
   the_parts_share_the_calls(plan, goal.parts, passes)
   prove whole.is_in_parts()
   prove calls_before(plan, passes, plan.start) <= goal.most_calls
   prove every call in plan.calls { leaves_alone(unaffected, plan, run, call) }
 
-  prove goal.suits(whole, choices, unaffected)
-  the_first_part_meets_the_goal(goal, whole, choices, unaffected)
+  prove goal.suits(whole, repertoire, unaffected)
+  the_first_part_meets_the_goal(goal, whole, repertoire, unaffected)
 }
 
 proof fn numbering_keeps_the_run<Item: Exact>(plan: Plan, rows: [List<Item>]) {

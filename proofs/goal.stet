@@ -80,15 +80,14 @@ proof fn the_first_part_repeats_into_the_run(goal: Goal, whole: Whole) {
   }
 }
 
-// The goal has the plan's moves, and asks no more of a part's calls than the plan's keep to.
-pub spec fn Goal.suits(self, whole: Whole, legs: [List<Leg>], unaffected: [Int]) -> Bool {
-  are_legs_of(legs, whole.plan.changes, whole.plan.detours)
-    and (every choices in legs { choices.size > 0 and choices[0].variation is none })
-    and are_moves_of(@moves, legs, whole.plan.changes)
+// The repertoire is the plan's, and the goal asks no more of a part's calls than the plan's keep
+// to.
+pub spec fn Goal.suits(self, whole: Whole, repertoire: Repertoire, unaffected: [Int]) -> Bool {
+  repertoire.is_of(whole.plan.changes, whole.plan.detours)
     and whole.plan.has_no_clash()
     and @parts == whole.parts
     and @start == whole.plan.start
-    and (@parts == 1 or stop_at(legs, @start))
+    and (@parts == 1 or stop_at(repertoire.legs, @start))
     and calls_before(whole.plan, whole.passes, @start) <= @most_calls
     and (every item, is_named in @is_unaffected {
       if is_named { unaffected.has(item) }
@@ -117,7 +116,7 @@ proof fn a_call_spares(whole: Whole, unaffected: [Int], pass: Int, detour: Detou
 proof fn a_call_spares_in_every_part(
   goal: Goal,
   whole: Whole,
-  legs: [List<Leg>],
+  repertoire: Repertoire,
   unaffected: [Int],
   pass: Int,
   detour: Detour,
@@ -125,7 +124,7 @@ proof fn a_call_spares_in_every_part(
 ) {
   spec start = whole.plan.changes_before(pass, detour.from).size
 
-  require whole.is_in_parts() and goal.suits(whole, legs, unaffected)
+  require whole.is_in_parts() and goal.suits(whole, repertoire, unaffected)
   require is_within_laps(whole.plan, pass, detour.from, whole.passes)
   require start < whole.part_length and whole.plan.detours.has(detour)
   require whole.plan.replaces(detour, pass, detour.from)
@@ -151,7 +150,7 @@ proof fn a_call_spares_in_every_part(
 proof fn the_plan_takes_a_move(
   goal: Goal,
   whole: Whole,
-  legs: [List<Leg>],
+  repertoire: Repertoire,
   unaffected: [Int],
   pass: Int,
   at: Int,
@@ -161,11 +160,11 @@ proof fn the_plan_takes_a_move(
   spec plan = whole.plan
   spec number = plan.changes_before(pass, at).size
 
-  require whole.is_in_parts() and goal.suits(whole, legs, unaffected)
+  require whole.is_in_parts() and goal.suits(whole, repertoire, unaffected)
   require is_within_laps(plan, pass, at, whole.passes)
   require at < plan.changes.size and number < whole.part_length
-  require is_between_variations(plan, pass, at) and goal.moves[at].has(move)
-  require leg_taken(legs, plan, pass, at) == (move.leg, to)
+  require is_between_variations(plan, pass, at) and repertoire.moves[at].has(move)
+  require leg_taken(repertoire.legs, plan, pass, at) == (move.leg, to)
 
   claim goal.allows(whole.first_part(), number, move)
   claim calls_before(plan, pass, at) + (if move.leg.variation is none { 0 } else { 1 })
@@ -179,7 +178,7 @@ proof fn the_plan_takes_a_move(
         goal.may_affect(whole.rows[whole.part_length], item)
       }
     } by {
-      a_call_spares_in_every_part(goal, whole, legs, unaffected, pass, detour, position)
+      a_call_spares_in_every_part(goal, whole, repertoire, unaffected, pass, detour, position)
     }
   }
 }
@@ -187,7 +186,7 @@ proof fn the_plan_takes_a_move(
 proof fn moves_give_every_plan(
   goal: Goal,
   whole: Whole,
-  legs: [List<Leg>],
+  repertoire: Repertoire,
   unaffected: [Int],
   pass: Int,
   at: Int,
@@ -196,19 +195,19 @@ proof fn moves_give_every_plan(
   spec plan = whole.plan
   spec number = plan.changes_before(pass, at).size
 
-  require whole.is_in_parts() and goal.suits(whole, legs, unaffected)
+  require whole.is_in_parts() and goal.suits(whole, repertoire, unaffected)
   require plan.comes_to(pass, at) and 0 <= at < plan.changes.size and number < whole.part_length
   require is_between_variations(plan, pass, at) and calls <= calls_before(plan, pass, at)
   decreases whole.part_length - number
 
-  claim goal.can_give(whole.first_part(), number, at, calls)
+  claim goal.can_give(repertoire.moves, whole.first_part(), number, at, calls)
 
-  a_leg_stays_in_its_part(goal, whole, legs, unaffected, pass, at)
-  the_plan_takes_a_leg(legs, plan, pass, at)
-  (leg, to) = leg_taken(legs, plan, pass, at) else return
-  index = legs[at].find(leg) else return
-  move = goal.moves[at][index]
-  the_plan_takes_a_move(goal, whole, legs, unaffected, pass, at, move, to)
+  a_leg_stays_in_its_part(goal, whole, repertoire, unaffected, pass, at)
+  the_plan_takes_a_leg(repertoire.legs, plan, pass, at)
+  (leg, to) = leg_taken(repertoire.legs, plan, pass, at) else return
+  index = repertoire.legs[at].find(leg) else return
+  move = repertoire.moves[at][index]
+  the_plan_takes_a_move(goal, whole, repertoire, unaffected, pass, at, move, to)
   later_points_add_calls(plan, pass, to, whole.passes, plan.start)
   changes_are_numbered(plan, pass, to)
   prove gives(leg.changes, whole.first_part(), number)
@@ -218,9 +217,9 @@ proof fn moves_give_every_plan(
     later_points_add_changes(plan, pass, to, whole.passes, plan.start)
     a_part_ends_at_the_start(plan, pass, to, whole.passes)
   } else if to < plan.changes.size {
-    moves_give_every_plan(goal, whole, legs, unaffected, pass, to, made)
+    moves_give_every_plan(goal, whole, repertoire, unaffected, pass, to, made)
   } else {
-    moves_give_every_plan(goal, whole, legs, unaffected, pass + 1, 0, made)
+    moves_give_every_plan(goal, whole, repertoire, unaffected, pass + 1, 0, made)
   }
 }
 
@@ -228,21 +227,21 @@ proof fn moves_give_every_plan(
 proof fn a_leg_stays_in_its_part(
   goal: Goal,
   whole: Whole,
-  legs: [List<Leg>],
+  repertoire: Repertoire,
   unaffected: [Int],
   pass: Int,
   at: Int,
 ) {
   spec plan = whole.plan
 
-  require whole.is_in_parts() and goal.suits(whole, legs, unaffected)
+  require whole.is_in_parts() and goal.suits(whole, repertoire, unaffected)
   require plan.comes_to(pass, at)
     and 0 <= at < plan.changes.size
     and is_between_variations(plan, pass, at)
   require plan.changes_before(pass, at).size < whole.part_length
 
   claim is_within_laps(plan, pass, at, whole.passes)
-  claim if leg_taken(legs, plan, pass, at) is some((_, to)) {
+  claim if leg_taken(repertoire.legs, plan, pass, at) is some((_, to)) {
     pass < whole.passes or to <= plan.start
   }
 
@@ -271,19 +270,21 @@ proof fn a_part_ends_at_the_start(plan: Plan, pass: Int, to: Int, passes: Int) {
 pub proof fn the_first_part_meets_the_goal(
   goal: Goal,
   whole: Whole,
-  legs: [List<Leg>],
+  repertoire: Repertoire,
   unaffected: [Int],
 ) {
-  require whole.is_in_parts() and is_round_trip(whole.rows) and goal.suits(whole, legs, unaffected)
+  require whole.is_in_parts()
+    and is_round_trip(whole.rows)
+    and goal.suits(whole, repertoire, unaffected)
   require goal.shortest <= whole.part_length <= goal.longest
   require goal.is_unaffected.size == whole.rows[0].size
 
   // These hold of any real list.
   require whole.rows.size <= 1 << 48 and whole.rows[0].size <= 1 << 48
-  claim goal.can_be_met()
+  claim goal.can_be_met(repertoire.moves)
 
   part = whole.first_part()
   the_first_part_repeats_into_the_run(goal, whole)
-  moves_give_every_plan(goal, whole, legs, unaffected, 0, goal.start, 0)
+  moves_give_every_plan(goal, whole, repertoire, unaffected, 0, goal.start, 0)
   prove part[..whole.part_length] == whole.rows[..whole.part_length]
 }
