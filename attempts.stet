@@ -99,14 +99,14 @@ fn Attempt.go_on(edit self, edit budget: Budget) -> Outcome? fails OutOfBudget {
   }
 
   rows = max(@composer.goal.shortest * @composer.goal.parts, @spent / slice_divisor)
-  before = budget.left
+  before = budget
   if edit @search is some(search) and @searched < @spent / 2 {
     if search.advance(rows, edit budget) is some(outcome) { return outcome }
-    @searched += before - budget.left
+    @searched += budget.spent_since(before)
   } else if @composer.advance(rows, edit budget) is some(outcome) {
     return outcome
   }
 
-  @spent += before - budget.left
+  @spent += budget.spent_since(before)
   none
 }

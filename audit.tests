@@ -2,10 +2,10 @@ import ./samples
 import ./tests/helpers { bobs, doubles, pattern_of }
 
 // Audits Plain Bob Doubles with bobs on these passes.
-fn passes_audit(conditions: Conditions<Char>, called_on: [Int], length: Int, passes: Int) -> Bool {
+fn passes_audit(conditions: Conditions<Char>, called_on: [Int], length: Int, laps: Int) -> Bool {
   calls = bobs(called_on)
   sample = samples.of_method(:plain_bob_doubles, "bob")
-  meets(conditions, sample.plan(0, calls), doubles().expand(:changes(length), calls), passes)
+  meets(conditions, sample.plan(0, calls), doubles().expand(:changes(length), calls), laps)
 }
 
 test "the audit passes a run that only just meets its conditions, and fails it for any one" {
@@ -28,18 +28,18 @@ test "the audit passes a run that only just meets its conditions, and fails it f
 }
 
 test "the audit fails a run that isn't accepted" {
-  (length, passes) = each((30, 3), (80, 8))
-  expect not passes_audit(Conditions { shortest: 1, longest: 120 }, [], length, passes)
+  (length, laps) = each((30, 3), (80, 8))
+  expect not passes_audit(Conditions { shortest: 1, longest: 120 }, [], length, laps)
 }
 
 // Audits Grandsire Doubles in three parts, from a start that's inside its bob.
-fn passes_from_a_start(called_on: [Int], passes: Int) -> Bool {
+fn passes_from_a_start(called_on: [Int], laps: Int) -> Bool {
   calls = bobs(called_on)
   run = pattern_of(:grandsire_doubles, "bob", start: 9).expand(:changes(60), calls)
   expect run.verdict() is :accepted
   sample = samples.of_method(:grandsire_doubles, "bob")
   wanted = Conditions<Char> { shortest: 1, longest: 120, parts: 3 }
-  meets(wanted, sample.plan(9, calls), run, passes)
+  meets(wanted, sample.plan(9, calls), run, laps)
 }
 
 test "the audit fails a run whose variations cross the ends of its parts" {

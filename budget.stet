@@ -23,6 +23,8 @@ pub fn Budget.work_out(edit self, row: [Int], sources: [Int]) -> List<Int> fails
   rearranged(row, sources)
 }
 
+pub fn Budget.spent_since(self, before: Budget) -> Int { before.left - @left }
+
 // Moves this many rows to a budget of their own.
 pub fn Budget.set_aside(edit self, rows: Size) -> Budget fails OutOfBudget {
   @spend(rows)

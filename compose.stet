@@ -2,8 +2,8 @@
 part of pattern
 
 // All the calls, in order, and the run that they give. A ringer only writes down `part_calls`,
-// which are those made during the first part, and `part_passes`, its times round the pattern. In a
-// run of one part, a first or last pass that's cut short counts as one.
+// which are those made during the first part, and `part_passes`, its number of laps from the start
+// round to the start. A run of one part may end anywhere, so it counts each pass that it begins.
 pub data Composition<Item: Key + Copy + Owned> {
   calls: List<Call>,
   run: Run<Item>,
@@ -43,9 +43,9 @@ pub fn Pattern.compose(self, conditions: Conditions<Item>, budget: Int) -> Compo
   claim if succeeds and result is :impossible {
     every called: List<Call> {
       every length: Int {
-        every passes: Int {
+        every laps: Int {
           if @expand(:changes(length), called) returns run {
-            not conditions.are_met(@plan(called), run.rows, passes)
+            not conditions.are_met(@plan(called), run.rows, laps)
           }
         }
       }
@@ -127,7 +127,7 @@ fn Pattern.write_out(self, part: Part, conditions: Conditions<Item>) -> Composit
   var called = List<Call>()
   for number in 0..conditions.parts {
     for call in part.calls {
-      called.push(Call { ..call, pass: number * part.passes + call.pass })
+      called.push(Call { ..call, pass: number * part.laps + call.pass })
     }
   }
 
@@ -135,11 +135,11 @@ fn Pattern.write_out(self, part: Part, conditions: Conditions<Item>) -> Composit
   run = @expand(:changes(length), called) catch _ { panic("the search made an invalid call") }
 
   plan = Plan { changes: @changes, start: @start, detours: @detours, calls: called }
-  if not audit.meets(conditions, plan, run, part.passes) {
+  if not audit.meets(conditions, plan, run, part.laps) {
     panic("the search found a run that doesn't meet its conditions")
   }
 
-  proof parts_are_equal(plan, run.length(), conditions.parts, part.passes)
-  part_calls = audit.first_calls(plan, part.passes)
-  Composition { calls: called, run, part_calls, part_passes: part.passes }
+  proof parts_are_equal(plan, run.length(), conditions.parts, part.laps)
+  part_calls = audit.first_calls(plan, part.laps)
+  Composition { calls: called, run, part_calls, part_passes: part.laps }
 }

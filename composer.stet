@@ -76,17 +76,17 @@ pub fn Composer.advance(edit self, rows: Int, edit budget: Budget) -> Outcome? f
     }
   }
 
-  start = budget.left
-  while start - budget.left < rows {
+  before = budget
+  while budget.spent_since(before) < rows {
     decreases (max(budget.left, 0), @stage.stages_to_thorough())
     invariant @goal == old @goal
       and @moves == old @moves
       and if (old self).has_missed_nothing() { @has_missed_nothing() }
 
-    before = budget.left
-    allowed = min(@left, rows - (start - before))
+    before_stage = budget
+    allowed = min(@left, rows - budget.spent_since(before))
     if @work_on_stage(allowed, edit budget) is some(outcome) { return outcome }
-    spent = before - budget.left
+    spent = budget.spent_since(before_stage)
     @left -= spent
     if @left <= 0 or spent < allowed { @begin_next_stage(edit budget) }
   }

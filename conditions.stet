@@ -6,8 +6,8 @@ import ./change { Change }
 import ./plan { Plan, changes_are_numbered, is_well_formed }
 import ./run { is_round_trip }
 
-// Any length from `shortest` to `longest` will do, both included. Two or more `parts` each go from
-// the pattern's start round to its start, the same number of times and with the same calls.
+// Any length from `shortest` to `longest` will do, both included. Two or more `parts` each have the
+// same number of laps, from the pattern's start round to its start, with the same calls.
 // `most_calls` counts those of every part, and each of them has to leave the `unaffected` items
 // where the changes that it replaces would have.
 pub data Conditions<Item: Key + Copy + Owned> {
@@ -66,12 +66,12 @@ internal spec fn Conditions.have_fault(self, error: ConditionError, items: [Item
   }
 }
 
-// What the conditions mean, for the plan's run if it has these rows and this many passes in a part.
+// What the conditions mean, for the plan's run if it has these rows and this many laps in a part.
 // Like the plan's own, these functions never run, and share no code with what they judge.
-internal spec fn Conditions.are_met(self, plan: Plan, rows: [List<Item>], passes: Int) -> Bool {
+internal spec fn Conditions.are_met(self, plan: Plan, rows: [List<Item>], laps: Int) -> Bool {
   is_round_trip(rows)
     and @shortest <= rows.size - 1 <= @longest
-    and is_in_parts(plan, rows.size - 1, @parts, passes)
+    and is_in_parts(plan, rows.size - 1, @parts, laps)
     and not (@most_calls is some(most) and plan.calls.size > most)
     and every call in plan.calls { leaves_alone(@unaffected, plan, rows, call) }
 }
@@ -84,34 +84,34 @@ pub spec fn has_equal_parts(plan: Plan, length: Int, parts: Int) -> Bool {
   }
 }
 
-// A run of one part ends anywhere in its last pass. Each of two or more parts ends at the start.
-pub spec fn is_in_parts(plan: Plan, length: Int, parts: Int, passes: Int) -> Bool {
-  total = parts * passes
-  passes > 0
-    and repeats_its_calls(plan, passes, total)
+// Each of two or more parts ends at the start, after this many laps. A run of one part may end
+// anywhere, so it counts a lap for each pass that it begins.
+pub spec fn is_in_parts(plan: Plan, length: Int, parts: Int, laps: Int) -> Bool {
+  total = parts * laps
+  laps > 0
+    and repeats_its_calls(plan, laps, total)
     and if parts == 1 {
       plan.changes_before(total - 1, 0).size < length <= plan.changes_before(total, 0).size
     } else {
-      length == plan.changes_before(total, plan.start).size
-        and keeps_calls_within_parts(plan, passes)
+      length == plan.changes_before(total, plan.start).size and keeps_calls_within_parts(plan, laps)
     }
 }
 
 // Each call is also made a part earlier and a part later, where the run has such a part.
-pub spec fn repeats_its_calls(plan: Plan, passes: Int, total: Int) -> Bool {
+pub spec fn repeats_its_calls(plan: Plan, laps: Int, total: Int) -> Bool {
   every call in plan.calls {
     plan.lap(call) is some(lap)
       and 0 <= lap < total
-      and (lap < passes or is_called(plan.calls, call.name, call.pass - passes))
-      and (lap + passes >= total or is_called(plan.calls, call.name, call.pass + passes))
+      and (lap < laps or is_called(plan.calls, call.name, call.pass - laps))
+      and (lap + laps >= total or is_called(plan.calls, call.name, call.pass + laps))
   }
 }
 
 // No variation runs across the end of a part.
-pub spec fn keeps_calls_within_parts(plan: Plan, passes: Int) -> Bool {
+pub spec fn keeps_calls_within_parts(plan: Plan, laps: Int) -> Bool {
   every call in plan.calls {
     if plan.detour(call) is some(detour) and detour.from < plan.start < detour.to {
-      passes > 0 and call.pass % passes != 0
+      laps > 0 and call.pass % laps != 0
     }
   }
 }

@@ -103,8 +103,8 @@ pub fn Draft.advance(
     }
   }
 
-  start = budget.left
-  while start - budget.left < rows {
+  before = budget
+  while budget.spent_since(before) < rows {
     decreases (
       max(budget.left, 0),
       @forks.size,
@@ -137,8 +137,8 @@ pub fn Draft.advance(
       }
       :dead_end => {}
       :home => {
-        passes = if goal.parts == 1 { pass + 1 } else { next_pass }
-        return :found(Part { calls: @calls_made(), passes, length: @rows.size })
+        laps = if goal.parts == 1 { pass + 1 } else { next_pass }
+        return :found(Part { calls: @calls_made(), laps, length: @rows.size })
       }
     }
   }
@@ -297,11 +297,11 @@ pub fn Draft.suggest_heads(
   claim paid_by_the_row(old budget, budget)
   claim if fails { budget.left <= 0 }
 
-  start = budget.left
+  before = budget
   for _ in 0..@forks.size {
     fork = @forks[dice.below(@forks.size)]
     if fork.at != goal.start { continue }
-    most = rows - (start - budget.left)
+    most = rows - budget.spent_since(before)
     if goal.heads_from(@rows.key_at(fork.row_count - 1), fork.tally.affected, most, edit budget)
         is some(heads) {
       return heads

@@ -20,7 +20,7 @@ fn Stop.after(self, leg: Leg) -> Stop {
   Stop { changes: @changes + leg.changes.size, at: leg.next }
 }
 
-// The work has two stages. The first finds the stops at which a run could start a leg, and has
+// The work has two stages. The first finds the stops at which a run could begin a leg, and has
 // looked beyond the first `explored` of `stops`. The second takes them from the end of `waiting`,
 // latest first, and adds them to the table.
 pub type Endings {
@@ -225,25 +225,25 @@ fn add_rows_before(
 
   claim every row in old rows { rows.has(row) }
   claim every run: List<List<Int>> {
-    every start in 0..run.size - changes.size {
-      if succeeds and gives(changes, run, start) and targets.has(run[start + changes.size]) {
-        rows.has(run[start])
+    every number in 0..run.size - changes.size {
+      if succeeds and gives(changes, run, number) and targets.has(run[number + changes.size]) {
+        rows.has(run[number])
       }
     }
   }
 
-  for number in 0..targets.size {
-    invariant rows_worked_out() <= number * changes.size
+  for index in 0..targets.size {
+    invariant rows_worked_out() <= index * changes.size
     invariant every row in old rows { rows.has(row) }
     invariant every run: List<List<Int>> {
-      every start in 0..run.size - changes.size {
-        if gives(changes, run, start) and targets.keys()[..number].has(run[start + changes.size]) {
-          rows.has(run[start])
+      every number in 0..run.size - changes.size {
+        if gives(changes, run, number) and targets.keys()[..index].has(run[number + changes.size]) {
+          rows.has(run[number])
         }
       }
     }
 
-    rows.put(row_before(targets.key_at(number), changes, edit budget))
+    rows.put(row_before(targets.key_at(index), changes, edit budget))
   }
 }
 
@@ -252,9 +252,9 @@ fn row_before(target: [Int], changes: [Change], edit budget: Budget) -> List<Int
   claim paid_by_the_row(old budget, budget) and rows_worked_out() <= changes.size
   claim if fails { budget.left <= 0 and old budget.left < changes.size }
   claim every run: List<List<Int>> {
-    every start in 0..run.size - changes.size {
-      if succeeds and gives(changes, run, start) and target == run[start + changes.size] {
-        result == run[start]
+    every number in 0..run.size - changes.size {
+      if succeeds and gives(changes, run, number) and target == run[number + changes.size] {
+        result == run[number]
       }
     }
   }
@@ -263,9 +263,9 @@ fn row_before(target: [Int], changes: [Change], edit budget: Budget) -> List<Int
   for index, change in reverse changes {
     invariant rows_worked_out() <= changes.size - index
     invariant every run: List<List<Int>> {
-      every start in 0..run.size - changes.size {
-        if gives(changes, run, start) and target == run[start + changes.size] {
-          row == run[start + index]
+      every number in 0..run.size - changes.size {
+        if gives(changes, run, number) and target == run[number + changes.size] {
+          row == run[number + index]
         }
       }
     }

@@ -109,8 +109,8 @@ pub fn Guide.grow(edit self, rows: Int, edit budget: Budget) fails OutOfBudget {
   claim paid_by_the_row(old budget, budget)
   claim if fails { budget.left <= 0 }
 
-  start = budget.left
-  while start - budget.left < rows and not @is_full() {
+  before = budget
+  while budget.spent_since(before) < rows and not @is_full() {
     decreases (max(budget.left, 0), @waiting.size)
 
     next = @waiting.pop(is_nearer) else return

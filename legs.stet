@@ -14,7 +14,7 @@ import ./run { is_round_trip }
 // the point of the pattern that it leads to, which is 0 if it ends the pass.
 pub data Leg { changes: [Change], next: Int, variation: Str? } where changes.size > 0
 
-// Lists the legs that can start at each point of the pattern, with the plain one first. No plain
+// Lists the legs that can begin at each point of the pattern, with the plain one first. No plain
 // leg goes past `part_end`, so that a part can end there.
 pub fn from_each_point(
   changes: [Change],

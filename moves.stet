@@ -5,7 +5,7 @@ import ./conditions { carried }
 import ./legs { Leg, are_legs_of, from_each_point, stop_at }
 import ./plan { is_well_formed }
 
-// An item that starts the leg in one of the `affected` positions doesn't end it where the pattern's
+// An item that begins the leg in one of the `affected` positions doesn't end it where the pattern's
 // own changes would have left it.
 pub data Move { leg: Leg, affected: List<Int> }
 

@@ -5,7 +5,7 @@ import ./change { Change }
 // The symbols for the first 33 positions. I and O look like digits, and X is a change of its own.
 const symbols = "1234567890ETABCDFGHJKLMNPQRSUVWYZ"
 
-// The offset counts bytes from the start of the notation.
+// The offset counts bytes from the beginning of the notation.
 pub data NotationError { notation: Text, offset: Int, reason: Reason }
 
 pub table Reason    | explanation: Str {
@@ -64,10 +64,10 @@ fn Reader.block(edit self, width: Size) -> List<Change> fails NotationError {
 }
 
 fn Reader.change(edit self, width: Size) -> Change fails NotationError {
-  start = @offset
+  offset = @offset
   is_cross = @accept("xX-")
   still = if is_cross { Set<Int>() } else { @still_positions(width) }
-  Change.new(width, still) catch _ { fail @error(start, :unpaired_position) }
+  Change.new(width, still) catch _ { fail @error(offset, :unpaired_position) }
 }
 
 fn Reader.still_positions(edit self, width: Size) -> Set<Int> fails NotationError {
@@ -75,10 +75,10 @@ fn Reader.still_positions(edit self, width: Size) -> Set<Int> fails NotationErro
   loop {
     decreases @notation.size - @offset
 
-    start = @offset
+    offset = @offset
     position = @position() else break
-    if not (0 <= position < width) { fail @error(start, :no_such_position) }
-    if written.last() is some(last) and last >= position { fail @error(start, :not_ascending) }
+    if not (0 <= position < width) { fail @error(offset, :no_such_position) }
+    if written.last() is some(last) and last >= position { fail @error(offset, :not_ascending) }
     written.push(position)
   }
 

@@ -36,7 +36,7 @@ pub type Pattern<Item: Key + Copy + Owned> {
     every change in detour.changes { change.sources.size == @items.size }
   }
 
-// Changes that can be called in place of the pattern's own, starting at the pattern's change number
+// Changes that can be called in place of the pattern's own, from the pattern's change number
 // `at`, counted from 0. They replace as many changes as they have, unless `replaces` says
 // otherwise.
 pub data Variation { name: Text, at: Int, changes: Text, replaces: Int? = none }
@@ -228,7 +228,7 @@ pub fn Pattern.expand(self, until: Until, called: [Call] = []) -> Run<Item> fail
     fail :bad_call(error)
   }
 
-  var run = Run.start(@items), has_ended = false
+  var run = Run.begin(@items), has_ended = false
   while not has_ended {
     decreases (
       until.count() - if until is :passes(_) { schedule.pass } else { run.length() },

@@ -70,7 +70,8 @@ pub spec fn Plan.distance_to(self, call: Call) -> Int? {
   @changes_before(call.pass, detour.from).size
 }
 
-// How many times a run goes from the start round to the start before this call.
+// How many laps a run finishes before this call. A lap goes from the start round to the start,
+// while a pass ends with the pattern's last change.
 pub spec fn Plan.lap(self, call: Call) -> Int? {
   detour = try @detour(call)
   if detour.from < @start { call.pass - 1 } else { call.pass }

@@ -25,7 +25,7 @@ pub spec fn moves_one_place<Item: Exact>(before: [Item], after: [Item]) -> Bool 
 }
 
 // Begins a run that has only its opening row.
-internal fn Run.start(items: [Item]) -> Run<Item> {
+internal fn Run.begin(items: [Item]) -> Run<Item> {
   require find_duplicate(items) is none
   claim result.rows.size == 1 and result.rows[0] == items
 

@@ -1,7 +1,7 @@
 import ./notation
 
 fn woven(items: Str, changes: Str) -> Run<Char> {
-  var run = Run.start(items.char_list())
+  var run = Run.begin(items.char_list())
   for change in notation.parse(changes, items.size) { run.add(change) }
   run
 }

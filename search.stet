@@ -136,13 +136,13 @@ pub fn Search.advance(edit self, rows: Int, edit budget: Budget) -> Outcome? fai
   claim if was_sound and succeeds and result is none { @is_sound() }
   claim if was_sound and succeeds and result is some(:impossible) { not @question.has_an_answer() }
 
-  start = budget.left
-  while start - budget.left < rows {
+  before = budget
+  while budget.spent_since(before) < rows {
     decreases (max(budget.left, 0), if @stage is :thorough { 1 } else { 0 }, max(@left, 0))
     invariant if was_sound { @is_sound() }
 
     if @left == 0 { @begin_next_stage() }
-    allowed = min(@left, rows - (start - budget.left))
+    allowed = min(@left, rows - budget.spent_since(before))
     if @work_on_stage(allowed, edit budget) is some(answer) { return answer }
   }
 
@@ -159,10 +159,10 @@ fn Search.work_on_stage(edit self, rows: Int, edit budget: Budget) -> Outcome? f
     return none
   }
 
-  before = budget.left
+  before = budget
   edit walk = if edit @stage is :fresh(fresh) { fresh } else { @thorough }
   answer = walk.advance(rows, @endings, edit budget)
-  @left = max(@left - (before - budget.left), 0)
+  @left = max(@left - budget.spent_since(before), 0)
   answer
 }
 

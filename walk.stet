@@ -92,8 +92,8 @@ pub fn Walk.advance(edit self, rows: Int, endings: Endings, edit budget: Budget)
     }
   }
 
-  start = budget.left
-  while start - budget.left < rows {
+  before = budget
+  while budget.spent_since(before) < rows {
     decreases (max(budget.left, 0), @forks.size)
 
     invariant @legs == old @legs
@@ -116,7 +116,7 @@ pub fn Walk.advance(edit self, rows: Int, endings: Endings, edit budget: Budget)
     match @follow(leg, endings, edit budget) {
       :open => @add_fork(if leg.next == 0 { pass + 1 } else { pass }, leg.next)
       :dead_end => {}
-      :home => return :found(Part { calls: @calls_made(), passes: pass + 1, length: @length })
+      :home => return :found(Part { calls: @calls_made(), laps: pass + 1, length: @length })
     }
   }
 

@@ -48,9 +48,9 @@ proof fn no_run_fits_an_empty_range<Item: Key + Copy + Owned>(
   require stands_for(goal, conditions, pattern.items) and goal.shortest > goal.longest
   claim every called: List<Call> {
     every length: Int {
-      every passes: Int {
+      every laps: Int {
         if pattern.expand(:changes(length), called) returns run {
-          not conditions.are_met(pattern.plan(called), run.rows, passes)
+          not conditions.are_met(pattern.plan(called), run.rows, laps)
         }
       }
     }
@@ -60,7 +60,7 @@ proof fn no_run_fits_an_empty_range<Item: Key + Copy + Owned>(
       legs.from_each_point(pattern.changes, pattern.detours),
       pattern.plan(called),
       pattern.expand(:changes(length), called).rows,
-      passes,
+      laps,
       goal.shortest,
       goal.longest,
     )
@@ -79,9 +79,9 @@ proof fn any_run_meets_the_goal<Item: Key + Copy + Owned>(
     and (goal.parts == 1 or legs.stop_at(repertoire.legs, goal.start))
   claim every called: List<Call> {
     every length: Int {
-      every passes: Int {
+      every laps: Int {
         if pattern.expand(:changes(length), called) returns run
-            and conditions.are_met(pattern.plan(called), run.rows, passes) {
+            and conditions.are_met(pattern.plan(called), run.rows, laps) {
           not goal.is_ruled_out(repertoire)
         }
       }
@@ -93,13 +93,13 @@ proof fn any_run_meets_the_goal<Item: Key + Copy + Owned>(
       goal,
       pattern.plan(called),
       pattern.expand(:changes(length), called).rows,
-      passes,
+      laps,
     )
   }
 }
 
-spec fn part_length(plan: Plan, length: Int, parts: Int, passes: Int) -> Int {
-  if parts == 1 { length } else { plan.changes_before(passes, plan.start).size }
+spec fn part_length(plan: Plan, length: Int, parts: Int, laps: Int) -> Int {
+  if parts == 1 { length } else { plan.changes_before(laps, plan.start).size }
 }
 
 proof fn a_part_is_in_range<Item: Key + Copy + Owned>(
@@ -107,25 +107,25 @@ proof fn a_part_is_in_range<Item: Key + Copy + Owned>(
   choices: [List<Leg>],
   plan: Plan,
   rows: [List<Item>],
-  passes: Int,
+  laps: Int,
   shortest: Int,
   longest: Int,
 ) {
-  spec length = part_length(plan, rows.size - 1, conditions.parts, passes)
+  spec length = part_length(plan, rows.size - 1, conditions.parts, laps)
 
   require is_run_of(rows, plan, choices)
     and covers_each_length(conditions, rows[0].size, shortest, longest)
 
-  claim if conditions.are_met(plan, rows, passes) {
+  claim if conditions.are_met(plan, rows, laps) {
     rows.size - 1 == conditions.parts * length
       and 0 < length < rows.size
       and shortest <= length <= longest
   }
 
-  if not conditions.are_met(plan, rows, passes) { return }
+  if not conditions.are_met(plan, rows, laps) { return }
   a_search_would_find(choices, plan, rows)
   legs.no_run_outlasts_the_orders(choices, plan.start, rows[0].size, rows.size - 1)
-  the_parts_share_the_changes(plan, conditions.parts, passes)
+  the_parts_share_the_changes(plan, conditions.parts, laps)
 }
 
 proof fn a_run_meets_the_goal<Item: Key + Copy + Owned>(
@@ -134,25 +134,25 @@ proof fn a_run_meets_the_goal<Item: Key + Copy + Owned>(
   goal: Goal,
   plan: Plan,
   rows: [List<Item>],
-  passes: Int,
+  laps: Int,
 ) {
   require is_run_of(rows, plan, repertoire.legs) and stands_for(goal, conditions, rows[0])
   require goal.start == plan.start
     and (goal.parts == 1 or legs.stop_at(repertoire.legs, goal.start))
   require repertoire.is_of(plan.changes, plan.detours)
-  require conditions.are_met(plan, rows, passes)
+  require conditions.are_met(plan, rows, laps)
   claim not goal.is_ruled_out(repertoire)
 
   run = numbered(rows)
   unaffected = range_list(0, rows[0].size).filter(index => goal.is_unaffected.get(index) == true)
-  length = part_length(plan, rows.size - 1, goal.parts, passes)
-  whole = Whole { plan, rows: run, parts: goal.parts, passes, part_length: length }
+  length = part_length(plan, rows.size - 1, goal.parts, laps)
+  whole = Whole { plan, rows: run, parts: goal.parts, laps, part_length: length }
   a_search_would_find(repertoire.legs, plan, rows)
   numbering_keeps_the_run(plan, rows)
-  a_part_is_in_range(conditions, repertoire.legs, plan, rows, passes, goal.shortest, goal.longest)
-  the_parts_share_the_calls(plan, goal.parts, passes)
+  a_part_is_in_range(conditions, repertoire.legs, plan, rows, laps, goal.shortest, goal.longest)
+  the_parts_share_the_calls(plan, goal.parts, laps)
   prove whole.is_in_parts()
-  prove calls_before(plan, passes, plan.start) <= goal.most_calls
+  prove calls_before(plan, laps, plan.start) <= goal.most_calls
   prove every call in plan.calls { leaves_alone(unaffected, plan, run, call) }
 
   prove goal.suits(whole, repertoire, unaffected)

@@ -1,18 +1,18 @@
 // Why a goal leaves nothing out: if any calls meet the conditions, their first part meets the goal.
 part of goal
 
-// A plan's run of numbers, in parts of this many passes and changes.
-pub spec data Whole { plan: Plan, rows: [List<Int>], parts: Int, passes: Int, part_length: Int }
+// A plan's run of numbers, in parts of this many laps and changes.
+pub spec data Whole { plan: Plan, rows: [List<Int>], parts: Int, laps: Int, part_length: Int }
 
 pub spec fn Whole.is_in_parts(self) -> Bool {
-  is_periodic(@plan, @parts, @passes)
+  is_periodic(@plan, @parts, @laps)
     and keeps_to(@rows, @plan)
     and 0 < @part_length < @rows.size
     and @rows.size == @parts * @part_length + 1
     and (if @parts == 1 {
-      @part_length <= @plan.changes_before(@passes, 0).size
+      @part_length <= @plan.changes_before(@laps, 0).size
     } else {
-      @part_length == @plan.changes_before(@passes, @plan.start).size
+      @part_length == @plan.changes_before(@laps, @plan.start).size
     })
     and @rows[0] == range_list(0, @rows[0].size)
     and every row in @rows {
@@ -43,7 +43,7 @@ proof fn a_change_a_part_later(whole: Whole, number: Int) {
   require whole.is_in_parts() and 0 <= number and number + whole.part_length < whole.rows.size - 1
   claim whole.plan.change(number + whole.part_length) == whole.plan.change(number)
 
-  the_parts_share_the_changes(whole.plan, whole.parts, whole.passes)
+  the_parts_share_the_changes(whole.plan, whole.parts, whole.laps)
 }
 
 proof fn a_row_some_parts_later(whole: Whole, parts: Int, number: Int) {
@@ -88,7 +88,7 @@ pub spec fn Goal.suits(self, whole: Whole, repertoire: Repertoire, unaffected: [
     and @parts == whole.parts
     and @start == whole.plan.start
     and (@parts == 1 or stop_at(repertoire.legs, @start))
-    and calls_before(whole.plan, whole.passes, @start) <= @most_calls
+    and calls_before(whole.plan, whole.laps, @start) <= @most_calls
     and (every item, is_named in @is_unaffected {
       if is_named { unaffected.has(item) }
     })
@@ -102,15 +102,15 @@ spec fn is_affected(plan: Plan, detour: Detour, position: Int) -> Bool {
 }
 
 proof fn a_call_spares(whole: Whole, unaffected: [Int], pass: Int, detour: Detour, position: Int) {
-  spec start = whole.plan.changes_before(pass, detour.from).size
+  spec number = whole.plan.changes_before(pass, detour.from).size
 
   require is_well_formed(whole.plan.changes, whole.plan.detours) and whole.plan.detours.has(detour)
   require every call in whole.plan.calls { leaves_alone(unaffected, whole.plan, whole.rows, call) }
   require whole.plan.replaces(detour, pass, detour.from)
     and is_affected(whole.plan, detour, position)
 
-  claim start < whole.rows.size
-  claim if whole.rows[start].get(position) is some(item) { not unaffected.has(item) }
+  claim number < whole.rows.size
+  claim if whole.rows[number].get(position) is some(item) { not unaffected.has(item) }
 }
 
 proof fn a_call_spares_in_every_part(
@@ -122,27 +122,27 @@ proof fn a_call_spares_in_every_part(
   detour: Detour,
   position: Int,
 ) {
-  spec start = whole.plan.changes_before(pass, detour.from).size
+  spec number = whole.plan.changes_before(pass, detour.from).size
 
   require whole.is_in_parts() and goal.suits(whole, repertoire, unaffected)
-  require is_within_laps(whole.plan, pass, detour.from, whole.passes)
-  require start < whole.part_length and whole.plan.detours.has(detour)
+  require is_within_laps(whole.plan, pass, detour.from, whole.laps)
+  require number < whole.part_length and whole.plan.detours.has(detour)
   require whole.plan.replaces(detour, pass, detour.from)
     and is_affected(whole.plan, detour, position)
 
-  claim if whole.rows[start].get(position) is some(item) {
+  claim if whole.rows[number].get(position) is some(item) {
     goal.may_affect(whole.rows[whole.part_length], item)
   }
 
-  item = whole.rows[start].get(position) else return
-  prove every number in 1..whole.parts {
-    if head_of(number, whole.rows[whole.part_length]).get(item) is some(other) {
+  item = whole.rows[number].get(position) else return
+  prove every part in 1..whole.parts {
+    if head_of(part, whole.rows[whole.part_length]).get(item) is some(other) {
       not unaffected.has(other)
     }
   } by {
-    some_parts_later(whole.plan, whole.parts, whole.passes, number, pass, detour.from)
-    a_call_spares(whole, unaffected, number * whole.passes + pass, detour, position)
-    a_row_some_parts_later(whole, number, start)
+    some_parts_later(whole.plan, whole.parts, whole.laps, part, pass, detour.from)
+    a_call_spares(whole, unaffected, part * whole.laps + pass, detour, position)
+    a_row_some_parts_later(whole, part, number)
   }
 }
 
@@ -161,7 +161,7 @@ proof fn the_plan_takes_a_move(
   spec number = plan.changes_before(pass, at).size
 
   require whole.is_in_parts() and goal.suits(whole, repertoire, unaffected)
-  require is_within_laps(plan, pass, at, whole.passes)
+  require is_within_laps(plan, pass, at, whole.laps)
   require at < plan.changes.size and number < whole.part_length
   require is_between_variations(plan, pass, at) and repertoire.moves[at].has(move)
   require leg_taken(repertoire.legs, plan, pass, at) == (move.leg, to)
@@ -208,14 +208,14 @@ proof fn moves_give_every_plan(
   index = repertoire.legs[at].find(leg) else return
   move = repertoire.moves[at][index]
   the_plan_takes_a_move(goal, whole, repertoire, unaffected, pass, at, move, to)
-  later_points_add_calls(plan, pass, to, whole.passes, plan.start)
+  later_points_add_calls(plan, pass, to, whole.laps, plan.start)
   changes_are_numbered(plan, pass, to)
   prove gives(leg.changes, whole.first_part(), number)
 
   made = calls + if leg.variation is none { 0 } else { 1 }
   if number + leg.changes.size >= whole.part_length {
-    later_points_add_changes(plan, pass, to, whole.passes, plan.start)
-    a_part_ends_at_the_start(plan, pass, to, whole.passes)
+    later_points_add_changes(plan, pass, to, whole.laps, plan.start)
+    a_part_ends_at_the_start(plan, pass, to, whole.laps)
   } else if to < plan.changes.size {
     moves_give_every_plan(goal, whole, repertoire, unaffected, pass, to, made)
   } else {
@@ -240,30 +240,30 @@ proof fn a_leg_stays_in_its_part(
     and is_between_variations(plan, pass, at)
   require plan.changes_before(pass, at).size < whole.part_length
 
-  claim is_within_laps(plan, pass, at, whole.passes)
+  claim is_within_laps(plan, pass, at, whole.laps)
   claim if leg_taken(repertoire.legs, plan, pass, at) is some((_, to)) {
-    pass < whole.passes or to <= plan.start
+    pass < whole.laps or to <= plan.start
   }
 
   end = if whole.parts == 1 { 0 } else { plan.start }
-  if pass > whole.passes or (pass == whole.passes and at >= end) {
-    later_points_add_changes(plan, whole.passes, end, pass, at)
+  if pass > whole.laps or (pass == whole.laps and at >= end) {
+    later_points_add_changes(plan, whole.laps, end, pass, at)
   }
 }
 
 // Wherever else a move can end, the part has another change to come.
-proof fn a_part_ends_at_the_start(plan: Plan, pass: Int, to: Int, passes: Int) {
-  require is_within_laps(plan, pass, to - 1, passes) and to <= plan.changes.size
+proof fn a_part_ends_at_the_start(plan: Plan, pass: Int, to: Int, laps: Int) {
+  require is_within_laps(plan, pass, to - 1, laps) and to <= plan.changes.size
   require is_between_variations(plan, pass, to)
   claim if to % plan.changes.size != plan.start {
-    plan.changes_before(pass, to).size < plan.changes_before(passes, plan.start).size
+    plan.changes_before(pass, to).size < plan.changes_before(laps, plan.start).size
   }
 
   if to % plan.changes.size == plan.start { return }
   if to < plan.changes.size {
-    later_points_add_changes(plan, pass, to + 1, passes, plan.start)
+    later_points_add_changes(plan, pass, to + 1, laps, plan.start)
   } else {
-    later_points_add_changes(plan, pass + 1, 1, passes, plan.start)
+    later_points_add_changes(plan, pass + 1, 1, laps, plan.start)
   }
 }
 

@@ -136,19 +136,19 @@ proof fn every_row_is_an_order(legs: [List<Leg>], start: Int, rows: [List<Int>],
 proof fn legs_only_reorder(
   legs: [List<Leg>],
   rows: [List<Int>],
-  start: Int,
+  first: Int,
   leg: Leg,
   number: Int,
 ) {
-  require can_give_by(legs, rows, start, leg) and start <= number < rows.size - 1
+  require can_give_by(legs, rows, first, leg) and first <= number < rows.size - 1
   require is_order_of(rows[number], rows[0])
-  decreases rows.size - start
+  decreases rows.size - first
   claim is_order_of(rows[number + 1], rows[0])
 
-  end = start + leg.changes.size
+  end = first + leg.changes.size
   if number < end {
     // The step is one of this leg's changes. Otherwise it's in a later leg.
-    prove leads_to(rows[number], leg.changes[number - start], rows[number + 1])
+    prove leads_to(rows[number], leg.changes[number - first], rows[number + 1])
   } else if legs[leg.next].first_where(next => can_give_by(legs, rows, end, next)) is some(next) {
     legs_only_reorder(legs, rows, end, next, number)
   }

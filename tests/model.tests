@@ -119,15 +119,15 @@ test "a search finds a run just when the model does, and the same calls on any b
 data Made { call: Call, changes: Int }
 
 // A run so far, which is at this point of this pass, and the items that its calls have affected.
-// `rounds` has the pass for each number of changes after which it was at the start again, and not
-// inside a variation.
+// `laps` has the number of laps for each number of changes after which it was at the start again,
+// and not inside a variation.
 data Touch {
   rows: List<List<Int>>,
   pass: Int = 0,
   at: Int,
   made: List<Made> = [],
   affected: List<Int> = [],
-  rounds: Map<Int, Int> = Map(),
+  laps: Map<Int, Int> = Map(),
 }
 
 // An accepted run, and how many passes it began.
@@ -153,22 +153,20 @@ fn finish(drawn: Drawn, touch: Touch, edit runs: List<Finished>) {
 
 fn finish_by(drawn: Drawn, take touch: Touch, way: Way, edit runs: List<Finished>) {
   var more = touch
-  start = copy more.rows[more.rows.size - 1]
+  before = copy more.rows[more.rows.size - 1]
   if way.name is some(name) {
     more.made.push(Made { call: Call { pass: more.pass, name }, changes: more.rows.size - 1 })
-    (called, plain) = (after(start, way.changes), after(start, drawn.plain[way.from..way.to]))
+    (called, plain) = (after(before, way.changes), after(before, drawn.plain[way.from..way.to]))
     more.affected += drawn.items.filter(item => called.find(item) != plain.find(item))
   }
 
   passes = more.pass + 1
   more.at = way.to % drawn.plain.size
   if more.at == 0 { more.pass += 1 }
-  if more.at == drawn.start {
-    more.rounds[more.rows.size - 1 + way.changes.size] = more.pass
-  }
+  if more.at == drawn.start { more.laps[more.rows.size - 1 + way.changes.size] = more.pass }
 
   for count in 1..=way.changes.size {
-    row = after(start, way.changes[..count])
+    row = after(before, way.changes[..count])
     if row == drawn.items {
       runs.push(Finished { length: more.rows.size, passes, touch: more })
     }
@@ -185,25 +183,25 @@ fn Finished.part(self, number: Int, parts: Int) -> List<Made> {
   @touch.made.filter(made => made.changes / (@length / parts) == number)
 }
 
-// The passes in a part, or none if the run isn't in this many parts.
-fn Finished.part_passes(self, parts: Int) -> Int? {
+// The laps in a part, or none if the run isn't in this many parts.
+fn Finished.part_laps(self, parts: Int) -> Int? {
   if parts == 1 { return @passes }
   if @length % parts != 0 { return none }
   changes = @length / parts
-  passes = try @touch.rounds.get(changes)
+  laps = try @touch.laps.get(changes)
   first = @part(0, parts).map(made => (made.call.name, made.changes))
   for number in 1..parts {
     later = @part(number, parts).map(made => (made.call.name, made.changes % changes))
-    if later != first or @touch.rounds.get((number + 1) * changes) != (number + 1) * passes {
+    if later != first or @touch.laps.get((number + 1) * changes) != (number + 1) * laps {
       return none
     }
   }
 
-  passes
+  laps
 }
 
 fn Finished.meets(self, conditions: Conditions<Int>) -> Bool {
-  @part_passes(conditions.parts) is not none
+  @part_laps(conditions.parts) is not none
     and conditions.shortest <= @length <= conditions.longest
     and not (conditions.most_calls is some(most) and @touch.made.size > most)
     and not conditions.unaffected.any(item => @touch.affected.has(item))
@@ -239,7 +237,7 @@ test "compose finds one of the model's runs if it has any, and the same one on a
     expect wanted.any(run => {
       run.touch.made.map(made => made.call) == found.calls
         and run.length == found.run.length()
-        and run.part_passes(conditions.parts) == found.part_passes
+        and run.part_laps(conditions.parts) == found.part_passes
         and run.part(0, conditions.parts).map(made => made.call) == found.part_calls
     })
 

@@ -31,7 +31,7 @@ test "every order of five bells comes in three parts from a start" {
   expect found.part_passes == 4 and found.part_calls == bobs(passes[..1])
 }
 
-test "a part may have no calls, but has a whole number of passes" {
+test "a part may have no calls, but has a whole number of laps" {
   plain = Conditions<Char> { shortest: 1, longest: 120, most_calls: 0 }
   (parts, part_passes) = each((1, 4), (2, 2), (4, 1))
   composition = composed(doubles(), Conditions { ..plain, parts })
@@ -43,9 +43,9 @@ test "a part may have no calls, but has a whole number of passes" {
 
 test "a part goes from the start round to the start, a whole number of times" {
   plain = Conditions<Char> { shortest: 1, longest: 120, most_calls: 0 }
-  (parts, passes) = each((2, 2), (4, 1))
+  (parts, part_passes) = each((2, 2), (4, 1))
   found = composed(doubles(start: 9), Conditions { ..plain, parts })
-  expect found.run.length() == 40 and found.part_passes == passes
+  expect found.run.length() == 40 and found.part_passes == part_passes
   expect doubles(start: 9).compose(Conditions { ..plain, parts: each(3, 5, 8) }, ample)
     is :impossible
 }

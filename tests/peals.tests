@@ -18,9 +18,9 @@ fn fully_checked(
   plain = pattern.expand(:passes(1))
   for bell in conditions.unaffected {
     path = run.path(bell) else panic("it's one of the bells")
-    for start in 0..=run.length() - pattern.length() by pattern.length() {
-      expect plain.rows[pattern.length()][path[start + pattern.length()]]
-        == plain.rows[0][path[start]]
+    for number in 0..=run.length() - pattern.length() by pattern.length() {
+      expect plain.rows[pattern.length()][path[number + pattern.length()]]
+        == plain.rows[0][path[number]]
     }
   }
 

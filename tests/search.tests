@@ -9,7 +9,7 @@ test "the search finds every order of five and of six bells" {
   expect pattern.expand(:home_within(1000), solution.calls).rows == solution.run.rows
 }
 
-test "the search recovers from a bad start" {
+test "the search recovers from a bad beginning" {
   (pattern, length) = each(
     (pattern_of(:plain_bob_major), 1264),
     (pattern_of(:plain_bob_major), 5040),
