@@ -112,7 +112,7 @@ fn Pattern.goal_for(self, conditions: Conditions<Item>) -> Goal {
 }
 
 fn Pattern.repertoire(self, detours: [Detour], goal: Goal) -> Repertoire {
-  Repertoire(@changes, detours, @items.size, part_end: if goal.parts == 1 { 0 } else { @start })
+  Repertoire(@changes, detours, @items.size, goal.part_end())
 }
 
 // If there are just two variations, returns the pattern's repertoire with each alone. With more,

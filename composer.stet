@@ -120,7 +120,12 @@ fn Composer.work_on_stage(edit self, rows: Int, edit budget: Budget) -> Outcome?
 fn Composer.begin_next_stage(edit self, edit budget: Budget) fails OutOfBudget {
   match @stage {
     :thorough => {
-      if @guide is none and @goal.parts == 1 { @guide = Guide.new(@goal, @moves, [], edit budget) }
+      // A guide needs the later parts' heads. If there are any, it waits for a draft to suggest
+      // them.
+      if @guide is none and not @goal.has_later_parts() {
+        @guide = Guide.new(@goal, @moves, [], edit budget)
+      }
+
       @stage = :guide
     }
     :guide => @stage = :fresh(Draft.new(@narrowed, @moves, random.new(@dice.next())))
@@ -130,7 +135,7 @@ fn Composer.begin_next_stage(edit self, edit budget: Budget) fails OutOfBudget {
             is some(heads) {
           @guide = Guide.new(@goal, @moves, heads, edit budget)
         }
-      } else if @goal.parts > 1 and is_square(@number) {
+      } else if @goal.has_later_parts() and is_square(@number) {
         // No run may have these heads, so others get a go. Each lasts longer, to grow a larger
         // table.
         @guide = none

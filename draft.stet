@@ -136,10 +136,8 @@ pub fn Draft.advance(
         @add_fork(next_pass, at, tally, goal)
       }
       :dead_end => {}
-      :home => {
-        laps = if goal.parts == 1 { pass + 1 } else { next_pass }
-        return :found(Part { calls: @calls_made(), laps, length: @rows.size })
-      }
+      :home =>
+        return :found(Part { calls: @calls_made(), laps: goal.laps_to(pass), length: @rows.size })
     }
   }
 
@@ -249,8 +247,7 @@ fn Draft.follow(
     }
 
     row = budget.work_out(@last_row(), change.sources)
-    is_at_start = index == leg.changes.size - 1 and leg.next == goal.start
-    if @rows.size >= goal.shortest and (goal.parts == 1 or is_at_start) {
+    if @rows.size >= goal.shortest and goal.may_end_with(leg, index) {
       if goal.is_met_by(@rows, row, tally.affected, edit budget) { return :home }
     }
 

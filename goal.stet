@@ -21,8 +21,7 @@ import ./plan {
 import ./run { is_round_trip }
 import ./search { Question }
 
-// The lengths and the calls are those of one part, which begins at the pattern's point `start`. If
-// there are two or more, it ends there too.
+// The lengths and the calls are those of one part, which begins at the pattern's point `start`.
 pub data Goal {
   start: Size,
   parts: Int,
@@ -34,9 +33,32 @@ pub data Goal {
 
 pub fn Goal.opening(self) -> List<Int> { List.filled_by(@is_unaffected.size, item => item) }
 
+// A run of one part only has to come home, so it may end anywhere, even inside a leg. Each of two
+// or more has to end at the start, or the next couldn't have the same changes.
+pub fn Goal.may_end_anywhere(self) -> Bool { @parts == 1 }
+
+// Whether a part may end with this leg's change of this index.
+pub fn Goal.may_end_with(self, leg: Leg, index: Int) -> Bool {
+  @may_end_anywhere() or (index == leg.changes.size - 1 and leg.next == @start)
+}
+
+// The point at which a leg has to stop so that a part can end. Every leg stops at 0 anyway.
+pub fn Goal.part_end(self) -> Size {
+  if @may_end_anywhere() { 0 } else { @start }
+}
+
+// How many laps a part has if it ends on this pass. One that has to end at a start above 0 is then
+// partway through a pass, which it shares with the next part. Any other counts that pass.
+pub fn Goal.laps_to(self, pass: Int) -> Int {
+  if @part_end() == 0 { pass + 1 } else { pass }
+}
+
+// Without later parts, there are no heads to choose, and the run ends on its opening row.
+pub fn Goal.has_later_parts(self) -> Bool { @parts > 1 }
+
 // If the goal is for one length and nothing else, returns the same question for a Search.
 pub fn Goal.plain_question(self, legs: [List<Leg>]) -> Question? {
-  if @parts > 1 or @shortest < @longest { return none }
+  if @has_later_parts() or @shortest < @longest { return none }
 
   // A run can't have more calls than changes.
   if @most_calls < @longest or @is_unaffected.has(true) { return none }
@@ -86,7 +108,7 @@ fn Goal.later_heads(self, opening: [Int], end: [Int], edit budget: Budget) -> Li
       and every index, head in heads { head == head_of(index + 1, end) }
   }
 
-  if @parts == 1 {
+  if not @has_later_parts() {
     return if end == opening { [] } else { none }
   }
 

@@ -69,7 +69,7 @@ pub fn Guide.new(
   guide
 }
 
-// A run in one part can end anywhere, so this also adds the rows from which the move comes home.
+// If the run may end anywhere, this also adds the rows from which the move comes home.
 fn Guide.add_step(edit self, at: Int, move: Move, edit budget: Budget) fails OutOfBudget {
   from move
   claim paid_by_the_row(old budget, budget)
@@ -78,7 +78,7 @@ fn Guide.add_step(edit self, at: Int, move: Move, edit budget: Budget) fails Out
   var backward = @goal.opening()
   for index, change in move.leg.changes {
     backward = budget.work_out(change.sources, backward)
-    if @goal.parts == 1 and @tracks.allow(at, backward) {
+    if @goal.may_end_anywhere() and @tracks.allow(at, backward) {
       @add_before(at, move, copy backward, index + 1)
     }
   }
