@@ -81,12 +81,12 @@ pub fn Pattern.compose(self, conditions: Conditions<Item>, budget: Int) -> Compo
 
   conditions.check(@items)
   goal = @goal_for(conditions)
+  full = @repertoire(@detours, goal)
   if goal.shortest > goal.longest {
-    proof no_run_fits_an_empty_range(self, conditions, goal)
+    proof no_run_fits_an_empty_range(self, conditions, full.legs, goal)
     return :impossible
   }
 
-  full = @repertoire(@detours, goal)
   lone = @lone_repertoires(goal)
   match attempts.find_part(goal, full, lone, budget) catch _ { return :out_of_budget } {
     :impossible => {

@@ -88,7 +88,7 @@ pub fn Endings.grow(edit self, rows: Int, edit budget: Budget) fails OutOfBudget
 // can't finish, and it can run out with some of the budget left.
 pub fn Endings.grow_paying_ahead(edit self, rows: Int, edit budget: Budget) fails OutOfBudget {
   claim rows_worked_out() <= old budget.left - budget.left
-    and budget.left >= min(old budget.left, 0)
+  claim min(old budget.left, 0) <= budget.left <= old budget.left
   claim old budget.left - budget.left == old @allowance + rows - @allowance
   claim if fails { budget.left < @allowance }
   claim @allowance >= min(old @allowance + rows, 0)

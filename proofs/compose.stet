@@ -43,8 +43,10 @@ spec fn is_run_of<Item: Exact>(rows: [List<Item>], plan: Plan, choices: [List<Le
 proof fn no_run_fits_an_empty_range<Item: Key + Copy + Owned>(
   pattern: Pattern<Item>,
   conditions: Conditions<Item>,
+  choices: [List<Leg>],
   goal: Goal,
 ) {
+  require legs.are_legs_of(choices, pattern.changes, pattern.detours)
   require stands_for(goal, conditions, pattern.items) and goal.shortest > goal.longest
   claim every called: List<Call> {
     every length: Int {
@@ -57,7 +59,7 @@ proof fn no_run_fits_an_empty_range<Item: Key + Copy + Owned>(
   } by {
     a_part_is_in_range(
       conditions,
-      legs.from_each_point(pattern.changes, pattern.detours),
+      choices,
       pattern.plan(called),
       pattern.expand(:changes(length), called).rows,
       laps,
