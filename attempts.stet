@@ -13,6 +13,7 @@ import ./goal { Goal }
 import ./moves { Repertoire }
 import ./outcome { Outcome }
 import ./search { Search }
+import ./turns { TakesTurns }
 
 // The full attempt gets this many rows for each one that a lone one gets. With two of those, that's
 // two thirds of the budget, and a sixth for each of them.
@@ -79,7 +80,7 @@ spec fn Attempt.is_for(self, goal: Goal, repertoire: Repertoire) -> Bool {
   @repertoire == repertoire
     and @composer.goal == goal
     and @composer.moves == repertoire.moves
-    and @composer.has_missed_nothing()
+    and @composer.is_sound()
     and if @search is some(search) {
       search.question == goal.plain_question(repertoire.legs) and search.is_sound()
     }

@@ -7,7 +7,7 @@ test "the thorough walk, the table and the fresh walks all spend from one budget
   var won_by_a_fresh_walk = 0
   for length in 12..=720 by 12 {
     // Takes the first turns by hand, to see what they cost together.
-    turn = length * lengths_per_stage
+    turn = stage_rows(length)
     var budget = Budget(1_000_000), endings = Endings(legs, 0, opening, length)
     var thorough = Walk.new(legs, 0, opening, length, none)
     if thorough.advance(turn, endings, edit budget) is not none { continue }
