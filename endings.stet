@@ -2,16 +2,12 @@
 //
 // With many items, a walk has almost no chance of ending on the opening row by luck. It has a far
 // better one of meeting some row in this table. Repeats are ignored here, so the table can have
-// rows that won't work, but it never leaves out one that would.
+// rows that won't work, but it never leaves out one that would. The walks still try everything
+// that it has no room to cover.
 import ./budget { Budget, OutOfBudget, paid_by_the_row }
 import ./change { Change, rows_worked_out }
 import ./legs { Leg, can_give, can_give_by, gives }
-
-// The table stops growing at about this many bytes, so that a large budget doesn't fill memory. The
-// walks still try everything that it doesn't cover.
-const capacity = 128 << 20
-const bytes_per_entry = 64
-const bytes_per_item = 8
+import ./room { bytes_per_entry, bytes_per_row, capacity }
 
 // A point of the pattern, reached after this many changes.
 pub data Stop { changes: Int, at: Int }
@@ -111,8 +107,7 @@ fn Endings.next_piece(self) -> Piece? {
   } else {
     stop = try @waiting.last()
     row_count = @legs[stop.at].sum(leg => @targets(stop, leg).size)
-    bytes_per_row = bytes_per_entry + @home.key_at(0).size * bytes_per_item
-    Piece { stop, cost: @cost(stop), bytes: row_count * bytes_per_row }
+    Piece { stop, cost: @cost(stop), bytes: row_count * bytes_per_row(@home.key_at(0).size) }
   }
 
   if piece.cost <= @allowance and piece.bytes <= @room { piece } else { none }

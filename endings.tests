@@ -37,7 +37,7 @@ test "a table with no room left rules nothing more out" {
   sample = samples.plain_hunt()
   legs = sample.legs()
   var endings = Endings(legs, 0, [0, 1, 2, 3], 8), budget = Budget(1000)
-  endings.room = 4 * bytes_per_entry + (bytes_per_entry + 4 * bytes_per_item)
+  endings.room = 4 * bytes_per_entry + bytes_per_row(4)
   endings.grow_by(1000, each(false, true), edit budget)
   expect endings.table.keys() == [Stop { changes: 6, at: 0 }]
 }

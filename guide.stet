@@ -5,16 +5,14 @@
 // rows first. With two or more parts, a guide also settles their heads in advance, so a draft
 // learns at once if a row would repeat in a later part.
 //
-// A guide may rule out drafts that would work, so the thorough draft never has one.
+// The table of endings has a set of rows for each number of changes, which suits one length. This
+// one has a distance for each row, so that it serves a range. It may rule out drafts that would
+// work, so the thorough draft never has a guide.
 import ./budget { Budget, OutOfBudget, paid_by_the_row }
 import ./goal { Goal }
 import ./moves { Move }
+import ./room { bytes_per_entry, bytes_per_row, capacity }
 import ./tracks { Tracks }
-
-// The table stops growing at about this many bytes, so that a large budget doesn't fill memory.
-const capacity = 128 << 20
-const bytes_per_entry = 128
-const bytes_per_item = 8
 
 // A row at a point of the pattern.
 data Spot { at: Int, row: List<Int> }
@@ -93,13 +91,12 @@ fn Guide.add_before(edit self, at: Int, move: Move, take row: List<Int>, plain_d
 }
 
 fn Guide.add(edit self, at: Int, take row: List<Int>, distance: Int) {
-  bytes = bytes_per_entry + row.size * bytes_per_item
-  if bytes > @room { return }
+  if @is_full() { return }
   index = @distances.position_or_insert(Spot { at, row }, Int.max_value())
   if distance >= @distances.value_at(index) { return }
   @distances.value_at(index) = distance
   @waiting.push(Waiting { distance, index }, is_nearer)
-  @room -= bytes
+  @room -= @bytes_per_spot()
 }
 
 fn is_nearer(one: Waiting, other: Waiting) -> Bool { one.distance < other.distance }
@@ -124,9 +121,10 @@ pub fn Guide.grow(edit self, rows: Int, edit budget: Budget) fails OutOfBudget {
   }
 }
 
-fn Guide.is_full(self) -> Bool {
-  @room < bytes_per_entry + @goal.is_unaffected.size * bytes_per_item
-}
+fn Guide.is_full(self) -> Bool { @room < @bytes_per_spot() }
+
+// A spot has an entry in `waiting` as well as its row in `distances`.
+fn Guide.bytes_per_spot(self) -> Int { bytes_per_entry + bytes_per_row(@is_spared.size) }
 
 // Whether every part leaves the unaffected items alone, if the first part affects these.
 pub fn Guide.spares(self, affected: [Int]) -> Bool { not affected.any(item => @is_spared[item]) }
