@@ -76,8 +76,9 @@ pub spec fn Trail.untried(self) -> Int {
   max((@choices.get(fork.at)?.size else 0) - fork.tried, 0)
 }
 
-// Adds a fork after the latest row. Point 0 begins a new pass.
-pub fn Trail.add_fork(edit self, at: Int, take note: Note) {
+// Adds a fork after the latest row. Point 0 begins a new pass. As a call, this would slow a walk
+// with short legs.
+pub inline fn Trail.add_fork(edit self, at: Int, take note: Note) {
   var pass = 0, first = 0
   if @forks.last() is some(last) {
     pass = if at == 0 { last.pass + 1 } else { last.pass }
@@ -101,8 +102,9 @@ pub fn Trail.next_choice(edit self) -> read Choice? {
     here = @choices[fork.at]
     if fork.tried < here.size {
       fork.tried += 1
+      taken = fork.taken(here.size)
       @back_up(fork.row_count)
-      return here[@last_fork().taken(here.size)]
+      return here[taken]
     }
 
     _ = @forks.pop()
@@ -128,7 +130,10 @@ fn Trail.back_up(edit self, row_count: Size) {
 }
 
 // Which of its choices, if it has this many, was last taken.
-fn Fork.taken(self, count: Int) -> Int { (@first + @tried - 1) % count }
+fn Fork.taken(self, count: Int) -> Int {
+  index = @first + @tried - 1
+  if index < count { index } else { index - count }
+}
 
 // Returns false, and adds nothing, if the row is a repeat.
 pub fn Trail.add_row(edit self, take row: List<Int>) -> Bool { @rows.put(row) }
