@@ -178,6 +178,8 @@ fn Endings.rows_leading_home(self, stop: Stop, edit budget: Budget) -> Set<List<
   var rows = Set<List<Int>>()
   for index, leg in @legs[stop.at] {
     invariant rows_worked_out() <= @legs[stop.at][..index].sum(done => @leg_cost(stop, done))
+    invariant old budget.left - budget.left
+      <= @legs[stop.at][..index].sum(done => @leg_cost(stop, done))
     invariant every run: List<List<Int>> {
       every done in 0..index {
         if @is_finished(run)
@@ -229,6 +231,7 @@ fn add_rows_before(
 
   for index in 0..targets.size {
     invariant rows_worked_out() <= index * changes.size
+    invariant old budget.left - budget.left <= index * changes.size
     invariant every row in old rows { rows.has(row) }
     invariant every run: List<List<Int>> {
       every number in 0..run.size - changes.size {

@@ -10,13 +10,14 @@ import ./calls { Detour }
 import ./change { looked_up }
 import ./conditions {
   calls_before, carried, is_periodic, is_within_laps, later_points_add_calls, leaves_alone,
-  makes_a_call, some_parts_later, the_parts_share_the_changes,
+  some_parts_later, the_parts_share_the_changes,
 }
 import ./distinct { is_distinct }
 import ./legs { Leg, gives, is_between_variations, leg_taken, stop_at, the_plan_takes_a_leg }
 import ./moves { Move, Repertoire, is_move_at }
 import ./plan {
-  Plan, changes_are_numbered, is_well_formed, keeps_to, later_points_add_changes, leads_to,
+  Plan, changes_are_numbered, fits_in_code, is_well_formed, keeps_to, later_points_add_changes,
+  leads_to,
 }
 import ./run { is_round_trip }
 import ./search { Question }
@@ -211,7 +212,7 @@ spec fn head_of(number: Int, end: [Int]) -> [Int] {
 }
 
 // No part has an unaffected item in the place that this one has in the first.
-pub spec fn Goal.may_affect(self, end: [Int], item: Int) -> Bool {
+spec fn Goal.may_affect(self, end: [Int], item: Int) -> Bool {
   @is_unaffected.get(item) != true and every number in 1..@parts {
     if head_of(number, end).get(item) is some(other) { @is_unaffected.get(other) != true }
   }

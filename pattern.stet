@@ -17,7 +17,7 @@ import ./moves { Repertoire }
 import ./notation { NotationError }
 import ./orders { count_orders, factorial }
 import ./outcome { Part }
-import ./plan { Plan, each_pass_has_a_change, is_well_formed, keeps_to }
+import ./plan { Plan, fits_in_code, is_well_formed, keeps_to }
 import ./run { Run, is_round_trip }
 import ./schedule { Schedule }
 import ./search

@@ -28,18 +28,6 @@ spec fn stands_for<Item: Key + Copy + Owned>(
     }
 }
 
-// The rows are a run of this plan, as `expand` makes them.
-spec fn is_run_of<Item: Exact>(rows: [List<Item>], plan: Plan, choices: [List<Leg>]) -> Bool {
-  is_well_formed(plan.changes, plan.detours)
-    and legs.are_legs_of(choices, plan.changes, plan.detours)
-    and plan.has_no_clash()
-    and plan.calls.size <= 1 << 48
-    and 1 < rows.size <= 1 << 48
-    and rows[0].size <= 1 << 48
-    and keeps_to(rows, plan)
-    and is_distinct(rows[0])
-}
-
 proof fn no_run_fits_an_empty_range<Item: Key + Copy + Owned>(
   pattern: Pattern<Item>,
   conditions: Conditions<Item>,
@@ -159,34 +147,4 @@ proof fn a_run_meets_the_goal<Item: Key + Copy + Owned>(
 
   prove goal.suits(whole, repertoire, unaffected)
   the_first_part_meets_the_goal(goal, whole, repertoire, unaffected)
-}
-
-proof fn numbering_keeps_the_run<Item: Exact>(plan: Plan, rows: [List<Item>]) {
-  spec run = numbered(rows)
-
-  require rows.size > 1 and keeps_to(rows, plan) and is_round_trip(rows) and is_distinct(rows[0])
-
-  claim run.size == rows.size and every number, row in rows {
-    run[number].size == row.size
-      and every position, item in row { rows[0].get(run[number][position]) == item }
-  }
-
-  claim every row in run {
-    row.size == rows[0].size and every item in row { 0 <= item < row.size }
-  }
-
-  claim run[0] == range_list(0, rows[0].size) and keeps_to(run, plan) and is_round_trip(run)
-
-  prove every number in 0..rows.size { is_made_of(rows[number], rows[0]) } by {
-    no_stranger_gets_in(rows, plan, number)
-  }
-
-  prove every number, row in rows {
-    run[number].size == row.size
-      and every position, item in row { rows[0].get(run[number][position]) == item }
-  }
-
-  prove every j in 0..rows.size {
-    every i in 0..j { (run[i] == run[j]) == (rows[i] == rows[j]) }
-  }
 }

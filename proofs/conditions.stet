@@ -15,7 +15,7 @@ pub spec fn is_within_laps(plan: Plan, pass: Int, at: Int, laps: Int) -> Bool {
   at >= 0 and plan.comes_to(pass, at) and (pass < laps or (pass == laps and at < plan.start))
 }
 
-pub spec fn makes_a_call(plan: Plan, pass: Int, at: Int) -> Bool {
+spec fn makes_a_call(plan: Plan, pass: Int, at: Int) -> Bool {
   any detour in plan.detours { detour.from == at and plan.replaces(detour, pass, at) }
 }
 

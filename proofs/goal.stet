@@ -33,17 +33,10 @@ proof fn a_row_a_part_later(whole: Whole, number: Int) {
 
   if number == 0 { return }
   a_row_a_part_later(whole, number - 1)
-  a_change_a_part_later(whole, number - 1)
+  the_parts_share_the_changes(whole.plan, whole.parts, whole.laps)
   prove whole.plan.change(number - 1) is some(change)
     and leads_to(rows[number - 1], change, rows[number])
     and leads_to(rows[number - 1 + length], change, rows[number + length])
-}
-
-proof fn a_change_a_part_later(whole: Whole, number: Int) {
-  require whole.is_in_parts() and 0 <= number and number + whole.part_length < whole.rows.size - 1
-  claim whole.plan.change(number + whole.part_length) == whole.plan.change(number)
-
-  the_parts_share_the_changes(whole.plan, whole.parts, whole.laps)
 }
 
 proof fn a_row_some_parts_later(whole: Whole, parts: Int, number: Int) {
@@ -278,9 +271,7 @@ pub proof fn the_first_part_meets_the_goal(
     and goal.suits(whole, repertoire, unaffected)
   require goal.shortest <= whole.part_length <= goal.longest
   require goal.is_unaffected.size == whole.rows[0].size
-
-  // These hold of any real list.
-  require whole.rows.size <= 1 << 48 and whole.rows[0].size <= 1 << 48
+  require fits_in_code(whole.rows)
   claim goal.can_be_met(repertoire.moves)
 
   part = whole.first_part()

@@ -21,7 +21,7 @@ pub proof fn later_points_add_changes(
   }
 }
 
-pub proof fn each_pass_has_a_change(plan: Plan, passes: Int) {
+proof fn each_pass_has_a_change(plan: Plan, passes: Int) {
   require passes >= 0
   claim plan.changes_before(passes, 0).size >= passes
 
@@ -75,4 +75,10 @@ pub proof fn a_variation_takes_the_place(plan: Plan, pass: Int, detour: Detour, 
   claim plan.changes_before(pass, at) == plan.changes_before(pass, detour.from) + detour.changes
 
   if at > detour.from + 1 { a_variation_takes_the_place(plan, pass, detour, at - 1) }
+}
+
+// True of any real run, though a lemma's lists may be of any size. It has to be told so to offer
+// its rows for an `any`, which only covers the lists that code can hold.
+pub spec fn fits_in_code<Item: Exact>(rows: [List<Item>]) -> Bool {
+  0 < rows.size <= Size.max_items() and rows[0].size <= Size.max_items()
 }
