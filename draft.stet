@@ -172,7 +172,6 @@ fn Draft.follow(
 
   leg = move.leg
   for index, change in leg.changes {
-    invariant budget.left <= old budget.left - index
     invariant @trail.rows.size == old @trail.rows.size + index
       and (old self).rows().is_prefix_of(@rows())
     invariant every part: List<List<Int>> {

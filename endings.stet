@@ -86,8 +86,10 @@ pub fn Endings.grow_paying_ahead(edit self, rows: Int, edit budget: Budget) fail
   claim rows_worked_out() <= old budget.left - budget.left
   claim min(old budget.left, 0) <= budget.left <= old budget.left
   claim old budget.left - budget.left == old @allowance + rows - @allowance
-  claim if fails { budget.left < @allowance }
   claim @allowance >= min(old @allowance + rows, 0)
+
+  // It never runs out for having set too little aside.
+  claim if fails { budget.left < @allowance }
 
   @allowance += rows
   while @next_piece() is some(piece) {
@@ -164,7 +166,7 @@ fn Endings.rows_leading_home(self, stop: Stop, edit budget: Budget) -> Set<List<
     fails OutOfBudget {
   spec cost = @legs[stop.at].sum(leg => @leg_cost(stop, leg))
 
-  claim paid_by_the_row(old budget, budget) and rows_worked_out() <= cost
+  claim paid_by_the_row(old budget, budget) and old budget.left - budget.left <= cost
   claim if fails { budget.left <= 0 and old budget.left < cost }
   claim every run: List<List<Int>> {
     if succeeds
@@ -177,7 +179,6 @@ fn Endings.rows_leading_home(self, stop: Stop, edit budget: Budget) -> Set<List<
 
   var rows = Set<List<Int>>()
   for index, leg in @legs[stop.at] {
-    invariant rows_worked_out() <= @legs[stop.at][..index].sum(done => @leg_cost(stop, done))
     invariant old budget.left - budget.left
       <= @legs[stop.at][..index].sum(done => @leg_cost(stop, done))
     invariant every run: List<List<Int>> {
@@ -215,7 +216,8 @@ fn add_rows_before(
   edit rows: Set<List<Int>>,
   edit budget: Budget,
 ) fails OutOfBudget {
-  claim paid_by_the_row(old budget, budget) and rows_worked_out() <= targets.size * changes.size
+  claim paid_by_the_row(old budget, budget)
+    and old budget.left - budget.left <= targets.size * changes.size
   claim if fails {
     budget.left <= 0 and old budget.left < targets.size * changes.size
   }
@@ -230,7 +232,6 @@ fn add_rows_before(
   }
 
   for index in 0..targets.size {
-    invariant rows_worked_out() <= index * changes.size
     invariant old budget.left - budget.left <= index * changes.size
     invariant every row in old rows { rows.has(row) }
     invariant every run: List<List<Int>> {
@@ -247,7 +248,7 @@ fn add_rows_before(
 
 fn row_before(target: [Int], changes: [Change], edit budget: Budget) -> List<Int>
     fails OutOfBudget {
-  claim paid_by_the_row(old budget, budget) and rows_worked_out() <= changes.size
+  claim paid_by_the_row(old budget, budget) and old budget.left - budget.left <= changes.size
   claim if fails { budget.left <= 0 and old budget.left < changes.size }
   claim every run: List<List<Int>> {
     every number in 0..run.size - changes.size {
@@ -259,7 +260,7 @@ fn row_before(target: [Int], changes: [Change], edit budget: Budget) -> List<Int
 
   var row = copy target
   for index, change in reverse changes {
-    invariant rows_worked_out() <= changes.size - index
+    invariant old budget.left - budget.left <= changes.size - index
     invariant every run: List<List<Int>> {
       every number in 0..run.size - changes.size {
         if gives(changes, run, number) and target == run[number + changes.size] {

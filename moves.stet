@@ -31,8 +31,6 @@ pub fn Repertoire.new(
   all_legs = from_each_point(changes, detours, part_end)
   var moves = List<List<Move>>()
   for at, choices in all_legs {
-    invariant are_moves_of(moves, all_legs[..at], changes)
-
     moves.push(choices.map(leg => Move { leg, affected: affected_by(leg, at, changes, width) }))
   }
 

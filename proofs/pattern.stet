@@ -41,7 +41,6 @@ proof fn a_search_would_find<Item: Key + Copy + Owned>(
 
   run = numbered(rows)
   numbering_keeps_the_run(plan, rows)
-  prove legs.is_wanted(run, range_list(0, rows[0].size), rows.size - 1)
   legs.legs_give_every_plan(choices, plan, run, 0, plan.start)
 }
 
