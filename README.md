@@ -1,107 +1,53 @@
 # weave
 
-A Stet package that expands a short pattern of neighbor swaps into a long run of distinct orderings, as in change ringing. The same patterns can drive braids, dances and lighting chases. It traces each item's path, finds repeated rows, and searches for the variations that give a run of the length you want, or one that's composed to order: in identical parts, with few calls, and with some items left alone.
+weave is a Stet package that expands a short pattern of swaps between neighbors into a long run of different orderings. Bell ringers do this in change ringing, and the same patterns can drive braids, dances and lighting chases. The package traces each item's path, tells you whether a run repeats itself, and searches for the variations that give the run that you want.
 
-Add it to your project with `stet add PATH/TO/THIS/FOLDER local/weave`.
+Add it to your project with `stet add PATH/TO/THIS/FOLDER local/weave`. In this program, three dancers weave around each other until they're back where they began.
 
 ```stet
-import local/weave { Call, Conditions, Pattern, Variation }
+import local/weave { Pattern }
 
 fn main() {
-  // Three dancers. First the third position stays still, then the first, and so on.
-  hey = Pattern.new(["Ann", "Bo", "Cy"], "3.1").expand(:home_within(100))
-  Console.print(hey.rows[1].join(" "))       // Bo Ann Cy
-  Console.print("{hey.path("Ann") else []}") // [0, 1, 2, 2, 1, 0, 0]
-  Console.print("{hey.verdict()}")           // accepted
-
-  // Five bells. A bob, when it's called, replaces the last of the pattern's ten changes.
-  bob = Variation { name: "bob", at: 9, changes: "145" }
-  bells = Pattern.new([1, 2, 3, 4, 5], "5.1.5.1.5,125", [bob])
-  touch = bells.expand(:passes(8), [Call { pass: 7, name: "bob" }])
-  Console.print("{touch.verdict()}")         // rejected: row 40 repeats row 0
-
-  match bells.search(120, budget: 100_000) {
-    :found(solution) => for call in solution.calls { Console.print("{call}") } // bob on pass 3, 7, 11
-    :impossible => Console.print("no calls give that length")
-    :out_of_budget => Console.print("try a larger budget")
-  }
-
-  // Any length above 100, in three identical parts, with few calls and none that affects bell 2.
-  wanted = Conditions { shortest: 101, longest: 5000, parts: 3, most_calls: 3, unaffected: [2] }
-  match bells.compose(wanted, budget: 100_000) {
-    :found(piece) => {
-      Console.print("{piece.run.length()} changes")            // 120 changes
-      Console.print("{piece.part_passes} passes in a part")    // 4 passes in a part
-      for call in piece.part_calls { Console.print("{call}") } // bob on pass 1
-    }
-    :impossible => Console.print("no calls meet those conditions")
-    :out_of_budget => Console.print("try a larger budget")
-  }
-
-  // Starting at the pattern's last change gives a length that its first can't.
-  late = Pattern.new([1, 2, 3, 4, 5], "5.1.5.1.5,125", [bob], start: 9)
-  Console.print("{late.expand(:passes(2)).length()} changes") // 11 changes, since pass 0 has one
-  if late.search(51, budget: 100_000) is :found(solution) {
-    for call in solution.calls { Console.print("{call}") } // bob on pass 2, 5
-  }
+  // First the third position stays still, then the first, and so on.
+  pattern = Pattern.new(["Ann", "Bo", "Cy"], "3.1")
+  run = pattern.expand(:home_within(100))
+  for row in run.rows { Console.print(row.join(" ")) }
+  Console.print("Ann's path: {run.path("Ann") else []}")
+  Console.print("{run.verdict()}")
 }
+```
+
+It prints:
+
+```text
+Ann Bo Cy
+Bo Ann Cy
+Bo Cy Ann
+Cy Bo Ann
+Cy Ann Bo
+Ann Cy Bo
+Ann Bo Cy
+Ann's path: [0, 1, 2, 2, 1, 0, 0]
+accepted
 ```
 
 demo/main.stet is a longer program, which also draws a braid.
 
-## Calls
+## Words
 
-A *row* is one ordering of the items, a *change* leads from one row to the next, and a *pass* is one time through the pattern. A run's length is its number of changes. In code, rows, passes, changes and positions all count from 0. Only the notation counts from 1.
+- A **row** is one ordering of the items. A **change** leads from one row to the next, by holding some positions still and swapping the others in pairs.
+- A **pattern** is a list of changes that's repeated, and a **pass** is one time through it. A **point** is the number of one of its changes.
+- A **run** is all the rows, beginning with the opening row, which is your items in order. Its **length** is its number of changes, so a run of 120 has 121 rows.
+- A run **comes home** if it ends on its opening row. It's **accepted** if it comes home and repeats no other row.
+- A **variation** is some changes that can take the place of the pattern's own at one point. A **call** asks for a variation on one pass.
 
-| Call | What it does |
-|-|-|
-| `Pattern.new(items, changes, variations, start)` | Reads a pattern. The items can be of any type that can be a Map's key, and have to differ. The variations and the [start](#starting-partway) are optional. |
-| `Variation { name, at, changes, replaces }` | Changes that can be called in place of the pattern's own, from its change `at`. They replace as many as they have, unless `replaces` is given. Each variation has a name of its own and lies within one pass, so for the same changes at two points, declare two. |
-| `pattern.expand(until, calls)` | Returns the run. `until` is `:changes(n)`, `:passes(n)`, or `:home_within(n)`, which stops at the first return or after n changes. The calls are optional, and may be in any order. |
-| `pattern.search(length, budget)` | Returns `:found` with the `calls` and the `run`, `:impossible`, or `:out_of_budget`. A length above the number of orders of the items, such as 721 on six, is `:impossible` at once. |
-| `pattern.compose(conditions, budget)` | Gives the same three answers, for any run that meets the [conditions](#composing-to-order). `:found` also has `part_calls` and `part_passes`, which are the first part's calls and the number of passes in a part. |
-| `run.rows`, `run.length()` | The rows, from the opening one to the last, and the number of changes. |
-| `run.path(item)` | The item's position in each row, or none if it isn't in the run. |
-| `run.repeats()` | Each row that was seen before, as `Repeat { first, again }`. The final return isn't one. |
-| `run.comes_home()` | Whether the last row is the opening row. |
-| `run.verdict()` | `:accepted`, `:repeated(repeat)`, or `:not_home(last_row_number)`. |
+Ringers call a pattern a *method*, and its usual two variations the *bob* and the *single*. Plain Bob and Cambridge are methods, and *Doubles*, *Triples* and *Maximus* mean that one is rung on five, seven or twelve bells. A *peal* is an accepted run of about 5,000 changes or more.
 
-`Pattern.new` fails with a `PatternError`, `expand` with an `ExpandError` and `compose` with a `ConditionError`, and all print as a sentence. A run keeps all its rows in memory, and its length has no limit: 3.6 million rows of ten Chars take about 300 MB.
-
-The budget is the number of rows that a search may try, at roughly ten million a second on a dozen items or fewer. A million finds 5,040 changes of Plain Bob on eight or ten bells. Runs that use every order of seven or more items are usually beyond `search`. The calls that it finds needn't be the fewest. Its table takes up to about 128 MB. It also keeps the runs that it's trying, and a length has no limit, so check one that comes from outside: a length of 400 million with a budget of ten million takes over 1 GB on twelve items.
-
-## Starting partway
-
-A pattern's `start` is the change at which its runs begin, for `expand` and both searches. It counts from 0, like a variation's `at`, and is 0 by default. One below 0, or not below `pattern.length()`, is refused as `:misplaced_start`.
-
-The opening row is still your items in order. Pass 0 is the rest of the pattern from the start, and counts as a pass. Pass 1 begins with the pattern's first change, so each variation keeps its point. One whose point is before the start can't be called on pass 0, even if it would end after the start. That call is refused as never reached.
-
-With two or more `parts`, each begins at the start, goes round the pattern `part_passes` times, and ends at the start. No variation runs across the end of a part, though one may cross the start's point inside a part. Calls keep their usual numbers, so the last of `part_calls` may be on the pass that the first part shares with the second. Each later part makes them again, `part_passes` passes later.
-
-## Composing to order
-
-Only the range is required, and the conditions work in any combination. If you put them in a variable and name no item, give the items' type, as in `Conditions<Int> { … }`.
-
-| In `Conditions` | What it asks for |
-|-|-|
-| `shortest`, `longest` | A length in this range, both included. `longest` may be `Int.max_value()`. A range with no length from 1 to the number of orders is `:impossible` at once. |
-| `parts` | This many stretches with the same changes and calls, each going round the pattern a whole number of times from its [start](#starting-partway). If no length in the range divides by it, that's `:impossible` at once. It's 1 by default, and then the run may end anywhere, and a first or last pass that's cut short counts as one. |
-| `most_calls` | No more calls than this in the whole run, counting every part. By default there's no limit. |
-| `unaffected` | Items that every call leaves alone: its whole variation ends with each of them where the changes that it replaces would have left it. |
-
-`compose` refuses a shortest above the longest, fewer than 1 part, a most calls below 0, and an unaffected item that the pattern doesn't have. If several runs would do, it gives any one, which needn't be the shortest or have the fewest calls. It's always the same one, on any budget that's large enough.
-
-The budget is in rows here too, and is for the whole range. It gets through five to twenty million a second on a dozen items or fewer. Three million find 5,040 changes of Plain Bob Triples in six parts, or 5,000 to 5,100 of Cambridge Maximus.
-
-If you declare exactly two variations, `compose` also tries each of them alone. So what it finds with one, it finds with both, in either order, on no more than about ten times the budget. Two is the limit: with three or more it only tries them all together, so declaring a third can lose a run.
-
-Given one length and no other condition, `compose` also runs `search`'s method. So it settles whatever `search` does, either way, on no more than about five times the budget. A range or any other condition can cost far more, even if `search` soon settles each of its lengths.
-
-Each of its tables takes up to about 128 MB. It has one, or three with two variations, and twice as many for one length with no other condition, so up to about 770 MB in all. Like `search`, it also keeps the runs that it's trying, and nothing limits that memory, so give a `longest` that you'd really take. With no such limit, a fruitless budget of 50 million on twelve items took 2.5 GB from a `shortest` of 5,000, and 5 GB from one of 100 million.
+In code, rows, passes, points and positions all count from 0. Only the notation counts from 1.
 
 ## Notation
 
-Patterns are in the ringers' place notation. Each change lists the positions that stay still, and the others swap in pairs.
+Changes are written in the ringers' place notation. Each change lists the positions that stay still, and the others swap in pairs.
 
 | Write | For |
 |-|-|
@@ -112,11 +58,141 @@ Patterns are in the ringers' place notation. Each change lists the positions tha
 | `x14x14,12` | With commas, each block is mirrored around its last change. This is `x14x14x14x12`. |
 | `&3.1.5`, `+3.1` | `&` mirrors a block even without a comma, and `+` keeps one as it's written. |
 
-## What's proved
+## Making a run
 
-All the proofs have these limits:
+`Pattern.new(items, changes, variations, start)` reads a pattern. The items have to differ, and can be of any type that can be a Map's key. The variations and the [start](#starting-partway) are optional.
+
+A `Variation { name, at, changes, replaces }` begins at the point `at`. It replaces as many changes as it has, unless you give `replaces`. Each variation has a name of its own and lies within one pass, so to have the same changes at two points, declare two.
+
+`pattern.expand(until, calls)` returns a run. `until` is `:changes(n)`, `:passes(n)`, or `:home_within(n)`, which stops at the first return or after n changes. The calls are optional, and may be in any order. A run keeps all its rows in memory, and nothing limits its length. For example, 3.6 million rows of ten Chars take about 300 MB.
+
+| Ask a run for | To get |
+|-|-|
+| `run.rows`, `run.length()` | Its rows, from the opening one to the last, and its number of changes. |
+| `run.path(item)` | The item's position in each row, or none if it isn't in the run. |
+| `run.repeats()` | Each row that was seen before, as `Repeat { first, again }`. The final return isn't one. |
+| `run.comes_home()` | Whether the last row is the opening row. |
+| `run.verdict()` | `:accepted`, `:repeated(repeat)`, or `:not_home(last_row_number)`. |
+
+If your input is at fault, `Pattern.new` fails with a `PatternError`, `expand` with an `ExpandError` and `compose` with a `ConditionError`. Each prints as a sentence.
+
+## Searching for a length
+
+On its own, Plain Bob Doubles comes home after 40 changes. A bob in the wrong place doesn't help, but `search` finds three that give all 120 orders of five bells.
+
+```stet
+import local/weave { Call, Pattern, Variation }
+
+fn main() {
+  // A bob, when it's called, replaces the last of the pattern's ten changes.
+  bob = Variation { name: "bob", at: 9, changes: "145" }
+  pattern = Pattern.new([1, 2, 3, 4, 5], "5.1.5.1.5,125", [bob])
+  guess = pattern.expand(:passes(8), [Call { pass: 7, name: "bob" }])
+  Console.print("{guess.verdict()}")
+
+  match pattern.search(120, budget: 100_000) {
+    :found(solution) => for call in solution.calls { Console.print("{call}") }
+    :impossible => Console.print("no calls give that length")
+    :out_of_budget => Console.print("the budget ran out")
+  }
+}
+```
+
+```text
+rejected: row 40 repeats row 0
+bob on pass 3
+bob on pass 7
+bob on pass 11
+```
+
+`:found` has the `calls`, which needn't be the fewest, and the `run` that they give. `:impossible` means that no calls give an accepted run of that length. `:out_of_budget` says nothing about whether there is one. The [budget](#budgets-and-memory) is the number of rows that the search may try.
+
+## Composing to order
+
+`compose` is a search for any run that meets some conditions. It gives the same three answers. Here it's asked for more than 100 changes in three identical parts, with few calls, none of which affects bell 2.
+
+```stet
+import local/weave { Conditions, Pattern, Variation }
+
+fn main() {
+  bob = Variation { name: "bob", at: 9, changes: "145" }
+  pattern = Pattern.new([1, 2, 3, 4, 5], "5.1.5.1.5,125", [bob])
+  wanted = Conditions { shortest: 101, longest: 5000, parts: 3, most_calls: 3, unaffected: [2] }
+  match pattern.compose(wanted, budget: 100_000) {
+    :found(piece) => {
+      Console.print("{piece.run.length()} changes, with {piece.part_passes} passes in a part")
+      for call in piece.part_calls { Console.print("{call}") }
+    }
+    :impossible => Console.print("no calls meet those conditions")
+    :out_of_budget => Console.print("the budget ran out")
+  }
+}
+```
+
+```text
+120 changes, with 4 passes in a part
+bob on pass 1
+```
+
+Besides the `calls` and the `run`, `:found` has the first part's calls in `part_calls`, and the number of times that a part goes round the pattern in `part_passes`. If several runs would do, you get any one, which needn't be the shortest or have the fewest calls.
+
+Only the range is required, and the conditions work in any combination. If you put them in a variable and name no item, give the items' type, as in `Conditions<Int> { … }`.
+
+| In `Conditions` | What it asks for |
+|-|-|
+| `shortest`, `longest` | A length in this range, both included. `longest` may be `Int.max_value()`. |
+| `parts` | This many stretches with the same changes and calls, each going round the pattern a whole number of times. It's 1 by default. A run of one part may end anywhere, and its `part_passes` counts a first or last pass that's cut short as one. |
+| `most_calls` | No more calls than this in the whole run, counting every part. By default there's no limit. |
+| `unaffected` | Items that every call leaves alone. That means that its whole variation ends with each of them where the changes that it replaces would have left it. |
+
+`compose` refuses a shortest above the longest, fewer than 1 part, a most calls below 0, and an unaffected item that the pattern doesn't have.
+
+## Starting partway
+
+A pattern's `start` is the point at which its runs begin, for `expand` and both searches. It's 0 by default. One below 0, or not below `pattern.length()`, is refused as `:misplaced_start`. A later start can give a length that the first change can't, such as 51 here.
+
+```stet
+import local/weave { Pattern, Variation }
+
+fn main() {
+  bob = Variation { name: "bob", at: 9, changes: "145" }
+  pattern = Pattern.new([1, 2, 3, 4, 5], "5.1.5.1.5,125", [bob], start: 9)
+  Console.print("two passes have {pattern.expand(:passes(2)).length()} changes")
+  if pattern.search(51, budget: 100_000) is :found(solution) {
+    for call in solution.calls { Console.print("{call}") }
+  }
+}
+```
+
+```text
+two passes have 11 changes
+bob on pass 2
+bob on pass 5
+```
+
+The opening row is still your items in order. Pass 0 is the rest of the pattern from the start, and counts as a pass. Pass 1 begins with the pattern's first change, so each variation keeps its point. One whose point is before the start can't be called on pass 0, even if it would end after the start. That call is refused as never reached.
+
+Once round from the start to the start is a **lap**. Each of two or more parts has `part_passes` laps, so it begins and ends at the start. No variation runs across the end of a part, though one may cross the start's point inside a part. Calls keep their usual numbers, so the last of `part_calls` may be on the pass that the first part shares with the second. Each later part makes them again, `part_passes` passes later.
+
+## Budgets and memory
+
+A budget limits the rows that a search works out, and not its time or its memory. It covers the whole question, even a range. The same question always gets the same answer, and a larger budget finds the same calls.
+
+On a dozen items or fewer, `search` tries roughly ten million rows a second, and `compose` five to twenty million. With a million, `search` finds 5,040 changes of Plain Bob on eight or ten bells, but a run that uses every order of seven or more items is usually beyond it. With three million, `compose` finds 5,040 changes of Plain Bob Triples in six parts, or 5,000 to 5,100 of Cambridge Maximus.
+
+If you declare exactly two variations, `compose` also tries each of them alone. So what it finds with one, it finds with both, in either order, on no more than about ten times the budget. With three or more it only tries them all together, so declaring a third can lose a run.
+
+Given one length and no other condition, `compose` also searches as `search` does. So it settles whatever `search` does, either way, on no more than about five times the budget. A range or any other condition can cost far more, even if `search` soon settles each of its lengths. A wide range can also cost more than a narrow one inside it.
+
+Both searches build tables to guide them, of up to about 128 MB each. `search` has one. `compose` has one, or three with two variations, and twice as many for one length with no other condition, so up to about 770 MB in all.
+
+**Both also keep the runs that they're trying, and nothing limits that memory.** So check a length that comes from outside, and give a `longest` that you'd really take. On twelve items, `search` takes over 1 GB for a length of 400 million on a budget of ten million. With no limit on `longest`, `compose` took 2.5 GB to run out of 50 million from a `shortest` of 5,000, and 5 GB from one of 100 million. More items take more.
+
+## What's proved, and what's only tested
+
+The compiler proves the statements below for every input, except for the last two groups. All the proofs have these limits:
 - They take your pattern and variations as they were read. Reading the notation is only tested.
-- They're about the answers that you get, so they don't rule out a panic, or running out of memory. A budget limits the rows that a search works out, and not its time or memory.
+- They're about the answers that you get, so they don't rule out a panic, or running out of memory.
 - They're checked for items of Text, though the code is generic. To rely on one for your own items, put a claim on your function that uses the package, and your release proves it again. If you make no claims, it has none of ours to prove.
 
 **Rows**
@@ -139,27 +215,30 @@ All the proofs have these limits:
 **Both searches**
 - A search always ends, and works out no more rows than its budget, counting those of the tables that guide it. If it finds a run, it also works out that run's rows once more.
 - The calls that it returns give the run that it returns.
-- A length above the number of orders (1 × 2 × … × the number of items) is `:impossible` on any budget, even 0 or less, and no row is worked out. So is a range with no length from 1 to that number, or none that divides by the number of parts.
+- A length above the number of orders (1 × 2 × … × the number of items), such as 721 on six, is `:impossible` on any budget, even 0 or less, and no row is worked out. So is a range with no length from 1 to that number, or none that divides by the number of parts.
 
 **Searching for one length**
 - A run that `search` finds has the length that you asked for.
 - It says `:impossible` only if no calls at all give an accepted run of that length. `stet prove` notes that its claims are "weak", and would hold if it always said `:impossible`. But an edit that says so wrongly does fail the proof.
 - It says `:out_of_budget` only when what's left of your budget can't pay for its next step, which is one row or a whole piece of its table. By then it has really worked out at least half as many rows as the budget.
 
-**Composing to order** (conditions.stet says what it means to meet the conditions)
-- `compose` says `:impossible` only if no calls at all give an accepted run that meets all your conditions.
+**Composing to order**
+- `compose` says `:impossible` only if no calls at all give an accepted run that meets all your conditions. conditions.stet says what it means to meet them.
 - It says `:out_of_budget` only after it has really worked out as many rows as the budget.
-- `part_calls` are the calls that are made on the first `part_passes` times round from the start.
+- `part_calls` are the calls that are made on the first `part_passes` laps.
 - It refuses just the [four faults](#composing-to-order) in conditions, before it works out any row, and names one that yours really have.
 
-**Checked every time:** a run that `search` or `compose` finds is accepted, and one that `compose` finds meets every condition, in parts of `part_passes` passes with the same calls. They would panic before they returned one that doesn't. It's proved that no such run gets past the check, and that the parts of one that passes it have the same changes, whatever the start.
+**Checked every time**
 
-**Only tested:**
+A run that `search` or `compose` finds is accepted, and one that `compose` finds meets every condition, in parts of `part_passes` laps with the same calls. They would panic before they returned one that doesn't. It's proved that no such run gets past the check, and that the parts of one that passes it have the same changes, whatever the start.
+
+**Only tested**
 - Reading the notation: which positions a text names, how blocks are mirrored, and which texts are refused, with their offsets. The tests try every symbol, and generated patterns on up to 40 items.
 - The sentences that refusals and verdicts print.
-- That `search` or `compose` finds anything, since the proofs would let them spend the whole budget on rows that lead nowhere. So `:out_of_budget` says nothing about whether a run exists. Each is compared with trying every set of calls on small patterns, from any start, and run on well-known methods.
+- That `search` or `compose` finds anything, since the proofs would let them spend the whole budget on rows that lead nowhere. Each is compared with trying every set of calls on small patterns, from any start, and run on well-known methods.
 - That `compose` spreads its budget over the range, and lists its calls in order.
-- The ten times and the five times above, on questions drawn from six methods, and that `compose` takes about as long for a row as `search` does, on 1,000 items or more.
+- That `compose` needs no more than [ten times or five times the budget](#budgets-and-memory), which is tried on questions drawn from six methods.
+- That `compose` takes about as long for a row as `search` does, on 1,000 items or more.
 - That `search` charges your budget no more for its table than the work costs. Only the half above is proved.
 - That a larger budget finds the same calls, and that each table keeps to its limit on memory. That limit is on an estimate of the table's size.
-- That a program which imports the package can be released. The scripts in test/ try the example above and eight kinds of item. slow/rely-with-any-items.sh tries relying on the proofs for five kinds.
+- That a program which imports the package can be released. The scripts in test/ try the examples above and eight kinds of item. slow/rely-with-any-items.sh tries relying on the proofs for five kinds.
