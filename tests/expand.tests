@@ -1,8 +1,8 @@
 import weave { Pattern }
-import ./helpers { bells, spelled }
+import ./helpers { Method, bells, spelled }
 
 test "Plain Bob Minimus rings all 24 orders of four bells" {
-  run = Pattern.new(bells(4), "x14x14,12").expand(:home_within(100))
+  run = Pattern.new(bells(4), Method.plain_bob_minimus.changes).expand(:home_within(100))
   expect run.verdict() == :accepted
   expect run.rows.map(spelled).join(" ")
     == "1234 2143 2413 4231 4321 3412 3142 1324 "
@@ -11,12 +11,12 @@ test "Plain Bob Minimus rings all 24 orders of four bells" {
 
 test "well-known methods have their known first lead heads and lengths" {
   (count, changes, lead_head, length) = each(
-    (5, "5.1.5.1.5,125", "13524", 40),
-    (5, "3,1.5.1.5.1", "12534", 30),
+    (5, Method.plain_bob_doubles.changes, "13524", 40),
+    (5, Method.grandsire_doubles.changes, "12534", 30),
     (5, "3.1.5.3.1.3,1", "53412", 60),
     (6, "x3x4x2x3x4x5,2", "156342", 120),
     (8, "x58x14.58x58.36.14x14.58x14x18,18", "14263857", 224),
-    (12, "x1Tx1Tx1Tx1Tx1Tx1T,12", "13527496E8T0", 264),
+    (12, Method.plain_bob_maximus.changes, "13527496E8T0", 264),
   )
 
   pattern = Pattern.new(bells(count), changes)

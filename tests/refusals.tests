@@ -1,6 +1,6 @@
 // Each kind of refusal, caused for real and read as a user would read it.
 import weave { Call, Pattern, Until, Variation }
-import ./helpers { bells, pattern_of }
+import ./helpers { Method, bells, pattern_of }
 
 fn pattern_refusal(
   items: [Char],
@@ -49,7 +49,7 @@ test "a bad variation is named, and not the good one beside it" {
 
 test "a start outside the pattern is given" {
   start = each(-1, 10, Int.max_value(), Int.min_value())
-  expect pattern_refusal(bells(5), "5.1.5.1.5,125", start: start)
+  expect pattern_refusal(bells(5), Method.plain_bob_doubles.changes, start: start)
     == "the start has to be 0 or more and below the pattern's length, and not {start}"
 }
 
