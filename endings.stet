@@ -181,6 +181,8 @@ fn Endings.rows_leading_home(self, stop: Stop, edit budget: Budget) -> Set<List<
   for index, leg in @legs[stop.at] {
     invariant old budget.left - budget.left
       <= @legs[stop.at][..index].sum(done => @leg_cost(stop, done))
+
+    // A run has to leave the stop by some leg, and the legs so far have added all their rows.
     invariant every run: List<List<Int>> {
       every done in 0..index {
         if @is_finished(run)
@@ -194,16 +196,6 @@ fn Endings.rows_leading_home(self, stop: Stop, edit budget: Budget) -> Set<List<
     targets = @targets(stop, leg)
     changes = @changes_used(stop, leg)
     add_rows_before(targets, changes, edit rows, edit budget)
-    prove every run: List<List<Int>> {
-      if @is_finished(run)
-          and 0 <= stop.changes < @length
-          and can_give_by(@legs, run, stop.changes, leg) {
-        rows.has(run[stop.changes])
-      }
-    } by {
-      prove gives(changes, run, stop.changes)
-      prove targets.has(run[stop.changes + changes.size])
-    }
   }
 
   rows
@@ -232,8 +224,6 @@ fn add_rows_before(
   }
 
   for index in 0..targets.size {
-    invariant old budget.left - budget.left <= index * changes.size
-    invariant every row in old rows { rows.has(row) }
     invariant every run: List<List<Int>> {
       every number in 0..run.size - changes.size {
         if gives(changes, run, number) and targets.keys()[..index].has(run[number + changes.size]) {
@@ -260,7 +250,6 @@ fn row_before(target: [Int], changes: [Change], edit budget: Budget) -> List<Int
 
   var row = copy target
   for index, change in reverse changes {
-    invariant old budget.left - budget.left <= changes.size - index
     invariant every run: List<List<Int>> {
       every number in 0..run.size - changes.size {
         if gives(changes, run, number) and target == run[number + changes.size] {

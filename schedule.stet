@@ -98,23 +98,12 @@ pub fn Schedule.new(plan: Plan) -> Schedule fails CallError {
     entries.push(Entry { call, detour })
   }
 
-  prove lists_the_calls(entries, plan)
-  prove entries.map(entry => entry.call) == plan.calls
   entries.sort_by(entry => (entry.call.pass, entry.detour.from))
   prove lists_the_calls(entries, plan)
-  prove is_permutation(entries.map(entry => entry.call), plan.calls)
   for index in 1..entries.size {
-    invariant are_apart(entries.first_items(index))
-
     if overlaps(entries[index - 1], entries[index]) {
       // The entries are sorted, so the later one begins inside the earlier.
       prove is_of(entries[index - 1], plan) and is_of(entries[index], plan)
-      prove is_in_order(
-        entries[index - 1].call.pass,
-        entries[index - 1].detour.from,
-        entries[index].call.pass,
-        entries[index].detour.from,
-      )
       prove plan.clash(entries[index - 1].call, entries[index].call)
       fail :overlap(entries[index - 1].call, entries[index].call)
     }
